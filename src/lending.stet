@@ -1,0 +1,52 @@
+// Plays one title's waiting list against its licenses, a day at a time. Days are numbered from 0,
+// and so are readers, in the order that they asked.
+
+// Copies that arrive together on the same terms. They're lent in rotation, so their checkouts can
+// be counted as one pool.
+pub data License {
+  copies: Size,
+  arrives: Size,
+  // The first day on which it can't be lent. A loan that started earlier runs to its end.
+  expires: Size?,
+  checkouts: Size?,  // for all of the copies together
+}
+
+// `readers` readers, numbered from `first_reader`, each borrow a copy of one license.
+pub data Checkout { day: Size, license: Size, first_reader: Size, readers: Size }
+
+pub type LoanDays = Int where 1 <= it <= 365
+
+pub fn License.is_current(self, day: Int) -> Bool {
+  @arrives <= day and not (@expires is some(end) and day >= end)
+}
+
+// Returns the checkouts in the order that they happen. `asked[day]` is the number of readers who
+// have asked by that day. When several licenses have a copy free, the earliest in the list is used.
+pub fn lend(asked: [Size], licenses: [License], loan_days: LoanDays) -> List<Checkout> {
+  var checkouts = List<Checkout>(), served = 0
+  var on_loan = List.filled(licenses.size, 0), used = List.filled(licenses.size, 0)
+
+  // Every loan is as long as the others, so they come back in the order that they went out.
+  var returned = 0
+  for day, readers_so_far in asked {
+    while returned < checkouts.size and checkouts[returned].day + loan_days <= day {
+      on_loan[checkouts[returned].license] -= checkouts[returned].readers
+      returned += 1
+    }
+
+    for at, license in licenses {
+      if served >= readers_so_far { break }
+      if not license.is_current(day) { continue }
+      var readers = min(readers_so_far - served, license.copies - on_loan[at])
+      if license.checkouts is some(limit) { readers = min(readers, limit - used[at]) }
+      if readers == 0 { continue }
+
+      checkouts.push(Checkout { day, license: at, first_reader: served, readers })
+      served += readers
+      on_loan[at] += readers
+      used[at] += readers
+    }
+  }
+
+  checkouts
+}
