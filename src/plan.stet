@@ -1,0 +1,117 @@
+// What the librarian has entered, which is also what the plan's file holds.
+import json { Json }
+import time { Date, YearMonth }
+import ./lending { LoanDays }
+
+// These ranges are far beyond a library's needs. They keep each entry within a cell of the table,
+// and each date within the calendar.
+pub type Usd = Decimal(2)
+pub type Price = Usd where 0.01 <= it <= 99_999.99
+pub type Budget = Usd where 0 <= it <= 999_999_999.99
+pub const max_count = 99_999
+pub type Count = Int where 0 <= it <= max_count
+pub type Quantity = Int where 1 <= it <= max_count
+pub type LicenseMonths = Int where 1 <= it <= 1200
+pub type ForecastMonths = Int where 1 <= it <= 60
+pub type FirstMonth = YearMonth where 2000 <= it.year <= 2999
+pub type Name = Text where not it.is_blank(), "can't be blank"
+
+// The limits on each copy. It ends at whichever comes first, and with neither it never does.
+pub data Terms { months: LicenseMonths? = none, checkouts: Quantity? = none }
+
+// One way to buy a title, and the copies that are to be bought that way in each month.
+pub data Offer { price: Price, terms: Terms, purchases: Map<YearMonth, Quantity> = Map() }
+
+// Copies that the library has already. `checkouts_left` is for each of them.
+pub data Holding { copies: Quantity, last_day: Date? = none, checkouts_left: Count? = none }
+
+pub data Title {
+  name: Name,
+  isbn: Text = "",
+  waiting: Count = 0,
+  // New requests a month. Each entry holds from its month until the next entry's.
+  requests: Map<YearMonth, Count> = Map(),
+  holdings: List<Holding> = [],
+  offers: List<Offer> = [],
+}
+
+pub data Settings {
+  budget: Budget = 0,
+  first_month: FirstMonth,
+  months: ForecastMonths = 24,
+  loan_days: LoanDays = 21,
+}
+
+// The titles are frozen so that the versions kept for undo share those that haven't changed.
+pub data Plan { settings: Settings, titles: List<Frozen<Title>> = [] }
+
+Plan is Json { is_saved = true }
+
+pub data PurchaseOutsideForecast { title: Text, month: YearMonth }
+
+// Paying for each use is the same as buying copies that allow one checkout each.
+pub fn Terms.is_pay_per_use(self) -> Bool { @checkouts == 1 and @months is none }
+
+pub fn Terms.describe(self) -> Text {
+  if @is_pay_per_use() { return "pay per use" }
+  match (@months, @checkouts) {
+    (some(months), some(checkouts)) => "{months} mo or {checkouts.with_noun("use", "uses")}"
+    (some(months), none) => months.with_noun("month", "months")
+    (none, some(checkouts)) => "{checkouts} checkouts"
+    (none, none) => "no expiry"
+  }
+}
+
+pub fn Offer.copies_in(self, month: YearMonth) -> Count { @purchases.get(month) else 0 }
+
+pub fn Offer.set_copies(edit self, month: YearMonth, copies: Count) {
+  if copies == 0 { _ = @purchases.swap_remove(month) } else { @purchases[month] = copies }
+}
+
+pub fn Offer.cost(self) -> Usd { @price * @purchases.values().sum() }
+
+pub fn Title.requests_in(self, month: YearMonth) -> Count {
+  latest = @requests.keys().filter(since => since <= month).max() else return 0
+  @requests[latest]
+}
+
+pub fn Title.cost(self) -> Usd { @offers.sum(offer => offer.cost()) }
+
+// Returns the month that comes `index` months after the first.
+pub fn Settings.month(self, index: Int) -> YearMonth {
+  @first_month.plus_months(index) else panic("forecasts and licenses end within the calendar")
+}
+
+// Returns the forecast's number for this date, which is negative if it's before the first day.
+pub fn Settings.day_of(self, date: Date) -> Int {
+  time.days_between(@first_month.first_day(), date)
+}
+
+// Returns the day on which the month with this index begins.
+pub fn Settings.start_of(self, index: Int) -> Size { @day_of(@month(index).first_day()) }
+
+pub fn Plan.cost(self) -> Usd { @titles.sum(title => title.cost()) }
+
+// This is negative if the purchases are over the budget.
+pub fn Plan.remaining_budget(self) -> Usd { @settings.budget - @cost() }
+
+// A purchase in a month that the table doesn't show would be paid for without being seen.
+pub fn Plan.check_purchases(self) {
+  for title in @titles {
+    for offer in title.offers {
+      for month, _ in offer.purchases {
+        if not (0 <= @settings.first_month.months_until(month) < @settings.months) {
+          fail PurchaseOutsideForecast { title: title.name, month }
+        }
+      }
+    }
+  }
+}
+
+pub fn Plan.to_json(self) -> Text { json.pretty(json.encode(self)) + "\n" }
+
+pub fn Plan.from_json(saved: [u8]) -> Plan {
+  plan = json.decode_saved<Plan>(saved)
+  plan.check_purchases()
+  plan
+}

@@ -1,0 +1,38 @@
+import ./samples { buying, february, january, march, metered, pay_per_use, plan_of, two_titles }
+
+test "a rate of requests holds until the next one, whichever was entered first" {
+  title = Title { name: "A", requests: Map.of_pairs([(march, 2), (february, 7)]) }
+  settings = Settings { first_month: january }
+  expect [0, 1, 2, 20].map(index => title.requests_in(settings.month(index))) == [0, 7, 2, 2]
+}
+
+test "months have their real lengths" {
+  settings = Settings { first_month: january }
+  expect [0, 1, 2, 12, 24].map(index => settings.start_of(index)) == [0, 31, 59, 365, 731]
+}
+
+test "the remaining budget counts every purchase, and may be negative" {
+  plan = plan_of(Settings { budget: 100, first_month: january }, [
+    Title { name: "A", offers: [buying(metered, january, 3), buying(pay_per_use, march, 2)] },
+    Title { name: "B", offers: [buying(pay_per_use, february, 5)] },
+  ])
+  expect plan.cost() == 110.50 and plan.remaining_budget() == -10.50
+}
+
+test "a plan reads back as it was saved" (plan: Plan) {
+  expect json.decode_saved<Plan>(plan.to_json()) == plan
+}
+
+test "a file is refused if a number is out of range or a purchase is outside the forecast" {
+  saved = two_titles().to_json()
+  expect Plan.from_json(saved) == two_titles()
+  expect Plan.from_json(saved.replace("27.50", "-1")) fails json.Error { .. }
+
+  titles = [Title { name: "A", offers: [buying(metered, february, 1)] }]
+  for settings in [Settings { first_month: march }, Settings { first_month: january, months: 1 }] {
+    expect Plan.from_json(plan_of(settings, titles).to_json()) fails PurchaseOutsideForecast {
+      title: "A",
+      ..,
+    }
+  }
+}
