@@ -16,9 +16,7 @@ pub data Checkout { day: Size, license: Size, first_reader: Size, readers: Size 
 
 pub type LoanDays = Int where 1 <= it <= 365
 
-pub fn License.is_current(self, day: Int) -> Bool {
-  @arrives <= day and not (@expires is some(end) and day >= end)
-}
+pub fn License.has_expired(self, day: Int) -> Bool { @expires is some(end) and day >= end }
 
 // Returns the checkouts in the order that they happen. `asked[day]` is the number of readers who
 // have asked by that day. When several licenses have a copy free, the earliest in the list is used.
@@ -36,7 +34,7 @@ pub fn lend(asked: [Size], licenses: [License], loan_days: LoanDays) -> List<Che
 
     for at, license in licenses {
       if served >= readers_so_far { break }
-      if not license.is_current(day) { continue }
+      if day < license.arrives or license.has_expired(day) { continue }
       var readers = min(readers_so_far - served, license.copies - on_loan[at])
       if license.checkouts is some(limit) { readers = min(readers, limit - used[at]) }
       if readers == 0 { continue }
