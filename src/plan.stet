@@ -90,6 +90,12 @@ pub fn Settings.day_of(self, date: Date) -> Int {
 // Returns the day on which the month with this index begins.
 pub fn Settings.start_of(self, index: Int) -> Size { @day_of(@month(index).first_day()) }
 
+pub fn Plan.with_title(self, at: Size, take title: Title) -> Plan {
+  var changed = copy self
+  changed.titles[at] = Frozen.of(title)
+  changed
+}
+
 pub fn Plan.cost(self) -> Usd { @titles.sum(title => title.cost()) }
 
 // This is negative if the purchases are over the budget.
