@@ -1,0 +1,144 @@
+// Draws the table of titles by month.
+import extra/term_ui as ui
+import extra/tui { Run, Style }
+import ./app { App, Row }
+import ./forecast { Waits }
+import ./wording
+
+const cell_width = 6
+const summary_width = 14
+const scrollbar_width = 1
+
+const plain = Style {}
+const muted = Style { dim: true }
+const strong = Style { bold: true }
+
+// The columns that fit on the screen: a label, the months from `first` up to `end`, and a summary.
+data Columns { label_width: Size, first: Size, end: Size }
+
+// The months turn a page at a time, so that they don't shift at every move of the cursor.
+fn Columns.fitting(width: Size, app: App) -> Columns {
+  months = app.book.plan.settings.months
+  room = width - summary_width - scrollbar_width
+  shown = ((room - (width / 4).clamp(23, 36)) / cell_width).clamp(1, months)
+  first = min(app.month / shown * shown, months - shown)
+  Columns { label_width: (room - shown * cell_width).clamp(0, 44), first, end: first + shown }
+}
+
+fn padded(text: Str, width: Size) -> Text {
+  shown = tui.truncate(text, width)
+  shown + " ".repeat(max(width - tui.display_width(shown), 0))
+}
+
+fn draw_line(columns: Columns, label: Run, summary: Run, cell: fn(Size) -> Run) {
+  var runs: List<Run> = [Run { ..label, text: padded(label.text, columns.label_width) }]
+  for month in columns.first..columns.end {
+    content = cell(month)
+    runs.push(Run { ..content, text: content.text.pad_start(cell_width) })
+  }
+
+  runs.push(Run { ..summary, text: summary.text.pad_start(summary_width) })
+  ui.styled_text(runs, wraps: false)
+}
+
+pub fn wait_style(waits: Waits) -> Style {
+  days = waits.average() else return muted
+  if waits.still_waiting > 0 or days > 90 { return Style { color: :red } }
+  Style { color: if days > 30 { :yellow } else { :green } }
+}
+
+fn draw_headings(app: App, columns: Columns) {
+  settings = app.book.plan.settings
+  earlier = if columns.first > 0 { "◂" } else { "" }
+  later = if columns.end < settings.months { " ▸" } else { "  " }
+  draw_line(
+    columns,
+    Run { text: earlier.pad_start(columns.label_width), style: muted },
+    Run { text: "{later}  Avg  Still", style: muted },
+    month => {
+      starts_year = month == columns.first or settings.month(month).month == 1
+      Run { text: if starts_year { "{settings.month(month).year}" } else { "" }, style: muted }
+    },
+  )
+  draw_line(
+    columns,
+    Run { text: "Title, days of waiting", style: muted },
+    Run { text: "wait in line", style: muted },
+    month => Run {
+      text: wording.month_name(settings.month(month)),
+      style: if month == app.month { Style { bold: true, underline: true } } else { muted },
+    },
+  )
+}
+
+fn draw_row(app: App, columns: Columns, row: Row, is_selected: Bool) {
+  settings = app.book.plan.settings
+  title = app.title(row.title)
+  projected = app.book.forecasts[row.title]
+  cursor = if is_selected { some(app.month) } else { none }
+  label_style = Style { color: if is_selected { :cyan } else { :usual }, bold: row.part is :waits }
+
+  match row.part {
+    :waits => {
+      total = projected.totals.waits
+      summary = wording.average_wait(total) + wording.short_count(total.still_waiting).pad_start(7)
+      label = Run { text: title.name, style: label_style }
+      draw_line(columns, label, Run { text: summary, style: wait_style(total) }, month => {
+        waits = projected.months[month].waits
+        style = Style { ..wait_style(waits), reverse: cursor == month }
+        Run { text: wording.average_wait(waits), style }
+      })
+    }
+    :requests => {
+      label = Run { text: "  new requests", style: label_style }
+      summary = Run { text: "{title.waiting} now", style: muted }
+      draw_line(columns, label, summary, month => Run {
+        text: "{title.requests_in(settings.month(month))}",
+        style: Style {
+          dim: not title.requests.has(settings.month(month)),
+          reverse: cursor == month,
+        },
+      })
+    }
+    :holding(at) => {
+      holding = title.holdings[at]
+      label =
+        padded("  own {wording.counted(holding.copies, "copy", "copies")}", columns.label_width + 3)
+      limits = Run {
+        text: wording.holding_limits(holding),
+        style: Style { ..muted, reverse: is_selected },
+      }
+
+      ui.styled_text([Run { text: label, style: label_style }, limits], wraps: false)
+    }
+    :offer(at) => {
+      offer = title.offers[at]
+      label = Run {
+        text: "  {wording.price(offer.price)} {offer.terms.describe()}",
+        style: label_style,
+      }
+
+      cost = if offer.purchases.is_empty() { "" } else { wording.money(offer.cost()) }
+      draw_line(columns, label, Run { text: cost, style: plain }, month => {
+        copies = offer.copies_in(settings.month(month))
+        style = Style { ..if copies > 0 { strong } else { muted }, reverse: cursor == month }
+        Run { text: if copies > 0 { "{copies}" } else { "·" }, style }
+      })
+    }
+  }
+}
+
+pub fn show(edit app: App) {
+  ui.with_size((width, _) => {
+    columns = Columns.fitting(width, app)
+    draw_headings(app, columns)
+    rows = app.rows()
+    row = ui.list(
+      "sheet",
+      rows.size,
+      app.row,
+      at => draw_row(app, columns, rows[at], at == app.row),
+    )
+    if row != app.row { app.move_to(row, app.month) }
+  })
+}
