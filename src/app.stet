@@ -1,10 +1,14 @@
 // The state of the interface, and what the user can do to it. It knows nothing about the screen.
-import ./plan { Plan, Title }
+import ./plan { Count, Plan, Title, max_count }
+import ./wording
 import ./workbook { Workbook }
 
 // Each title has a row for its waits, one for its new requests, and one for each holding and offer.
 pub type Part = waits | requests | holding(Size) | offer(Size)
 pub data Row { title: Size, part: Part }
+
+// A message that stays until the next key.
+pub data Notice { text: Text, is_warning: Bool = false }
 
 pub data App {
   book: Workbook,
@@ -13,6 +17,9 @@ pub data App {
   month: Size = 0,
   // The overview has only the rows of waits.
   is_overview: Bool = false,
+  // While this is true, a digit adds to the cell's number and doesn't replace it.
+  is_typing: Bool = false,
+  notice: Notice? = none,
 }
 
 pub fn App.new(take plan: Plan) -> App { App { book: Workbook.new(plan) } }
@@ -36,6 +43,7 @@ pub fn App.selected(self) -> Row? { @rows().get(@row) }
 
 // The cursor stops at the table's edges.
 pub fn App.move_to(edit self, row: Int, month: Int) {
+  @is_typing = false
   @row = max(min(row, @rows().size - 1), 0)
   @month = month.clamp(0, @book.plan.settings.months - 1)
 }
@@ -53,4 +61,62 @@ pub fn App.toggle_overview(edit self) {
   current = @selected() else return
   @is_overview = not @is_overview
   @select(Row { title: current.title, part: :waits })
+}
+
+pub fn App.tell(edit self, text: Str) { @notice = Notice { text } }
+
+pub fn App.warn(edit self, text: Str) { @notice = Notice { text, is_warning: true } }
+
+// Changes the number under the cursor, and with it the forecast. If `new_number` returns none, the
+// cell's entry is removed.
+fn App.edit_cell(edit self, keeps_typing: Bool, new_number: fn(Count) -> Int?) {
+  row = @selected() else return
+  month = @book.plan.settings.month(@month)
+  var title = copy @title(row.title)
+  shown = match row.part {
+    :requests => title.requests_in(month)
+    :offer(at) => title.offers[at].copies_in(month)
+    :waits | :holding(_) =>
+      return @warn("Type numbers in a row of new requests, or one with a price.")
+  }
+
+  var entry: Count? = none
+  if new_number(shown) is some(number) {
+    entry = Count.of(number)
+      else return @warn("A cell holds a number from 0 to {max_count.with_commas()}.")
+  }
+
+  if row.part is :offer(at) {
+    title.offers[at].set_copies(month, entry else 0)
+  } else if entry is some(requests) {
+    title.requests[month] = requests
+  } else {
+    _ = title.requests.swap_remove(month)
+  }
+
+  changed = @book.plan.with_title(row.title, title)
+  if @is_typing and keeps_typing {
+    @book.amend(changed)
+  } else {
+    @book.change("the entry for {title.name} in {wording.month_and_year(month)}", changed)
+  }
+
+  @is_typing = keeps_typing
+}
+
+pub fn App.type_digit(edit self, digit: Int) {
+  is_typing = @is_typing
+  @edit_cell(true, shown => if is_typing { shown * 10 + digit } else { digit })
+}
+
+pub fn App.delete_digit(edit self) { @edit_cell(true, shown => shown / 10) }
+
+pub fn App.add_to_cell(edit self, step: Int) { @edit_cell(false, shown => shown + step) }
+
+pub fn App.clear_cell(edit self) { @edit_cell(false, _ => none) }
+
+pub fn App.undo(edit self) {
+  description = @book.undo() else return @warn("There's nothing to undo.")
+  @move_to(@row, @month)
+  @tell("Undid {description}.")
 }

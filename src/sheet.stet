@@ -62,7 +62,7 @@ fn draw_headings(app: App, columns: Columns) {
   )
   draw_line(
     columns,
-    Run { text: "Title, days of waiting", style: muted },
+    Run { text: "Wait in days, asking in", style: muted },
     Run { text: "wait in line", style: muted },
     month => Run {
       text: wording.month_name(settings.month(month)),

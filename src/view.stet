@@ -10,11 +10,25 @@ pub const theme = ui.Theme { selection: Style {}, inactive_selection: Style {} }
 
 // This runs again after every key or timer, so change the state only inside a handler.
 pub fn show(edit app: App) {
+  ui.intercept_keys(_ => {
+    app.notice = none
+    false
+  })
+
   budget_line(app)
   totals_line(app)
   sheet.show(edit app)
+  cell_keys(edit app)
   table_keys(edit app)
-  ui.key_help()
+  status_line(app)
+}
+
+fn status_line(app: App) {
+  notice = app.notice else return ui.key_help()
+  ui.text(notice.text, style: Style {
+    color: if notice.is_warning { :red } else { :cyan },
+    bold: true,
+  })
 }
 
 fn budget_line(app: App) {
@@ -45,11 +59,24 @@ fn totals_line(app: App) {
   ui.styled_text([still_waiting, Run { text: rest }], wraps: false)
 }
 
+fn cell_keys(edit app: App) {
+  for digit in 0..=9 {
+    if ui.is_pressed(:char(Char(u8('0' + digit)))) { app.type_digit(digit) }
+  }
+
+  if ui.is_pressed(:backspace) { app.delete_digit() }
+  if ui.is_pressed(:delete) { app.clear_cell() }
+  if ui.is_pressed(:char('+')) or ui.is_pressed(:char('=')) { app.add_to_cell(1) }
+  if ui.is_pressed(:char('-')) { app.add_to_cell(-1) }
+  if ui.is_pressed(:enter) or ui.is_pressed(:escape) { app.is_typing = false }
+}
+
 fn table_keys(edit app: App) {
   if ui.is_pressed(:left) { app.move_to(app.row, app.month - 1) }
   if ui.is_pressed(:right) { app.move_to(app.row, app.month + 1) }
   if ui.is_pressed(:tab) { app.step_title(1) }
   if ui.is_pressed(:tab, mods: :shift) { app.step_title(-1) }
   if ui.is_pressed(:char('v')) { app.toggle_overview() }
+  if ui.is_pressed(:char('u'), help: "undo") { app.undo() }
   if ui.is_pressed(:char('q'), help: "quit") { ui.quit() }
 }

@@ -1,12 +1,18 @@
 // A Session runs the view with no terminal.
 import ./app { Row }
 import ./plan { Plan }
-import ./samples { two_titles }
+import ./samples { february, january, two_titles }
 
 const up = "\x1b[A"
 const down = "\x1b[B"
 const right = "\x1b[C"
 const left = "\x1b[D"
+const delete = "\x1b[3~"
+const backspace = "\x7f"
+
+// These move from the top of the table to rows of The Salt Road.
+const to_requests = down
+const to_two_years = down.repeat(3)
 
 type Screen { app: App, session: ui.Session }
 
@@ -49,4 +55,51 @@ test "Tab goes from title to title, and the overview keeps the place" {
 test "a screen of any size can be drawn" (columns: u8, rows: u8) {
   var screen = Screen.new(size: (Int(columns), Int(rows)))
   screen.press(down.repeat(3) + right.repeat(11))
+}
+
+test "a purchase changes the budget and the waits as it's typed" {
+  var screen = Screen.new()
+  expect screen.press(to_two_years + right + "1").contains("Planned $60.00 Left $140.00")
+  shown = screen.press("2")
+  expect shown.contains("Planned $720.00 Over by $520.00") and shown.contains("4 still waiting")
+  expect screen.app.title(0).offers[0].purchases == Map.of_pairs([(february, 12)])
+}
+
+test "Enter or a move ends a number, and Backspace, + and - change it" {
+  for (keys, copies) in [
+    ("12\r3", 3),
+    ("12" + right + left + "3", 3),
+    ("12" + up + down + "3", 3),
+    ("123" + backspace + "4", 124),
+    ("12++-", 13),
+    ("12" + delete, 0),
+  ] {
+    var screen = Screen.new()
+    screen.press(to_two_years + keys)
+    expect screen.app.title(0).offers[0].copies_in(january) == copies
+  }
+}
+
+test "a number that's out of range or in the wrong row is refused, with a reason" {
+  var screen = Screen.new()
+  expect screen.press("5").contains("Type numbers in a row")
+  expect screen.press(to_two_years + "-").contains("from 0 to 99,999")
+  expect screen.app.book.plan == two_titles()
+  expect screen.press("123456").contains("from 0 to 99,999")
+  expect screen.app.title(0).offers[0].copies_in(january) == 12345
+  expect not screen.press(left).contains("from 0 to 99,999")
+}
+
+test "new requests carry on into later months, until their entry is deleted" {
+  var screen = Screen.new()
+  expect screen.press(to_requests + right + right + "0").contains("new requests 3 3 0 0 0 0 0")
+  expect screen.press(delete).contains("new requests 3 3 3 3 3 3 3")
+}
+
+test "undo takes back a whole number" {
+  var screen = Screen.new()
+  expect screen.press(to_two_years + "12u")
+    .contains("Undid the entry for The Salt Road in Jan 2027.")
+  expect screen.app.book.plan == two_titles()
+  expect screen.press("u").contains("nothing to undo")
 }
