@@ -2,12 +2,16 @@
 import extra/term_ui as ui
 import extra/tui { Run, Style }
 import ./app { App, Row }
-import ./forecast { Waits }
+import ./effect
+import ./forecast { MonthForecast, Waits }
 import ./wording
 
 const cell_width = 6
 const summary_width = 14
 const scrollbar_width = 1
+
+// On a shorter screen, the selected title's details are left out to make room for the table.
+const min_rows_for_details = 16
 
 const plain = Style {}
 const muted = Style { dim: true }
@@ -128,8 +132,70 @@ fn draw_row(app: App, columns: Columns, row: Row, is_selected: Bool) {
   }
 }
 
+fn draw_details(app: App, columns: Columns, title: Size) {
+  projected = app.book.forecasts[title]
+  totals = projected.totals
+  heading = "── {app.title(title).name} "
+  ui.canvas(
+    height: :fixed(1),
+    (edit frame) => frame.put(0, 0, heading + "─".repeat(frame.columns), muted),
+  )
+
+  months = projected.months[..]
+  draw_counts(columns, "Checkouts", months, "", month => month.checkouts)
+  draw_counts(columns, "In line at month's end", months, "", month => month.waiting_at_end)
+  draw_counts(columns, "Copies expiring", months, "", month => month.copies_expiring)
+  left_over = if totals.left_over > 0 {
+    "+{wording.short_count(totals.left_over)} at end"
+  } else {
+    ""
+  }
+
+  draw_counts(columns, "Checkouts unused", months, left_over, month => month.unused)
+}
+
+fn draw_counts(
+  columns: Columns,
+  label: Str,
+  months: [MonthForecast],
+  summary: Str,
+  count: fn(MonthForecast) -> Size,
+) {
+  draw_line(columns, Run { text: label }, Run { text: summary }, month => {
+    number = count(months[month])
+    if number == 0 {
+      Run { text: "·", style: muted }
+    } else {
+      Run { text: wording.short_count(number) }
+    }
+  })
+}
+
+// Returns two lines that explain the cell under the cursor.
+fn explanation(app: App, row: Row) -> (Text, Text) {
+  settings = app.book.plan.settings
+  month = settings.month(app.month)
+  match row.part {
+    :waits => {
+      waits = app.book.forecasts[row.title].months[app.month].waits
+      readers = wording.counted(waits.readers, "reader", "readers")
+      who = if app.month == 0 { "on the list now or asking" } else { "asking" }
+      (
+        "{readers} {who} in {wording.month_and_year(month)}. Average wait: {wording.average_wait(waits)} days.",
+        "Still waiting when the forecast ends: {waits.still_waiting.with_commas()}.",
+      )
+    }
+    :requests => (
+      "Type the new requests to expect each month from {wording.month_and_year(month)} on.",
+      "Delete carries on the rate of the month before.",
+    )
+    :holding(_) => ("The library has these copies already.", "They aren't charged to the budget.")
+    :offer(at) => effect.describe(settings, app.title(row.title), at, month)
+  }
+}
+
 pub fn show(edit app: App) {
-  ui.with_size((width, _) => {
+  ui.with_size((width, height) => {
     columns = Columns.fitting(width, app)
     draw_headings(app, columns)
     rows = app.rows()
@@ -140,5 +206,11 @@ pub fn show(edit app: App) {
       at => draw_row(app, columns, rows[at], at == app.row),
     )
     if row != app.row { app.move_to(row, app.month) }
+
+    selected = app.selected() else return
+    if height >= min_rows_for_details { draw_details(app, columns, selected.title) }
+    (first_line, second_line) = explanation(app, selected)
+    ui.label(first_line, style: Style { color: :cyan })
+    ui.label(second_line, style: Style { color: :cyan })
   })
 }

@@ -103,3 +103,16 @@ test "undo takes back a whole number" {
   expect screen.app.book.plan == two_titles()
   expect screen.press("u").contains("nothing to undo")
 }
+
+test "the selected title's checkouts and expirations are shown, with what its cell does" {
+  var screen = Screen.new()
+  shown = screen.press("")
+  expect shown.contains("Checkouts 2 1 1 · · · ·")
+    and shown.contains("Copies expiring · · 1 · · · ·")
+  expect shown.contains("In line at month's end 21 23 25 28 31 34 37")
+  expect shown.contains("Still waiting when the forecast ends: 19.")
+
+  expect screen.press("\t" + down + down + "2")
+    .contains("Checkouts unused · · · · · · · +48 at end")
+  expect screen.press("").contains("Buying 2 for $55.00 saves 1,418 days of waiting. One more: 21.")
+}

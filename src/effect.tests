@@ -1,0 +1,26 @@
+import ./samples { buying, february, january, pay_per_use, two_years }
+
+const quarter = Settings { first_month: january, months: 3 }  // 90 days
+
+test "an empty cell says what a first copy would do" {
+  title = Title { name: "A", waiting: 2, offers: [two_years] }
+  expect describe(quarter, title, 0, january)
+    == (
+      "Buying 1 here for $60.00 would save 159 days of waiting.",
+      "Average wait 90+ → 11 days, still waiting 2 → 0, unused checkouts 0 → 2",
+    )
+}
+
+test "a purchase is compared with the plan without it" {
+  title = Title { name: "A", waiting: 3, offers: [buying(pay_per_use, february, 2)] }
+  expect describe(quarter, title, 0, february)
+    == (
+      "Buying 2 for $8.00 saves 118 days of waiting. One more: 59.",
+      "Average wait 90+ → 51+ days, still waiting 3 → 1, unused checkouts 0 → 0",
+    )
+}
+
+test "a purchase that nobody needs saves nothing" {
+  title = Title { name: "A", offers: [buying(pay_per_use, january, max_count)] }
+  expect describe(quarter, title, 0, january).0 == "Buying 99999 for $399,996.00 saves no waiting."
+}
