@@ -20,6 +20,8 @@ pub data App {
   // While this is true, a digit adds to the cell's number and doesn't replace it.
   is_typing: Bool = false,
   notice: Notice? = none,
+  // Unlike a notice, this stays until a save succeeds.
+  save_problem: Text? = none,
 }
 
 pub fn App.new(take plan: Plan) -> App { App { book: Workbook.new(plan) } }

@@ -1,44 +1,63 @@
 // shorter-waits PLAN
 //
-// Shows a library's buying table on the terminal until the user quits.
+// Shows a library's buying table on the terminal until the user quits, and saves it in PLAN as it
+// changes.
 import cli
 import io
-import json
 import screen_io { ScreenIo }
 import terminal
+import time
 import extra/term_ui as ui
 import ./app { App }
-import ./plan { Plan }
+import ./plan { FirstMonth, Plan, Settings }
+import ./plan_file { PlanFile }
 import ./view
 
-// Plans a library's ebook purchases, and shows what they do to readers' waits.
+// Plans a library's ebook purchases, and shows what they do to readers' waits. The plan is
+// saved in PLAN, which is created if it doesn't exist.
 data Options { plan: cli.File }
 
 Options is cli.Cli { plan as "PLAN" }
 
 // How long the program has to finish after a signal such as SIGTERM.
 const time_to_stop = 5s
+const save_interval = 500ms
 
 type Failure { message: LogLine }
 
-fn load(path: Path) -> Plan {
-  bytes = io.read(path) catch e { fail Failure { message: "can't read the plan: {e}" } }
-  Plan.from_json(bytes) catch e {
-    reason: LogLine = match e {
-      json.Error(problem) => "{problem}"
-      plan.PurchaseOutsideForecast(stray) =>
-        "{stray.title} has a purchase in {stray.month}, which is outside the forecast"
-    }
+// `saved_revision` is the workbook's revision that the file holds.
+type State { app: App, file: PlanFile, saved_revision: Int = 0 }
 
-    fail Failure { message: "that file doesn't hold a valid plan: {reason}" }
+fn State.is_saved(self) -> Bool { @saved_revision == @app.book.revision }
+
+fn State.save(edit self) {
+  @file.save(@app.book.plan)
+  @saved_revision = @app.book.revision
+}
+
+// After a failure the work goes on, and the save is tried again.
+fn autosave(edit state: State) {
+  if not state.is_saved() and ui.every("save", save_interval) {
+    state.app.save_problem = none
+    state.save() catch e { state.app.save_problem = "{e}" }
   }
 }
 
+fn new_plan() -> Plan {
+  first_month = FirstMonth.of(time.date(Clock.now()).year_month())
+    else fail Failure { message: "the computer's clock isn't set to a year from 2000 to 2999" }
+  Plan { settings: Settings { first_month } }
+}
+
 fn run(options: Options) -> ui.Ending {
-  var app = App.new(load(options.plan.path()))
+  (file, saved) = plan_file.open(options.plan.path()) catch e { fail Failure { message: "{e}" } }
+  var state = State { app: App.new(saved else new_plan()), file }
   (ending, received) = terminal.full_screen(time_to_stop, screen => with ScreenIo = screen.io() {
-    ui.run(edit app, ui.Options { theme: view.theme }, (edit draft, edit provider) => {
-      with ui.View = edit provider { view.show(edit draft) }
+    ui.run(edit state, ui.Options { theme: view.theme }, (edit draft, edit provider) => {
+      with ui.View = edit provider {
+        view.show(edit draft.app)
+        autosave(edit draft)
+      }
     })
   }) catch e {
     fail Failure { message: "can't use the terminal: {e}" }
@@ -46,6 +65,14 @@ fn run(options: Options) -> ui.Ending {
 
   // This takes effect when main returns.
   if received is some(signal) { Signals.exit_with_signal(signal) }
+
+  if not state.is_saved() {
+    state.save() catch e {
+      Console.print(state.app.book.plan.to_json())
+      fail Failure { message: "can't save the plan, so it's printed above: {e}" }
+    }
+  }
+
   ending
 }
 

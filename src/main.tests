@@ -1,6 +1,7 @@
 // These tests run the real main on a fake terminal. Time is simulated, so waiting takes no time.
 import sockets { FakeSignals }
 import system { FakeDisk, FakeEnv, FakeLog, FakeStdin, FakeStdout }
+import tasks
 import unix { FakeTerminal }
 import ./samples { two_titles }
 
@@ -18,6 +19,11 @@ with Env = FakeEnv { vars: Map(), arguments: ["plan.json"] },
   Stdout, Console = FakeStdout.new(),
   Terminal = FakeTerminal.new()
 
+// These keys buy two $60 copies of The Salt Road.
+const buy_two = "\x1b[B\x1b[B\x1b[B2"
+
+fn saved_cost() -> plan.Usd { Plan.from_json(Fs.files["plan.json"]).cost() }
+
 test "q quits, and the terminal is put back" {
   run_as_written()  // If the q were lost, the program would rightly keep running.
   Stdin.after(1s, "q")
@@ -25,16 +31,40 @@ test "q quits, and the terminal is put back" {
   expect Stdout.out.contains("The Salt Road")
 }
 
-test "Ctrl-C isn't a success" {
+test "a change is saved within a second, while the program runs" {
   run_as_written()
-  Stdin.after(1s, "\x03")
-  expect main() == 130
+  Stdin.after(1s, buy_two)
+  Stdin.after(3s, "q")
+  _ = tasks.all(
+    () => main(),
+    () => {
+      _ = tasks.sleep(2s)
+      expect saved_cost() == 120
+    },
+  )
 }
 
-test "the terminal is put back after SIGTERM" {
+test "a plan that can't be saved says so, and is printed at the end" {
   run_as_written()
+  Fs.free_bytes = 0
+  Stdin.after(1s, buy_two)
+  Stdin.after(3s, "q")
+  expect main() == 1 and saved_cost() == 0
+  expect Stdout.out.contains("Not saved") and Stdout.out.contains(`"2027-01": 2`)
+}
+
+test "Ctrl-C isn't a success, but the last change is saved" {
+  run_as_written()
+  Stdin.after(1s, buy_two + "\x03")
+  expect main() == 130 and saved_cost() == 120
+}
+
+test "after SIGTERM, the terminal is put back and the last change is saved" {
+  run_as_written()
+  Stdin.after(900ms, buy_two)
   Signals.after(1s, :term)
   _ = main()
+  expect saved_cost() == 120
   expect Terminal.mode is :normal and Signals.exit_signal == :term
 }
 

@@ -15,6 +15,10 @@ pub fn show(edit app: App) {
     false
   })
 
+  if app.save_problem is some(problem) {
+    ui.label("Not saved: {problem}", style: Style { color: :red, bold: true, reverse: true })
+  }
+
   budget_line(app)
   totals_line(app)
   sheet.show(edit app)
