@@ -1,0 +1,76 @@
+import ./samples { buying, date, january, march, metered, plan_of, two_titles }
+
+fn filled(take form: Form, texts: [Str]) -> Form {
+  for at, text in texts { form.fields[at].text = text }
+  form
+}
+
+test "a form that's accepted as it opens changes nothing" {
+  var plan = two_titles()
+  plan = plan.with_title(1, Title { name: "A", offers: [buying(metered, march, 2)] })
+  for form in [
+    for_settings(plan.settings),
+    for_title(plan, 0),
+    for_holding(plan, 0, 0),
+    for_offer(plan, 1, 0),
+  ] {
+    expect form.apply(plan) == plan
+  }
+}
+
+test "a title, its owned copies and an offer can be added" {
+  var plan = plan_of(Settings { first_month: january }, [])
+  plan = filled(for_title(plan, none), [" Émile ", "1,200", "5", "978-0"]).apply(plan)
+  plan = filled(for_holding(plan, 0, none), ["2", "2027-06-30", " "]).apply(plan)
+  plan = filled(for_offer(plan, 0, none), ["$27.5", "", "26"]).apply(plan)
+  expect plan.titles[0].value == Title {
+    name: "Émile",
+    isbn: "978-0",
+    waiting: 1200,
+    requests: Map.of_pairs([(january, 5)]),
+    holdings: [Holding { copies: 2, last_day: date("2027-06-30") }],
+    offers: [metered],
+  }
+}
+
+test "a price is refused unless it's exact and in range" {
+  plan = two_titles()
+  price = each("", "0", "-1", "4,50", "1.999", "100000", "1e2", "free", ",")
+  expect filled(for_offer(plan, 0, none), [price]).apply(plan) fails Mistake { field: 0, .. }
+}
+
+test "a mistake names its field" {
+  plan = two_titles()
+  expect filled(for_title(plan, none), ["\u{a0}"]).apply(plan) fails Mistake { field: 0, .. }
+  expect filled(for_offer(plan, 0, none), ["1", "0"]).apply(plan) fails Mistake { field: 1, .. }
+  expect filled(for_holding(plan, 0, none), ["1", "2027-02-29"]).apply(plan) fails Mistake {
+    field: 1,
+    message: "Last day to lend: enter a date such as 2027-06-30, or blank.",
+  }
+}
+
+test "the forecast can't be moved or shortened past a purchase" {
+  plan = two_titles().with_title(1, Title { name: "A", offers: [buying(metered, march, 2)] })
+  form = for_settings(plan.settings)
+  expect filled(form, ["1", "2027-04"]).apply(plan) fails Mistake { field: 1, .. }
+  expect filled(form, ["1", "2027-01", "2"]).apply(plan) fails Mistake { field: 2, .. }
+  expect filled(form, ["1,000.50", "2027-03", "1"]).apply(plan).settings.budget == 1000.50
+}
+
+test "whatever is typed, a form is refused or gives a plan that reads back" (
+  text: Text,
+  field: u8,
+) {
+  plan = two_titles()
+  for opened in [
+    for_settings(plan.settings),
+    for_title(plan, 0),
+    for_holding(plan, 0, 0),
+    for_offer(plan, 0, 0),
+  ] {
+    var form = copy opened
+    form.fields[field % form.fields.size].text = text
+    changed = form.apply(plan) catch _ { continue }
+    expect Plan.from_json(changed.to_json()) == changed
+  }
+}
