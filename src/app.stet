@@ -1,4 +1,5 @@
 // The state of the interface, and what the user can do to it. It knows nothing about the screen.
+import ./form { Form }
 import ./plan { Count, Plan, Title, max_count }
 import ./wording
 import ./workbook { Workbook }
@@ -10,6 +11,8 @@ pub data Row { title: Size, part: Part }
 // A message that stays until the next key.
 pub data Notice { text: Text, is_warning: Bool = false }
 
+pub type Dialog = form(Form) | help
+
 pub data App {
   book: Workbook,
   // The cursor. `row` is a position in `rows()`, or 0 if there are none.
@@ -19,12 +22,18 @@ pub data App {
   is_overview: Bool = false,
   // While this is true, a digit adds to the cell's number and doesn't replace it.
   is_typing: Bool = false,
+  dialog: Dialog? = none,
   notice: Notice? = none,
   // Unlike a notice, this stays until a save succeeds.
   save_problem: Text? = none,
 }
 
-pub fn App.new(take plan: Plan) -> App { App { book: Workbook.new(plan) } }
+// A plan that has nothing in it yet begins by asking for its budget.
+pub fn App.new(take plan: Plan) -> App {
+  var app = App { book: Workbook.new(plan) }
+  if app.book.plan.titles.is_empty() and app.book.plan.settings.budget == 0 { app.edit_settings() }
+  app
+}
 
 pub fn App.title(self, at: Size) -> read Title { @book.plan.titles[at].value }
 
@@ -121,4 +130,87 @@ pub fn App.undo(edit self) {
   description = @book.undo() else return @warn("There's nothing to undo.")
   @move_to(@row, @month)
   @tell("Undid {description}.")
+}
+
+fn App.open(edit self, take dialog: Dialog) {
+  @is_typing = false
+  @dialog = dialog
+}
+
+pub fn App.show_help(edit self) { @open(:help) }
+
+pub fn App.edit_settings(edit self) { @open(:form(form.for_settings(@book.plan.settings))) }
+
+pub fn App.add_title(edit self) { @open(:form(form.for_title(@book.plan, none))) }
+
+pub fn App.add_holding(edit self) {
+  row = @selected() else return @warn("Press t to add a title first.")
+  @open(:form(form.for_holding(@book.plan, row.title, none)))
+}
+
+pub fn App.add_offer(edit self) {
+  row = @selected() else return @warn("Press t to add a title first.")
+  @open(:form(form.for_offer(@book.plan, row.title, none)))
+}
+
+pub fn App.edit_row(edit self) {
+  row = @selected() else return
+  @open(:form(match row.part {
+    :waits | :requests => form.for_title(@book.plan, row.title)
+    :holding(at) => form.for_holding(@book.plan, row.title, at)
+    :offer(at) => form.for_offer(@book.plan, row.title, at)
+  }))
+}
+
+// Closes the form and moves to the row that it has added. If a field is wrong, the form stays open,
+// and that field's position is returned.
+pub fn App.submit_form(edit self) -> Size? {
+  some(:form(entries)) = copy @dialog else return none
+  changed = entries.apply(@book.plan) catch mistake {
+    @dialog = :form(Form { ..entries, mistake })
+    return mistake.field
+  }
+
+  @dialog = none
+  @book.change("the entries for “{entries.heading}”", changed)
+  @move_to(@row, @month)
+  match entries.target {
+    :title(none) => @show_row(Row { title: @book.plan.titles.size - 1, part: :waits })
+    :holding(title, none) =>
+      @show_row(Row { title, part: :holding(@title(title).holdings.size - 1) })
+    :offer(title, none) => @show_row(Row { title, part: :offer(@title(title).offers.size - 1) })
+    else => {}
+  }
+
+  none
+}
+
+fn App.show_row(edit self, row: Row) {
+  @is_overview = false
+  @select(row)
+}
+
+pub fn App.remove_row(edit self) {
+  row = @selected() else return
+  var plan = copy @book.plan
+  name = copy @title(row.title).name
+  removed = match row.part {
+    :requests => return @warn("To remove a title, move to its name.")
+    :waits => {
+      _ = plan.titles.remove(row.title)
+      "{name}"
+    }
+    :holding(at) => {
+      _ = plan.titles[row.title].edit_value(title => title.holdings.remove(at))
+      "owned copies of {name}"
+    }
+    :offer(at) => {
+      _ = plan.titles[row.title].edit_value(title => title.offers.remove(at))
+      "a license for {name}"
+    }
+  }
+
+  @book.change("removing {removed}", plan)
+  @move_to(@row, @month)
+  @tell("Removed {removed}. Press u to undo.")
 }

@@ -200,7 +200,8 @@ fn Form.with_offer(self, take title: Title, at: Size?) -> Title {
   }
 
   if at is some(position) {
-    title.offers[position] = Offer { ..title.offers[position], price, terms }
+    edit offer = title.offers[position]
+    (offer.price, offer.terms) = (price, terms)
   } else {
     title.offers.push(Offer { price, terms })
   }

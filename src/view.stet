@@ -2,6 +2,7 @@
 import extra/term_ui as ui
 import extra/tui { Run, Style }
 import ./app { App }
+import ./dialogs
 import ./sheet
 import ./wording { average_wait, money }
 
@@ -21,10 +22,23 @@ pub fn show(edit app: App) {
 
   budget_line(app)
   totals_line(app)
-  sheet.show(edit app)
+  if app.book.plan.titles.is_empty() { welcome() } else { sheet.show(edit app) }
   cell_keys(edit app)
   table_keys(edit app)
+  command_keys(edit app)
   status_line(app)
+  dialogs.show(edit app)
+}
+
+fn welcome() {
+  ui.column(
+    height: :fill,
+    padding: (2, 1),
+    () => ui.text(
+      "Press t to add a title and its waiting list. Then press o to add copies that you own, and l "
+        + "to add each license that's for sale."
+    ),
+  )
 }
 
 fn status_line(app: App) {
@@ -81,6 +95,16 @@ fn table_keys(edit app: App) {
   if ui.is_pressed(:tab) { app.step_title(1) }
   if ui.is_pressed(:tab, mods: :shift) { app.step_title(-1) }
   if ui.is_pressed(:char('v')) { app.toggle_overview() }
+}
+
+fn command_keys(edit app: App) {
+  if ui.is_pressed(:char('t'), help: "title") { app.add_title() }
+  if ui.is_pressed(:char('l'), help: "license") { app.add_offer() }
+  if ui.is_pressed(:char('o')) { app.add_holding() }
+  if ui.is_pressed(:char('b'), help: "budget") { app.edit_settings() }
+  if ui.is_pressed(:char('e')) { app.edit_row() }
+  if ui.is_pressed(:char('x')) { app.remove_row() }
   if ui.is_pressed(:char('u'), help: "undo") { app.undo() }
+  if ui.is_pressed(:char('?'), help: "help") { app.show_help() }
   if ui.is_pressed(:char('q'), help: "quit") { ui.quit() }
 }

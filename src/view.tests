@@ -1,6 +1,6 @@
 // A Session runs the view with no terminal.
 import ./app { Row }
-import ./plan { Plan }
+import ./plan { Plan, Settings }
 import ./samples { february, january, two_titles }
 
 const up = "\x1b[A"
@@ -8,6 +8,8 @@ const down = "\x1b[B"
 const right = "\x1b[C"
 const left = "\x1b[D"
 const delete = "\x1b[3~"
+const escape = "\x1b"
+const clear_field = "\x15"
 const backspace = "\x7f"
 
 // These move from the top of the table to rows of The Salt Road.
@@ -115,4 +117,66 @@ test "the selected title's checkouts and expirations are shown, with what its ce
   expect screen.press("\t" + down + down + "2")
     .contains("Checkouts unused · · · · · · · +48 at end")
   expect screen.press("").contains("Buying 2 for $55.00 saves 1,418 days of waiting. One more: 21.")
+}
+
+test "a plan can be entered from nothing" {
+  var screen = Screen.new(Plan { settings: Settings { first_month: january } })
+  expect screen.press("").contains("Budget and forecast")
+  expect screen.press("500\r").contains("Press t to add a title")
+  expect screen.press("l").contains("add a title first")
+  screen.press("tQuiet Hours\t10" + down + "2\r")
+  expect screen.press("o1\t\t5\r").contains("own 1 copy 5 uses left")
+  shown = screen.press("l4\t\t1\r53")
+  expect shown.contains("$4 pay per use 53") and shown.contains("Left $288.00")
+  expect shown.contains("\n0 still waiting after Dec 2028")
+}
+
+test "a form with a mistake stays open at that field, and Escape drops it" {
+  var screen = Screen.new()
+  expect screen.press("tA\r").contains("Readers waiting now: enter a whole number")
+  expect screen.press("7\r").contains("New requests a month: enter")
+  expect not screen.press(escape).contains("Readers waiting now")
+  expect screen.app.book.plan == two_titles()
+}
+
+test "changing a price keeps the purchases" {
+  var screen = Screen.new()
+  expect screen.press(to_two_years + "2e" + clear_field + "75\r").contains("Planned $150.00")
+}
+
+test "a shorter forecast brings the cursor back into the table" {
+  var screen = Screen.new()
+  expect screen.press(right.repeat(11) + "b\t\t" + clear_field + "2\r").contains("after Feb 2027")
+  expect screen.app.month == 1
+}
+
+test "rows can be removed, and brought back" {
+  var screen = Screen.new()
+  expect screen.press(to_two_years + "2x").contains("Planned $0.00")
+  expect not screen.press(up + "x").contains("own 1 copy")
+  expect screen.press("\txv\tx").contains("Press t to add a title")
+  expect screen.press("uuuu").contains("Planned $120.00")
+}
+
+test "the help fits on a small screen" {
+  var screen = Screen.new()
+  shown = screen.press("?")
+  expect shown.contains("Arrows") and shown.contains("close")
+  expect not screen.press(escape).contains("Arrows")
+}
+
+test "no keys take the cursor off the table, or make a plan that can't be read" (
+  choices: List<u8>,
+) {
+  var screen = Screen.new()
+  screen.press("")
+  for choice in choices.first_items(40) {
+    events = screen.session.active_events()
+    screen.session.send_event(events[choice % events.size])
+    screen.press(if choice >= 200 { "1\t2\t3\r" } else { "" })
+
+    plan = screen.app.book.plan
+    expect screen.app.selected() is not none or plan.titles.is_empty()
+    expect screen.app.month < plan.settings.months and Plan.from_json(plan.to_json()) == plan
+  }
 }
