@@ -1,0 +1,155 @@
+import random
+import ./plan { Budget, Holding, Offer, Terms, Usd }
+import ./samples {
+  buying, date, january, march, metered, pay_per_use, plan_of, two_titles, two_years,
+}
+
+fn proposal(plan: Plan) -> Proposal { propose(plan) else panic("the plan is within its budget") }
+
+fn total_waiting(plan: Plan) -> Int {
+  plan.titles.sum(title => forecast.project(plan.settings, title.value).totals.waits.days)
+}
+
+fn bought(budget: Budget, titles: [Title]) -> List<(Cell, Int)> {
+  plan = plan_of(Settings { budget, first_month: january, months: 12 }, titles)
+  proposal(plan).suggestions.map(suggestion => (suggestion.cell, suggestion.copies))
+}
+
+test "the money goes to the longer list" {
+  titles = [1, 30].map(waiting => Title { name: "A", waiting, offers: [two_years] })
+  expect bought(119.99, titles) == [(Cell { title: 1, offer: 0, month: 0 }, 1)]
+}
+
+test "a copy is bought for the month that it's needed, and no sooner" {
+  title = Title {
+    name: "A",
+    requests: Map.of_pairs([(march, 1)]),
+    holdings: [Holding { copies: 1, last_day: date("2027-06-30") }],
+    offers: [metered],
+  }
+
+  expect bought(1000, [title]) == [(Cell { title: 0, offer: 0, month: 6 }, 1)]
+}
+
+test "a bargain isn't taken if it leaves too little for something much better" {
+  titles = [
+    Title { name: "A", waiting: 1, offers: [pay_per_use] },
+    Title { name: "B", waiting: 30, offers: [two_years] },
+  ]
+  expect bought(60, titles) == [(Cell { title: 1, offer: 0, month: 0 }, 1)]
+}
+
+test "a long list is paid for exactly, up to what a cell holds" {
+  waiting = each(5000, 99_999)
+  title = Title { name: "A", waiting, offers: [pay_per_use] }
+  expect bought(1_000_000, [title]) == [(Cell { title: 0, offer: 0, month: 0 }, waiting)]
+}
+
+test "nothing is suggested without money, titles or anyone waiting" {
+  expect bought(3.99, [Title { name: "A", waiting: 9, offers: [pay_per_use] }]).is_empty()
+  expect bought(100, []).is_empty()
+    and bought(100, [Title { name: "A", offers: [metered] }]).is_empty()
+  expect propose(two_titles()
+      .with_title(1, Title { name: "A", offers: [buying(metered, march, 8)] }))
+    is none
+}
+
+type Few = Int where 0 <= it <= 12
+type OneToThree = Int where 1 <= it <= 3
+data SmallOffer { price: OneToThree, months: OneToThree?, checkouts: OneToThree?, is_bought: Bool }
+data SmallTitle { waiting: Few, requests: Few, offers: [SmallOffer; 2] }
+
+fn small_plan(spare: Few, small: [SmallTitle]) -> Plan {
+  titles = small.map(title => Title {
+    name: "A",
+    waiting: title.waiting,
+    requests: Map.of_pairs([(january, title.requests)]),
+    offers: title.offers.map(offer => Offer {
+      price: Usd.units(70 * offer.price),
+      terms: Terms { months: offer.months, checkouts: offer.checkouts },
+      purchases: if offer.is_bought { Map.of_pairs([(january, 1)]) } else { Map() },
+    }),
+  })
+
+  var plan = plan_of(Settings { first_month: january, months: 3 }, titles)
+  plan.settings.budget = plan.cost() + Usd.units(100 * spare)
+  plan
+}
+
+fn with_more(plan: Plan, cell: Cell, more: Int) -> Plan {
+  var title = copy plan.titles[cell.title].value
+  month = plan.settings.month(cell.month)
+  edit offer = title.offers[cell.offer]
+  offer.set_copies(month, offer.copies_in(month) + more)
+  plan.with_title(cell.title, title)
+}
+
+test "the suggestions are all that changes, fit the budget and save what they say" (
+  spare: Few,
+  small: [SmallTitle; 2],
+) {
+  plan = small_plan(spare, small)
+  proposed = proposal(plan)
+  var expected = copy plan
+  for suggestion in proposed.suggestions {
+    before = total_waiting(expected)
+    expected = with_more(expected, suggestion.cell, suggestion.copies)
+    expect suggestion.copies > 0 and suggestion.days_saved == before - total_waiting(expected)
+  }
+
+  expect proposed.plan == expected and expected.cost() <= plan.settings.budget
+}
+
+test "no suggested copy is needless, and no single copy would do better or add to them" (
+  spare: Few,
+  small: [SmallTitle; 2],
+) {
+  plan = small_plan(spare, small)
+  proposed = proposal(plan)
+  waiting = total_waiting(proposed.plan)
+  for suggestion in proposed.suggestions {
+    expect total_waiting(with_more(proposed.plan, suggestion.cell, -1)) > waiting
+  }
+
+  for at in 0..12 {
+    cell = Cell { title: at / 6, offer: at / 3 % 2, month: at % 3 }
+    for other in [with_more(plan, cell, 1), with_more(proposed.plan, cell, 1)] {
+      if other.remaining_budget() >= 0 { expect total_waiting(other) >= waiting }
+    }
+  }
+}
+
+// Tries every way to spend the budget on the cells from `at` on.
+fn least_waiting(plan: Plan, at: Size) -> Int {
+  if at == 12 { return total_waiting(plan) }
+  more = with_more(plan, Cell { title: at / 6, offer: at / 3 % 2, month: at % 3 }, 1)
+  without = least_waiting(plan, at + 1)
+  if more.remaining_budget() < 0 { without } else { min(without, least_waiting(more, at)) }
+}
+
+fn random_offer(edit rng: random.Rng) -> SmallOffer {
+  SmallOffer {
+    price: 1 + rng.below(3),
+    months: if rng.below(2) == 0 { none } else { 1 + rng.below(3) },
+    checkouts: if rng.below(2) == 0 { none } else { 1 + rng.below(3) },
+    is_bought: false,
+  }
+}
+
+test "over many small plans, the suggestions save 99% of what the best possible purchases do" {
+  set_time_limit(120s)
+  var rng = random.new(1), saved = 0, possible = 0
+  for _ in 0..100 {
+    small = List.filled_by(2, _ => SmallTitle {
+      waiting: rng.below(13),
+      requests: rng.below(5),
+      offers: [random_offer(edit rng), random_offer(edit rng)],
+    })
+
+    plan = small_plan(2 + rng.below(4), small)
+    saved += total_waiting(plan) - total_waiting(proposal(plan).plan)
+    possible += total_waiting(plan) - least_waiting(plan, 0)
+  }
+
+  expect saved <= possible and saved * 100 >= possible * 99
+}
