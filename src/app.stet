@@ -1,6 +1,7 @@
 // The state of the interface, and what the user can do to it. It knows nothing about the screen.
 import ./form { Form }
 import ./plan { Count, Plan, Title, max_count }
+import ./suggest { Proposal }
 import ./wording
 import ./workbook { Workbook }
 
@@ -11,7 +12,8 @@ pub data Row { title: Size, part: Part }
 // A message that stays until the next key.
 pub data Notice { text: Text, is_warning: Bool = false }
 
-pub type Dialog = form(Form) | help
+// `searching` is shown before the search for suggestions starts, since that can take seconds.
+pub type Dialog = form(Form) | help | searching | proposal(Frozen<Proposal>)
 
 pub data App {
   book: Workbook,
@@ -23,6 +25,8 @@ pub data App {
   // While this is true, a digit adds to the cell's number and doesn't replace it.
   is_typing: Bool = false,
   dialog: Dialog? = none,
+  // The selected row of a dialog's list.
+  dialog_row: Size = 0,
   notice: Notice? = none,
   // Unlike a notice, this stays until a save succeeds.
   save_problem: Text? = none,
@@ -135,6 +139,7 @@ pub fn App.undo(edit self) {
 fn App.open(edit self, take dialog: Dialog) {
   @is_typing = false
   @dialog = dialog
+  @dialog_row = 0
 }
 
 pub fn App.show_help(edit self) { @open(:help) }
@@ -213,4 +218,27 @@ pub fn App.remove_row(edit self) {
   @book.change("removing {removed}", plan)
   @move_to(@row, @month)
   @tell("Removed {removed}. Press u to undo.")
+}
+
+pub fn App.ask_for_suggestions(edit self) { @open(:searching) }
+
+pub fn App.find_suggestions(edit self) {
+  @dialog = none
+  proposal = suggest.propose(@book.plan)
+    else return @warn("The plan is over its budget. Press b to change that, or buy less.")
+  if not proposal.suggestions.is_empty() { return @open(:proposal(Frozen.of(proposal))) }
+
+  if @book.totals().waits.days == 0 { return @tell("Nobody waits, so there's nothing to suggest.") }
+  @tell(
+    "No license that's for sale at {wording.money(@book.plan.remaining_budget())} or less would shorten a wait."
+  )
+}
+
+// The plan can't have changed since the search, because the dialog takes every key.
+pub fn App.accept_suggestions(edit self) {
+  some(:proposal(proposal)) = @dialog.take() else return
+  @book.change("the suggested purchases", proposal.plan)
+  @tell(
+    "Added {wording.counted(proposal.suggestions.size, "purchase", "purchases")}. Press u to undo."
+  )
 }

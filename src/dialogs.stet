@@ -2,7 +2,11 @@
 import extra/term_ui as ui
 import extra/tui { Style }
 import ./app { App }
+import ./effect
 import ./form { Form }
+import ./plan { Plan }
+import ./suggest { Proposal }
+import ./wording { money }
 
 const width: ui.Length = :fixed(76)
 
@@ -16,28 +20,43 @@ const keys = [
   ("l", "Add a license that's for sale: by date, by use or per use."),
   ("e, x", "Edit this row, or remove it."),
   ("b", "Set the budget, the months to forecast and a loan's length."),
+  ("s", "Suggest how to spend the rest of the budget."),
   ("u", "Undo."),
   ("q", "Quit. The plan is saved as it changes."),
 ]
 
+const suggestion_columns = [
+  ui.TableColumn { title: "Month", width: :fixed(8) },
+  ui.TableColumn { title: "Title" },
+  ui.TableColumn { title: "Buy", width: :fit },
+  ui.TableColumn { title: "Cost", width: :fit, align: :right },
+  ui.TableColumn { title: "Days saved", width: :fit, align: :right },
+]
+
 pub fn show(edit app: App) {
-  var is_submitted = false, is_closed = false
-  edit dialog = app.dialog else return
-  match edit dialog {
-    :form(entries) => ui.dialog("form", copy entries.heading, width: width, () => {
-      is_submitted = form_fields(edit entries)
-      is_closed = ui.is_pressed(:escape, help: "cancel")
-      ui.label("Enter accept  Tab next field  Ctrl-U clear it  Esc cancel", style: ui.theme().muted)
-    })
+  match copy app.dialog else return {
+    :form(entries) => form_dialog(edit app, entries)
     :help => ui.dialog("help", "Help", width: width, () => {
       help_text()
-      is_closed = ui.is_pressed(:escape, help: "close") or ui.is_pressed(:enter)
+      if ui.is_pressed(:escape, help: "close") or ui.is_pressed(:enter) { app.dialog = none }
       ui.key_help()
     })
+    :searching => ui.dialog("searching", "Suggestions", () => {
+      ui.label("Trying each license in each month…")
+      if ui.after("search", 20ms) { app.find_suggestions() }
+    })
+    :proposal(proposal) => proposal_dialog(edit app, proposal.value)
   }
+}
 
-  if is_submitted and app.submit_form() is some(field) { ui.focus("field {field}") }
-  if is_closed { app.dialog = none }
+fn form_dialog(edit app: App, take entries: Form) {
+  ui.dialog("form", copy entries.heading, width: width, () => {
+    is_submitted = form_fields(edit entries)
+    app.dialog = :form(entries)
+    ui.label("Enter accept  Tab next field  Ctrl-U clear it  Esc cancel", style: ui.theme().muted)
+    if is_submitted and app.submit_form() is some(field) { ui.focus("field {field}") }
+    if ui.is_pressed(:escape) { app.dialog = none }
+  })
 }
 
 // Returns true when Enter is pressed in any field.
@@ -75,4 +94,61 @@ fn help_text() {
       + "30 days are yellow, and over 90 red. A + means that some readers are still in line when the "
       + "forecast ends, so the real wait is longer. They're counted on the right."
   )
+}
+
+fn purchase_table(
+  edit app: App,
+  columns: [ui.TableColumn],
+  count: Size,
+  cells: fn(Size) -> List<Text>,
+) {
+  selected = app.dialog_row
+  row = ui.table_list(
+    "purchases",
+    columns,
+    count,
+    selected,
+    height: :at_most(min(count, 12) + 1),
+    (at, column) => {
+      style = Style { color: if at == selected { :cyan } else { :usual } }
+      ui.label(cells(at)[column], style: style, align: columns[column].align)
+    },
+  )
+  if row != selected { app.dialog_row = row }
+}
+
+fn suggestion_cells(plan: Plan, suggestion: suggest.Suggestion) -> List<Text> {
+  title = plan.titles[suggestion.cell.title]
+  offer = title.offers[suggestion.cell.offer]
+  [
+    wording.month_and_year(plan.settings.month(suggestion.cell.month)),
+    title.name,
+    "{suggestion.copies} × {offer.terms.describe()}",
+    money(offer.price * suggestion.copies),
+    suggestion.days_saved.with_commas(),
+  ]
+}
+
+fn proposal_dialog(edit app: App, proposal: Proposal) {
+  ui.dialog("proposal", "Suggested purchases", width: width, () => {
+    suggestions = proposal.suggestions
+    purchase_table(
+      edit app,
+      suggestion_columns,
+      suggestions.size,
+      at => suggestion_cells(proposal.plan, suggestions[at]),
+    )
+    ui.separator()
+
+    cost = proposal.plan.cost() - app.book.plan.cost()
+    days = wording.counted(suggestions.sum(suggestion => suggestion.days_saved), "day", "days")
+    ui.text(
+      "{money(cost)} of the remaining {money(app.book.plan.remaining_budget())} saves {days} of waiting.",
+      style: Style { bold: true },
+    )
+    ui.text(effect.comparison(app.book.totals(), proposal.totals))
+    if ui.is_pressed(:char('y'), help: "add them to the table") { app.accept_suggestions() }
+    if ui.is_pressed(:escape, help: "leave them") or ui.is_pressed(:char('n')) { app.dialog = none }
+    ui.key_help()
+  })
 }

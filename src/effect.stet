@@ -16,10 +16,10 @@ fn totals_with(
   forecast.project(settings, changed).totals
 }
 
-fn comparison(before: Totals, after: Totals) -> Text {
+pub fn comparison(before: Totals, after: Totals) -> Text {
   "Average wait {average_wait(before.waits)} → {average_wait(after.waits)} days"
     + ", still waiting {before.waits.still_waiting} → {after.waits.still_waiting}"
-    + ", unused checkouts {before.unused} → {after.unused}"
+    + ", unused {before.unused} → {after.unused}"
 }
 
 fn saving(before: Totals, after: Totals) -> Text {

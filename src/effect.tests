@@ -7,7 +7,7 @@ test "an empty cell says what a first copy would do" {
   expect describe(quarter, title, 0, january)
     == (
       "Buying 1 here for $60.00 would save 159 days of waiting.",
-      "Average wait 90+ → 11 days, still waiting 2 → 0, unused checkouts 0 → 2",
+      "Average wait 90+ → 11 days, still waiting 2 → 0, unused 0 → 2",
     )
 }
 
@@ -16,7 +16,7 @@ test "a purchase is compared with the plan without it" {
   expect describe(quarter, title, 0, february)
     == (
       "Buying 2 for $8.00 saves 118 days of waiting. One more: 59.",
-      "Average wait 90+ → 51+ days, still waiting 3 → 1, unused checkouts 0 → 0",
+      "Average wait 90+ → 51+ days, still waiting 3 → 1, unused 0 → 0",
     )
 }
 

@@ -5,7 +5,7 @@
 // the better result. Either way alone can be far off, the first when something cheap leaves too
 // little for something much better.
 import ./draft { Cell, Draft }
-import ./forecast
+import ./forecast { Totals }
 import ./lending
 import ./plan { Count, Plan, Settings, Title }
 import ./supply
@@ -13,8 +13,8 @@ import ./supply
 // `days_saved` supposes that the suggestions before this one are bought too.
 pub data Suggestion { cell: Cell, copies: Size, days_saved: Int }
 
-// `plan` has the suggestions in it.
-pub data Proposal { plan: Plan, suggestions: List<Suggestion> }
+// `plan` has the suggestions in it, and `totals` sums up its forecast.
+pub data Proposal { plan: Plan, totals: Totals, suggestions: List<Suggestion> }
 
 type Ranking = days_per_dollar | days
 
@@ -27,7 +27,7 @@ data Option { cell: Cell, copies: Count, waiting: Int, score: F64, version: Int 
 type Search {
   draft: Draft,
   standings: List<Standing>,
-  // The cells that have been added to, in order, and the copies that the librarian had in them.
+  // The cells that have been added to, and the copies that the librarian had in them.
   typed: Map<Cell, Count> = Map(),
 }
 
@@ -149,11 +149,11 @@ fn Search.spend(edit self, ranking: Ranking) {
   }
 }
 
-// Replays what `finished` has added, to find what each purchase saves.
+// Replays what `finished` has added, by title and month, to find what each purchase saves.
 fn Search.explain(take self, finished: Search) -> List<Suggestion> {
   var suggestions = List<Suggestion>()
-  for cell, typed in finished.typed {
-    copies = finished.draft.copies(cell)
+  for cell in finished.typed.keys().sorted_by(cell => (cell.title, cell.month, cell.offer)) {
+    (typed, copies) = (@draft.copies(cell), finished.draft.copies(cell))
     if copies == typed { continue }
     waiting = @waiting_with(cell, copies)
     days_saved = @standings[cell.title].waiting - waiting
@@ -174,5 +174,11 @@ pub fn propose(plan: Plan) -> Proposal? {
   is_by_days_better = (by_days.total_waiting(), by_days.draft.plan.cost())
     < (by_value.total_waiting(), by_value.draft.plan.cost())
   best = if is_by_days_better { by_days } else { by_value }
-  Proposal { suggestions: start.explain(best), plan: best.draft.plan }
+
+  var totals = Totals {}
+  for title in best.draft.plan.titles {
+    totals = totals.plus(forecast.project(plan.settings, title.value).totals)
+  }
+
+  Proposal { suggestions: start.explain(best), totals, plan: best.draft.plan }
 }

@@ -98,6 +98,7 @@ test "the suggestions are all that changes, fit the budget and save what they sa
   }
 
   expect proposed.plan == expected and expected.cost() <= plan.settings.budget
+  expect proposed.totals.waits.days == total_waiting(expected)
 }
 
 test "no suggested copy is needless, and no single copy would do better or add to them" (

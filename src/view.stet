@@ -104,6 +104,7 @@ fn command_keys(edit app: App) {
   if ui.is_pressed(:char('b'), help: "budget") { app.edit_settings() }
   if ui.is_pressed(:char('e')) { app.edit_row() }
   if ui.is_pressed(:char('x')) { app.remove_row() }
+  if ui.is_pressed(:char('s'), help: "suggest") { app.ask_for_suggestions() }
   if ui.is_pressed(:char('u'), help: "undo") { app.undo() }
   if ui.is_pressed(:char('?'), help: "help") { app.show_help() }
   if ui.is_pressed(:char('q'), help: "quit") { ui.quit() }

@@ -30,6 +30,13 @@ fn Screen.press(edit self, keys: Str) -> ignorable Text {
   frame.text().lines().map(line => line.words().list().join(" ")).join("\n")
 }
 
+// Asks for suggestions, and waits for the search.
+fn Screen.suggest(edit self) -> ignorable Text {
+  expect @press("s").contains("Trying each license")
+  @session.advance(1s)
+  @press("")
+}
+
 test "the table shows the budget, the waits and who's still waiting at the end" {
   var screen = Screen.new()
   shown = screen.press("")
@@ -172,6 +179,7 @@ test "no keys take the cursor off the table, or make a plan that can't be read" 
   screen.press("")
   for choice in choices.first_items(40) {
     events = screen.session.active_events()
+    screen.session.advance(1s)
     screen.session.send_event(events[choice % events.size])
     screen.press(if choice >= 200 { "1\t2\t3\r" } else { "" })
 
@@ -179,4 +187,27 @@ test "no keys take the cursor off the table, or make a plan that can't be read" 
     expect screen.app.selected() is not none or plan.titles.is_empty()
     expect screen.app.month < plan.settings.months and Plan.from_json(plan.to_json()) == plan
   }
+}
+
+test "suggestions are listed, and go into the table only if they're accepted" {
+  var screen = Screen.new()
+  shown = screen.suggest()
+  expect shown.contains("Jan 2027 Night Ferry 1 × 26 checkouts $27.50 1,334")
+  expect shown.contains("of the remaining $200.00 saves") and shown.contains("still waiting 56 → 9")
+  screen.press(escape)
+  expect screen.app.book.plan == two_titles()
+
+  screen.suggest()
+  expect screen.press("y").contains("Planned $199.50 Left $0.50")
+  expect screen.suggest().contains("No license that's for sale at $0.50 or less")
+  screen.press("u")
+  expect screen.app.book.plan == two_titles()
+}
+
+test "it says why there's nothing to suggest" {
+  var screen = Screen.new()
+  screen.press(to_two_years + "4")
+  expect screen.suggest().contains("over its budget")
+  screen.press("\txv\tx")
+  expect screen.suggest().contains("Nobody waits")
 }
