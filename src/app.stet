@@ -1,5 +1,6 @@
 // The state of the interface, and what the user can do to it. It knows nothing about the screen.
 import ./form { Form }
+import ./orders { Order }
 import ./plan { Count, Plan, Title, max_count }
 import ./suggest { Proposal }
 import ./wording
@@ -13,7 +14,12 @@ pub data Row { title: Size, part: Part }
 pub data Notice { text: Text, is_warning: Bool = false }
 
 // `searching` is shown before the search for suggestions starts, since that can take seconds.
-pub type Dialog = form(Form) | help | searching | proposal(Frozen<Proposal>)
+pub type Dialog =
+  | form(Form)
+  | help
+  | searching
+  | proposal(Frozen<Proposal>)
+  | orders(Frozen<List<Order>>)
 
 pub data App {
   book: Workbook,
@@ -242,3 +248,5 @@ pub fn App.accept_suggestions(edit self) {
     "Added {wording.counted(proposal.suggestions.size, "purchase", "purchases")}. Press u to undo."
   )
 }
+
+pub fn App.review_orders(edit self) { @open(:orders(Frozen.of(orders.list(@book.plan)))) }

@@ -4,6 +4,7 @@ import extra/tui { Style }
 import ./app { App }
 import ./effect
 import ./form { Form }
+import ./orders { Order, WriteProblem }
 import ./plan { Plan }
 import ./suggest { Proposal }
 import ./wording { money }
@@ -21,19 +22,21 @@ const keys = [
   ("e, x", "Edit this row, or remove it."),
   ("b", "Set the budget, the months to forecast and a loan's length."),
   ("s", "Suggest how to spend the rest of the budget."),
+  ("w", "Look over the order list, and write it as a CSV file."),
   ("u", "Undo."),
   ("q", "Quit. The plan is saved as it changes."),
 ]
 
-const suggestion_columns = [
+const order_columns = [
   ui.TableColumn { title: "Month", width: :fixed(8) },
   ui.TableColumn { title: "Title" },
   ui.TableColumn { title: "Buy", width: :fit },
   ui.TableColumn { title: "Cost", width: :fit, align: :right },
-  ui.TableColumn { title: "Days saved", width: :fit, align: :right },
 ]
 
-pub fn show(edit app: App) {
+const days_saved_column = ui.TableColumn { title: "Days saved", width: :fit, align: :right }
+
+pub fn show(edit app: App, orders_file: Str, write_orders: fn([Order]) fails WriteProblem) {
   match copy app.dialog else return {
     :form(entries) => form_dialog(edit app, entries)
     :help => ui.dialog("help", "Help", width: width, () => {
@@ -46,6 +49,7 @@ pub fn show(edit app: App) {
       if ui.after("search", 20ms) { app.find_suggestions() }
     })
     :proposal(proposal) => proposal_dialog(edit app, proposal.value)
+    :orders(orders) => orders_dialog(edit app, orders.value, orders_file, write_orders)
   }
 }
 
@@ -134,7 +138,7 @@ fn proposal_dialog(edit app: App, proposal: Proposal) {
     suggestions = proposal.suggestions
     purchase_table(
       edit app,
-      suggestion_columns,
+      order_columns[..] + [days_saved_column],
       suggestions.size,
       at => suggestion_cells(proposal.plan, suggestions[at]),
     )
@@ -149,6 +153,40 @@ fn proposal_dialog(edit app: App, proposal: Proposal) {
     ui.text(effect.comparison(app.book.totals(), proposal.totals))
     if ui.is_pressed(:char('y'), help: "add them to the table") { app.accept_suggestions() }
     if ui.is_pressed(:escape, help: "leave them") or ui.is_pressed(:char('n')) { app.dialog = none }
+    ui.key_help()
+  })
+}
+
+fn order_cells(order: Order) -> List<Text> {
+  [
+    wording.month_and_year(order.month),
+    order.title,
+    "{order.copies} × {order.terms.describe()}",
+    money(order.cost()),
+  ]
+}
+
+fn orders_dialog(edit app: App, orders: [Order], file: Str, write: fn([Order]) fails WriteProblem) {
+  ui.dialog("orders", "Order list", width: width, () => {
+    purchase_table(edit app, order_columns, orders.size, at => order_cells(orders[at]))
+    ui.separator()
+
+    count = wording.counted(orders.size, "order", "orders")
+    ui.text("{count} for {money(app.book.plan.cost())}.", style: Style { bold: true })
+    left = app.book.plan.remaining_budget()
+    if left < 0 {
+      ui.text("That's {money(left.abs())} over the budget.", style: ui.theme().error)
+    }
+
+    ui.text("Write the list to {file}? This replaces any file of that name.")
+
+    if ui.is_pressed(:escape, help: "cancel") or ui.is_pressed(:char('n')) { app.dialog = none }
+    if ui.is_pressed(:char('y'), help: "write it") {
+      app.dialog = none
+      write(orders) catch e { return app.warn("The order list wasn't written: {e.reason}") }
+      app.tell("Wrote {count} to {file}.")
+    }
+
     ui.key_help()
   })
 }

@@ -1,4 +1,4 @@
-// shorter-waits PLAN
+// shorter-waits PLAN [--orders FILE]
 //
 // Shows a library's buying table on the terminal until the user quits, and saves it in PLAN as it
 // changes.
@@ -9,13 +9,17 @@ import terminal
 import time
 import extra/term_ui as ui
 import ./app { App }
+import ./orders
 import ./plan { FirstMonth, Plan, Settings }
 import ./plan_file { PlanFile }
 import ./view
 
 // Plans a library's ebook purchases, and shows what they do to readers' waits. The plan is
 // saved in PLAN, which is created if it doesn't exist.
-data Options { plan: cli.File }
+data Options {
+  plan: cli.File,
+  orders: cli.File?,  // where to write the order list, in place of orders.csv
+}
 
 Options is cli.Cli { plan as "PLAN" }
 
@@ -50,12 +54,18 @@ fn new_plan() -> Plan {
 }
 
 fn run(options: Options) -> ui.Ending {
-  (file, saved) = plan_file.open(options.plan.path()) catch e { fail Failure { message: "{e}" } }
+  plan_path = options.plan.path()
+  orders_path: Path = options.orders?.path() else "orders.csv"
+  (file, saved) = plan_file.open(plan_path) catch e { fail Failure { message: "{e}" } }
   var state = State { app: App.new(saved else new_plan()), file }
   (ending, received) = terminal.full_screen(time_to_stop, screen => with ScreenIo = screen.io() {
     ui.run(edit state, ui.Options { theme: view.theme }, (edit draft, edit provider) => {
       with ui.View = edit provider {
-        view.show(edit draft.app)
+        view.show(
+          edit draft.app,
+          "{orders_path.display()}",
+          list => orders.write(list, orders_path, plan_path),
+        )
         autosave(edit draft)
       }
     })

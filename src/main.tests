@@ -1,4 +1,5 @@
 // These tests run the real main on a fake terminal. Time is simulated, so waiting takes no time.
+import csv
 import sockets { FakeSignals }
 import system { FakeDisk, FakeEnv, FakeLog, FakeStdin, FakeStdout }
 import tasks
@@ -78,4 +79,32 @@ test "a file that isn't a plan is refused and left alone" {
 test "it says so if there's no terminal" {
   Terminal.attached = false
   expect main() == 1 and Log.lines.any(line => line.contains("can't use the terminal"))
+}
+
+test "the order list is written only after y" {
+  run_as_written()
+  is_confirmed = each(true, false)
+  Stdin.after(1s, buy_two + if is_confirmed { "wyq" } else { "wnq" })
+  expect main() == 0 and Fs.files.has("orders.csv") == is_confirmed
+  if is_confirmed {
+    rows = csv.rows(io.read_text("orders.csv"), ',')
+    expect rows[1..].map(row => row.join("|"))
+      == ["2027-01-01|The Salt Road|'9780000000019|24 months|2|60.00|120.00"]
+  }
+}
+
+test "the order list never replaces the plan" {
+  run_as_written()
+  Env.arguments = ["plan.json", "--orders", "./plan.json"]
+  Stdin.after(1s, "wy")
+  Stdin.after(2s, "q")
+  expect main() == 0 and saved_cost() == 0 and Stdout.out.contains("it would replace the plan")
+}
+
+test "it says so if the order list can't be written" {
+  run_as_written()
+  Fs.free_bytes = 0
+  Stdin.after(1s, "wy")
+  Stdin.after(2s, "q")
+  expect main() == 0 and Stdout.out.contains("wasn't written") and not Stdout.out.contains("Wrote")
 }

@@ -3,6 +3,7 @@ import extra/term_ui as ui
 import extra/tui { Run, Style }
 import ./app { App }
 import ./dialogs
+import ./orders { Order, WriteProblem }
 import ./sheet
 import ./wording { average_wait, money }
 
@@ -10,7 +11,8 @@ import ./wording { average_wait, money }
 pub const theme = ui.Theme { selection: Style {}, inactive_selection: Style {} }
 
 // This runs again after every key or timer, so change the state only inside a handler.
-pub fn show(edit app: App) {
+// `write_orders` puts an order list in the file whose name is `orders_file`.
+pub fn show(edit app: App, orders_file: Str, write_orders: fn([Order]) fails WriteProblem) {
   ui.intercept_keys(_ => {
     app.notice = none
     false
@@ -27,7 +29,7 @@ pub fn show(edit app: App) {
   table_keys(edit app)
   command_keys(edit app)
   status_line(app)
-  dialogs.show(edit app)
+  dialogs.show(edit app, orders_file, write_orders)
 }
 
 fn welcome() {
@@ -105,6 +107,7 @@ fn command_keys(edit app: App) {
   if ui.is_pressed(:char('e')) { app.edit_row() }
   if ui.is_pressed(:char('x')) { app.remove_row() }
   if ui.is_pressed(:char('s'), help: "suggest") { app.ask_for_suggestions() }
+  if ui.is_pressed(:char('w'), help: "orders") { app.review_orders() }
   if ui.is_pressed(:char('u'), help: "undo") { app.undo() }
   if ui.is_pressed(:char('?'), help: "help") { app.show_help() }
   if ui.is_pressed(:char('q'), help: "quit") { ui.quit() }

@@ -26,7 +26,10 @@ fn Screen.new(plan: Plan = two_titles(), size: (Int, Int) = (80, 24)) -> Screen 
 fn Screen.press(edit self, keys: Str) -> ignorable Text {
   @session.send_keys(keys, uses_alt: false)
   edit state = @app
-  frame = @session.render((edit provider) => with ui.View = edit provider { show(edit state) })
+  frame = @session.render((edit provider) => with ui.View = edit provider {
+    show(edit state, "orders.csv", _ => {})
+  })
+
   frame.text().lines().map(line => line.words().list().join(" ")).join("\n")
 }
 
@@ -210,4 +213,13 @@ test "it says why there's nothing to suggest" {
   expect screen.suggest().contains("over its budget")
   screen.press("\txv\tx")
   expect screen.suggest().contains("Nobody waits")
+}
+
+test "the order list is shown before it's written, with a warning if it's over the budget" {
+  var screen = Screen.new()
+  expect screen.press("w").contains("0 orders for $0.00.")
+  shown = screen.press("n" + to_two_years + right + "4w")
+  expect shown.contains("Feb 2027 The Salt Road 4 × 24 months $240.00")
+  expect shown.contains("That's $40.00 over the budget.")
+  expect screen.press("y").contains("Wrote 1 order to orders.csv.")
 }
