@@ -166,6 +166,13 @@ fn Search.explain(take self, finished: Search) -> List<Suggestion> {
 
 // Returns none if the plan is over its budget already.
 pub fn propose(plan: Plan) -> Proposal? {
+  claim (result is none) == (draft.cents_spent(plan) > plan.settings.budget.units)
+
+  // With the suggestions in it, the plan still costs no more than the budget.
+  claim if result is some(proposal) {
+    draft.cents_spent(proposal.plan) <= plan.settings.budget.units
+  }
+
   start = Search.new(try Draft.start(plan))
   var by_value = copy start, by_days = copy start
   by_value.spend(:days_per_dollar)
