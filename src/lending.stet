@@ -33,6 +33,59 @@ pub spec fn is_in_request_order(checkouts: [Checkout], asked: [Size]) -> Bool {
   }
 }
 
+// The checkouts that start on one license from day `first` through day `last`.
+spec fn lent_between(checkouts: [Checkout], license: Int, first: Int, last: Int) -> Int {
+  checkouts.sum(checkout => if checkout.license == license and first <= checkout.day <= last {
+    checkout.readers
+  } else {
+    0
+  })
+}
+
+spec fn served_by(checkouts: [Checkout], day: Int) -> Int {
+  checkouts.sum(checkout => if checkout.day <= day { checkout.readers } else { 0 })
+}
+
+// At the end of this day, a license has no more copies out than it has. And if anyone is still
+// waiting, they're all out, or else the license hasn't arrived, has expired or is used up.
+spec fn is_well_used(
+  checkouts: [Checkout],
+  at: Int,
+  license: License,
+  day: Int,
+  asked: Int,
+  loan_days: Int,
+) -> Bool {
+  copies_out = lent_between(checkouts, at, day - loan_days + 1, day)
+  copies_out <= license.copies
+    and (served_by(checkouts, day) >= asked
+      or copies_out == license.copies
+      or day < license.arrives
+      or (license.expires is some(end) and end <= day)
+      or (license.checkouts is some(limit) and lent_between(checkouts, at, 0, day) == limit))
+}
+
+// The loans that are out today are those that haven't been returned.
+proof fn loans_out(checkouts: [Checkout], returned: Int, license: Int, day: Int, loan_days: Int) {
+  require 0 <= returned <= checkouts.size
+  require every at in 0..checkouts.size {
+    checkouts[at].day <= day and (at < returned) == (checkouts[at].day + loan_days <= day)
+  }
+
+  claim lent_between(checkouts, license, day - loan_days + 1, day)
+    == lent(checkouts, license) - lent(checkouts[..returned], license)
+
+  if checkouts.size > 0 {
+    loans_out(
+      checkouts[..checkouts.size - 1],
+      min(returned, checkouts.size - 1),
+      license,
+      day,
+      loan_days,
+    )
+  }
+}
+
 // Returns the checkouts in the order that they happen. `asked[day]` is the number of readers who
 // have asked by that day. When several licenses have a copy free, the earliest in the list is used.
 pub fn lend(asked: [Size], licenses: [License], loan_days: LoanDays) -> List<Checkout> {
@@ -50,6 +103,13 @@ pub fn lend(asked: [Size], licenses: [License], loan_days: LoanDays) -> List<Che
 
   claim is_in_request_order(result, asked)
 
+  // A copy is never lent to two readers at once, and nobody waits while one is free.
+  claim every day in 0..asked.size {
+    every at, license in licenses {
+      is_well_used(result, at, license, day, asked[day], loan_days)
+    }
+  }
+
   var checkouts = List<Checkout>(), served = 0
   var on_loan = List.filled(licenses.size, 0), used = List.filled(licenses.size, 0)
 
@@ -63,9 +123,35 @@ pub fn lend(asked: [Size], licenses: [License], loan_days: LoanDays) -> List<Che
       used[at] == lent(checkouts, at) and if license.checkouts is some(limit) { used[at] <= limit }
     }
 
+    invariant every past in 0..day {
+      every other, terms in licenses {
+        is_well_used(checkouts, other, terms, past, asked[past], loan_days)
+      }
+    }
+
+    invariant returned <= checkouts.size
+      and every done in 0..returned { checkouts[done].day + loan_days <= day }
+    invariant every other, terms in licenses {
+      on_loan[other] == used[other] - lent(checkouts[..returned], other)
+        and on_loan[other] <= terms.copies
+    }
+
     while returned < checkouts.size and checkouts[returned].day + loan_days <= day {
+      invariant returned <= checkouts.size
+        and every done in 0..returned { checkouts[done].day + loan_days <= day }
+      invariant every other, terms in licenses {
+        on_loan[other] == used[other] - lent(checkouts[..returned], other)
+          and on_loan[other] <= terms.copies
+      }
+
       on_loan[checkouts[returned].license] -= checkouts[returned].readers
       returned += 1
+    }
+
+    prove every other in 0..licenses.size {
+      on_loan[other] == lent_between(checkouts, other, day - loan_days + 1, day)
+    } by {
+      loans_out(checkouts, returned, other, day, loan_days)
     }
 
     for at, license in licenses {
@@ -75,6 +161,29 @@ pub fn lend(asked: [Size], licenses: [License], loan_days: LoanDays) -> List<Che
       invariant every other, terms in licenses {
         used[other] == lent(checkouts, other)
           and if terms.checkouts is some(limit) { used[other] <= limit }
+      }
+
+      invariant every past in 0..day {
+        every other, terms in licenses {
+          is_well_used(checkouts, other, terms, past, asked[past], loan_days)
+        }
+      }
+
+      invariant returned <= checkouts.size
+        and every done in 0..returned { checkouts[done].day + loan_days <= day }
+      invariant every other, terms in licenses {
+        on_loan[other] == used[other] - lent(checkouts[..returned], other)
+          and on_loan[other] <= terms.copies
+      }
+
+      invariant served == served_by(checkouts, day)
+      invariant every other in 0..licenses.size {
+        on_loan[other] == lent_between(checkouts, other, day - loan_days + 1, day)
+          and used[other] == lent_between(checkouts, other, 0, day)
+      }
+
+      invariant every other in 0..at {
+        is_well_used(checkouts, other, licenses[other], day, readers_so_far, loan_days)
       }
 
       if served >= readers_so_far { break }
