@@ -1,21 +1,12 @@
 // A plan that can only be changed within its budget. The search for suggestions works on one of
 // these, so it can't overspend however it goes about its job.
-import ./plan { Count, Offer, Plan, Price, Title, Usd, max_count }
+import ./plan { Count, Plan, Price, Usd, cents_spent, max_count }
 
 // A place in the table. `month` counts from the forecast's first.
 pub data Cell { title: Size, offer: Size, month: Size }
 
 pub type Draft { pub readonly plan: Plan, left: Usd }
   claim @left >= 0 and @left.units == @plan.settings.budget.units - cents_spent(@plan)
-
-spec fn cents_for_offer(offer: Offer) -> Int { offer.price.units * offer.purchases.values().sum() }
-
-spec fn cents_for_title(title: Title) -> Int { title.offers.sum(offer => cents_for_offer(offer)) }
-
-// The cost of every purchase in the plan.
-pub spec fn cents_spent(plan: Plan) -> Int {
-  plan.titles.sum(title => cents_for_title(title.value))
-}
 
 // Returns none if the plan is over its budget already.
 pub fn Draft.start(take plan: Plan) -> Draft? {
@@ -34,11 +25,14 @@ pub fn Draft.copies(self, cell: Cell) -> Count {
 
 // Returns the most copies that this cell could have.
 pub fn Draft.most_copies(self, cell: Cell) -> Count {
+  claim result >= @copies(cell)
+  claim @price(cell).units * (result - @copies(cell)) <= @left.units
+
   min(@copies(cell) + @left.units / @price(cell).units, max_count)
 }
 
 pub fn Draft.set_copies(edit self, cell: Cell, copies: Count) {
-  require copies <= @most_copies(cell)
+  proved require copies <= @most_copies(cell)
   claim @plan.settings == old @plan.settings
 
   month = @plan.settings.month(cell.month)

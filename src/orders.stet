@@ -2,7 +2,9 @@
 import csv
 import io
 import time { YearMonth }
-import ./plan { Plan, Price, Quantity, Terms, Usd }
+import ./plan {
+  Offer, Plan, Price, Quantity, Terms, Title, Usd, cents_for_offer, cents_for_title, cents_spent,
+}
 
 pub data Order {
   month: YearMonth,
@@ -17,21 +19,43 @@ pub data WriteProblem { reason: Text }
 
 pub fn Order.cost(self) -> Usd { @price * @copies }
 
+spec fn cents_ordered(orders: [Order]) -> Int {
+  orders.sum(order => order.price.units * order.copies)
+}
+
+fn orders_for(title: Title, offer: Offer) -> List<Order> {
+  claim cents_ordered(result) == cents_for_offer(offer)
+
+  var orders = List<Order>()
+  for month, copies in offer.purchases {
+    orders.push(Order {
+      month,
+      title: title.name,
+      isbn: title.isbn,
+      terms: offer.terms,
+      copies,
+      price: offer.price,
+    })
+  }
+
+  orders
+}
+
 // Returns the orders by month, and within a month in the table's order.
 pub fn list(plan: Plan) -> List<Order> {
+  // The orders cost exactly what the table's purchases do.
+  claim cents_ordered(result) == cents_spent(plan)
+
   var orders = List<Order>()
-  for title in plan.titles {
-    for offer in title.offers {
-      for month, copies in offer.purchases {
-        orders.push(Order {
-          month,
-          title: title.name,
-          isbn: title.isbn,
-          terms: offer.terms,
-          copies,
-          price: offer.price,
-        })
-      }
+  for row, title in plan.titles {
+    invariant cents_ordered(orders) == plan.titles[..row].sum(done => cents_for_title(done.value))
+
+    spec earlier_titles = cents_ordered(orders)
+    for at, offer in title.offers {
+      invariant cents_ordered(orders)
+        == earlier_titles + title.offers[..at].sum(done => cents_for_offer(done))
+
+      orders.append(orders_for(title.value, offer))
     }
   }
 

@@ -65,6 +65,10 @@ pub fn Terms.describe(self) -> Text {
 pub fn Offer.copies_in(self, month: YearMonth) -> Count { @purchases.get(month) else 0 }
 
 pub fn Offer.set_copies(edit self, month: YearMonth, copies: Count) {
+  claim @price == old @price
+  claim cents_for_offer(self)
+    == cents_for_offer(old self) + @price.units * (copies - (old self).copies_in(month))
+
   if copies == 0 { _ = @purchases.swap_remove(month) } else { @purchases[month] = copies }
 }
 
@@ -96,7 +100,24 @@ pub fn Plan.with_title(self, at: Size, take title: Title) -> Plan {
   changed
 }
 
-pub fn Plan.cost(self) -> Usd { @titles.sum(title => title.cost()) }
+pub spec fn cents_for_offer(offer: Offer) -> Int {
+  offer.price.units * offer.purchases.values().sum()
+}
+
+pub spec fn cents_for_title(title: Title) -> Int {
+  title.offers.sum(offer => cents_for_offer(offer))
+}
+
+// The cost of every purchase in the plan.
+pub spec fn cents_spent(plan: Plan) -> Int {
+  plan.titles.sum(title => cents_for_title(title.value))
+}
+
+pub fn Plan.cost(self) -> Usd {
+  claim result.units == cents_spent(self)
+
+  @titles.sum(title => title.cost())
+}
 
 // This is negative if the purchases are over the budget.
 pub fn Plan.remaining_budget(self) -> Usd { @settings.budget - @cost() }

@@ -7,7 +7,7 @@
 import ./draft { Cell, Draft }
 import ./forecast { Totals }
 import ./lending
-import ./plan { Count, Plan, Settings, Title }
+import ./plan { Count, Plan, Settings, Title, cents_spent }
 import ./supply
 
 // `days_saved` supposes that the suggestions before this one are bought too.
@@ -57,6 +57,8 @@ fn Search.waiting_with(self, cell: Cell, copies: Count) -> Int {
 }
 
 fn Search.set_copies(edit self, cell: Cell, copies: Count, waiting: Int) {
+  proved require copies <= @draft.most_copies(cell)
+
   _ = @typed.get_or_insert(cell, @draft.copies(cell))
   @draft.set_copies(cell, copies)
   @standings[cell.title].waiting = waiting
@@ -123,6 +125,8 @@ fn Search.trim(edit self) -> Bool {
   for cell, typed in copy @typed {
     var step = 1
     while @draft.copies(cell) > typed {
+      invariant step >= 1
+
       fewer = max(@draft.copies(cell) - step, typed)
       waiting = @waiting_with(cell, fewer)
       if waiting <= @standings[cell.title].waiting {
@@ -149,16 +153,22 @@ fn Search.spend(edit self, ranking: Ranking) {
   }
 }
 
-// Replays what `finished` has added, by title and month, to find what each purchase saves.
-fn Search.explain(take self, finished: Search) -> List<Suggestion> {
+// Makes the search's additions to the original plan again, by title and month, to find what each
+// one saves.
+fn Search.explain(self, take original: Plan) -> List<Suggestion> {
   var suggestions = List<Suggestion>()
-  for cell in finished.typed.keys().sorted_by(cell => (cell.title, cell.month, cell.offer)) {
-    (typed, copies) = (@draft.copies(cell), finished.draft.copies(cell))
-    if copies == typed { continue }
-    waiting = @waiting_with(cell, copies)
-    days_saved = @standings[cell.title].waiting - waiting
-    suggestions.push(Suggestion { cell, copies: copies - typed, days_saved })
-    @set_copies(cell, copies, waiting)
+  settings = original.settings
+  for cell in @typed.keys().sorted_by(cell => (cell.title, cell.month, cell.offer)) {
+    copies = @draft.copies(cell)
+    if copies == @typed[cell] { continue }
+
+    asked = @standings[cell.title].asked
+    var title = copy original.titles[cell.title].value
+    before = waiting_days(settings, title, asked)
+    title.offers[cell.offer].set_copies(settings.month(cell.month), copies)
+    days_saved = before - waiting_days(settings, title, asked)
+    suggestions.push(Suggestion { cell, copies: copies - @typed[cell], days_saved })
+    original.titles[cell.title] = Frozen.of(title)
   }
 
   suggestions
@@ -166,12 +176,10 @@ fn Search.explain(take self, finished: Search) -> List<Suggestion> {
 
 // Returns none if the plan is over its budget already.
 pub fn propose(plan: Plan) -> Proposal? {
-  claim (result is none) == (draft.cents_spent(plan) > plan.settings.budget.units)
+  claim (result is none) == (cents_spent(plan) > plan.settings.budget.units)
 
   // With the suggestions in it, the plan still costs no more than the budget.
-  claim if result is some(proposal) {
-    draft.cents_spent(proposal.plan) <= plan.settings.budget.units
-  }
+  claim if result is some(proposal) { cents_spent(proposal.plan) <= plan.settings.budget.units }
 
   start = Search.new(try Draft.start(plan))
   var by_value = copy start, by_days = copy start
@@ -187,5 +195,5 @@ pub fn propose(plan: Plan) -> Proposal? {
     totals = totals.plus(forecast.project(plan.settings, title.value).totals)
   }
 
-  Proposal { suggestions: start.explain(best), totals, plan: best.draft.plan }
+  Proposal { suggestions: best.explain(plan), totals, plan: best.draft.plan }
 }
