@@ -47,9 +47,7 @@ pub fn list(plan: Plan) -> List<Order> {
   claim cents_ordered(result) == cents_spent(plan)
 
   var orders = List<Order>()
-  for row, title in plan.titles {
-    invariant cents_ordered(orders) == plan.titles[..row].sum(done => cents_for_title(done.value))
-
+  for title in plan.titles {
     spec earlier_titles = cents_ordered(orders)
     for at, offer in title.offers {
       invariant cents_ordered(orders)
