@@ -178,6 +178,13 @@ fn explanation(app: App, row: Row) -> (Text, Text) {
   match row.part {
     :waits => {
       waits = app.book.forecasts[row.title].months[app.month].waits
+      if waits.readers == 0 {
+        return (
+          "No requests are expected in {wording.month_and_year(month)}.",
+          "Type them in the row of new requests.",
+        )
+      }
+
       readers = wording.counted(waits.readers, "reader", "readers")
       who = if app.month == 0 { "on the list now or asking" } else { "asking" }
       (

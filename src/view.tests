@@ -223,3 +223,8 @@ test "the order list is shown before it's written, with a warning if it's over t
   expect shown.contains("That's $40.00 over the budget.")
   expect screen.press("y").contains("Wrote 1 order to orders.csv.")
 }
+
+test "a month without requests says so" {
+  var screen = Screen.new()
+  expect screen.press("\t" + right).contains("No requests are expected in Feb 2027.")
+}
