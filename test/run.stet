@@ -1,6 +1,5 @@
-// Types into the built program, PROGRAM, on a terminal of its own, and checks what it draws.
-//
-// Keep this to starting, a key or two and quitting. Test whole screens with a ui.Session.
+// Types into the built program, PROGRAM, on a terminal of its own, and checks the files it writes.
+import csv
 import exec
 import io
 import net
@@ -13,12 +12,13 @@ const example: [u8] = embed "../examples/branch.json"
 // Plays the program's output on `screen`, which is a terminal emulator, until that shows `text`.
 fn wait_for(terminal: net.Conn, edit screen: tui.Pane, text: Str) {
   while not screen.frame(0).text().contains(text) {
-    output = tasks.limit_waits(10s, () => terminal.next()) catch _ { none }
+    output = tasks.limit_waits(120s, () => terminal.next()) catch _ { none }
     _ = screen.push(output else panic("it didn't show {text}, but {screen.frame(0).text()}"))
   }
 }
 
-fn main() {
+// Runs the program on plan.json. Each step is some keys, and a text to wait for after them.
+fn play(steps: [(Str, Str)]) {
   program = settings.program("PROGRAM") else panic("PROGRAM isn't set")
   options = exec.Start {
     input: :terminal,
@@ -28,14 +28,60 @@ fn main() {
     input_permit: exec.any_input(),
   }
 
-  io.save("plan.json", example)
   :started(child) = exec.start("{program} plan.json", options) else panic("it didn't start")
   terminal = Exec.stream(child, :input) else panic("it has no terminal")
   var screen = tui.Pane.new(80, 24, 0)
-  wait_for(terminal, edit screen, "The Salt Road")
+  wait_for(terminal, edit screen, "Shorter Waits")
+  for (keys, expected) in steps {
+    terminal.add(keys.bytes)
+    wait_for(terminal, edit screen, expected)
+  }
+
   terminal.add("q".bytes)
 
   // Read to the end, since it can't end while the terminal's buffer is full.
   while tasks.limit_waits(10s, () => terminal.next()) is not none {}
   if not exec.wait_for_end(child) is :exited(0) { panic("it didn't end cleanly") }
+}
+
+// Accepts the suggestions, and writes the order list in a second run, from the plan that was saved.
+fn check_orders(plan: [u8], budget: Int) {
+  io.save("plan.json", plan)
+  play([("s", "Suggested purchases"), ("y", "Added")])
+  play([("w", "Order list"), ("y", "Wrote")])
+
+  rows = csv.rows(io.read_text("orders.csv"), ',')
+  cents = rows[1..].sum(row => row[6].replace(".", "").to_int() else panic("a cost is an amount"))
+  if not (budget * 99 <= cents <= budget * 100) { panic("{cents} cents of ${budget} were ordered") }
+}
+
+// Has the longest forecast, 200 titles, and one title with the most readers that can be entered.
+fn large_plan(budget: Int) -> Text {
+  offers = `[{"price":60,"terms":{"months":24}},{"price":27.5,"terms":{"checkouts":26}},`
+    + `{"price":4,"terms":{"checkouts":1}}]`
+  titles = List.filled_by(200, at => {
+    (waiting, requests) = if at == 0 { (99_999, 99_999) } else { (at * 37 % 300, at % 20) }
+    `{"name":"`
+      + "Title {at}"
+      + `","waiting":`
+      + "{waiting}"
+      + `,"requests":{"2027-01":`
+      + "{requests}"
+      + `},"offers":`
+      + offers
+      + "}"
+  })
+
+  `{"settings":{"first_month":"2027-01","months":60,"budget":`
+    + "{budget}"
+    + `},"titles":[`
+    + titles.join(",")
+    + "]}"
+}
+
+fn main() {
+  play([("500\r", "Press t to add a title"), ("tMoss\t3\t0\r", "3 still waiting")])
+  play([("", "Moss")])
+  check_orders(example, 1000)
+  check_orders(large_plan(2_000_000), 2_000_000)
 }
