@@ -13,3 +13,20 @@
 5. Suggested purchases never cost more than the remaining budget.
 6. The order list has exactly the purchases in the table.
 7. What I typed is saved, or I'm told that it wasn't.
+
+## Other rules
+- A purchase arrives on the first of its month, and its months count from then, whether it's lent or not.
+- Every loan lasts the plan's loan length, 21 days at first. The copy goes to the next reader on the day that it's due, and nobody returns early, renews or leaves the list.
+- A loan that starts on a license's last day runs to its end.
+- Readers who are on the list now count their wait from the forecast's first day, and are part of its first month's average.
+- A month's new requests are spread evenly over it. There are none before the first month that has a number.
+- Copies with no limit on checkouts are lent first, then metered ones by the soonest expiry, and pay per use last.
+- A pay-per-use purchase sets money aside for that many checkouts, from its month on. Any number can be out at once, and all of them count against the budget even if they aren't used.
+- A metered license's checkouts are unused if it expires with them. Those that it still has when the forecast ends are shown apart, as "at end". An unmetered copy has one unused checkout for each loan's length that it spends on the shelf.
+- Suggestions only add to what was typed. They keep spending while a copy saves even one day, and of two equally good months they take the later.
+- A suggestion's days saved suppose that the ones listed above it are bought. A cell's compare the plan with and without that cell.
+- The forecast can't be moved or shortened so that a purchase falls outside it. Moving it doesn't update waiting lists or owned copies.
+- A forecast has up to 60 months, a count is at most 99,999, and a price is from $0.01 to $99,999.99.
+- The order list has every purchase, even over the budget, which it warns of. It's meant for a spreadsheet, so an ISBN, or a title that looks like a formula, gets a ' in front.
+- If another program changes the plan's file, it isn't overwritten. A plan that still can't be saved at the end is printed, and the exit code is 1.
+- Undo goes back to the start of the run.
