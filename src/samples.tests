@@ -5,6 +5,8 @@ import ./plan { Holding, Offer, Plan, Settings, Terms, Title }
 pub const january = YearMonth { year: 2027, month: 1 }
 pub const february = YearMonth { year: 2027, month: 2 }
 pub const march = YearMonth { year: 2027, month: 3 }
+pub const april = YearMonth { year: 2027, month: 4 }
+pub const may = YearMonth { year: 2027, month: 5 }
 
 pub const two_years = Offer { price: 60, terms: Terms { months: 24 } }
 pub const metered = Offer { price: 27.50, terms: Terms { checkouts: 26 } }

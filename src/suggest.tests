@@ -1,8 +1,10 @@
 import random
 import ./plan { Budget, Holding, Offer, Terms, Usd }
 import ./samples {
-  buying, date, january, march, metered, pay_per_use, plan_of, two_titles, two_years,
+  april, buying, date, january, march, may, metered, pay_per_use, plan_of, two_titles, two_years,
 }
+
+const example: [u8] = embed "../examples/branch.json"
 
 fn proposal(plan: Plan) -> Proposal { propose(plan) else panic("the plan is within its budget") }
 
@@ -52,6 +54,72 @@ test "nothing is suggested without money, titles or anyone waiting" {
   expect propose(two_titles()
       .with_title(1, Title { name: "A", offers: [buying(metered, march, 8)] }))
     is none
+}
+
+const two_dollars_a_use = Offer { ..pay_per_use, price: 2 }
+
+// Has one title, which 25 readers ask for in April and nobody does in any other month.
+fn book_club(budget: Budget, offer: Offer) -> Plan {
+  title = Title { name: "Moss", requests: Map.of_pairs([(april, 25), (may, 0)]), offers: [offer] }
+  plan_of(Settings { budget, first_month: january, months: 6 }, [title])
+}
+
+// Returns each suggestion's month and copies, and what they cost and save together.
+fn summary(plan: Plan) -> Text {
+  proposed = proposal(plan)
+  purchases = proposed.suggestions.map(
+    suggestion => "{suggestion.copies} in {plan.settings.month(suggestion.cell.month)}"
+  )
+  days = proposed.suggestions.sum(suggestion => suggestion.days_saved)
+  "{purchases.join(", ")} for ${proposed.plan.cost() - plan.cost()}, saving {days}"
+}
+
+test "checkouts for April's readers are all bought in April" {
+  expect summary(book_club(100, two_dollars_a_use)) == "25 in 2027-04 for $50.00, saving 1910"
+}
+
+test "checkouts are bought in April even if there aren't enough for everyone" {
+  plan = book_club(40, two_dollars_a_use)
+  expect summary(plan) == "20 in 2027-04 for $40.00, saving 1588"
+  expect proposal(plan).totals.waits.still_waiting == 5
+}
+
+test "checkouts that were typed in early stay there" {
+  plan = book_club(100, buying(two_dollars_a_use, january, 5))
+  expect summary(plan) == "20 in 2027-04 for $40.00, saving 1468"
+  expect proposal(plan).plan.titles[0].offers[0].purchases
+    == Map.of_pairs([(january, 5), (april, 20)])
+}
+
+test "copies that last by date aren't bought to sit on the shelf" {
+  expect summary(book_club(2000, two_years)) == "18 in 2027-04 for $1080.00, saving 1910"
+}
+
+test "metered copies aren't bought to sit on the shelf" {
+  expect summary(book_club(1000, metered)) == "18 in 2027-04 for $495.00, saving 1910"
+}
+
+test "each month's checkouts are bought in that month" {
+  title = Title {
+    name: "A",
+    waiting: 10,
+    requests: Map.of_pairs([(january, 20)]),
+    offers: [two_dollars_a_use],
+  }
+
+  expect summary(plan_of(Settings { budget: 200, first_month: january, months: 3 }, [title]))
+    == "30 in 2027-01, 20 in 2027-02, 20 in 2027-03 for $140.00, saving 3630"
+}
+
+test "nothing is suggested for the example's book club before April" {
+  plan = Plan.from_json(example)
+  proposed = proposal(plan)
+  moss = proposed.suggestions.filter(
+    suggestion => plan.titles[suggestion.cell.title].name.starts_with("Moss")
+  )
+  expect moss.map(suggestion => plan.settings.month(suggestion.cell.month)).min() == april
+  expect proposed.plan.cost() <= 1000
+  expect proposed.suggestions.sum(suggestion => suggestion.days_saved) >= 182_170
 }
 
 type Few = Int where 0 <= it <= 12
