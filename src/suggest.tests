@@ -1,5 +1,5 @@
 import random
-import ./plan { Budget, Holding, Offer, Terms, Usd }
+import ./plan { Budget, Holding, Offer, Terms, Usd, max_count }
 import ./samples {
   april, buying, date, january, march, may, metered, pay_per_use, plan_of, two_titles, two_years,
 }
@@ -152,12 +152,7 @@ fn with_more(plan: Plan, cell: Cell, more: Int) -> Plan {
   plan.with_title(cell.title, title)
 }
 
-test "the suggestions are all that changes, fit the budget and save what they say" (
-  spare: Few,
-  small: [SmallTitle; 2],
-) {
-  plan = small_plan(spare, small)
-  proposed = proposal(plan)
+fn expect_suggestions_add_up(plan: Plan, proposed: Proposal) {
   var expected = copy plan
   for suggestion in proposed.suggestions {
     before = total_waiting(expected)
@@ -167,6 +162,14 @@ test "the suggestions are all that changes, fit the budget and save what they sa
 
   expect proposed.plan == expected and expected.cost() <= plan.settings.budget
   expect proposed.totals.waits.days == total_waiting(expected)
+}
+
+test "the suggestions are all that changes, fit the budget and save what they say" (
+  spare: Few,
+  small: [SmallTitle; 2],
+) {
+  plan = small_plan(spare, small)
+  expect_suggestions_add_up(plan, proposal(plan))
 }
 
 test "no suggested copy is needless, and no single copy would do better or add to them" (
@@ -221,4 +224,79 @@ test "over many small plans, the suggestions save 99% of what the best possible 
   }
 
   expect saved <= possible and saved * 100 >= possible * 99
+}
+
+// Tries each suggestion with one copy fewer, and with that copy in each later month.
+fn expect_every_copy_is_needed_in_its_month(proposed: Proposal) {
+  settings = proposed.plan.settings
+  waiting = total_waiting(proposed.plan)
+  for suggestion in proposed.suggestions {
+    cell = suggestion.cell
+    offer = proposed.plan.titles[cell.title].offers[cell.offer]
+    without = with_more(proposed.plan, cell, -1)
+    expect total_waiting(without) > waiting
+    for month in cell.month + 1..settings.months {
+      if offer.copies_in(settings.month(month)) == max_count { continue }
+      expect total_waiting(with_more(without, Cell { ..cell, month }, 1)) > waiting
+    }
+  }
+}
+
+// Demand comes and goes, and the owned and typed copies can end in any month.
+fn uneven_title(edit rng: random.Rng, settings: Settings) -> Title {
+  var title = Title { name: "A", waiting: rng.below(2) * rng.below(40) }
+  for _ in 0..rng.between(1, 4) {
+    title.requests[settings.month(rng.below(settings.months))] = rng.below(2) * rng.below(40)
+  }
+
+  for _ in 0..rng.below(3) {
+    last_day = settings.month(rng.below(settings.months)).first_day()
+    title.holdings.push(Holding {
+      copies: rng.between(1, 4),
+      last_day: if rng.chance(0.5) { none } else { last_day },
+      checkouts_left: if rng.chance(0.5) { none } else { rng.below(6) },
+    })
+  }
+
+  for _ in 0..rng.between(1, 3) {
+    terms = Terms {
+      months: if rng.chance(0.5) { none } else { rng.between(1, 6) },
+      checkouts: if rng.chance(0.4) { none } else { rng.between(1, 3) },
+    }
+
+    var offer = Offer { price: Usd.units(100 * rng.between(1, 5)), terms }
+    for _ in 0..rng.below(3) {
+      offer.set_copies(settings.month(rng.below(settings.months)), rng.below(4))
+    }
+
+    title.offers.push(offer)
+  }
+
+  title
+}
+
+fn uneven_plan(edit rng: random.Rng) -> Plan {
+  settings = Settings {
+    first_month: january,
+    months: rng.between(2, 9),
+    loan_days: rng.between(7, 45),
+  }
+
+  var plan =
+    plan_of(settings, List.filled_by(rng.between(1, 2), _ => uneven_title(edit rng, settings)))
+  plan.settings.budget = plan.cost() + Usd.units(100 * rng.below(200))
+  plan
+}
+
+test "no suggested copy could be bought in a later month without readers waiting longer" (
+  seed: u64,
+) {
+  set_time_limit(120s)
+  var rng = random.new(seed)
+  for _ in 0..5 {
+    plan = uneven_plan(edit rng)
+    proposed = proposal(plan)
+    expect_every_copy_is_needed_in_its_month(proposed)
+    expect_suggestions_add_up(plan, proposed)
+  }
 }
