@@ -10,9 +10,10 @@
 2. Readers are served in the order that they asked, and never before they asked.
 3. A copy is never lent to two readers at once, and nobody waits while a copy is free.
 4. Every reader is either served or counted as still waiting when the forecast ends.
-5. Suggested purchases never cost more than the remaining budget.
-6. The order list has exactly the purchases in the table.
-7. What I typed is saved, or I'm told that it wasn't.
+5. Suggested purchases never cost more than the remaining budget, and never move or remove what I typed.
+6. No suggested copy could be bought in a later month, on the same license, without readers waiting longer. A later cell that's full doesn't count.
+7. The order list has exactly the purchases in the table.
+8. What I typed is saved, or I'm told that it wasn't.
 
 ## Other rules
 - A purchase arrives on the first of its month, and its months count from then, whether it's lent or not.
@@ -23,7 +24,7 @@
 - Copies with no limit on checkouts are lent first, then metered ones by the soonest expiry, and pay per use last.
 - A pay-per-use purchase sets money aside for that many checkouts, from its month on. Any number can be out at once, and all of them count against the budget even if they aren't used.
 - A metered license's checkouts are unused if it expires with them. Those that it still has when the forecast ends are shown apart, as "at end". An unmetered copy has one unused checkout for each loan's length that it spends on the shelf.
-- Suggestions only add to what was typed. They keep spending while a copy saves even one day, and of two equally good months they take the later.
+- Suggestions keep spending while a copy saves even one day.
 - A suggestion's days saved suppose that the ones listed above it are bought. A cell's compare the plan with and without that cell.
 - The forecast can't be moved or shortened so that a purchase falls outside it. Moving it doesn't update waiting lists or owned copies.
 - A forecast has up to 60 months, a count is at most 99,999, and a price is from $0.01 to $99,999.99.

@@ -39,3 +39,13 @@ pub fn Draft.set_copies(edit self, cell: Cell, copies: Count) {
   @left -= @price(cell) * (copies - @copies(cell))
   @plan.titles[cell.title].edit_value(title => title.offers[cell.offer].set_copies(month, copies))
 }
+
+// Moves copies to another month of the same row, which costs nothing.
+pub fn Draft.move_copies(edit self, cell: Cell, month: Size, copies: Count) {
+  claim @plan.settings == old @plan.settings
+
+  (from, to) = (@plan.settings.month(cell.month), @plan.settings.month(month))
+  @plan.titles[cell.title].edit_value(
+    title => title.offers[cell.offer].move_copies(from, to, copies)
+  )
+}

@@ -72,6 +72,13 @@ pub fn Offer.set_copies(edit self, month: YearMonth, copies: Count) {
   if copies == 0 { _ = @purchases.swap_remove(month) } else { @purchases[month] = copies }
 }
 
+pub fn Offer.move_copies(edit self, from: YearMonth, to: YearMonth, copies: Count) {
+  claim cents_for_offer(self) == cents_for_offer(old self)
+
+  @set_copies(from, @copies_in(from) - copies)
+  @set_copies(to, @copies_in(to) + copies)
+}
+
 pub fn Offer.cost(self) -> Usd { @price * @purchases.values().sum() }
 
 pub fn Title.requests_in(self, month: YearMonth) -> Count {

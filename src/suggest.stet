@@ -3,11 +3,12 @@
 // Finding the very best set is a knapsack problem in which every purchase changes what the others
 // are worth. So this buys greedily, once by days saved per dollar and once by days saved, and keeps
 // the better result. Either way alone can be far off, the first when something cheap leaves too
-// little for something much better.
+// little for something much better. Then it puts off each copy for as long as that costs no
+// waiting.
 import ./draft { Cell, Draft }
 import ./forecast { Totals }
-import ./lending
-import ./plan { Count, Plan, Settings, Title, cents_spent }
+import ./lending { Checkout }
+import ./plan { Count, Plan, Settings, Title, cents_spent, max_count }
 import ./supply
 
 // `days_saved` supposes that the suggestions before this one are bought too.
@@ -19,7 +20,8 @@ pub data Proposal { plan: Plan, totals: Totals, suggestions: List<Suggestion> }
 type Ranking = days_per_dollar | days
 
 // A title's days of waiting under the draft. `version` goes up whenever its purchases change.
-data Standing { asked: List<Size>, waiting: Int, version: Int = 0 }
+// `postponed_version` is the last one whose copies were tried in later months.
+data Standing { asked: List<Size>, waiting: Int, version: Int = 0, postponed_version: Int = 0 }
 
 // What raising a cell to `copies` would do, when its title was at `version`.
 data Option { cell: Cell, copies: Count, waiting: Int, score: F64, version: Int }
@@ -31,9 +33,12 @@ type Search {
   typed: Map<Cell, Count> = Map(),
 }
 
+fn checkouts_for(settings: Settings, title: Title, asked: [Size]) -> List<Checkout> {
+  lending.lend(asked, supply.lots(settings, title).map(lot => lot.license), settings.loan_days)
+}
+
 fn waiting_days(settings: Settings, title: Title, asked: [Size]) -> Int {
-  licenses = supply.lots(settings, title).map(lot => lot.license)
-  forecast.all_waits(asked, lending.lend(asked, licenses, settings.loan_days)).days
+  forecast.all_waits(asked, checkouts_for(settings, title, asked)).days
 }
 
 fn Search.new(take draft: Draft) -> Search {
@@ -48,12 +53,34 @@ fn Search.new(take draft: Draft) -> Search {
 
 fn Search.total_waiting(self) -> Int { @standings.sum(standing => standing.waiting) }
 
+// Returns how many of the cell's copies the search has put there.
+fn Search.added(self, cell: Cell) -> Int {
+  typed = @typed.get(cell) else return 0
+  @draft.copies(cell) - typed
+}
+
+fn Search.title_with(self, cell: Cell, copies: Count) -> Title {
+  var title = copy @draft.plan.titles[cell.title].value
+  title.offers[cell.offer].set_copies(@draft.plan.settings.month(cell.month), copies)
+  title
+}
+
 // Returns the title's days of waiting if the cell had this many copies.
 fn Search.waiting_with(self, cell: Cell, copies: Count) -> Int {
+  waiting_days(@draft.plan.settings, @title_with(cell, copies), @standings[cell.title].asked)
+}
+
+// Returns the title's days of waiting if this many of the cell's copies were bought in `month`.
+fn Search.waiting_if_moved(self, cell: Cell, month: Size, copies: Count) -> Int {
   settings = @draft.plan.settings
   var title = copy @draft.plan.titles[cell.title].value
-  title.offers[cell.offer].set_copies(settings.month(cell.month), copies)
+  title.offers[cell.offer].move_copies(settings.month(cell.month), settings.month(month), copies)
   waiting_days(settings, title, @standings[cell.title].asked)
+}
+
+fn Standing.record_change(edit self, waiting: Int) {
+  @waiting = waiting
+  @version += 1
 }
 
 fn Search.set_copies(edit self, cell: Cell, copies: Count, waiting: Int) {
@@ -61,8 +88,14 @@ fn Search.set_copies(edit self, cell: Cell, copies: Count, waiting: Int) {
 
   _ = @typed.get_or_insert(cell, @draft.copies(cell))
   @draft.set_copies(cell, copies)
-  @standings[cell.title].waiting = waiting
-  @standings[cell.title].version += 1
+  @standings[cell.title].record_change(waiting)
+}
+
+fn Search.move_copies(edit self, cell: Cell, month: Size, copies: Count, waiting: Int) {
+  to = Cell { ..cell, month }
+  _ = @typed.get_or_insert(to, @draft.copies(to))
+  @draft.move_copies(cell, month, copies)
+  @standings[cell.title].record_change(waiting)
 }
 
 // Returns none if the budget has no room for another copy, or it would save nothing.
@@ -71,8 +104,7 @@ fn Search.option(self, cell: Cell, ranking: Ranking) -> Option? {
   current = @draft.copies(cell)
 
   // The steps grow with what's been added, so that a list of thousands takes dozens of them.
-  added = current - (@typed.get(cell) else current)
-  copies = min(current + 1 + added / 8, @draft.most_copies(cell))
+  copies = min(current + 1 + @added(cell) / 8, @draft.most_copies(cell))
   if copies == current or standing.waiting == 0 { return none }
 
   waiting = @waiting_with(cell, copies)
@@ -86,7 +118,7 @@ fn Search.option(self, cell: Cell, ranking: Ranking) -> Option? {
   Option { cell, copies, waiting, score, version: standing.version }
 }
 
-// A tie goes to the later month, so that money isn't spent before it's needed.
+// A tie goes to the later month, which leaves fewer copies to postpone.
 fn is_better(a: Option, b: Option) -> Bool {
   if a.score != b.score { return a.score > b.score }
   (-a.cell.month, a.cell.title, a.cell.offer) < (-b.cell.month, b.cell.title, b.cell.offer)
@@ -153,6 +185,74 @@ fn Search.spend(edit self, ranking: Ranking) {
   }
 }
 
+// Moves added copies from the cell to `month`, for as long as that makes the waiting no greater.
+fn Search.postpone_to(edit self, cell: Cell, month: Size) {
+  var step = 1
+  loop {
+    room = max_count - @draft.copies(Cell { ..cell, month })
+    copies = min(step, min(@added(cell), room))
+    if copies == 0 { return }
+
+    waiting = @waiting_if_moved(cell, month, copies)
+    if waiting <= @standings[cell.title].waiting {
+      @move_copies(cell, month, copies, waiting)
+      step *= 2
+    } else if copies > 1 {
+      step = 1
+    } else {
+      return
+    }
+  }
+}
+
+// Returns the months that one of the cell's copies might be put off to. The nearest can be worse
+// than a farther one, so each has to be tried. But until a copy arrives, lending goes on as if it
+// weren't bought. So a month is too late if, without the copy, readers would by then have waited
+// longer than they now do in the whole forecast.
+fn Search.later_months(self, cell: Cell) -> List<Size> {
+  settings = @draft.plan.settings
+  standing = @standings[cell.title]
+  checkouts = checkouts_for(settings, @title_with(cell, @draft.copies(cell) - 1), standing.asked)
+
+  var months = List<Size>()
+  for month in cell.month + 1..settings.months {
+    day = settings.start_of(month)
+    earlier = checkouts[..checkouts.partition_point(checkout => checkout.day < day)]
+    if forecast.all_waits(standing.asked[..day], earlier).days > standing.waiting { break }
+    months.push(month)
+  }
+
+  months
+}
+
+// Moves the title's added copies to later months, until moving any one would mean more waiting.
+fn Search.postpone_title(edit self, title: Size) {
+  while @standings[title].postponed_version != @standings[title].version {
+    @standings[title].postponed_version = @standings[title].version
+    for month in 0..@draft.plan.settings.months {
+      for offer in 0..@draft.plan.titles[title].offers.size {
+        cell = Cell { title, offer, month }
+        if @added(cell) == 0 { continue }
+        for later in @later_months(cell) { @postpone_to(cell, later) }
+      }
+    }
+  }
+}
+
+// Leaves no added copy that could be bought later. A move can make another copy needless or worth
+// buying, and that can allow more moves. This ends because each change leaves less waiting, or as
+// much with fewer or later copies.
+fn Search.postpone(edit self, ranking: Ranking) {
+  loop {
+    versions = @standings.map(standing => standing.version)
+    for title in 0..@standings.size { @postpone_title(title) }
+    if @standings.map(standing => standing.version) == versions { return }
+
+    while @trim() {}
+    @spend(ranking)
+  }
+}
+
 // Makes the search's additions to the original plan again, by title and month, to find what each
 // one saves.
 fn Search.explain(self, take original: Plan) -> List<Suggestion> {
@@ -188,7 +288,8 @@ pub fn propose(plan: Plan) -> Proposal? {
 
   is_by_days_better = (by_days.total_waiting(), by_days.draft.plan.cost())
     < (by_value.total_waiting(), by_value.draft.plan.cost())
-  best = if is_by_days_better { by_days } else { by_value }
+  var best = if is_by_days_better { by_days } else { by_value }
+  best.postpone(if is_by_days_better { :days } else { :days_per_dollar })
 
   var totals = Totals {}
   for title in best.draft.plan.titles {

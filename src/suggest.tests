@@ -1,7 +1,8 @@
 import random
 import ./plan { Budget, Holding, Offer, Terms, Usd, max_count }
 import ./samples {
-  april, buying, date, january, march, may, metered, pay_per_use, plan_of, two_titles, two_years,
+  april, buying, date, february, january, march, may, metered, pay_per_use, plan_of, two_titles,
+  two_years,
 }
 
 const example: [u8] = embed "../examples/branch.json"
@@ -109,6 +110,26 @@ test "each month's checkouts are bought in that month" {
 
   expect summary(plan_of(Settings { budget: 200, first_month: january, months: 3 }, [title]))
     == "30 in 2027-01, 20 in 2027-02, 20 in 2027-03 for $140.00, saving 3630"
+}
+
+test "the most readers that can ask in a month are all bought for in that month" {
+  var plan = book_club(1_000_000, two_dollars_a_use)
+  plan.titles[0].edit_value(title => title.requests[april] = max_count)
+  expect summary(plan).starts_with("99999 in 2027-04 for $199998.00")
+}
+
+test "no copy is moved into a cell that's full" {
+  // February's copies have expired by April, so its readers go on waiting.
+  offer = Offer { price: 1, terms: Terms { months: 1, checkouts: 1 } }
+  title = Title {
+    name: "A",
+    waiting: 5,
+    requests: Map.of_pairs([(april, 25)]),
+    offers: [buying(offer, february, max_count)],
+  }
+
+  settings = Settings { budget: 100_001, first_month: january, months: 4 }
+  expect summary(plan_of(settings, [title])) == "2 in 2027-01 for $2.00, saving 62"
 }
 
 test "nothing is suggested for the example's book club before April" {
@@ -293,7 +314,7 @@ test "no suggested copy could be bought in a later month without readers waiting
 ) {
   set_time_limit(120s)
   var rng = random.new(seed)
-  for _ in 0..5 {
+  for _ in 0..20 {
     plan = uneven_plan(edit rng)
     proposed = proposal(plan)
     expect_every_copy_is_needed_in_its_month(proposed)
