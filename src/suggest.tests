@@ -263,6 +263,33 @@ fn expect_every_copy_is_needed_in_its_month(proposed: Proposal) {
   }
 }
 
+fn expect_no_copy_is_worth_adding(plan: Plan) {
+  waiting = total_waiting(plan)
+  for title, entry in plan.titles {
+    for offer in 0..entry.offers.size {
+      for month in 0..plan.settings.months {
+        more = with_more(plan, Cell { title, offer, month }, 1)
+        if more.remaining_budget() >= 0 { expect total_waiting(more) >= waiting }
+      }
+    }
+  }
+}
+
+test "a copy that saves waiting is bought even if two would save none" {
+  title = Title {
+    name: "A",
+    requests: Map.of_pairs([(january, 16)]),
+    holdings: [Holding { copies: 2, last_day: date("2027-03-01") }],
+    offers: [
+      buying(Offer { price: 5, terms: Terms { months: 1 } }, april, 1),
+      Offer { price: 2, terms: Terms { months: 2 } },
+    ],
+  }
+
+  settings = Settings { budget: 97, first_month: january, months: 4, loan_days: 38 }
+  expect_no_copy_is_worth_adding(proposal(plan_of(settings, [title])).plan)
+}
+
 // Demand comes and goes, and the owned and typed copies can end in any month.
 fn uneven_title(edit rng: random.Rng, settings: Settings) -> Title {
   var title = Title { name: "A", waiting: rng.below(2) * rng.below(40) }
@@ -309,7 +336,7 @@ fn uneven_plan(edit rng: random.Rng) -> Plan {
   plan
 }
 
-test "no suggested copy could be bought in a later month without readers waiting longer" (
+test "no suggested copy could wait for a later month or be dropped, and none is worth adding" (
   seed: u64,
 ) {
   set_time_limit(120s)
@@ -318,6 +345,7 @@ test "no suggested copy could be bought in a later month without readers waiting
     plan = uneven_plan(edit rng)
     proposed = proposal(plan)
     expect_every_copy_is_needed_in_its_month(proposed)
+    expect_no_copy_is_worth_adding(proposed.plan)
     expect_suggestions_add_up(plan, proposed)
   }
 }
