@@ -104,10 +104,16 @@ fn Search.option(self, cell: Cell, ranking: Ranking) -> Option? {
   current = @draft.copies(cell)
 
   // The steps grow with what's been added, so that a list of thousands takes dozens of them.
-  copies = min(current + 1 + @added(cell) / 8, @draft.most_copies(cell))
+  var copies = min(current + 1 + @added(cell) / 8, @draft.most_copies(cell))
   if copies == current or standing.waiting == 0 { return none }
 
-  waiting = @waiting_with(cell, copies)
+  var waiting = @waiting_with(cell, copies)
+  if waiting >= standing.waiting and copies > current + 1 {
+    // More copies can undo what one saves, by changing which copy is lent when.
+    copies = current + 1
+    waiting = @waiting_with(cell, copies)
+  }
+
   if waiting >= standing.waiting { return none }
   days_each = F64(standing.waiting - waiting) / F64(copies - current)
   score = match ranking {
