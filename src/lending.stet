@@ -65,6 +65,14 @@ spec fn is_well_used(
       or (license.checkouts is some(limit) and lent_between(checkouts, at, 0, day) == limit))
 }
 
+// The license has nothing to lend from `day` up to `until`, unless a loan comes back.
+spec fn has_none_free(license: License, on_loan: Int, used: Int, day: Int, until: Int) -> Bool {
+  on_loan == license.copies
+    or until <= license.arrives
+    or license.has_expired(day)
+    or (license.checkouts is some(limit) and used == limit)
+}
+
 // The loans that are out today are those that haven't been returned.
 proof fn loans_out(checkouts: [Checkout], returned: Int, license: Int, day: Int, loan_days: Int) {
   require 0 <= returned <= checkouts.size
@@ -115,6 +123,10 @@ pub fn lend(asked: [Size], licenses: [License], loan_days: LoanDays) -> List<Che
 
   // Every loan is as long as the others, so they come back in the order that they went out.
   var returned = 0
+
+  // No copy is free before this day, unless a loan comes back. The search for suggestions spends
+  // most of its time here, on days when there's a line and nothing to lend.
+  var none_free_until = 0
   for day, readers_so_far in asked {
     invariant served == checkouts.sum(checkout => checkout.readers)
     invariant is_in_request_order(checkouts, asked)
@@ -136,7 +148,17 @@ pub fn lend(asked: [Size], licenses: [License], loan_days: LoanDays) -> List<Che
         and on_loan[other] <= terms.copies
     }
 
+    invariant every other, terms in licenses {
+      has_none_free(terms, on_loan[other], used[other], day, none_free_until)
+        or none_free_until <= day
+    }
+
     while returned < checkouts.size and checkouts[returned].day + loan_days <= day {
+      invariant every other, terms in licenses {
+        has_none_free(terms, on_loan[other], used[other], day, none_free_until)
+          or none_free_until <= day
+      }
+
       invariant returned <= checkouts.size
         and every done in 0..returned { checkouts[done].day + loan_days <= day }
       invariant every other, terms in licenses {
@@ -146,6 +168,7 @@ pub fn lend(asked: [Size], licenses: [License], loan_days: LoanDays) -> List<Che
 
       on_loan[checkouts[returned].license] -= checkouts[returned].readers
       returned += 1
+      none_free_until = 0
     }
 
     prove every other in 0..licenses.size {
@@ -154,6 +177,11 @@ pub fn lend(asked: [Size], licenses: [License], loan_days: LoanDays) -> List<Che
       loans_out(checkouts, returned, other, day, loan_days)
     }
 
+    prove every other in 0..licenses.size { used[other] == lent_between(checkouts, other, 0, day) }
+
+    if day < none_free_until { continue }
+
+    var next_arrival = asked.size
     for at, license in licenses {
       invariant served == checkouts.sum(checkout => checkout.readers)
       invariant is_in_request_order(checkouts, asked)
@@ -186,7 +214,13 @@ pub fn lend(asked: [Size], licenses: [License], loan_days: LoanDays) -> List<Che
         is_well_used(checkouts, other, licenses[other], day, readers_so_far, loan_days)
       }
 
+      invariant every other in 0..at {
+        has_none_free(licenses[other], on_loan[other], used[other], day, next_arrival)
+          or served >= readers_so_far
+      }
+
       if served >= readers_so_far { break }
+      if day < license.arrives { next_arrival = min(next_arrival, license.arrives) }
       if day < license.arrives or license.has_expired(day) { continue }
       var readers = min(readers_so_far - served, license.copies - on_loan[at])
       if license.checkouts is some(limit) { readers = min(readers, limit - used[at]) }
@@ -197,6 +231,8 @@ pub fn lend(asked: [Size], licenses: [License], loan_days: LoanDays) -> List<Che
       on_loan[at] += readers
       used[at] += readers
     }
+
+    if served < readers_so_far { none_free_until = next_arrival }
   }
 
   checkouts
