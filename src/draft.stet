@@ -1,20 +1,36 @@
-// A plan that can only be changed within its budget. The search for suggestions works on one of
-// these, so it can't overspend however it goes about its job.
+// A plan that can only be added to, and only within its budget. The search for suggestions works on
+// one of these, so it can't overspend or undo a typed purchase however it goes about its job.
+import time { YearMonth }
 import ./plan { Count, Plan, Price, Usd, cents_spent, max_count }
 
 // A place in the table. `month` counts from the forecast's first.
 pub data Cell { title: Size, offer: Size, month: Size }
 
-pub type Draft { pub readonly plan: Plan, left: Usd }
+// Each cell of `plan` has at least the copies that it has in `typed`.
+pub spec fn keeps_purchases(plan: Plan, typed: Plan) -> Bool {
+  plan.titles.size == typed.titles.size and every at, title in typed.titles {
+    plan.titles[at].offers.size == title.offers.size and every row, offer in title.offers {
+      every month: YearMonth {
+        plan.titles[at].offers[row].copies_in(month) >= offer.copies_in(month)
+      }
+    }
+  }
+}
+
+// `typed` is the plan as the librarian left it.
+pub type Draft { pub readonly plan: Plan, pub readonly typed: Plan, left: Usd }
+  claim keeps_purchases(@plan, @typed)
   claim @left >= 0 and @left.units == @plan.settings.budget.units - cents_spent(@plan)
 
 // Returns none if the plan is over its budget already.
 pub fn Draft.start(take plan: Plan) -> Draft? {
   claim (result is none) == (cents_spent(plan) > plan.settings.budget.units)
-  claim if result is some(draft) { draft.plan.settings == plan.settings }
+  claim if result is some(draft) {
+    draft.plan.settings == plan.settings and identical(draft.typed, plan)
+  }
 
   left = plan.remaining_budget()
-  if left < 0 { none } else { Draft { plan, left } }
+  if left < 0 { none } else { Draft { plan, typed: plan, left } }
 }
 
 pub fn Draft.price(self, cell: Cell) -> Price { @plan.titles[cell.title].offers[cell.offer].price }
@@ -22,6 +38,12 @@ pub fn Draft.price(self, cell: Cell) -> Price { @plan.titles[cell.title].offers[
 pub fn Draft.copies(self, cell: Cell) -> Count {
   @plan.titles[cell.title].offers[cell.offer].copies_in(@plan.settings.month(cell.month))
 }
+
+pub fn Draft.typed_copies(self, cell: Cell) -> Count {
+  @typed.titles[cell.title].offers[cell.offer].copies_in(@plan.settings.month(cell.month))
+}
+
+pub fn Draft.added_copies(self, cell: Cell) -> Count { @copies(cell) - @typed_copies(cell) }
 
 // Returns the most copies that this cell could have.
 pub fn Draft.most_copies(self, cell: Cell) -> Count {
@@ -32,8 +54,8 @@ pub fn Draft.most_copies(self, cell: Cell) -> Count {
 }
 
 pub fn Draft.set_copies(edit self, cell: Cell, copies: Count) {
-  proved require copies <= @most_copies(cell)
-  claim @plan.settings == old @plan.settings
+  proved require @typed_copies(cell) <= copies <= @most_copies(cell)
+  claim @plan.settings == old @plan.settings and identical(@typed, old @typed)
 
   month = @plan.settings.month(cell.month)
   @left -= @price(cell) * (copies - @copies(cell))
@@ -42,7 +64,8 @@ pub fn Draft.set_copies(edit self, cell: Cell, copies: Count) {
 
 // Moves copies to another month of the same row, which costs nothing.
 pub fn Draft.move_copies(edit self, cell: Cell, month: Size, copies: Count) {
-  claim @plan.settings == old @plan.settings
+  proved require copies <= @added_copies(cell)
+  claim @plan.settings == old @plan.settings and identical(@typed, old @typed)
 
   (from, to) = (@plan.settings.month(cell.month), @plan.settings.month(month))
   @plan.titles[cell.title].edit_value(

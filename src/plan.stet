@@ -68,12 +68,18 @@ pub fn Offer.set_copies(edit self, month: YearMonth, copies: Count) {
   claim @price == old @price
   claim cents_for_offer(self)
     == cents_for_offer(old self) + @price.units * (copies - (old self).copies_in(month))
+  claim every other: YearMonth {
+    @copies_in(other) == if other == month { copies } else { (old self).copies_in(other) }
+  }
 
   if copies == 0 { _ = @purchases.swap_remove(month) } else { @purchases[month] = copies }
 }
 
 pub fn Offer.move_copies(edit self, from: YearMonth, to: YearMonth, copies: Count) {
   claim cents_for_offer(self) == cents_for_offer(old self)
+  claim every other: YearMonth {
+    @copies_in(other) >= (old self).copies_in(other) - if other == from { copies } else { 0 }
+  }
 
   @set_copies(from, @copies_in(from) - copies)
   @set_copies(to, @copies_in(to) + copies)

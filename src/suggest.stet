@@ -5,7 +5,7 @@
 // the better result. Either way alone can be far off, the first when something cheap leaves too
 // little for something much better. Then it puts off each copy for as long as that costs no
 // waiting.
-import ./draft { Cell, Draft }
+import ./draft { Cell, Draft, keeps_purchases }
 import ./forecast { Totals }
 import ./lending { Checkout }
 import ./plan { Count, Plan, Settings, Title, cents_spent, max_count }
@@ -23,14 +23,14 @@ type Ranking = days_per_dollar | days
 // `postponed_version` is the last one whose copies were tried in later months.
 data Standing { asked: List<Size>, waiting: Int, version: Int = 0, postponed_version: Int = 0 }
 
-// What raising a cell to `copies` would do, when its title was at `version`.
+// What adding `copies` to a cell would do, when its title was at `version`.
 data Option { cell: Cell, copies: Count, waiting: Int, score: F64, version: Int }
 
 type Search {
   draft: Draft,
   standings: List<Standing>,
-  // The cells that have been added to, and the copies that the librarian had in them.
-  typed: Map<Cell, Count> = Map(),
+  // The cells that have been added to, including any that have been emptied again.
+  changed: Set<Cell> = Set(),
 }
 
 fn checkouts_for(settings: Settings, title: Title, asked: [Size]) -> List<Checkout> {
@@ -52,12 +52,6 @@ fn Search.new(take draft: Draft) -> Search {
 }
 
 fn Search.total_waiting(self) -> Int { @standings.sum(standing => standing.waiting) }
-
-// Returns how many of the cell's copies the search has put there.
-fn Search.added(self, cell: Cell) -> Int {
-  typed = @typed.get(cell) else return 0
-  @draft.copies(cell) - typed
-}
 
 fn Search.title_with(self, cell: Cell, copies: Count) -> Title {
   var title = copy @draft.plan.titles[cell.title].value
@@ -84,16 +78,17 @@ fn Standing.record_change(edit self, waiting: Int) {
 }
 
 fn Search.set_copies(edit self, cell: Cell, copies: Count, waiting: Int) {
-  proved require copies <= @draft.most_copies(cell)
+  proved require @draft.typed_copies(cell) <= copies <= @draft.most_copies(cell)
 
-  _ = @typed.get_or_insert(cell, @draft.copies(cell))
+  @changed.add(cell)
   @draft.set_copies(cell, copies)
   @standings[cell.title].record_change(waiting)
 }
 
 fn Search.move_copies(edit self, cell: Cell, month: Size, copies: Count, waiting: Int) {
-  to = Cell { ..cell, month }
-  _ = @typed.get_or_insert(to, @draft.copies(to))
+  proved require copies <= @draft.added_copies(cell)
+
+  @changed.add(Cell { ..cell, month })
   @draft.move_copies(cell, month, copies)
   @standings[cell.title].record_change(waiting)
 }
@@ -104,7 +99,7 @@ fn Search.option(self, cell: Cell, ranking: Ranking) -> Option? {
   current = @draft.copies(cell)
 
   // The steps grow with what's been added, so that a list of thousands takes dozens of them.
-  var copies = min(current + 1 + @added(cell) / 8, @draft.most_copies(cell))
+  var copies = min(current + 1 + @draft.added_copies(cell) / 8, @draft.most_copies(cell))
   if copies == current or standing.waiting == 0 { return none }
 
   var waiting = @waiting_with(cell, copies)
@@ -121,7 +116,7 @@ fn Search.option(self, cell: Cell, ranking: Ranking) -> Option? {
     :days => days_each
   }
 
-  Option { cell, copies, waiting, score, version: standing.version }
+  Option { cell, copies: copies - current, waiting, score, version: standing.version }
 }
 
 // A tie goes to the later month, which leaves fewer copies to postpone.
@@ -149,8 +144,9 @@ fn Search.buy(edit self, take options: List<Option>, ranking: Ranking) {
   var queue = Heap.of(options, is_better)
   while queue.pop(is_better) is some(best) {
     is_current = best.version == @standings[best.cell.title].version
-    if is_current and best.copies <= @draft.most_copies(best.cell) {
-      @set_copies(best.cell, best.copies, best.waiting)
+    copies = @draft.copies(best.cell) + best.copies
+    if is_current and copies <= @draft.most_copies(best.cell) {
+      @set_copies(best.cell, copies, best.waiting)
     }
 
     if @option(best.cell, ranking) is some(next) { queue.push(next, is_better) }
@@ -160,7 +156,8 @@ fn Search.buy(edit self, take options: List<Option>, ranking: Ranking) {
 // Takes back the copies that later purchases have made needless. Returns whether there were any.
 fn Search.trim(edit self) -> Bool {
   var has_trimmed = false
-  for cell, typed in copy @typed {
+  for cell in copy @changed {
+    typed = @draft.typed_copies(cell)
     var step = 1
     while @draft.copies(cell) > typed {
       invariant step >= 1
@@ -183,6 +180,8 @@ fn Search.trim(edit self) -> Bool {
 
 // This ends because each round leaves less waiting than the one before.
 fn Search.spend(edit self, ranking: Ranking) {
+  claim identical(@draft.typed, old @draft.typed)
+
   loop {
     options = @options(ranking)
     if options.is_empty() { return }
@@ -196,7 +195,7 @@ fn Search.postpone_to(edit self, cell: Cell, month: Size) {
   var step = 1
   loop {
     room = max_count - @draft.copies(Cell { ..cell, month })
-    copies = min(step, min(@added(cell), room))
+    copies = min(step, min(@draft.added_copies(cell), room))
     if copies == 0 { return }
 
     waiting = @waiting_if_moved(cell, month, copies)
@@ -238,7 +237,7 @@ fn Search.postpone_title(edit self, title: Size) {
     for month in 0..@draft.plan.settings.months {
       for offer in 0..@draft.plan.titles[title].offers.size {
         cell = Cell { title, offer, month }
-        if @added(cell) == 0 { continue }
+        if @draft.added_copies(cell) == 0 { continue }
         for later in @later_months(cell) { @postpone_to(cell, later) }
       }
     }
@@ -249,6 +248,8 @@ fn Search.postpone_title(edit self, title: Size) {
 // buying, and that can allow more moves. This ends because each change leaves less waiting, or as
 // much with fewer or later copies.
 fn Search.postpone(edit self, ranking: Ranking) {
+  claim identical(@draft.typed, old @draft.typed)
+
   loop {
     versions = @standings.map(standing => standing.version)
     for title in 0..@standings.size { @postpone_title(title) }
@@ -261,19 +262,19 @@ fn Search.postpone(edit self, ranking: Ranking) {
 
 // Makes the search's additions to the original plan again, by title and month, to find what each
 // one saves.
-fn Search.explain(self, take original: Plan) -> List<Suggestion> {
-  var suggestions = List<Suggestion>()
+fn Search.explain(self) -> List<Suggestion> {
+  var suggestions = List<Suggestion>(), original = copy @draft.typed
   settings = original.settings
-  for cell in @typed.keys().sorted_by(cell => (cell.title, cell.month, cell.offer)) {
-    copies = @draft.copies(cell)
-    if copies == @typed[cell] { continue }
+  for cell in @changed.keys().sorted_by(cell => (cell.title, cell.month, cell.offer)) {
+    copies = @draft.added_copies(cell)
+    if copies == 0 { continue }
 
     asked = @standings[cell.title].asked
     var title = copy original.titles[cell.title].value
     before = waiting_days(settings, title, asked)
-    title.offers[cell.offer].set_copies(settings.month(cell.month), copies)
+    title.offers[cell.offer].set_copies(settings.month(cell.month), @draft.copies(cell))
     days_saved = before - waiting_days(settings, title, asked)
-    suggestions.push(Suggestion { cell, copies: copies - @typed[cell], days_saved })
+    suggestions.push(Suggestion { cell, copies, days_saved })
     original.titles[cell.title] = Frozen.of(title)
   }
 
@@ -286,6 +287,9 @@ pub fn propose(plan: Plan) -> Proposal? {
 
   // With the suggestions in it, the plan still costs no more than the budget.
   claim if result is some(proposal) { cents_spent(proposal.plan) <= plan.settings.budget.units }
+
+  // No typed purchase is moved or removed.
+  claim if result is some(proposal) { keeps_purchases(proposal.plan, plan) }
 
   start = Search.new(try Draft.start(plan))
   var by_value = copy start, by_days = copy start
@@ -302,5 +306,5 @@ pub fn propose(plan: Plan) -> Proposal? {
     totals = totals.plus(forecast.project(plan.settings, title.value).totals)
   }
 
-  Proposal { suggestions: best.explain(plan), totals, plan: best.draft.plan }
+  Proposal { suggestions: best.explain(), totals, plan: best.draft.plan }
 }
