@@ -55,6 +55,13 @@ fn check_orders(plan: [u8], budget: Int) {
   if not (budget * 99 <= cents <= budget * 100) { panic("{cents} cents of ${budget} were ordered") }
 }
 
+// The example's book club meets in April, so that's when its checkouts are ordered.
+fn check_book_club_orders() {
+  rows = csv.rows(io.read_text("orders.csv"), ',').filter(row => row[1].starts_with("Moss"))
+  ordered = rows.map(row => "{row[4]} on {row[0]}").join(", ")
+  if not ordered.starts_with("22 on 2027-04-01") { panic("Moss was ordered as {ordered}") }
+}
+
 // Has the longest forecast, 200 titles, and one title with the most readers that can be entered.
 fn large_plan(budget: Int) -> Text {
   offers = `[{"price":60,"terms":{"months":24}},{"price":27.5,"terms":{"checkouts":26}},`
@@ -83,5 +90,6 @@ fn main() {
   play([("500\r", "Press t to add a title"), ("tMoss\t3\t0\r", "3 still waiting")])
   play([("", "Moss")])
   check_orders(example, 1000)
+  check_book_club_orders()
   check_orders(large_plan(2_000_000), 2_000_000)
 }
