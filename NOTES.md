@@ -1,9 +1,7 @@
 # Notes
 
 ## Open questions
-- Is "waiting" every day that every reader spends on a list? The program assumes so, and counts up to the forecast's last day. So one reader's 100 days weigh the same as 100 readers' one day.
-- May typed purchases go over the budget? The program lets them, so that a librarian can try things, and shows by how much. Only suggestions are held to it.
-- When are the copies that the library already owns due back? The program doesn't ask, and takes them all to be free on the first day. That can make a wait look up to one loan too short.
+None.
 
 ## Rules that always hold
 1. No checkout starts on a license that hasn't arrived, has expired or has no checkouts left.
@@ -16,6 +14,8 @@
 8. What I typed is saved, or I'm told that it wasn't.
 
 ## Other rules
+- Waiting is every day that every reader spends on a list, up to the forecast's end. So one reader's 100 days weigh the same as 100 readers' one day.
+- Typed purchases may go over the budget, and the table shows by how much. Only suggestions are held to it.
 - A purchase arrives on the first of its month, and its months count from then, whether it's lent or not.
 - Every loan lasts the plan's loan length, 21 days at first. The copy goes to the next reader on the day that it's due, and nobody returns early, renews or leaves the list.
 - A loan that starts on a license's last day runs to its end.

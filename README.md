@@ -43,7 +43,7 @@ A title's row has the average wait of the readers who ask in each month. A `+` m
 | `v` | Show just one row for each title |
 | `u`, `?`, `q` | Undo, help, quit |
 
-NOTES.md has the forecast's assumptions.
+The forecast takes the copies that the library owns to be free on its first day. Some may really be out on loan, so a wait can look up to one loan too short. NOTES.md has the forecast's other assumptions.
 
 ## What's proved
 - No projected checkout starts on a license that hasn't arrived or has expired, and no license makes more checkouts than it allows.
