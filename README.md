@@ -38,7 +38,7 @@ A title's row has the average wait of the readers who ask in each month. A `+` m
 | `l` | Add a license that's for sale, limited by months, checkouts, both or neither. One checkout with no months is pay per use |
 | `e`, `x` | Edit or remove the row |
 | `b` | Set the budget, the months to forecast and the length of a loan |
-| `s` | Suggest purchases. This takes under a second for 200 titles over two years, and about ten for 2,000 |
+| `s` | Suggest purchases, each copy as late as it can be bought without more waiting. This usually takes under a second for 200 titles over two years, and about ten for 2,000 |
 | `w` | Look over the order list, and write it |
 | `v` | Show just one row for each title |
 | `u`, `?`, `q` | Undo, help, quit |
@@ -49,13 +49,14 @@ The forecast takes the copies that the library owns to be free on its first day.
 - No projected checkout starts on a license that hasn't arrived or has expired, and no license makes more checkouts than it allows.
 - Readers are served in the order that they asked, none before asking, and none is skipped or served twice.
 - A license never has more copies out than it has, and nobody waits while one of them could be lent.
-- A plan with the suggestions in it costs no more than its budget.
+- A plan with the suggestions in it costs no more than its budget, and each of its cells has at least the copies that were typed there.
 - The order list's lines add up to the cost of the table's purchases.
 
 The first three are about licenses and requests that have been put on a calendar of numbered days. Putting them there, from the months and dates that were entered, is only tested.
 
 ## What's only tested
 - The waits, expirations and unused checkouts that are worked out from those checkouts, and that every reader is either served or counted as still waiting.
+- That no suggested copy could be bought in a later month without readers waiting longer. On generated plans, each one is tried in every later month.
 - How good the suggestions are. The search is greedy and can miss the best plan. Over 100 small plans, it saves at least 99% of the waiting that trying every possibility does, though it can fall further short on a single one.
 - That the suggestions listed are the ones added to the plan, and the text of the order list.
 - The screen, the forms, undo and saving, including a full disk, a power cut and two copies of the program on one file.
