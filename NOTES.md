@@ -21,9 +21,9 @@ None.
 - A loan that starts on a license's last day runs to its end.
 - Readers who are on the list now count their wait from the forecast's first day, and are part of its first month's average.
 - A month's new requests are spread evenly over it. There are none before the first month that has a number.
-- Copies with no limit on checkouts are lent first, then metered ones by the soonest expiry, and pay per use last.
+- Copies with no limit on checkouts are lent first, then metered ones, and pay per use last. Within each kind, the soonest to expire goes first, then the earliest to arrive, and then the highest in the table.
 - A pay-per-use purchase sets money aside for that many checkouts, from its month on. Any number can be out at once, and all of them count against the budget even if they aren't used.
-- A metered license's checkouts are unused if it expires with them. Those that it still has when the forecast ends are shown apart, as "at end". An unmetered copy has one unused checkout for each loan's length that it spends on the shelf.
+- A metered license's checkouts are unused if it expires with them. Those that it still has when the forecast ends are shown apart, as "at end". Unmetered copies have one unused checkout for each loan's length that they spend on the shelf. The copies in one cell, or one row of owned copies, add their days together.
 - Suggestions keep spending while a copy saves even one day.
 - A suggestion's days saved suppose that the ones listed above it are bought. A cell's compare the plan with and without that cell.
 - The forecast can't be moved or shortened so that a purchase falls outside it. Moving it doesn't update waiting lists or owned copies.

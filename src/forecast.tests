@@ -1,5 +1,8 @@
+import random
+import time { YearMonth }
+import ./model
 import ./plan { Holding, Offer, Terms }
-import ./samples { buying, date, february, january, march, pay_per_use, two_years }
+import ./samples { buying, date, drawn_plan, february, january, march, pay_per_use, two_years }
 
 const quarter = Settings { first_month: january, months: 3, loan_days: 21 }  // 90 days
 
@@ -80,5 +83,45 @@ test "the months add up to the totals, and no reader or checkout goes missing" (
   if purchases.all(purchase => purchase.uses is not none) {
     bought = purchases.sum(purchase => purchase.copies * (purchase.uses else 0))
     expect served + totals.unused + totals.left_over == bought
+  }
+}
+
+// Loans last a day and the line never empties, so one copy makes a checkout on each of its days.
+fn days_lent(year: Int, first: Int, title: Title) -> List<Size> {
+  settings = Settings { first_month: YearMonth { year, month: first }, months: 5, loan_days: 1 }
+  project(settings, Title { ..title, waiting: 999 }).months.map(month => month.checkouts)
+}
+
+test "a license that's bought in December ends with February, however long that is" {
+  for (year, days) in [(2027, 28), (2028, 29), (2100, 28), (2400, 29)] {
+    december = YearMonth { year: year - 1, month: 12 }
+    offers = [buying(Offer { price: 1, terms: Terms { months: 3 } }, december, 1)]
+    expect days_lent(year - 1, 11, Title { name: "A", offers }) == [0, 31, 31, days, 0]
+  }
+}
+
+test "an owned copy whose last day is near a leap day lends through that day" {
+  for (last_day, days) in [
+    ("2028-01-31", [0, 0]),
+    ("2028-02-01", [1, 0]),
+    ("2028-02-28", [28, 0]),
+    ("2028-02-29", [29, 0]),
+    ("2028-03-01", [29, 1]),
+  ] {
+    holdings = [Holding { copies: 1, last_day: date(last_day) }]
+    expect days_lent(2028, 2, Title { name: "A", holdings })[..2] == days
+  }
+}
+
+test "the whole forecast agrees with a model of single readers and copies on real dates" (
+  seed: u64,
+) {
+  set_time_limit(120s)
+  var rng = random.new(seed)
+  for most_months in [3, 6, 14, 60] {
+    plan = drawn_plan(edit rng, most_months)
+    for title in plan.titles {
+      expect project(plan.settings, title.value) == model.forecast_of(plan.settings, title.value)
+    }
   }
 }

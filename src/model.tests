@@ -1,0 +1,169 @@
+// A slow, plain forecast for the tests to compare with, written from NOTES.md. It follows each
+// reader and each copy from date to date. It has its own calendar and calls none of the program's
+// functions, so that a mistake in one of them can't be in both.
+import time { Date, YearMonth }
+import ./forecast { Forecast, MonthForecast, Totals, Waits }
+import ./plan { Settings, Title }
+
+// `month` is the one that the reader asked in, counting from the forecast's first.
+data Reader { month: Size, days_waited: Size = 0 }
+
+data Book { uses_left: Size?, loans: Size = 0, days_until_due: Size = 0, has_ended: Bool = false }
+
+// Copies that are entered together, in one row of owned copies or one cell of the table. They can
+// be lent from `first_day` through `last_day`.
+data Shelf {
+  first_day: Date,
+  last_day: Date?,
+  books: List<Book>,
+  is_metered: Bool,
+  is_pay_per_use: Bool = false,
+  idle_days: Size = 0,
+}
+
+pub fn month_after(start: YearMonth, months: Int) -> YearMonth {
+  count = start.year * 12 + start.month - 1 + months
+  YearMonth { year: count / 12, month: count % 12 + 1 }
+}
+
+fn dates_in(month: YearMonth) -> List<Date> {
+  is_leap = month.year % 400 == 0 or (month.year % 4 == 0 and month.year % 100 != 0)
+  lengths = [31, if is_leap { 29 } else { 28 }, 31, 30, 31, 30, 31, 31, 30, 31, 30, 31]
+  List.filled_by(lengths[month.month - 1], at => Date {
+    year: month.year,
+    month: month.month,
+    day: at + 1,
+  })
+}
+
+// Returns the shelves in the order that they're lent from.
+fn shelves_for(settings: Settings, title: Title) -> List<Shelf> {
+  today = dates_in(settings.first_month)[0]
+  var shelves = List<Shelf>()
+  for holding in title.holdings {
+    has_ended = holding.checkouts_left == 0 or (holding.last_day is some(last) and last < today)
+    shelves.push(Shelf {
+      first_day: today,
+      last_day: holding.last_day,
+      books: List.filled(holding.copies, Book { uses_left: holding.checkouts_left, has_ended }),
+      is_metered: holding.checkouts_left is not none,
+    })
+  }
+
+  for offer in title.offers {
+    for month, copies in offer.purchases {
+      last_day =
+        offer.terms.months.map(months => dates_in(month_after(month, months - 1)).reversed()[0])
+      shelves.push(Shelf {
+        first_day: dates_in(month)[0],
+        last_day,
+        books: List.filled(copies, Book { uses_left: offer.terms.checkouts }),
+        is_metered: offer.terms.checkouts is not none,
+        is_pay_per_use: offer.terms.checkouts == 1 and offer.terms.months is none,
+      })
+    }
+  }
+
+  shelves.sorted_by(
+    shelf => (
+      shelf.is_metered,
+      shelf.is_pay_per_use,
+      shelf.last_day is none,
+      shelf.last_day else today,
+      shelf.first_day,
+    )
+  )
+}
+
+// Returns the day of the month, from 1, of each new request.
+fn request_days(title: Title, month: YearMonth) -> List<Int> {
+  var requests = 0
+  for since in title.requests.keys().sorted() {
+    if since <= month { requests = title.requests[since] }
+  }
+
+  days = dates_in(month).size
+  List.filled_by(requests, at => 1 + (2 * at + 1) * days / (2 * requests))
+}
+
+// Lends the shelf's free copies to the front of the line, the least used first, and ends its day.
+fn Shelf.open_for_a_day(
+  edit self,
+  date: Date,
+  loan_days: Int,
+  edit line: Deque<Reader>,
+  edit served: List<Reader>,
+  edit month: MonthForecast,
+) {
+  @books.sort_by(book => book.loans)
+  for edit book in @books {
+    if book.has_ended { continue }
+    if book.days_until_due == 0 and line.pop_front() is some(reader) {
+      served.push(reader)
+      month.checkouts += 1
+      book.loans += 1
+      book.days_until_due = loan_days
+      book.uses_left = book.uses_left.map(left => left - 1)
+    }
+
+    if book.days_until_due > 0 {
+      book.days_until_due -= 1
+    } else if not @is_metered {
+      @idle_days += 1
+      if @idle_days % loan_days == 0 { month.unused += 1 }
+    }
+
+    if book.uses_left == 0 or @last_day == date {
+      book.has_ended = true
+      month.unused += book.uses_left else 0
+      if not @is_pay_per_use { month.copies_expiring += 1 }
+    }
+  }
+}
+
+fn waits_of(served: [Reader], in_line: [Reader]) -> Waits {
+  Waits {
+    readers: served.size + in_line.size,
+    days: (served + in_line).sum(reader => reader.days_waited),
+    still_waiting: in_line.size,
+  }
+}
+
+pub fn forecast_of(settings: Settings, title: Title) -> Forecast {
+  var shelves = shelves_for(settings, title), months = List<MonthForecast>()
+  var line = Deque<Reader>(), served = List<Reader>()
+  for _ in 0..title.waiting { line.push_back(Reader { month: 0 }) }
+
+  for index in 0..settings.months {
+    var month = MonthForecast { waits: Waits {}, checkouts: 0, waiting_at_end: 0 }
+    requests = request_days(title, month_after(settings.first_month, index))
+    for date in dates_in(month_after(settings.first_month, index)) {
+      for _ in 0..requests.count(day => day == date.day) { line.push_back(Reader { month: index }) }
+      for edit shelf in shelves {
+        if shelf.first_day > date { continue }
+        shelf.open_for_a_day(date, settings.loan_days, edit line, edit served, edit month)
+      }
+
+      for at in 0..line.size { line[at].days_waited += 1 }
+    }
+
+    months.push(MonthForecast { ..month, waiting_at_end: line.size })
+  }
+
+  in_line = line.map(reader => reader)
+  for index, edit month in months {
+    month.waits = waits_of(
+      served.filter(reader => reader.month == index),
+      in_line.filter(reader => reader.month == index),
+    )
+  }
+
+  books_left = shelves.flat_map(shelf => shelf.books.filter(book => not book.has_ended))
+  totals = Totals {
+    waits: waits_of(served, in_line),
+    unused: months.sum(month => month.unused),
+    left_over: books_left.sum(book => book.uses_left else 0),
+  }
+
+  Forecast { months, totals }
+}
