@@ -96,6 +96,8 @@ pub fn Title.cost(self) -> Usd { @offers.sum(offer => offer.cost()) }
 
 // Returns the month that comes `index` months after the first.
 pub fn Settings.month(self, index: Int) -> YearMonth {
+  claim @first_month.months_until(result) == index
+
   @first_month.plus_months(index) else panic("forecasts and licenses end within the calendar")
 }
 
@@ -106,6 +108,14 @@ pub fn Settings.day_of(self, date: Date) -> Int {
 
 // Returns the day on which the month with this index begins.
 pub fn Settings.start_of(self, index: Int) -> Size { @day_of(@month(index).first_day()) }
+
+// The date of the forecast's day with this number.
+pub spec fn date_of(settings: Settings, day: Int) -> Date {
+  time.date_of_epoch_day(time.epoch_day(settings.first_month.first_day()) + day)
+}
+
+// A forecast has at most 60 months of 31 days.
+pub const max_days = 1860
 
 pub fn Plan.with_title(self, at: Size, take title: Title) -> Plan {
   var changed = copy self

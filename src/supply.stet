@@ -1,43 +1,179 @@
 // Turns a title's owned copies and purchases into licenses on the forecast's calendar.
+import time { Date, YearMonth }
 import ./lending { License }
-import ./plan { Holding, Offer, Settings, Title }
+import ./plan { Settings, Title, date_of, max_days }
 
-pub data Lot { license: License, is_pay_per_use: Bool }
+// Where a title's copies were entered: in a row of owned copies, or in a cell of the table.
+pub type Entry = owned(row: Size) | bought(row: Size, month: YearMonth)
+
+pub data Lot { entry: ProofOnly<Entry>, license: License, is_pay_per_use: Bool }
+
+// The copies that were entered there, or 0 if there's no such place.
+pub spec fn copies_entered(title: Title, entry: Entry) -> Int {
+  match entry {
+    :owned(row) => if row < title.holdings.size { title.holdings[row].copies } else { 0 }
+    :bought(row, month) => if row < title.offers.size {
+      title.offers[row].purchases.get(month) else 0
+    } else {
+      0
+    }
+  }
+}
+
+// The checkouts that each of those copies allows, if there's a limit.
+pub spec fn checkouts_each(title: Title, entry: Entry) -> Int? {
+  match entry {
+    :owned(row) => if row < title.holdings.size { title.holdings[row].checkouts_left } else { none }
+    :bought(row, _) => if row < title.offers.size {
+      title.offers[row].terms.checkouts
+    } else {
+      none
+    }
+  }
+}
+
+// Owned copies last through their last day. A purchase lasts from the month that it's bought in,
+// for its number of calendar months.
+pub spec fn is_in_term(title: Title, entry: Entry, date: Date) -> Bool {
+  match entry {
+    :owned(row) =>
+      row < title.holdings.size and not (title.holdings[row].last_day is some(last) and last < date)
+    :bought(row, month) => {
+      age = month.months_until(date.year_month())
+      row < title.offers.size
+        and age >= 0
+        and not (title.offers[row].terms.months is some(months) and age >= months)
+    }
+  }
+}
+
+// The lot's license says in numbered days just what its entry says in dates.
+pub spec fn is_as_entered(lot: Lot, settings: Settings, title: Title) -> Bool {
+  license = lot.license
+  license.copies > 0
+    and license.copies == copies_entered(title, lot.entry)
+    and match checkouts_each(title, lot.entry) {
+      some(limit) => license.checkouts is some(all) and all == limit * license.copies
+      none => license.checkouts is none
+    }
+    and every day in 0..max_days {
+      is_in_term(title, lot.entry, date_of(settings, day))
+        == (license.arrives <= day and not (license.expires is some(end) and end <= day))
+    }
+}
+
+// Each entry has one lot, unless it's empty or had expired before the forecast began.
+pub spec fn are_all_entries(lots: [Lot], settings: Settings, title: Title) -> Bool {
+  lots.all(lot => is_as_entered(lot, settings, title)) and every entry: Entry {
+    lots.count(lot => lot.entry == entry) == if needs_lot(settings, title, entry) { 1 } else { 0 }
+  }
+}
+
+spec fn needs_lot(settings: Settings, title: Title, entry: Entry) -> Bool {
+  copies_entered(title, entry) > 0
+    and (entry is :bought(_, _) or is_in_term(title, entry, settings.first_month.first_day()))
+}
+
+// A day's number and its date compare alike with any other date.
+proof fn numbers_follow_dates(settings: Settings, date: Date) {
+  claim every day in 0..max_days {
+    (date_of(settings, day) < date) == (day < settings.day_of(date))
+      and (date < date_of(settings, day)) == (settings.day_of(date) < day)
+  } by {
+    time.date_round_trip_from_day(time.epoch_day(settings.first_month.first_day()) + day)
+    time.epoch_day_is_monotonic(date_of(settings, day), date)
+    time.epoch_day_is_monotonic(date, date_of(settings, day))
+  }
+}
 
 // Returns none for copies that expired before the forecast began.
-fn owned_lot(settings: Settings, holding: Holding) -> Lot? {
+fn owned_lot(settings: Settings, title: Title, row: Size) -> Lot? {
+  claim (result is not none) == needs_lot(settings, title, :owned(row))
+  claim if result is some(lot) {
+    lot.entry == :owned(row) and is_as_entered(lot, settings, title)
+  }
+
+  holding = title.holdings[row]
   var expires: Size? = none
   if holding.last_day is some(date) {
+    proof numbers_follow_dates(settings, date)
+    proof time.epoch_day_is_monotonic(date, settings.first_month.first_day())
     last_day = try Size.of(settings.day_of(date))
     expires = last_day + 1
   }
 
   checkouts = holding.checkouts_left.map(left => left * holding.copies)
   Lot {
+    entry: proof_only(:owned(row)),
     license: License { copies: holding.copies, arrives: 0, expires, checkouts },
     is_pay_per_use: false,
   }
 }
 
-fn bought_lot(settings: Settings, offer: Offer, month: Int, copies: Size) -> Lot {
+fn bought_lot(settings: Settings, title: Title, row: Size, month: YearMonth, copies: Size) -> Lot {
+  proved require copies > 0 and copies == copies_entered(title, :bought(row, month))
+  claim result.entry == :bought(row, month) and is_as_entered(result, settings, title)
+
+  terms = title.offers[row].terms
+  index = settings.first_month.months_until(month)
   license = License {
     copies,
-    arrives: settings.start_of(month),
-    expires: offer.terms.months.map(months => settings.start_of(month + months)),
-    checkouts: offer.terms.checkouts.map(limit => limit * copies),
+    arrives: settings.start_of(index),
+    expires: terms.months.map(months => settings.start_of(index + months)),
+    checkouts: terms.checkouts.map(limit => limit * copies),
   }
 
-  Lot { license, is_pay_per_use: offer.terms.is_pay_per_use() }
+  proof numbers_follow_dates(settings, settings.month(index).first_day())
+  proof numbers_follow_dates(settings, settings.month(index + (terms.months else 0)).first_day())
+  Lot { entry: proof_only(:bought(row, month)), license, is_pay_per_use: terms.is_pay_per_use() }
 }
 
 // Returns the lots in the order that they should be lent. Copies that aren't metered cost nothing
 // to lend, so they go first. Then come the checkouts that would expire soonest, and paying for a
 // single use is the last resort.
 pub fn lots(settings: Settings, title: Title) -> List<Lot> {
-  var found = title.holdings.filter_map(holding => owned_lot(settings, holding))
-  for offer in title.offers {
+  claim are_all_entries(result, settings, title)
+
+  var found = List<Lot>()
+  for row in 0..title.holdings.size {
+    invariant found.all(lot => is_as_entered(lot, settings, title))
+    invariant every entry: Entry {
+      found.count(lot => lot.entry == entry)
+        == if needs_lot(settings, title, entry) and entry is :owned(at) and at < row {
+          1
+        } else {
+          0
+        }
+    }
+
+    if owned_lot(settings, title, row) is some(lot) { found.push(lot) }
+  }
+
+  for row, offer in title.offers {
+    invariant found.all(lot => is_as_entered(lot, settings, title))
+    invariant every entry: Entry {
+      found.count(lot => lot.entry == entry)
+        == if needs_lot(settings, title, entry) and not (entry is :bought(at, _) and at >= row) {
+          1
+        } else {
+          0
+        }
+    }
+
     for month, copies in offer.purchases {
-      found.push(bought_lot(settings, offer, settings.first_month.months_until(month), copies))
+      invariant found.all(lot => is_as_entered(lot, settings, title))
+      invariant every entry: Entry {
+        found.count(lot => lot.entry == entry)
+          == if needs_lot(settings, title, entry)
+              and not (entry is :bought(at, when)
+                and (at > row or (at == row and _rest.has(when)))) {
+                  1
+                } else {
+                  0
+                }
+      }
+
+      found.push(bought_lot(settings, title, row, month, copies))
     }
   }
 
