@@ -88,6 +88,14 @@ pub fn Offer.move_copies(edit self, from: YearMonth, to: YearMonth, copies: Coun
 pub fn Offer.cost(self) -> Usd { @price * @purchases.values().sum() }
 
 pub fn Title.requests_in(self, month: YearMonth) -> Count {
+  // There are none before the first entry, and from then on the latest entry holds.
+  claim if every since, _ in @requests { since > month } { result == 0 }
+  claim every since, requests in @requests {
+    if since <= month and every other, _ in @requests { other <= since or other > month } {
+      result == requests
+    }
+  }
+
   latest = @requests.keys().filter(since => since <= month).max() else return 0
   @requests[latest]
 }
@@ -112,6 +120,19 @@ pub fn Settings.start_of(self, index: Int) -> Size { @day_of(@month(index).first
 // The date of the forecast's day with this number.
 pub spec fn date_of(settings: Settings, day: Int) -> Date {
   time.date_of_epoch_day(time.epoch_day(settings.first_month.first_day()) + day)
+}
+
+// The readers who are on the list now, or ask in the forecast's first `months` months.
+pub spec fn readers_expected(settings: Settings, title: Title, months: Int) -> Int {
+  title.waiting + range_list(0, months).sum(index => requests_expected(settings, title, index))
+}
+
+spec fn requests_expected(settings: Settings, title: Title, index: Int) -> Int {
+  if 0 <= index < 60 and settings.first_month.plus_months(index) is some(month) {
+    title.requests_in(month)
+  } else {
+    0
+  }
 }
 
 // A forecast has at most 60 months of 31 days.

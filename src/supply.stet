@@ -1,7 +1,7 @@
 // Turns a title's owned copies and purchases into licenses on the forecast's calendar.
 import time { Date, YearMonth }
 import ./lending { License }
-import ./plan { Settings, Title, date_of, max_days }
+import ./plan { Count, Settings, Title, date_of, max_days, readers_expected }
 
 // Where a title's copies were entered: in a row of owned copies, or in a cell of the table.
 pub type Entry = owned(row: Size) | bought(row: Size, month: YearMonth)
@@ -188,19 +188,65 @@ pub fn lots(settings: Settings, title: Title) -> List<Lot> {
   found
 }
 
+// By the end of the forecast's first `months` months, all of their readers have asked, and no
+// others.
+pub spec fn has_readers_of(asked: [Size], settings: Settings, title: Title, months: Int) -> Bool {
+  opaque
+  1 <= months <= 60
+    and 0 < settings.start_of(months) <= asked.size
+    and asked[settings.start_of(months) - 1] == readers_expected(settings, title, months)
+}
+
+// Adds a day's running total for each of a month's days. Each request comes in the middle of its
+// share of the month.
+fn spread(edit asked: List<Size>, earlier: Size, requests: Count, days: Int) {
+  proved require days >= 1 and asked.is_sorted() and asked.all(readers => readers <= earlier)
+  claim asked.size == old asked.size + days and (old asked).is_prefix_of(asked)
+  claim asked.is_sorted() and asked[old asked.size] >= earlier
+  claim asked[asked.size - 1] == earlier + requests
+  claim asked.all(readers => readers <= earlier + requests)
+
+  for day in 1..days + 1 {
+    invariant asked.size == old asked.size + day - 1 and (old asked).is_prefix_of(asked)
+    invariant asked.is_sorted()
+      and asked.all(
+        readers => readers <= earlier + (2 * requests * (day - 1) + days - 1) / (2 * days)
+      )
+    invariant if day > 1 {
+      asked[old asked.size] >= earlier
+        and asked[asked.size - 1] == earlier + (2 * requests * (day - 1) + days - 1) / (2 * days)
+    }
+
+    asked.push(earlier + (2 * requests * day + days - 1) / (2 * days))
+  }
+}
+
 // Returns how many readers have asked by each day. Those already on the list count from the first
 // day, and a month's new requests are spread evenly over it.
 pub fn readers_by_day(settings: Settings, title: Title) -> List<Size> {
+  claim result.size == settings.start_of(settings.months) and 0 < result.size <= max_days
+  claim result.is_sorted() and result[0] >= title.waiting
+  claim every months in 1..=settings.months { has_readers_of(result, settings, title, months) }
+
   var asked = List<Size>(), earlier: Size = title.waiting
   for month in 0..settings.months {
+    invariant asked.size == settings.start_of(month) and month <= asked.size <= 31 * month
+    invariant earlier == readers_expected(settings, title, month)
+    invariant asked.is_sorted() and asked.all(readers => readers <= earlier)
+    invariant if month > 0 { asked[0] >= title.waiting } else { earlier == title.waiting }
+    invariant every months in 1..=month { has_readers_of(asked, settings, title, months) }
+
     requests = title.requests_in(settings.month(month))
     days = settings.start_of(month + 1) - settings.start_of(month)
-
-    // Each request comes in the middle of its share of the month.
-    for day in 1..=days {
-      asked.push(earlier + (2 * requests * day + days - 1) / (2 * days))
+    prove 28 <= days <= 31
+    prove readers_expected(settings, title, month + 1) == earlier + requests
+    spec before = asked
+    spread(edit asked, earlier, requests, days)
+    prove every months in 1..=month { has_readers_of(asked, settings, title, months) } by {
+      prove has_readers_of(before, settings, title, months)
     }
 
+    prove has_readers_of(asked, settings, title, month + 1)
     earlier += requests
   }
 

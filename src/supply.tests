@@ -1,4 +1,4 @@
-import ./plan { Count, Holding, Offer, Terms }
+import ./plan { Holding, Offer, Terms }
 import ./samples { buying, date, february, january, march, metered, pay_per_use, two_years }
 
 const settings = Settings { first_month: january, months: 3 }
