@@ -1,7 +1,7 @@
 // Sums up a title's projected checkouts: the waits, the expirations and what goes unused.
 import ./lending { Checkout, License, LoanDays }
 import ./plan { Settings, Title }
-import ./supply
+import ./schedule { Schedule }
 
 // How a group of readers fares. The days are counted up to the end of the forecast, so they're only
 // a lower bound if some of the readers are still waiting then.
@@ -104,9 +104,7 @@ fn checkouts_lost(license: License, lent: [Size], day: Size, loan_days: LoanDays
 }
 
 pub fn project(settings: Settings, title: Title) -> Forecast {
-  asked = supply.readers_by_day(settings, title)
-  lots = supply.lots(settings, title)
-  checkouts = lending.lend(asked, lots.map(lot => lot.license), settings.loan_days)
+  Schedule { asked, lots, checkouts } = schedule.play(settings, title)
   served = served_by_day(checkouts, asked.size)
 
   var months = List.filled_by(settings.months, month => {

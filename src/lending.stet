@@ -19,7 +19,7 @@ pub type LoanDays = Int where 1 <= it <= 365
 pub fn License.has_expired(self, day: Int) -> Bool { @expires is some(end) and day >= end }
 
 // The number of checkouts that are made on one license.
-spec fn lent(checkouts: [Checkout], license: Int) -> Int {
+pub spec fn lent(checkouts: [Checkout], license: Int) -> Int {
   checkouts.sum(checkout => if checkout.license == license { checkout.readers } else { 0 })
 }
 
@@ -34,7 +34,7 @@ pub spec fn is_in_request_order(checkouts: [Checkout], asked: [Size]) -> Bool {
 }
 
 // The checkouts that start on one license from day `first` through day `last`.
-spec fn lent_between(checkouts: [Checkout], license: Int, first: Int, last: Int) -> Int {
+pub spec fn lent_between(checkouts: [Checkout], license: Int, first: Int, last: Int) -> Int {
   checkouts.sum(checkout => if checkout.license == license and first <= checkout.day <= last {
     checkout.readers
   } else {
@@ -42,13 +42,13 @@ spec fn lent_between(checkouts: [Checkout], license: Int, first: Int, last: Int)
   })
 }
 
-spec fn served_by(checkouts: [Checkout], day: Int) -> Int {
+pub spec fn served_by(checkouts: [Checkout], day: Int) -> Int {
   checkouts.sum(checkout => if checkout.day <= day { checkout.readers } else { 0 })
 }
 
 // At the end of this day, a license has no more copies out than it has. And if anyone is still
 // waiting, they're all out, or else the license hasn't arrived, has expired or is used up.
-spec fn is_well_used(
+pub spec fn is_well_used(
   checkouts: [Checkout],
   at: Int,
   license: License,

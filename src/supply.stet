@@ -75,7 +75,7 @@ spec fn needs_lot(settings: Settings, title: Title, entry: Entry) -> Bool {
 }
 
 // A day's number and its date compare alike with any other date.
-proof fn numbers_follow_dates(settings: Settings, date: Date) {
+pub proof fn numbers_follow_dates(settings: Settings, date: Date) {
   claim every day in 0..max_days {
     (date_of(settings, day) < date) == (day < settings.day_of(date))
       and (date < date_of(settings, day)) == (settings.day_of(date) < day)
@@ -197,6 +197,16 @@ pub spec fn has_readers_of(asked: [Size], settings: Settings, title: Title, mont
     and asked[settings.start_of(months) - 1] == readers_expected(settings, title, months)
 }
 
+// `asked` has a running total for each day of the forecast, which begins with those on the list
+// now.
+pub spec fn are_all_readers(asked: [Size], settings: Settings, title: Title) -> Bool {
+  asked.size == settings.start_of(settings.months)
+    and 0 < asked.size <= max_days
+    and asked.is_sorted()
+    and asked[0] >= title.waiting
+    and every months in 1..=settings.months { has_readers_of(asked, settings, title, months) }
+}
+
 // Adds a day's running total for each of a month's days. Each request comes in the middle of its
 // share of the month.
 fn spread(edit asked: List<Size>, earlier: Size, requests: Count, days: Int) {
@@ -224,9 +234,7 @@ fn spread(edit asked: List<Size>, earlier: Size, requests: Count, days: Int) {
 // Returns how many readers have asked by each day. Those already on the list count from the first
 // day, and a month's new requests are spread evenly over it.
 pub fn readers_by_day(settings: Settings, title: Title) -> List<Size> {
-  claim result.size == settings.start_of(settings.months) and 0 < result.size <= max_days
-  claim result.is_sorted() and result[0] >= title.waiting
-  claim every months in 1..=settings.months { has_readers_of(result, settings, title, months) }
+  claim are_all_readers(result, settings, title)
 
   var asked = List<Size>(), earlier: Size = title.waiting
   for month in 0..settings.months {
