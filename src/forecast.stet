@@ -1,7 +1,8 @@
 // Sums up a title's projected checkouts: the waits, the expirations and what goes unused.
-import ./lending { Checkout, License, LoanDays }
-import ./plan { Settings, Title }
+import ./lending { Checkout, License, LoanDays, served_by }
+import ./plan { Settings, Title, readers_expected }
 import ./schedule { Schedule }
+import ./supply { are_all_readers, has_readers_of }
 
 // How a group of readers fares. The days are counted up to the end of the forecast, so they're only
 // a lower bound if some of the readers are still waiting then.
@@ -53,9 +54,32 @@ pub fn all_waits(asked: [Size], checkouts: [Checkout]) -> Waits {
 
 // Returns how many readers have been served by each day.
 fn served_by_day(checkouts: [Checkout], days: Size) -> List<Size> {
+  claim result.size == days
+    and every day, readers in result { readers == served_by(checkouts, day) }
+  claim every checkout in checkouts { checkout.day < days }
+
   var served: List<Size> = List.filled(days, 0)
-  for checkout in checkouts { served[checkout.day] += checkout.readers }
-  for day in 1..days { served[day] += served[day - 1] }
+  for at, checkout in checkouts {
+    invariant served.size == days and every day, readers in served {
+      readers == served_by(checkouts[..at], day) - served_by(checkouts[..at], day - 1)
+    }
+
+    invariant every done in checkouts[..at] { done.day < days }
+
+    served[checkout.day] += checkout.readers
+  }
+
+  prove served_by(checkouts, -1) == 0
+  for day in 1..days {
+    invariant served.size == days and every other, readers in served {
+      readers
+        == served_by(checkouts, other)
+          - if other < day { 0 } else { served_by(checkouts, other - 1) }
+    }
+
+    served[day] += served[day - 1]
+  }
+
   served
 }
 
@@ -66,8 +90,17 @@ fn before(totals: [Size], day: Int) -> Size {
 
 // Returns the waits of the readers who are numbered from `first` up to `end`.
 fn group_waits(asked: [Size], served: [Size], first: Size, end: Size) -> Waits {
+  claim result.readers == end - first
+  claim if asked.size > 0 and asked[asked.size - 1] >= end {
+    result.still_waiting == max(end - max(before(served, asked.size), first), 0)
+  }
+
   var days = 0, waiting = 0
   for day in 0..asked.size {
+    invariant if day > 0 {
+      waiting == max(min(asked[day - 1], end) - max(served[day - 1], first), 0)
+    }
+
     waiting = max(min(asked[day], end) - max(served[day], first), 0)
     days += waiting
   }
@@ -103,24 +136,119 @@ fn checkouts_lost(license: License, lent: [Size], day: Size, loan_days: LoanDays
   idle_days / loan_days
 }
 
-pub fn project(settings: Settings, title: Title) -> Forecast {
-  Schedule { asked, lots, checkouts } = schedule.play(settings, title)
-  served = served_by_day(checkouts, asked.size)
+// The readers who ask in the forecast's first `months` months. In the first month, that includes
+// those who are on the list now.
+spec fn asked_in(settings: Settings, title: Title, months: Int) -> Int {
+  if months <= 0 { 0 } else { readers_expected(settings, title, months) }
+}
 
-  var months = List.filled_by(settings.months, month => {
+// The checkouts that start in the forecast's first `months` months.
+spec fn served_in(settings: Settings, checkouts: [Checkout], months: Int) -> Int {
+  if 0 < months <= 60 { served_by(checkouts, settings.start_of(months) - 1) } else { 0 }
+}
+
+// Whoever has asked and hasn't been served is in line at the month's end. Readers are served in
+// order, so those who are never served are the last to ask.
+spec fn counts_readers(
+  month: MonthForecast,
+  index: Int,
+  settings: Settings,
+  title: Title,
+  checkouts: [Checkout],
+) -> Bool {
+  (first, end) = (asked_in(settings, title, index), asked_in(settings, title, index + 1))
+  served = served_in(settings, checkouts, index + 1)
+  month.checkouts == served - served_in(settings, checkouts, index)
+    and month.waiting_at_end == end - served
+    and month.waits.readers == end - first
+    and month.waits.still_waiting
+      == max(end - max(checkouts.sum(checkout => checkout.readers), first), 0)
+}
+
+// Returns each month's waits and checkouts, with nothing expiring or unused yet.
+fn readers_by_month(
+  settings: Settings,
+  title: ProofOnly<Title>,
+  asked: [Size],
+  checkouts: [Checkout],
+) -> List<MonthForecast> {
+  proved require are_all_readers(asked, settings, title)
+  claim result.size == settings.months
+  claim every index, month in result { counts_readers(month, index, settings, title, checkouts) }
+
+  served = served_by_day(checkouts, asked.size)
+  prove served_by(checkouts, asked.size - 1) == checkouts.sum(checkout => checkout.readers)
+  var months = List<MonthForecast>()
+  for month in 0..settings.months {
+    invariant months.size == month
+      and every index, done in months { counts_readers(done, index, settings, title, checkouts) }
+
     (start, end) = (settings.start_of(month), settings.start_of(month + 1))
-    MonthForecast {
+    prove has_readers_of(asked, settings, title, month + 1)
+    prove if month > 0 { has_readers_of(asked, settings, title, month) } else { start == 0 }
+    prove before(asked, start) == asked_in(settings, title, month)
+    prove before(asked, end) == asked_in(settings, title, month + 1)
+    prove before(served, start) == served_in(settings, checkouts, month)
+    prove before(served, end) == served_in(settings, checkouts, month + 1)
+    prove before(asked, end) <= asked[asked.size - 1]
+    months.push(MonthForecast {
       waits: group_waits(asked, served, before(asked, start), before(asked, end)),
       checkouts: before(served, end) - before(served, start),
       waiting_at_end: before(asked, end) - before(served, end),
-    }
-  })
+    })
+  }
 
+  months
+}
+
+proof fn months_add_up(
+  months: [MonthForecast],
+  settings: Settings,
+  title: Title,
+  checkouts: [Checkout],
+) {
+  require every index, month in months { counts_readers(month, index, settings, title, checkouts) }
+  claim months.sum(month => month.checkouts) == served_in(settings, checkouts, months.size)
+  claim months.sum(month => month.waits.readers) == asked_in(settings, title, months.size)
+  claim months.sum(month => month.waits.still_waiting)
+    == max(asked_in(settings, title, months.size) - checkouts.sum(checkout => checkout.readers), 0)
+
+  if months.size > 0 {
+    months_add_up(months[..months.size - 1], settings, title, checkouts)
+  }
+}
+
+pub fn project(settings: Settings, title: Title) -> Forecast {
+  // Every reader who is expected is either served or counted as still waiting.
+  claim result.totals.waits.readers == readers_expected(settings, title, settings.months)
+  claim result.totals.waits.still_waiting
+    == result.totals.waits.readers - result.months.sum(month => month.checkouts)
+
+  // Each of those is also counted under one month.
+  claim result.months.sum(month => month.waits.still_waiting) == result.totals.waits.still_waiting
+
+  // The months' counts are of the checkouts that the rules of lending are proved for.
+  claim result.months.size == settings.months and every index, month in result.months {
+    counts_readers(month, index, settings, title, schedule.play(settings, title).checkouts)
+  }
+
+  Schedule { asked, lots, checkouts } = schedule.play(settings, title)
+  var months = readers_by_month(settings, proof_only(title), asked, checkouts)
   var totals = Totals { waits: all_waits(asked, checkouts) }
   for at, lot in lots {
+    invariant months.size == settings.months and every index, counted in months {
+      counts_readers(counted, index, settings, title, checkouts)
+    }
+
+    invariant totals.waits == all_waits(asked, checkouts)
+
     lent = served_by_day(checkouts.filter(checkout => checkout.license == at), asked.size)
     var ended_before = copies_ended(lot.license, lent, 0), lost_before = 0
     for month in 0..settings.months {
+      invariant months.size == settings.months and every index, counted in months {
+        counts_readers(counted, index, settings, title, checkouts)
+      }
+
       end = settings.start_of(month + 1)
       ended = copies_ended(lot.license, lent, end)
       lost = checkouts_lost(lot.license, lent, end, settings.loan_days)
@@ -135,5 +263,9 @@ pub fn project(settings: Settings, title: Title) -> Forecast {
     }
   }
 
+  proof months_add_up(months, settings, title, checkouts)
+  prove has_readers_of(asked, settings, title, settings.months)
+  prove served_in(settings, checkouts, settings.months)
+    == checkouts.sum(checkout => checkout.readers)
   Forecast { months, totals }
 }
