@@ -1,7 +1,10 @@
 // A Session runs the view with no terminal.
+import random
+import time
 import ./app { Row }
-import ./plan { Plan, Settings }
-import ./samples { february, january, two_titles }
+import ./model
+import ./plan { Plan, Settings, Title, max_count }
+import ./samples { drawn_plan, february, january, plan_of, two_titles }
 
 const up = "\x1b[A"
 const down = "\x1b[B"
@@ -47,6 +50,53 @@ test "the table shows the budget, the waits and who's still waiting at the end" 
   expect shown.contains("56 still waiting after Dec 2027")
   expect shown.contains("Night Ferry 365+ – – – – – – 365+ 4")
   expect shown.contains("own 1 copy until 2027-03-15") and shown.contains("$27.50 26 checkouts")
+}
+
+fn line_starting(shown: Str, start: Str) -> Text {
+  shown.lines().first_where(line => line.starts_with(start)) else panic("no line has {start}")
+}
+
+test "the readers that a model leaves waiting are shown in all, by title and by month" (seed: u64) {
+  set_time_limit(120s)
+  var rng = random.new(seed)
+  plan = drawn_plan(edit rng, 14)
+  expected = plan.titles.map(title => model.forecast_of(plan.settings, title.value))
+  total = expected.sum(projected => projected.totals.waits.still_waiting)
+  last = model.month_after(plan.settings.first_month, plan.settings.months - 1)
+  last_month = "{time.month_names[last.month - 1][..3]} {last.year}"
+
+  // This is wide enough for all of the months.
+  var screen = Screen.new(plan, (140, 24))
+  expect screen.press("v").contains("\n{total.with_commas()} still waiting after {last_month} ")
+  for at, projected in expected {
+    month = rng.below(plan.settings.months)
+    shown = screen.press(left.repeat(screen.app.month) + right.repeat(month))
+    expect line_starting(shown, "Book {at + 1}")
+      .ends_with(" {projected.totals.waits.still_waiting}")
+
+    in_line = projected.months.map(counts => if counts.waiting_at_end == 0 {
+      "·"
+    } else {
+      "{counts.waiting_at_end}"
+    })
+
+    expect line_starting(shown, "In line") == "In line at month's end {in_line.join(" ")}"
+
+    waits = projected.months[month].waits
+    if waits.readers > 0 {
+      expect shown.contains("Still waiting when the forecast ends: {waits.still_waiting}.")
+    }
+
+    screen.press("\t")
+  }
+}
+
+test "the most readers that can be left waiting are all counted" {
+  title = Title { name: "A", waiting: max_count, requests: Map.of_pairs([(january, max_count)]) }
+  var screen = Screen.new(plan_of(Settings { first_month: january, months: 60 }, [title, title]))
+  shown = screen.press("")
+  expect shown.contains("\n12,199,878 still waiting after Dec 2031")
+  expect line_starting(shown, "A ").ends_with(" 6099k")
 }
 
 test "the cursor stops at the edges, and brings later months into view" {
