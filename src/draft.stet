@@ -1,7 +1,7 @@
 // A plan that can only be added to, and only within its budget. The search for suggestions works on
 // one of these, so it can't overspend or undo a typed purchase however it goes about its job.
 import time { YearMonth }
-import ./plan { Count, Plan, Price, Usd, cents_spent, max_count }
+import ./plan { Count, Offer, Plan, Price, Title, Usd, cents_spent, max_count }
 
 // A place in the table. `month` counts from the forecast's first.
 pub data Cell { title: Size, offer: Size, month: Size }
@@ -17,9 +17,28 @@ pub spec fn keeps_purchases(plan: Plan, typed: Plan) -> Bool {
   }
 }
 
+// The two plans differ in nothing but their purchases in the forecast's months.
+pub spec fn changes_only_purchases(plan: Plan, typed: Plan) -> Bool {
+  identical(Plan { ..plan, titles: typed.titles }, typed)
+    and plan.titles.size == typed.titles.size
+    and every at, title in typed.titles {
+      identical(Title { ..plan.titles[at].value, offers: title.offers }, title.value)
+        and plan.titles[at].offers.size == title.offers.size
+        and every row, offer in title.offers {
+          changed = plan.titles[at].offers[row]
+          identical(Offer { ..changed, purchases: offer.purchases }, offer)
+            and every month: YearMonth {
+              0 <= typed.settings.first_month.months_until(month) < typed.settings.months
+                or changed.copies_in(month) == offer.copies_in(month)
+            }
+        }
+    }
+}
+
 // `typed` is the plan as the librarian left it.
 pub type Draft { pub readonly plan: Plan, pub readonly typed: Plan, left: Usd }
   claim keeps_purchases(@plan, @typed)
+  claim changes_only_purchases(@plan, @typed)
   claim @left >= 0 and @left.units == @plan.settings.budget.units - cents_spent(@plan)
 
 // Returns none if the plan is over its budget already.
@@ -54,6 +73,7 @@ pub fn Draft.most_copies(self, cell: Cell) -> Count {
 }
 
 pub fn Draft.set_copies(edit self, cell: Cell, copies: Count) {
+  proved require cell.month < @typed.settings.months
   proved require @typed_copies(cell) <= copies <= @most_copies(cell)
   claim @plan.settings == old @plan.settings and identical(@typed, old @typed)
 
@@ -64,6 +84,7 @@ pub fn Draft.set_copies(edit self, cell: Cell, copies: Count) {
 
 // Moves copies to another month of the same row, which costs nothing.
 pub fn Draft.move_copies(edit self, cell: Cell, month: Size, copies: Count) {
+  proved require cell.month < @typed.settings.months and month < @typed.settings.months
   proved require copies <= @added_copies(cell)
   claim @plan.settings == old @plan.settings and identical(@typed, old @typed)
 

@@ -65,7 +65,7 @@ pub fn Terms.describe(self) -> Text {
 pub fn Offer.copies_in(self, month: YearMonth) -> Count { @purchases.get(month) else 0 }
 
 pub fn Offer.set_copies(edit self, month: YearMonth, copies: Count) {
-  claim @price == old @price
+  claim identical(self, Offer { ..old self, purchases: @purchases })
   claim cents_for_offer(self)
     == cents_for_offer(old self) + @price.units * (copies - (old self).copies_in(month))
   claim every other: YearMonth {
@@ -76,9 +76,13 @@ pub fn Offer.set_copies(edit self, month: YearMonth, copies: Count) {
 }
 
 pub fn Offer.move_copies(edit self, from: YearMonth, to: YearMonth, copies: Count) {
+  claim identical(self, Offer { ..old self, purchases: @purchases })
   claim cents_for_offer(self) == cents_for_offer(old self)
   claim every other: YearMonth {
-    @copies_in(other) >= (old self).copies_in(other) - if other == from { copies } else { 0 }
+    @copies_in(other)
+      == (old self).copies_in(other)
+        - (if other == from { copies } else { 0 })
+        + (if other == to { copies } else { 0 })
   }
 
   @set_copies(from, @copies_in(from) - copies)

@@ -5,7 +5,7 @@
 // the better result. Either way alone can be far off, the first when something cheap leaves too
 // little for something much better. Then it puts off each copy for as long as that costs no
 // waiting.
-import ./draft { Cell, Draft, keeps_purchases }
+import ./draft { Cell, Draft, changes_only_purchases, keeps_purchases }
 import ./forecast { Totals }
 import ./lending { Checkout }
 import ./plan { Count, Plan, Settings, Title, cents_spent, max_count }
@@ -78,6 +78,7 @@ fn Standing.record_change(edit self, waiting: Int) {
 }
 
 fn Search.set_copies(edit self, cell: Cell, copies: Count, waiting: Int) {
+  proved require cell.month < @draft.typed.settings.months
   proved require @draft.typed_copies(cell) <= copies <= @draft.most_copies(cell)
 
   @changed.add(cell)
@@ -86,6 +87,7 @@ fn Search.set_copies(edit self, cell: Cell, copies: Count, waiting: Int) {
 }
 
 fn Search.move_copies(edit self, cell: Cell, month: Size, copies: Count, waiting: Int) {
+  proved require cell.month < @draft.typed.settings.months and month < @draft.typed.settings.months
   proved require copies <= @draft.added_copies(cell)
 
   @changed.add(Cell { ..cell, month })
@@ -95,6 +97,8 @@ fn Search.move_copies(edit self, cell: Cell, month: Size, copies: Count, waiting
 
 // Returns none if the budget has no room for another copy, or it would save nothing.
 fn Search.option(self, cell: Cell, ranking: Ranking) -> Option? {
+  claim if result is some(option) { option.cell == cell }
+
   standing = @standings[cell.title]
   current = @draft.copies(cell)
 
@@ -126,6 +130,8 @@ fn is_better(a: Option, b: Option) -> Bool {
 }
 
 fn Search.options(self, ranking: Ranking) -> List<Option> {
+  claim every option in result { option.cell.month < @draft.typed.settings.months }
+
   var found = List<Option>()
   for title, entry in @draft.plan.titles {
     for offer in 0..entry.offers.size {
@@ -141,8 +147,12 @@ fn Search.options(self, ranking: Ranking) -> List<Option> {
 // Buys the best option until none is left. A purchase nearly always makes its title's other options
 // worth less, so an option is only worked out again when it reaches the top.
 fn Search.buy(edit self, take options: List<Option>, ranking: Ranking) {
+  proved require every option in options { option.cell.month < @draft.typed.settings.months }
+
   var queue = Heap.of(options, is_better)
   while queue.pop(is_better) is some(best) {
+    invariant every option in queue.items() { option.cell.month < @draft.typed.settings.months }
+
     is_current = best.version == @standings[best.cell.title].version
     copies = @draft.copies(best.cell) + best.copies
     if is_current and copies <= @draft.most_copies(best.cell) {
@@ -192,6 +202,8 @@ fn Search.spend(edit self, ranking: Ranking) {
 
 // Moves added copies from the cell to `month`, for as long as that makes the waiting no greater.
 fn Search.postpone_to(edit self, cell: Cell, month: Size) {
+  proved require cell.month < month < @draft.typed.settings.months
+
   var step = 1
   loop {
     room = max_count - @draft.copies(Cell { ..cell, month })
@@ -215,6 +227,8 @@ fn Search.postpone_to(edit self, cell: Cell, month: Size) {
 // weren't bought. So a month is too late if, without the copy, readers would by then have waited
 // longer than they now do in the whole forecast.
 fn Search.later_months(self, cell: Cell) -> List<Size> {
+  claim every month in result { cell.month < month < @draft.typed.settings.months }
+
   settings = @draft.plan.settings
   standing = @standings[cell.title]
   checkouts = checkouts_for(settings, @title_with(cell, @draft.copies(cell) - 1), standing.asked)
@@ -290,6 +304,9 @@ pub fn propose(plan: Plan) -> Proposal? {
 
   // No typed purchase is moved or removed.
   claim if result is some(proposal) { keeps_purchases(proposal.plan, plan) }
+
+  // The settings, titles, waiting lists, owned copies, prices and terms are all as they were.
+  claim if result is some(proposal) { changes_only_purchases(proposal.plan, plan) }
 
   start = Search.new(try Draft.start(plan))
   var by_value = copy start, by_days = copy start
