@@ -35,6 +35,38 @@ pub spec fn changes_only_purchases(plan: Plan, typed: Plan) -> Bool {
     }
 }
 
+// The copies that `plan` has in a cell, or 0 if its table has no such cell.
+pub spec fn copies_at(plan: Plan, cell: Cell) -> Int {
+  if is_in_table(plan, cell) {
+    plan.titles[cell.title].offers[cell.offer].copies_in(plan.settings.month(cell.month))
+  } else {
+    0
+  }
+}
+
+spec fn is_in_table(plan: Plan, cell: Cell) -> Bool {
+  cell.title < plan.titles.size
+    and cell.offer < plan.titles[cell.title].offers.size
+    and cell.month < plan.settings.months
+}
+
+// `cells` has each cell that was added to once, and no others, as far as the cell `next`.
+spec fn lists_additions_before(
+  cells: [Cell],
+  draft: Draft,
+  title: Int,
+  month: Int,
+  offer: Int,
+) -> Bool {
+  every cell: Cell {
+    is_done = cell.title < title
+      or (cell.title == title
+        and (cell.month < month or (cell.month == month and cell.offer < offer)))
+    cells.count(listed => listed == cell)
+      == if is_done and copies_at(draft.plan, cell) > copies_at(draft.typed, cell) { 1 } else { 0 }
+  }
+}
+
 // `typed` is the plan as the librarian left it.
 pub type Draft { pub readonly plan: Plan, pub readonly typed: Plan, left: Usd }
   claim keeps_purchases(@plan, @typed)
@@ -63,6 +95,32 @@ pub fn Draft.typed_copies(self, cell: Cell) -> Count {
 }
 
 pub fn Draft.added_copies(self, cell: Cell) -> Count { @copies(cell) - @typed_copies(cell) }
+
+// Returns the cells that have more copies than were typed, by title and then by month.
+pub fn Draft.additions(self) -> List<Cell> {
+  claim every cell: Cell {
+    result.count(listed => listed == cell)
+      == if copies_at(@plan, cell) > copies_at(@typed, cell) { 1 } else { 0 }
+  }
+
+  var cells = List<Cell>()
+  for title, entry in @plan.titles {
+    invariant lists_additions_before(cells, self, title, 0, 0)
+
+    for month in 0..@plan.settings.months {
+      invariant lists_additions_before(cells, self, title, month, 0)
+
+      for offer in 0..entry.offers.size {
+        invariant lists_additions_before(cells, self, title, month, offer)
+
+        cell = Cell { title, offer, month }
+        if @added_copies(cell) > 0 { cells.push(cell) }
+      }
+    }
+  }
+
+  cells
+}
 
 // Returns the most copies that this cell could have.
 pub fn Draft.most_copies(self, cell: Cell) -> Count {

@@ -5,7 +5,7 @@
 // the better result. Either way alone can be far off, the first when something cheap leaves too
 // little for something much better. Then it puts off each copy for as long as that costs no
 // waiting.
-import ./draft { Cell, Draft, changes_only_purchases, keeps_purchases }
+import ./draft { Cell, Draft, changes_only_purchases, copies_at, keeps_purchases }
 import ./forecast { Totals }
 import ./lending { Checkout }
 import ./plan { Count, Plan, Settings, Title, cents_spent, max_count }
@@ -274,15 +274,40 @@ fn Search.postpone(edit self, ranking: Ranking) {
   }
 }
 
+// The suggestions are just what `plan` adds to `typed`, with one for each cell that has more
+// copies.
+spec fn lists_additions(suggestions: [Suggestion], plan: Plan, typed: Plan) -> Bool {
+  suggestions.all(
+    suggestion => suggestion.copies
+      == copies_at(plan, suggestion.cell) - copies_at(typed, suggestion.cell)
+  )
+    and every cell: Cell {
+      suggestions.count(suggestion => suggestion.cell == cell)
+        == if copies_at(plan, cell) > copies_at(typed, cell) { 1 } else { 0 }
+    }
+}
+
 // Makes the search's additions to the original plan again, by title and month, to find what each
 // one saves.
 fn Search.explain(self) -> List<Suggestion> {
+  claim lists_additions(result, @draft.plan, @draft.typed)
+
   var suggestions = List<Suggestion>(), original = copy @draft.typed
   settings = original.settings
-  for cell in @changed.keys().sorted_by(cell => (cell.title, cell.month, cell.offer)) {
-    copies = @draft.added_copies(cell)
-    if copies == 0 { continue }
+  cells = @draft.additions()
+  for at, cell in cells {
+    invariant every other: Cell {
+      suggestions.count(suggestion => suggestion.cell == other)
+        == cells[..at].count(listed => listed == other)
+    }
 
+    invariant suggestions.all(
+      suggestion => suggestion.copies
+        == copies_at(@draft.plan, suggestion.cell) - copies_at(@draft.typed, suggestion.cell)
+    )
+
+    prove cells.count(listed => listed == cell) > 0
+    copies = @draft.added_copies(cell)
     asked = @standings[cell.title].asked
     var title = copy original.titles[cell.title].value
     before = waiting_days(settings, title, asked)
@@ -307,6 +332,9 @@ pub fn propose(plan: Plan) -> Proposal? {
 
   // The settings, titles, waiting lists, owned copies, prices and terms are all as they were.
   claim if result is some(proposal) { changes_only_purchases(proposal.plan, plan) }
+
+  // What's listed is what goes into the table.
+  claim if result is some(proposal) { lists_additions(proposal.suggestions, proposal.plan, plan) }
 
   start = Search.new(try Draft.start(plan))
   var by_value = copy start, by_days = copy start
