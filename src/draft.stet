@@ -1,7 +1,9 @@
 // A plan that can only be added to, and only within its budget. The search for suggestions works on
 // one of these, so it can't overspend or undo a typed purchase however it goes about its job.
 import time { YearMonth }
-import ./plan { Count, Offer, Plan, Price, Title, Usd, cents_spent, max_count }
+import ./plan {
+  Count, Offer, Plan, Price, Title, Usd, cents_for_offer, cents_for_title, cents_spent, max_count,
+}
 
 // A place in the table. `month` counts from the forecast's first.
 pub data Cell { title: Size, offer: Size, month: Size }
@@ -44,7 +46,7 @@ pub spec fn copies_at(plan: Plan, cell: Cell) -> Int {
   }
 }
 
-spec fn is_in_table(plan: Plan, cell: Cell) -> Bool {
+pub spec fn is_in_table(plan: Plan, cell: Cell) -> Bool {
   cell.title < plan.titles.size
     and cell.offer < plan.titles[cell.title].offers.size
     and cell.month < plan.settings.months
@@ -150,4 +152,43 @@ pub fn Draft.move_copies(edit self, cell: Cell, month: Size, copies: Count) {
   @plan.titles[cell.title].edit_value(
     title => title.offers[cell.offer].move_copies(from, to, copies)
   )
+}
+
+proof fn same_copies_cost_the_same(a: Offer, b: Offer) {
+  require a.price == b.price and every month: YearMonth { a.copies_in(month) == b.copies_in(month) }
+  claim cents_for_offer(a) == cents_for_offer(b)
+
+  prove a.purchases == b.purchases
+
+  permutation_of_equal_maps(a.purchases, b.purchases)
+}
+
+// What a table costs doesn't depend on the order in which its cells were filled in.
+pub proof fn same_tables_cost_the_same(a: Plan, b: Plan, typed: Plan) {
+  require changes_only_purchases(a, typed) and changes_only_purchases(b, typed)
+  require every cell: Cell { copies_at(a, cell) == copies_at(b, cell) }
+  claim cents_spent(a) == cents_spent(b)
+
+  prove every title in 0..a.titles.size {
+    cents_for_title(a.titles[title].value) == cents_for_title(b.titles[title].value)
+  } by {
+    prove every offer in 0..a.titles[title].offers.size {
+      cents_for_offer(a.titles[title].offers[offer])
+        == cents_for_offer(b.titles[title].offers[offer])
+    } by {
+      prove every month: YearMonth {
+        a.titles[title].offers[offer].copies_in(month)
+          == b.titles[title].offers[offer].copies_in(month)
+      } by {
+        index = typed.settings.first_month.months_until(month)
+        if 0 <= index < typed.settings.months {
+          prove typed.settings.month(index) == month
+          prove copies_at(a, Cell { title, offer, month: index })
+            == copies_at(b, Cell { title, offer, month: index })
+        }
+      }
+
+      same_copies_cost_the_same(a.titles[title].offers[offer], b.titles[title].offers[offer])
+    }
+  }
 }

@@ -5,7 +5,10 @@
 // the better result. Either way alone can be far off, the first when something cheap leaves too
 // little for something much better. Then it puts off each copy for as long as that costs no
 // waiting.
-import ./draft { Cell, Draft, changes_only_purchases, copies_at, keeps_purchases }
+import ./draft {
+  Cell, Draft, changes_only_purchases, copies_at, is_in_table, keeps_purchases,
+  same_tables_cost_the_same,
+}
 import ./forecast { Totals }
 import ./lending { Checkout }
 import ./plan { Count, Plan, Settings, Title, cents_spent, max_count }
@@ -287,10 +290,23 @@ spec fn lists_additions(suggestions: [Suggestion], plan: Plan, typed: Plan) -> B
     }
 }
 
+spec fn cents_suggested(suggestions: [Suggestion], typed: Plan) -> Int {
+  suggestions.sum(suggestion => {
+    cell = suggestion.cell
+    if is_in_table(typed, cell) {
+      typed.titles[cell.title].offers[cell.offer].price.units * suggestion.copies
+    } else {
+      0
+    }
+  })
+}
+
 // Makes the search's additions to the original plan again, by title and month, to find what each
 // one saves.
 fn Search.explain(self) -> List<Suggestion> {
   claim lists_additions(result, @draft.plan, @draft.typed)
+  claim cents_suggested(result, @draft.typed)
+    == cents_spent(@draft.plan) - cents_spent(@draft.typed)
 
   var suggestions = List<Suggestion>(), original = copy @draft.typed
   settings = original.settings
@@ -306,7 +322,21 @@ fn Search.explain(self) -> List<Suggestion> {
         == copies_at(@draft.plan, suggestion.cell) - copies_at(@draft.typed, suggestion.cell)
     )
 
+    invariant changes_only_purchases(original, @draft.typed)
+    invariant cents_spent(original)
+      == cents_spent(@draft.typed) + cents_suggested(suggestions, @draft.typed)
+    invariant every other: Cell {
+      copies_at(original, other)
+        == if cells[..at].count(listed => listed == other) > 0 {
+          copies_at(@draft.plan, other)
+        } else {
+          copies_at(@draft.typed, other)
+        }
+    }
+
     prove cells.count(listed => listed == cell) > 0
+    prove cells[..at].count(listed => listed == cell) == 0
+    prove is_in_table(@draft.typed, cell) and copies_at(original, cell) == @draft.typed_copies(cell)
     copies = @draft.added_copies(cell)
     asked = @standings[cell.title].asked
     var title = copy original.titles[cell.title].value
@@ -317,6 +347,7 @@ fn Search.explain(self) -> List<Suggestion> {
     original.titles[cell.title] = Frozen.of(title)
   }
 
+  proof same_tables_cost_the_same(original, @draft.plan, @draft.typed)
   suggestions
 }
 
@@ -335,6 +366,11 @@ pub fn propose(plan: Plan) -> Proposal? {
 
   // What's listed is what goes into the table.
   claim if result is some(proposal) { lists_additions(proposal.suggestions, proposal.plan, plan) }
+
+  // At the prices that were typed, the list costs no more than what was left of the budget.
+  claim if result is some(proposal) {
+    cents_suggested(proposal.suggestions, plan) <= plan.settings.budget.units - cents_spent(plan)
+  }
 
   start = Search.new(try Draft.start(plan))
   var by_value = copy start, by_days = copy start
