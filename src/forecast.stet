@@ -1,6 +1,6 @@
 // Sums up a title's projected checkouts: the waits, the expirations and what goes unused.
 import ./lending { Checkout, License, LoanDays, served_by }
-import ./plan { Settings, Title, readers_expected }
+import ./plan { Plan, Settings, Title, readers_expected }
 import ./schedule { Schedule }
 import ./supply { are_all_readers, has_readers_of }
 
@@ -268,4 +268,25 @@ pub fn project(settings: Settings, title: Title) -> Forecast {
   prove served_in(settings, checkouts, settings.months)
     == checkouts.sum(checkout => checkout.readers)
   Forecast { months, totals }
+}
+
+// This is optional only for the claim below, to which it's none if the call doesn't return.
+fn left_waiting(settings: Settings, title: Title) -> Size? {
+  project(settings, title).totals.waits.still_waiting
+}
+
+pub fn plan_totals(plan: Plan) -> Totals {
+  // No title's readers are left out.
+  claim result.waits.still_waiting
+    == plan.titles.sum(title => left_waiting(plan.settings, title.value) else 0)
+
+  var totals = Totals {}
+  for at, title in plan.titles {
+    invariant totals.waits.still_waiting
+      == plan.titles[..at].sum(done => left_waiting(plan.settings, done.value) else 0)
+
+    totals = totals.plus(project(plan.settings, title.value).totals)
+  }
+
+  totals
 }

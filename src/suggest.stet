@@ -372,6 +372,9 @@ pub fn propose(plan: Plan) -> Proposal? {
     cents_suggested(proposal.suggestions, plan) <= plan.settings.budget.units - cents_spent(plan)
   }
 
+  // The waits that are shown with the list are those of the plan that holds it.
+  claim if result is some(proposal) { proposal.totals == forecast.plan_totals(proposal.plan) }
+
   start = Search.new(try Draft.start(plan))
   var by_value = copy start, by_days = copy start
   by_value.spend(:days_per_dollar)
@@ -382,10 +385,6 @@ pub fn propose(plan: Plan) -> Proposal? {
   var best = if is_by_days_better { by_days } else { by_value }
   best.postpone(if is_by_days_better { :days } else { :days_per_dollar })
 
-  var totals = Totals {}
-  for title in best.draft.plan.titles {
-    totals = totals.plus(forecast.project(plan.settings, title.value).totals)
-  }
-
+  totals = forecast.plan_totals(best.draft.plan)
   Proposal { suggestions: best.explain(), totals, plan: best.draft.plan }
 }
