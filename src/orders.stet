@@ -23,11 +23,33 @@ spec fn cents_ordered(orders: [Order]) -> Int {
   orders.sum(order => order.price.units * order.copies)
 }
 
+// The order is for this title on this license, and has the copies in that row's cell for its month.
+spec fn is_purchase(order: Order, title: Title, offer: Offer) -> Bool {
+  order.title == title.name
+    and order.isbn == title.isbn
+    and order.terms == offer.terms
+    and order.price == offer.price
+    and order.copies == offer.copies_in(order.month)
+}
+
+// Two titles or two licenses can be alike, so an order can match more than one cell.
+spec fn matching_cells(order: Order, titles: [Frozen<Title>]) -> Int {
+  titles.sum(title => title.offers.count(offer => is_purchase(order, title.value, offer)))
+}
+
 fn orders_for(title: Title, offer: Offer) -> List<Order> {
   claim cents_ordered(result) == cents_for_offer(offer)
+  claim every order: Order {
+    result.count(line => line == order) == if is_purchase(order, title, offer) { 1 } else { 0 }
+  }
 
   var orders = List<Order>()
   for month, copies in offer.purchases {
+    invariant every order: Order {
+      orders.count(line => line == order)
+        == if is_purchase(order, title, offer) and not _rest.has(order.month) { 1 } else { 0 }
+    }
+
     orders.push(Order {
       month,
       title: title.name,
@@ -46,12 +68,28 @@ pub fn list(plan: Plan) -> List<Order> {
   // The orders cost exactly what the table's purchases do.
   claim cents_ordered(result) == cents_spent(plan)
 
+  // Each purchase in the table has a line, and there are no others.
+  claim every order: Order {
+    result.count(line => line == order) == matching_cells(order, plan.titles)
+  }
+
+  claim every at in 1..result.size { result[at - 1].month <= result[at].month }
+
   var orders = List<Order>()
-  for title in plan.titles {
+  for position, title in plan.titles {
+    invariant every order: Order {
+      orders.count(line => line == order) == matching_cells(order, plan.titles[..position])
+    }
+
     spec earlier_titles = cents_ordered(orders)
     for at, offer in title.offers {
       invariant cents_ordered(orders)
         == earlier_titles + title.offers[..at].sum(done => cents_for_offer(done))
+      invariant every order: Order {
+        orders.count(line => line == order)
+          == matching_cells(order, plan.titles[..position])
+            + title.offers[..at].count(done => is_purchase(order, title.value, done))
+      }
 
       orders.append(orders_for(title.value, offer))
     }
