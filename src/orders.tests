@@ -1,5 +1,6 @@
-import ./plan { Settings, Title }
-import ./samples { buying, january, march, metered, pay_per_use, plan_of, two_years }
+import random
+import ./plan { Settings, Title, max_count }
+import ./samples { buying, drawn_plan, january, march, metered, pay_per_use, plan_of, two_years }
 
 test "orders are by month, and a title can't break the file or run as a formula" {
   plan = plan_of(Settings { first_month: january }, [
@@ -22,4 +23,65 @@ test "the file has a line for each purchase, and its costs add up to the plan's"
   rows = csv.rows(to_csv(list(plan)), ',')
   expect rows.size == 1 + plan.titles.sum(title => title.offers.sum(offer => offer.purchases.size))
   expect rows[1..].sum(row => Usd.read(row[6]) else panic("that's an amount")) == plan.cost()
+}
+
+fn dollars(cents: Int) -> Text { "{cents / 100}.{(cents % 100).zero_pad(2)}" }
+
+fn license_name(terms: Terms) -> Text {
+  match (terms.months, terms.checkouts) {
+    (none, none) => "no expiry"
+    (none, some(1)) => "pay per use"
+    (none, some(checkouts)) => "{checkouts} checkouts"
+    (some(1), none) => "1 month"
+    (some(months), none) => "{months.with_commas()} months"
+    (some(months), some(1)) => "{months} mo or 1 use"
+    (some(months), some(checkouts)) => "{months} mo or {checkouts.with_commas()} uses"
+  }
+}
+
+// Reads the table a month at a time, from its top row down.
+fn expected_lines(plan: Plan) -> List<List<Text>> {
+  offers = plan.titles.flat_map(title => title.offers)
+  months = Set.of(offers.flat_map(offer => offer.purchases.keys())).keys().sorted()
+  var lines = List<List<Text>>()
+  for month in months {
+    for title in plan.titles {
+      for offer in title.offers {
+        copies = offer.purchases.get(month) else continue
+        lines.push([
+          "{month.year.zero_pad(4)}-{month.month.zero_pad(2)}-01",
+          title.name,
+          title.isbn,
+          license_name(offer.terms),
+          "{copies}",
+          dollars(offer.price.units),
+          dollars(offer.price.units * copies),
+        ])
+      }
+    }
+  }
+
+  lines
+}
+
+fn written_lines(plan: Plan) -> List<List<Text>> {
+  csv.rows(to_csv(list(plan)), ',')[1..].map(row => row.map(cell => csv.unescape_formula(cell)))
+}
+
+test "each line of the file is its cell of the table, whatever the names and numbers" (plan: Plan) {
+  expect written_lines(plan) == expected_lines(plan)
+}
+
+test "purchases that share a month are written in the table's order" (seed: u64) {
+  var rng = random.new(seed)
+  plan = drawn_plan(edit rng, 4)
+  expect written_lines(plan) == expected_lines(plan)
+}
+
+test "purchases that are alike each have a line, and the largest is written in full" {
+  offer = buying(Offer { price: 99_999.99, terms: Terms { months: 1200 } }, march, max_count)
+  title = Title { name: "A", offers: [offer, offer] }
+  lines = written_lines(plan_of(Settings { first_month: january }, [title, title]))
+  expect lines.map(line => line.join("|"))
+    == List.filled(4, "2027-03-01|A||1,200 months|99999|99999.99|9999899000.01")
 }
