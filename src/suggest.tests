@@ -1,8 +1,9 @@
 import random
+import ./model
 import ./plan { Budget, Holding, Offer, Terms, Usd, max_count }
 import ./samples {
-  april, buying, date, february, january, march, may, metered, pay_per_use, plan_of, two_titles,
-  two_years,
+  april, buying, date, drawn_plan, february, january, march, may, metered, pay_per_use, plan_of,
+  two_titles, two_years,
 }
 
 const example: [u8] = embed "../examples/branch.json"
@@ -348,4 +349,24 @@ test "no suggested copy could wait for a later month or be dropped, and none is 
     expect_no_copy_is_worth_adding(proposed.plan)
     expect_suggestions_add_up(plan, proposed)
   }
+}
+
+fn modeled_waits(plan: Plan) -> List<forecast.Waits> {
+  plan.titles.map(title => model.forecast_of(plan.settings, title.value).totals.waits)
+}
+
+test "on real dates, the suggestions keep their rules and do what a model says" (seed: u64) {
+  set_time_limit(120s)
+  var rng = random.new(seed)
+  var plan = drawn_plan(edit rng, 6)
+  plan.settings.budget = plan.cost() + Usd.units(rng.below(6000))
+  proposed = proposal(plan)
+  expect_every_copy_is_needed_in_its_month(proposed)
+  expect_no_copy_is_worth_adding(proposed.plan)
+  expect_suggestions_add_up(plan, proposed)
+
+  (before, after) = (modeled_waits(plan), modeled_waits(proposed.plan))
+  expect proposed.totals.waits.still_waiting == after.sum(waits => waits.still_waiting)
+  expect proposed.suggestions.sum(suggestion => suggestion.days_saved)
+    == before.sum(waits => waits.days) - after.sum(waits => waits.days)
 }

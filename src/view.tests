@@ -1,9 +1,9 @@
 // A Session runs the view with no terminal.
 import random
-import time
+import time { YearMonth }
 import ./app { Row }
 import ./model
-import ./plan { Plan, Settings, Title, max_count }
+import ./plan { Plan, Settings, Title, Usd, max_count }
 import ./samples { drawn_plan, february, january, plan_of, two_titles }
 
 const up = "\x1b[A"
@@ -52,6 +52,8 @@ test "the table shows the budget, the waits and who's still waiting at the end" 
   expect shown.contains("own 1 copy until 2027-03-15") and shown.contains("$27.50 26 checkouts")
 }
 
+fn named(month: YearMonth) -> Text { "{time.month_names[month.month - 1][..3]} {month.year}" }
+
 fn line_starting(shown: Str, start: Str) -> Text {
   shown.lines().first_where(line => line.starts_with(start)) else panic("no line has {start}")
 }
@@ -62,8 +64,7 @@ test "the readers that a model leaves waiting are shown in all, by title and by 
   plan = drawn_plan(edit rng, 14)
   expected = plan.titles.map(title => model.forecast_of(plan.settings, title.value))
   total = expected.sum(projected => projected.totals.waits.still_waiting)
-  last = model.month_after(plan.settings.first_month, plan.settings.months - 1)
-  last_month = "{time.month_names[last.month - 1][..3]} {last.year}"
+  last_month = named(model.month_after(plan.settings.first_month, plan.settings.months - 1))
 
   // This is wide enough for all of the months.
   var screen = Screen.new(plan, (140, 24))
@@ -277,4 +278,77 @@ test "the order list is shown before it's written, with a warning if it's over t
 test "a month without requests says so" {
   var screen = Screen.new()
   expect screen.press("\t" + right).contains("No requests are expected in Feb 2027.")
+}
+
+// Returns how a dialog would list each cell that has more copies in `plan` than `earlier` gives it.
+fn purchase_lines(plan: Plan, earlier: fn(Size, Size, YearMonth) -> Int) -> List<Text> {
+  var lines = List<Text>()
+  for at, title in plan.titles {
+    for row, offer in title.offers {
+      for month, copies in offer.purchases {
+        added = copies - earlier(at, row, month)
+        if added == 0 { continue }
+        lines.push(
+          "{named(month)} {title.name} {added} × {offer.terms.describe()} ${offer.price * added}"
+        )
+      }
+    }
+  }
+
+  lines.sorted()
+}
+
+// Returns the open dialog's purchases as far as their costs, scrolling to each one in turn.
+fn Screen.listed_purchases(edit self, count: Size) -> List<Text> {
+  var lines = List<Text>()
+  for at in 0..count {
+    rows = @press(if at == 0 { "" } else { down }).lines().filter(line => line.contains("×"))
+    expect rows.size == min(count, 12)
+    words = rows[min(at, 11)].split_text("│").list()[1].words().list()
+    cost = words.find_where(word => word.starts_with("$")) else panic("a purchase has a cost")
+    lines.push(words[..cost + 1].join(" "))
+  }
+
+  lines.sorted()
+}
+
+test "the suggestions on the screen are what y adds, and the orders are then the whole table" (
+  seed: u64,
+) {
+  set_time_limit(120s)
+  var rng = random.new(seed)
+  var typed = drawn_plan(edit rng, 6)
+  typed.settings.budget = typed.cost() + Usd.units(rng.between(1, 6000))
+  var screen = Screen.new(typed), suggested = List<Text>()
+  screen.suggest()
+  if copy screen.app.dialog is some(:proposal(proposal)) {
+    suggested = screen.listed_purchases(proposal.suggestions.size)
+    screen.press("y")
+  }
+
+  plan = copy screen.app.book.plan
+  expect suggested
+    == purchase_lines(plan, (at, row, month) => typed.titles[at].offers[row].copies_in(month))
+
+  ordered = purchase_lines(plan, (_, _, _) => 0)
+  expect screen.press("w").contains("{ordered.size} order")
+  expect screen.listed_purchases(ordered.size) == ordered
+}
+
+// Accepting suggestions replaces the whole plan, and the order list is made when its dialog opens.
+// So a change behind either dialog would be lost.
+test "no key changes the table behind the suggestions or the order list" {
+  keys = each("7", "+", "-", "=", backspace, delete, "x", "u", "e", "t", "l", "o", "b", "\r")
+  var screen = Screen.new()
+  screen.press(to_two_years + "1")
+  typed = copy screen.app.book.plan
+  if each(true, false) {
+    screen.press("s" + keys)
+    screen.session.advance(1s)
+    expect screen.press(keys).contains("Suggested purchases")
+  } else {
+    expect screen.press("w" + keys).contains("Order list")
+  }
+
+  expect screen.app.book.plan == typed
 }
