@@ -4,7 +4,7 @@ import sockets { FakeSignals }
 import system { FakeDisk, FakeEnv, FakeLog, FakeStdin, FakeStdout }
 import tasks
 import unix { FakeTerminal }
-import ./samples { two_titles }
+import ./samples { buying, january, metered, plan_of, two_titles }
 
 fn disk_with_plan() -> FakeDisk {
   var disk = FakeDisk.new()
@@ -67,6 +67,69 @@ test "after SIGTERM, the terminal is put back and the last change is saved" {
   _ = main()
   expect saved_cost() == 120
   expect Terminal.mode is :normal and Signals.exit_signal == :term
+}
+
+test "however it ends and whenever the disk fails, the last change is saved or printed" {
+  run_as_written()
+  Fs.failing_changes = [each(0..12)]
+  Stdin.after(1s, buy_two)
+  ends_at = each(1100ms, 1700ms, 3s)
+  match each("q", "Ctrl-C", "hangup", "end of input") {
+    "q" => Stdin.after(ends_at, "q")
+    "Ctrl-C" => Stdin.after(ends_at, "\x03")
+    "hangup" => Signals.after(ends_at, :hup)
+    else => {
+      Stdin.after(ends_at, "\r")
+      Stdin.stays_open = false
+    }
+  }
+
+  if main() == 1 {
+    expect Stdout.out.contains(`"2027-01": 2`)
+      and Log.lines.any(line => line.contains("can't save"))
+  } else {
+    expect saved_cost() == 120
+  }
+}
+
+test "the last change is saved even if the screen can no longer be drawn" {
+  run_as_written()
+  Stdin.after(1100ms, buy_two)
+  Stdin.after(1200ms, "q")
+  _ = tasks.all(
+    () => main(),
+    () => {
+      _ = tasks.sleep(1s)
+      Stdout.lost = true
+    },
+  )
+  expect saved_cost() == 120
+}
+
+test "a file that another program has changed is left alone, and the plan is printed" {
+  run_as_written()
+  Stdin.after(2s, buy_two)
+  Stdin.after(4s, "q")
+  _ = tasks.all(
+    () => { expect main() == 1 },
+    () => {
+      _ = tasks.sleep(1s)
+      io.save("plan.json", "theirs")
+    },
+  )
+  expect Fs.files["plan.json"] == "theirs"
+  expect Stdout.out.contains("Not saved") and Stdout.out.contains(`"2027-01": 2`)
+  expect Log.lines.any(line => line.contains("another program has changed"))
+}
+
+test "a file with a purchase that the table couldn't show is refused" {
+  title = plan.Title {
+    name: "A",
+    offers: [buying(metered, time.YearMonth { year: 2026, month: 12 }, 1)],
+  }
+
+  Fs.files["plan.json"] = plan_of(Settings { first_month: january }, [title]).to_json().into_bytes()
+  expect main() == 1 and Log.lines.any(line => line.contains("outside the forecast"))
 }
 
 test "a file that isn't a plan is refused and left alone" {

@@ -1,4 +1,5 @@
 import system { FakeDisk }
+import tasks
 import ./plan { Settings }
 import ./samples { january, two_titles }
 
@@ -29,6 +30,30 @@ test "a save doesn't overwrite what another copy of the program has saved" {
   expect second.save(empty) fails :changed
   expect second.save(empty) fails :changed
   expect saved() == two_titles()
+}
+
+test "when several copies of the program save at once, one succeeds and the others are told" {
+  if each(true, false) {
+    var creator = opened()
+    creator.save(empty)
+  }
+
+  copies = [1, 2, 3].map(
+    months => (opened(), Plan { settings: Settings { first_month: january, months } })
+  )
+  were_saved = simulate(only: [], () => tasks.map(copies, ((original, plan)) => {
+    var file = copy original
+    file.save(plan) catch :changed { return false }
+    true
+  }))
+
+  expect were_saved.count(was_saved => was_saved) == 1
+  for at, (_, plan) in copies { expect were_saved[at] == (saved() == plan) }
+}
+
+test "a file that can't be read isn't taken for a new plan" {
+  io.make_folders("plan.json")
+  expect open("plan.json") fails :io(_)
 }
 
 test "after a save fails at any step, the file is whole and the next save works" {
