@@ -158,8 +158,6 @@ proof fn same_copies_cost_the_same(a: Offer, b: Offer) {
   require a.price == b.price and every month: YearMonth { a.copies_in(month) == b.copies_in(month) }
   claim cents_for_offer(a) == cents_for_offer(b)
 
-  prove a.purchases == b.purchases
-
   permutation_of_equal_maps(a.purchases, b.purchases)
 }
 
@@ -182,7 +180,6 @@ pub proof fn same_tables_cost_the_same(a: Plan, b: Plan, typed: Plan) {
       } by {
         index = typed.settings.first_month.months_until(month)
         if 0 <= index < typed.settings.months {
-          prove typed.settings.month(index) == month
           prove copies_at(a, Cell { title, offer, month: index })
             == copies_at(b, Cell { title, offer, month: index })
         }

@@ -60,16 +60,11 @@ fn served_by_day(checkouts: [Checkout], days: Size) -> List<Size> {
 
   var served: List<Size> = List.filled(days, 0)
   for at, checkout in checkouts {
-    invariant served.size == days and every day, readers in served {
-      readers == served_by(checkouts[..at], day) - served_by(checkouts[..at], day - 1)
-    }
-
     invariant every done in checkouts[..at] { done.day < days }
 
     served[checkout.day] += checkout.readers
   }
 
-  prove served_by(checkouts, -1) == 0
   for day in 1..days {
     invariant served.size == days and every other, readers in served {
       readers
@@ -97,10 +92,6 @@ fn group_waits(asked: [Size], served: [Size], first: Size, end: Size) -> Waits {
 
   var days = 0, waiting = 0
   for day in 0..asked.size {
-    invariant if day > 0 {
-      waiting == max(min(asked[day - 1], end) - max(served[day - 1], first), 0)
-    }
-
     waiting = max(min(asked[day], end) - max(served[day], first), 0)
     days += waiting
   }
@@ -180,16 +171,10 @@ fn readers_by_month(
   prove served_by(checkouts, asked.size - 1) == checkouts.sum(checkout => checkout.readers)
   var months = List<MonthForecast>()
   for month in 0..settings.months {
-    invariant months.size == month
-      and every index, done in months { counts_readers(done, index, settings, title, checkouts) }
-
     (start, end) = (settings.start_of(month), settings.start_of(month + 1))
     prove has_readers_of(asked, settings, title, month + 1)
-    prove if month > 0 { has_readers_of(asked, settings, title, month) } else { start == 0 }
     prove before(asked, start) == asked_in(settings, title, month)
     prove before(asked, end) == asked_in(settings, title, month + 1)
-    prove before(served, start) == served_in(settings, checkouts, month)
-    prove before(served, end) == served_in(settings, checkouts, month + 1)
     prove before(asked, end) <= asked[asked.size - 1]
     months.push(MonthForecast {
       waits: group_waits(asked, served, before(asked, start), before(asked, end)),
@@ -236,19 +221,9 @@ pub fn project(settings: Settings, title: Title) -> Forecast {
   var months = readers_by_month(settings, proof_only(title), asked, checkouts)
   var totals = Totals { waits: all_waits(asked, checkouts) }
   for at, lot in lots {
-    invariant months.size == settings.months and every index, counted in months {
-      counts_readers(counted, index, settings, title, checkouts)
-    }
-
-    invariant totals.waits == all_waits(asked, checkouts)
-
     lent = served_by_day(checkouts.filter(checkout => checkout.license == at), asked.size)
     var ended_before = copies_ended(lot.license, lent, 0), lost_before = 0
     for month in 0..settings.months {
-      invariant months.size == settings.months and every index, counted in months {
-        counts_readers(counted, index, settings, title, checkouts)
-      }
-
       end = settings.start_of(month + 1)
       ended = copies_ended(lot.license, lent, end)
       lost = checkouts_lost(lot.license, lent, end, settings.loan_days)
@@ -265,8 +240,6 @@ pub fn project(settings: Settings, title: Title) -> Forecast {
 
   proof months_add_up(months, settings, title, checkouts)
   prove has_readers_of(asked, settings, title, settings.months)
-  prove served_in(settings, checkouts, settings.months)
-    == checkouts.sum(checkout => checkout.readers)
   Forecast { months, totals }
 }
 
@@ -281,10 +254,7 @@ pub fn plan_totals(plan: Plan) -> Totals {
     == plan.titles.sum(title => left_waiting(plan.settings, title.value) else 0)
 
   var totals = Totals {}
-  for at, title in plan.titles {
-    invariant totals.waits.still_waiting
-      == plan.titles[..at].sum(done => left_waiting(plan.settings, done.value) else 0)
-
+  for title in plan.titles {
     totals = totals.plus(project(plan.settings, title.value).totals)
   }
 

@@ -77,10 +77,6 @@ pub fn list(plan: Plan) -> List<Order> {
 
   var orders = List<Order>()
   for position, title in plan.titles {
-    invariant every order: Order {
-      orders.count(line => line == order) == matching_cells(order, plan.titles[..position])
-    }
-
     spec earlier_titles = cents_ordered(orders)
     for at, offer in title.offers {
       invariant cents_ordered(orders)

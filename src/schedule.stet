@@ -97,11 +97,5 @@ proof fn lots_keep_terms(
     prove every other, lot in schedule.lots { (lot.entry == entry) == (other == at) }
     prove lent_from(schedule, entry, first, day) == lent_between(schedule.checkouts, at, first, day)
     prove lent_from(schedule, entry, 0, day) == lent_between(schedule.checkouts, at, 0, day)
-    prove lent_between(schedule.checkouts, at, 0, day) <= lent(schedule.checkouts, at)
-  } else {
-    prove schedule.lots.count(lot => lot.entry == entry) == 0
-    prove lent_from(schedule, entry, first, day) == 0 and lent_from(schedule, entry, 0, day) == 0
-    supply.numbers_follow_dates(settings, settings.first_month.first_day())
-    prove copies_entered(title, entry) == 0 or not is_in_term(title, entry, date_of(settings, day))
   }
 }

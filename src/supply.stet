@@ -75,14 +75,10 @@ spec fn needs_lot(settings: Settings, title: Title, entry: Entry) -> Bool {
 }
 
 // A day's number and its date compare alike with any other date.
-pub proof fn numbers_follow_dates(settings: Settings, date: Date) {
+proof fn numbers_follow_dates(settings: Settings, date: Date) {
   claim every day in 0..max_days {
     (date_of(settings, day) < date) == (day < settings.day_of(date))
       and (date < date_of(settings, day)) == (settings.day_of(date) < day)
-  } by {
-    time.date_round_trip_from_day(time.epoch_day(settings.first_month.first_day()) + day)
-    time.epoch_day_is_monotonic(date_of(settings, day), date)
-    time.epoch_day_is_monotonic(date, date_of(settings, day))
   }
 }
 
@@ -96,8 +92,6 @@ fn owned_lot(settings: Settings, title: Title, row: Size) -> Lot? {
   holding = title.holdings[row]
   var expires: Size? = none
   if holding.last_day is some(date) {
-    proof numbers_follow_dates(settings, date)
-    proof time.epoch_day_is_monotonic(date, settings.first_month.first_day())
     last_day = try Size.of(settings.day_of(date))
     expires = last_day + 1
   }
@@ -136,7 +130,6 @@ pub fn lots(settings: Settings, title: Title) -> List<Lot> {
 
   var found = List<Lot>()
   for row in 0..title.holdings.size {
-    invariant found.all(lot => is_as_entered(lot, settings, title))
     invariant every entry: Entry {
       found.count(lot => lot.entry == entry)
         == if needs_lot(settings, title, entry) and entry is :owned(at) and at < row {
@@ -151,17 +144,8 @@ pub fn lots(settings: Settings, title: Title) -> List<Lot> {
 
   for row, offer in title.offers {
     invariant found.all(lot => is_as_entered(lot, settings, title))
-    invariant every entry: Entry {
-      found.count(lot => lot.entry == entry)
-        == if needs_lot(settings, title, entry) and not (entry is :bought(at, _) and at >= row) {
-          1
-        } else {
-          0
-        }
-    }
 
     for month, copies in offer.purchases {
-      invariant found.all(lot => is_as_entered(lot, settings, title))
       invariant every entry: Entry {
         found.count(lot => lot.entry == entry)
           == if needs_lot(settings, title, entry)
@@ -216,17 +200,7 @@ fn spread(edit asked: List<Size>, earlier: Size, requests: Count, days: Int) {
   claim asked[asked.size - 1] == earlier + requests
   claim asked.all(readers => readers <= earlier + requests)
 
-  for day in 1..days + 1 {
-    invariant asked.size == old asked.size + day - 1 and (old asked).is_prefix_of(asked)
-    invariant asked.is_sorted()
-      and asked.all(
-        readers => readers <= earlier + (2 * requests * (day - 1) + days - 1) / (2 * days)
-      )
-    invariant if day > 1 {
-      asked[old asked.size] >= earlier
-        and asked[asked.size - 1] == earlier + (2 * requests * (day - 1) + days - 1) / (2 * days)
-    }
-
+  for day in 1..=days {
     asked.push(earlier + (2 * requests * day + days - 1) / (2 * days))
   }
 }
@@ -240,21 +214,12 @@ pub fn readers_by_day(settings: Settings, title: Title) -> List<Size> {
   for month in 0..settings.months {
     invariant asked.size == settings.start_of(month) and month <= asked.size <= 31 * month
     invariant earlier == readers_expected(settings, title, month)
-    invariant asked.is_sorted() and asked.all(readers => readers <= earlier)
     invariant if month > 0 { asked[0] >= title.waiting } else { earlier == title.waiting }
-    invariant every months in 1..=month { has_readers_of(asked, settings, title, months) }
 
     requests = title.requests_in(settings.month(month))
     days = settings.start_of(month + 1) - settings.start_of(month)
-    prove 28 <= days <= 31
     prove readers_expected(settings, title, month + 1) == earlier + requests
-    spec before = asked
     spread(edit asked, earlier, requests, days)
-    prove every months in 1..=month { has_readers_of(asked, settings, title, months) } by {
-      prove has_readers_of(before, settings, title, months)
-    }
-
-    prove has_readers_of(asked, settings, title, month + 1)
     earlier += requests
   }
 
