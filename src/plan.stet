@@ -119,7 +119,12 @@ pub fn Settings.day_of(self, date: Date) -> Int {
 }
 
 // Returns the day on which the month with this index begins.
-pub fn Settings.start_of(self, index: Int) -> Size { @day_of(@month(index).first_day()) }
+pub fn Settings.start_of(self, index: Int) -> Size {
+  claim date_of(self, result).day == 1
+  claim @first_month.months_until(date_of(self, result).year_month()) == index
+
+  @day_of(@month(index).first_day())
+}
 
 // The date of the forecast's day with this number.
 pub spec fn date_of(settings: Settings, day: Int) -> Date {
