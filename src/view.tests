@@ -4,7 +4,7 @@ import time { YearMonth }
 import ./app { Row }
 import ./model
 import ./plan { Plan, Settings, Title, Usd, max_count }
-import ./samples { drawn_plan, february, january, plan_of, two_titles }
+import ./samples { buying, drawn_plan, february, january, pay_per_use, plan_of, two_titles }
 
 const up = "\x1b[A"
 const down = "\x1b[B"
@@ -256,6 +256,13 @@ test "suggestions are listed, and go into the table only if they're accepted" {
   expect screen.suggest().contains("No license that's for sale at $0.50 or less")
   screen.press("u")
   expect screen.app.book.plan == two_titles()
+}
+
+test "a suggestion for a cell that has copies already lists only the ones that it adds" {
+  title = Title { name: "A", waiting: 5, offers: [buying(pay_per_use, january, 2)] }
+  var screen = Screen.new(plan_of(Settings { budget: 100, first_month: january }, [title]))
+  expect screen.suggest().contains("Jan 2027 A 3 × pay per use $12.00")
+  expect screen.press("yw").contains("Jan 2027 A 5 × pay per use $20.00")
 }
 
 test "it says why there's nothing to suggest" {
