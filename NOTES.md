@@ -8,7 +8,7 @@ None.
 2. Readers are served in the order that they asked, and never before they asked.
 3. A copy is never lent to two readers at once, and nobody waits while a copy is free.
 4. Every reader is either served or counted as still waiting when the forecast ends.
-5. Suggested purchases never cost more than the remaining budget, and never move or remove what I typed.
+5. Suggested purchases never cost more than the remaining budget, and never move or remove what I typed. Taking them adds exactly the copies listed, and changes nothing else.
 6. No suggested copy could be bought in a later month, on the same license, without readers waiting longer. A later cell that's full doesn't count.
 7. The order list has exactly the purchases in the table.
 8. What I typed is saved, or I'm told that it wasn't.

@@ -46,17 +46,32 @@ A title's row has the average wait of the readers who ask in each month. A `+` m
 The forecast takes the copies that the library owns to be free on its first day. Some may really be out on loan, so a wait can look up to one loan too short. NOTES.md has the forecast's other assumptions.
 
 ## What's proved
-- No projected checkout starts on a license that hasn't arrived or has expired, and no license makes more checkouts than it allows.
-- Readers are served in the order that they asked, none before asking, and none is skipped or served twice.
-- A license never has more copies out than it has, and nobody waits while one of them could be lent.
-- A plan with the suggestions in it costs no more than its budget, and each of its cells has at least the copies that were typed there.
-- The order list's lines add up to the cost of the table's purchases.
+The proofs start from the plan as it's held in memory, with its months and dates, and stop at the numbers and lists that are handed to the screen or the file. They cover the calls that finish, and don't rule out a crash.
 
-The first three are about licenses and requests that have been put on a calendar of numbered days. Putting them there, from the months and dates that were entered, is only tested.
+**Lending**
+- Every projected checkout is of a copy that's owned or bought, on a real date within its term: through an owned copy's last day, or from a purchase's month for its number of calendar months.
+- The copies in a cell, or in a row of owned copies, never make more checkouts than they allow together, and no more of them are out than there are. Nobody waits while one of them could be lent.
+- Readers are served in the order that they asked, none before asking, and none is skipped or served twice. Each month's requests join the line within that month.
+
+**Readers still waiting**
+- Everyone who is on a list now or expected to ask is either served or counted as still waiting when the forecast ends.
+- Each month's checkouts and the line at its end are counted from those same checkouts. A reader who is never served is counted under the month that they asked in.
+- The table's forecasts are always those of the current plan. Its total still waiting covers every title, and so does the total for a plan with suggestions in it.
+
+**Suggestions**
+- The suggestions listed cost no more than the remaining budget, and the plan with them in it costs no more than the budget.
+- That plan has exactly the listed copies added, all in the forecast's months. No typed purchase is moved or removed, and the settings, titles, waiting lists, requests, owned copies, prices and terms are unchanged.
+
+**The order list**
+- It has one line for each purchase in the table and no others, with that purchase's title, ISBN, month, license, quantity and price. The lines are in order of month, and add up to the cost of the table's purchases.
 
 ## What's only tested
-- The waits, expirations and unused checkouts that are worked out from those checkouts, and that every reader is either served or counted as still waiting.
-- That no suggested copy could be bought in a later month without readers waiting longer. On generated plans, each one is tried in every later month.
-- How good the suggestions are. The search is greedy and can miss the best plan. Over 100 small plans, it saves at least 99% of the waiting that trying every possibility does, though it can fall further short on a single one.
-- That the suggestions listed are the ones added to the plan, and the text of the order list.
-- The screen, the forms, undo and saving, including a full disk, a power cut and two copies of the program on one file.
+- The days waited, the expirations and the unused checkouts, which day of its month a request comes on, which license is lent first, and that no single copy goes over its own checkouts. On generated plans, the whole forecast is compared with a model that follows single readers and copies on its own calendar. Those plans begin in any month, and cross leap and century years.
+- That the search suggests anything, since an empty list would meet the proofs, and how good its suggestions are. It's greedy and can miss the best plan. Over 100 small plans, it saves at least 99% of the waiting that trying every possibility does, though it can fall further short on a single one.
+- The days that each suggestion saves, and that no suggested copy could be bought in a later month without readers waiting longer. On generated plans, each one is tried in every later month.
+- The text of the order list, which is compared field by field with the table on generated plans, and the order of its lines within a month.
+- The screen, including that it shows the readers still waiting, the suggestions and the orders, and that `y` adds the suggestions that it shows.
+- The keys, the forms, undo, and reading and saving the plan, including a full disk, a power cut, a closed terminal and several copies of the program on one file.
+
+## What's checked as it runs
+Each entry is checked against its range when it's typed or read from the file. A file or a change of settings is refused if it would leave a purchase outside the forecast.
