@@ -131,12 +131,8 @@ pub fn lots(settings: Settings, title: Title) -> List<Lot> {
   var found = List<Lot>()
   for row in 0..title.holdings.size {
     invariant every entry: Entry {
-      found.count(lot => lot.entry == entry)
-        == if needs_lot(settings, title, entry) and entry is :owned(at) and at < row {
-          1
-        } else {
-          0
-        }
+      is_done = entry is :owned(at) and at < row
+      found.count(lot => lot.entry == entry) == Int(is_done and needs_lot(settings, title, entry))
     }
 
     if owned_lot(settings, title, row) is some(lot) { found.push(lot) }
@@ -147,14 +143,8 @@ pub fn lots(settings: Settings, title: Title) -> List<Lot> {
 
     for month, copies in offer.purchases {
       invariant every entry: Entry {
-        found.count(lot => lot.entry == entry)
-          == if needs_lot(settings, title, entry)
-              and not (entry is :bought(at, when)
-                and (at > row or (at == row and _rest.has(when)))) {
-                  1
-                } else {
-                  0
-                }
+        is_done = not (entry is :bought(at, when) and (at > row or (at == row and _rest.has(when))))
+        found.count(lot => lot.entry == entry) == Int(is_done and needs_lot(settings, title, entry))
       }
 
       found.push(bought_lot(settings, title, row, month, copies))
@@ -191,7 +181,7 @@ pub spec fn are_all_readers(asked: [Size], settings: Settings, title: Title) -> 
     and every months in 1..=settings.months { has_readers_of(asked, settings, title, months) }
 }
 
-// Adds a day's running total for each of a month's days. Each request comes in the middle of its
+// Adds a running total for each of a month's days. Each request comes in the middle of its
 // share of the month.
 fn spread(edit asked: List<Size>, earlier: Size, requests: Count, days: Int) {
   proved require days >= 1 and asked.is_sorted() and asked.all(readers => readers <= earlier)
