@@ -3,7 +3,7 @@ import random
 import time { YearMonth }
 import ./app { Row }
 import ./model
-import ./plan { Plan, Settings, Title, Usd, max_count }
+import ./plan { Offer, Plan, Settings, Title, Usd, max_count }
 import ./samples { buying, drawn_plan, february, january, pay_per_use, plan_of, two_titles }
 
 const up = "\x1b[A"
@@ -311,7 +311,10 @@ fn Screen.listed_purchases(edit self, count: Size) -> List<Text> {
   for at in 0..count {
     rows = @press(if at == 0 { "" } else { down }).lines().filter(line => line.contains("×"))
     expect rows.size == min(count, 12)
-    words = rows[min(at, 11)].split_text("│").list()[1].words().list()
+
+    // A long list has a scrollbar, which touches the last column.
+    row = rows[min(at, 11)].replace("┃", "│")
+    words = row.split_text("│").list()[1].words().list()
     cost = words.find_where(word => word.starts_with("$")) else panic("a purchase has a cost")
     lines.push(words[..cost + 1].join(" "))
   }
@@ -340,6 +343,19 @@ test "the suggestions on the screen are what y adds, and the orders are then the
   ordered = purchase_lines(plan, (_, _, _) => 0)
   expect screen.press("w").contains("{ordered.size} order")
   expect screen.listed_purchases(ordered.size) == ordered
+}
+
+test "an order list that's longer than its dialog scrolls to every line" {
+  settings = Settings { first_month: january }
+  offer = Offer {
+    ..pay_per_use,
+    purchases: Map.of_pairs(List.filled_by(20, at => (settings.month(at), at + 1))),
+  }
+
+  plan = plan_of(settings, [Title { name: "A", offers: [offer] }])
+  var screen = Screen.new(plan)
+  screen.press("w")
+  expect screen.listed_purchases(20) == purchase_lines(plan, (_, _, _) => 0)
 }
 
 // Accepting suggestions replaces the whole plan, and the order list is made when its dialog opens.
