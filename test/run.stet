@@ -17,8 +17,9 @@ fn wait_for(terminal: net.Conn, edit screen: tui.Pane, text: Str) {
   }
 }
 
-// Runs the program on plan.json. Each step is some keys, and a text to wait for after them.
-fn play(steps: [(Str, Str)]) {
+// Runs the program on plan.json until `end` ends it. Each step is some keys, and a text to wait for
+// after them.
+fn play_and_end<E>(steps: [(Str, Str)], end: fn(exec.Child, net.Conn) fails E) {
   program = settings.program("PROGRAM") else panic("PROGRAM isn't set")
   options = exec.Start {
     input: :terminal,
@@ -37,12 +38,18 @@ fn play(steps: [(Str, Str)]) {
     wait_for(terminal, edit screen, expected)
   }
 
+  end(child, terminal)
+}
+
+fn quit(child: exec.Child, terminal: net.Conn) {
   terminal.add("q".bytes)
 
   // Read to the end, since it can't end while the terminal's buffer is full.
   while tasks.limit_waits(10s, () => terminal.next()) is not none {}
   if not exec.wait_for_end(child) is :exited(0) { panic("it didn't end cleanly") }
 }
+
+fn play(steps: [(Str, Str)]) { play_and_end(steps, quit) }
 
 // Accepts the suggestions, and writes the order list in a second run, from the plan that was saved.
 fn check_orders(plan: [u8], budget: Int) {
@@ -62,11 +69,11 @@ fn check_book_club_orders() {
   if not ordered.starts_with("22 on 2027-04-01") { panic("Moss was ordered as {ordered}") }
 }
 
-// Has the longest forecast, 200 titles, and one title with the most readers that can be entered.
-fn large_plan(budget: Int) -> Text {
+// Has the longest forecast, and one title with the most readers that can be entered.
+fn large_plan(title_count: Size, budget: Int) -> Text {
   offers = `[{"price":60,"terms":{"months":24}},{"price":27.5,"terms":{"checkouts":26}},`
     + `{"price":4,"terms":{"checkouts":1}}]`
-  titles = List.filled_by(200, at => {
+  titles = List.filled_by(title_count, at => {
     (waiting, requests) = if at == 0 { (99_999, 99_999) } else { (at * 37 % 300, at % 20) }
     `{"name":"`
       + "Title {at}"
@@ -86,10 +93,22 @@ fn large_plan(budget: Int) -> Text {
     + "]}"
 }
 
+// On this plan, the search for suggestions takes about a minute.
+fn check_stop_during_search() {
+  io.save("plan.json", large_plan(2000, 20_000_000))
+  play_and_end([("\x1b[B\x1b[B777s", "Trying each license")], (child, _) => {
+    _ = tasks.sleep(1s)
+    _ = exec.stop(child, :term, 120s)
+  })
+
+  if not io.read_text("plan.json").contains(`"2027-01": 777`) { panic("the 777 wasn't saved") }
+}
+
 fn main() {
   play([("500\r", "Press t to add a title"), ("tMoss\t3\t0\r", "3 still waiting")])
   play([("", "Moss")])
   check_orders(example, 1000)
   check_book_club_orders()
-  check_orders(large_plan(2_000_000), 2_000_000)
+  check_orders(large_plan(200, 2_000_000), 2_000_000)
+  check_stop_during_search()
 }
