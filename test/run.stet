@@ -5,6 +5,7 @@ import io
 import net
 import settings
 import tasks
+import unix
 import extra/tui
 
 const example: [u8] = embed "../examples/branch.json"
@@ -41,12 +42,15 @@ fn play_and_end<E>(steps: [(Str, Str)], end: fn(exec.Child, net.Conn) fails E) {
   end(child, terminal)
 }
 
-fn quit(child: exec.Child, terminal: net.Conn) {
-  terminal.add("q".bytes)
-
+fn wait_for_end(child: exec.Child, terminal: net.Conn) -> exec.StopResult {
   // Read to the end, since it can't end while the terminal's buffer is full.
   while tasks.limit_waits(10s, () => terminal.next()) is not none {}
-  if not exec.wait_for_end(child) is :exited(0) { panic("it didn't end cleanly") }
+  exec.wait_for_end(child)
+}
+
+fn quit(child: exec.Child, terminal: net.Conn) {
+  terminal.add("q".bytes)
+  if wait_for_end(child, terminal) is not :exited(0) { panic("it didn't end cleanly") }
 }
 
 fn play(steps: [(Str, Str)]) { play_and_end(steps, quit) }
@@ -93,15 +97,33 @@ fn large_plan(title_count: Size, budget: Int) -> Text {
     + "]}"
 }
 
-// On this plan, the search for suggestions takes about a minute.
-fn check_stop_during_search() {
+// Types a number, starts a search that would take about a minute, and lets `end` end the program.
+fn check_saved_during_search<E>(end: fn(exec.Child, net.Conn) fails E) {
   io.save("plan.json", large_plan(2000, 20_000_000))
-  play_and_end([("\x1b[B\x1b[B777s", "Trying each license")], (child, _) => {
-    _ = tasks.sleep(1s)
-    _ = exec.stop(child, :term, 120s)
+  play_and_end([("\x1b[B\x1b[B777s", "Trying each license")], end)
+  if not io.read_text("plan.json").contains(`"2027-01": 777`) { panic("the 777 wasn't saved") }
+}
+
+// The program has to stop by itself, before the five seconds that it has after a signal are up.
+fn check_endings_during_search() {
+  for signal in [unix.SignalKind.term, :hup, :int] {
+    check_saved_during_search((child, _) => {
+      _ = tasks.sleep(200ms)
+      if exec.stop(child, signal, 4s) != :killed(signal.number) { panic("it ignored a signal") }
+    })
+  }
+
+  check_saved_during_search((child, terminal) => {
+    _ = tasks.sleep(200ms)
+    terminal.add("\x03".bytes)
+    if wait_for_end(child, terminal) is not :exited(130) { panic("it ignored Ctrl-C") }
   })
 
-  if not io.read_text("plan.json").contains(`"2027-01": 777`) { panic("the 777 wasn't saved") }
+  // After this it can't do anything, so the change has to be saved while the search goes on.
+  check_saved_during_search((child, _) => {
+    _ = tasks.sleep(4s)
+    _ = exec.stop(child, :kill, 4s)
+  })
 }
 
 fn main() {
@@ -110,5 +132,5 @@ fn main() {
   check_orders(example, 1000)
   check_book_club_orders()
   check_orders(large_plan(200, 2_000_000), 2_000_000)
-  check_stop_during_search()
+  check_endings_during_search()
 }
