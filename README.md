@@ -38,7 +38,7 @@ A title's row has the average wait of the readers who ask in each month. A `+` m
 | `l` | Add a license that's for sale, limited by months, checkouts, both or neither. One checkout with no months is pay per use |
 | `e`, `x` | Edit or remove the row |
 | `b` | Set the budget, the months to forecast and the length of a loan |
-| `s` | Suggest purchases, each copy as late as it can be bought without more waiting. This usually takes under a second for 200 titles over two years, and about ten for 2,000 |
+| `s` | Suggest purchases, each copy as late as it can be bought without more waiting. This usually takes under a second for 200 titles over two years, and about ten for 2,000. Five years can take ten times as long. Esc stops it |
 | `w` | Look over the order list, and write it |
 | `v` | Show just one row for each title |
 | `u`, `?`, `q` | Undo, help, quit |

@@ -2,6 +2,7 @@
 import ./form { Form }
 import ./orders { Order }
 import ./plan { Count, Plan, Title, max_count }
+import ./searcher { Outcome, Searcher }
 import ./suggest { Proposal }
 import ./wording
 import ./workbook { Workbook }
@@ -13,7 +14,7 @@ pub data Row { title: Size, part: Part }
 // A message that stays until the next key.
 pub data Notice { text: Text, is_warning: Bool = false }
 
-// `searching` is shown before the search for suggestions starts, since that can take seconds.
+// `searching` is shown while the search for suggestions runs.
 pub type Dialog =
   | form(Form)
   | help
@@ -226,13 +227,26 @@ pub fn App.remove_row(edit self) {
   @tell("Removed {removed}. Press u to undo.")
 }
 
-pub fn App.ask_for_suggestions(edit self) { @open(:searching) }
+pub fn App.ask_for_suggestions(edit self) {
+  Searcher.start(@book.plan)
+  @open(:searching)
+}
 
-pub fn App.find_suggestions(edit self) {
+pub fn App.stop_search(edit self) {
+  Searcher.stop()
   @dialog = none
-  proposal = suggest.propose(@book.plan)
-    else return @warn("The plan is over its budget. Press b to change that, or buy less.")
-  if not proposal.suggestions.is_empty() { return @open(:proposal(Frozen.of(proposal))) }
+}
+
+pub fn App.show_outcome(edit self, outcome: Outcome) {
+  @dialog = none
+  proposal = match outcome {
+    :proposal(found) => found
+    :over_budget =>
+      return @warn("The plan is over its budget. Press b to change that, or buy less.")
+    :crashed(reason) => return @warn("A bug stopped the search: {reason}")
+  }
+
+  if not proposal.suggestions.is_empty() { return @open(:proposal(proposal)) }
 
   if @book.totals().waits.days == 0 { return @tell("Nobody waits, so there's nothing to suggest.") }
   @tell(
@@ -240,7 +254,7 @@ pub fn App.find_suggestions(edit self) {
   )
 }
 
-// The plan can't have changed since the search, because the dialog takes every key.
+// The plan can't have changed since the search began, because the dialogs take every key.
 pub fn App.accept_suggestions(edit self) {
   some(:proposal(proposal)) = @dialog.take() else return
   @book.change("the suggested purchases", proposal.plan)

@@ -6,6 +6,7 @@ import ./effect
 import ./form { Form }
 import ./orders { Order, WriteProblem }
 import ./plan { Plan }
+import ./searcher { Searcher }
 import ./suggest { Proposal }
 import ./wording { money }
 
@@ -44,10 +45,7 @@ pub fn show(edit app: App, orders_file: Str, write_orders: fn([Order]) fails Wri
       if ui.is_pressed(:escape, help: "close") or ui.is_pressed(:enter) { app.dialog = none }
       ui.key_help()
     })
-    :searching => ui.dialog("searching", "Suggestions", () => {
-      ui.label("Trying each license in each month…")
-      if ui.after("search", 20ms) { app.find_suggestions() }
-    })
+    :searching => searching_dialog(edit app)
     :proposal(proposal) => proposal_dialog(edit app, proposal.value)
     :orders(orders) => orders_dialog(edit app, orders.value, orders_file, write_orders)
   }
@@ -131,6 +129,18 @@ fn suggestion_cells(plan: Plan, suggestion: suggest.Suggestion) -> List<Text> {
     money(offer.price * suggestion.copies),
     suggestion.days_saved.with_commas(),
   ]
+}
+
+fn searching_dialog(edit app: App) {
+  ui.dialog("searching", "Suggestions", () => {
+    ui.label("Trying each license in each month…")
+    if ui.every("search", 50ms) and Searcher.outcome() is some(outcome) {
+      app.show_outcome(outcome)
+    }
+
+    if ui.is_pressed(:escape, help: "stop") { app.stop_search() }
+    ui.key_help()
+  })
 }
 
 fn proposal_dialog(edit app: App, proposal: Proposal) {

@@ -5,6 +5,7 @@
 import cli
 import io
 import screen_io { ScreenIo }
+import tasks
 import terminal
 import time
 import extra/term_ui as ui
@@ -12,6 +13,7 @@ import ./app { App }
 import ./orders
 import ./plan { FirstMonth, Plan, Settings }
 import ./plan_file { PlanFile }
+import ./searcher
 import ./view
 
 // Plans a library's ebook purchases, and shows what they do to readers' waits. The plan is
@@ -53,22 +55,26 @@ fn new_plan() -> Plan {
   Plan { settings: Settings { first_month } }
 }
 
+fn interact(edit state: State, plan_path: Path, orders_path: Path) -> ui.Ending {
+  ui.run(edit state, ui.Options { theme: view.theme }, (edit draft, edit provider) => {
+    with ui.View = edit provider {
+      view.show(
+        edit draft.app,
+        "{orders_path.display()}",
+        list => orders.write(list, orders_path, plan_path),
+      )
+      autosave(edit draft)
+    }
+  })
+}
+
 fn run(options: Options) -> ui.Ending {
   plan_path = options.plan.path()
   orders_path: Path = options.orders?.path() else "orders.csv"
   (file, saved) = plan_file.open(plan_path) catch e { fail Failure { message: "{e}" } }
   var state = State { app: App.new(saved else new_plan()), file }
   (ending, received) = terminal.full_screen(time_to_stop, screen => with ScreenIo = screen.io() {
-    ui.run(edit state, ui.Options { theme: view.theme }, (edit draft, edit provider) => {
-      with ui.View = edit provider {
-        view.show(
-          edit draft.app,
-          "{orders_path.display()}",
-          list => orders.write(list, orders_path, plan_path),
-        )
-        autosave(edit draft)
-      }
-    })
+    tasks.cancel_when(() => interact(edit state, plan_path, orders_path), searcher.serve)
   }) catch e {
     fail Failure { message: "can't use the terminal: {e}" }
   }

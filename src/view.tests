@@ -1,10 +1,12 @@
 // A Session runs the view with no terminal.
 import random
+import tasks
 import time { YearMonth }
 import ./app { Row }
 import ./model
 import ./plan { Offer, Plan, Settings, Title, Usd, max_count }
 import ./samples { buying, drawn_plan, february, january, pay_per_use, plan_of, two_titles }
+import ./searcher { Searcher }
 
 const up = "\x1b[A"
 const down = "\x1b[B"
@@ -36,10 +38,19 @@ fn Screen.press(edit self, keys: Str) -> ignorable Text {
   frame.text().lines().map(line => line.words().list().join(" ")).join("\n")
 }
 
+// Lets any search finish, and a second pass on the screen.
+fn Screen.wait(edit self) {
+  tasks.cancel_when(() => {
+    while Searcher.running() is not none { _ = tasks.sleep(1s) }
+  }, searcher.serve)
+
+  @session.advance(1s)
+}
+
 // Asks for suggestions, and waits for the search.
 fn Screen.suggest(edit self) -> ignorable Text {
   expect @press("s").contains("Trying each license")
-  @session.advance(1s)
+  @wait()
   @press("")
 }
 
@@ -233,7 +244,7 @@ test "no keys take the cursor off the table, or make a plan that can't be read" 
   screen.press("")
   for choice in choices.first_items(40) {
     events = screen.session.active_events()
-    screen.session.advance(1s)
+    screen.wait()
     screen.session.send_event(events[choice % events.size])
     screen.press(if choice >= 200 { "1\t2\t3\r" } else { "" })
 
@@ -256,6 +267,15 @@ test "suggestions are listed, and go into the table only if they're accepted" {
   expect screen.suggest().contains("No license that's for sale at $0.50 or less")
   screen.press("u")
   expect screen.app.book.plan == two_titles()
+}
+
+test "Escape stops a search, and the next one is of the plan as it is then" {
+  var screen = Screen.new()
+  screen.press("s")
+  if each(true, false) { screen.wait() }
+  expect not screen.press(escape).contains("Trying each license") and Searcher.running() is none
+  screen.press(to_two_years + "1")
+  expect screen.suggest().contains("of the remaining $140.00 saves")
 }
 
 test "a suggestion for a cell that has copies already lists only the ones that it adds" {
@@ -367,7 +387,7 @@ test "no key changes the table behind the suggestions or the order list" {
   typed = copy screen.app.book.plan
   if each(true, false) {
     screen.press("s" + keys)
-    screen.session.advance(1s)
+    screen.wait()
     expect screen.press(keys).contains("Suggested purchases")
   } else {
     expect screen.press("w" + keys).contains("Order list")
