@@ -178,6 +178,16 @@ test "undo takes back a whole number" {
   expect screen.press("u").contains("nothing to undo")
 }
 
+test "a number that's typed after there was nothing to undo is a new one, and can be undone" {
+  var screen = Screen.new()
+
+  // The cell holds 3 already.
+  expect screen.press(to_requests + "3u").contains("nothing to undo")
+  expect screen.press("5").contains("new requests 5 5")
+  screen.press("u")
+  expect screen.app.book.plan == two_titles()
+}
+
 test "the selected title's checkouts and expirations are shown, with what its cell does" {
   var screen = Screen.new()
   shown = screen.press("")
