@@ -188,6 +188,38 @@ test "a number that's typed after there was nothing to undo is a new one, and ca
   expect screen.app.book.plan == two_titles()
 }
 
+// Presses the keys, and then undoes all that it can. Each undo has to go further back, to a plan
+// that was on the screen, and the last to the one that the run began with.
+fn expect_undo_retraces(keys: [Text]) {
+  var screen = Screen.new(), earlier: List<Plan> = [two_titles()]
+  for key in keys {
+    screen.press(key)
+    earlier.push(screen.app.book.plan)
+  }
+
+  while screen.press("u").contains("Undid") {
+    at = earlier[..earlier.size - 1].find_last_where(plan => plan == screen.app.book.plan)
+    earlier.truncate(1 + (at else panic("the plan was never like that")))
+  }
+
+  expect screen.app.book.plan == two_titles()
+}
+
+// Several of these can leave a cell as it was, or be refused.
+const cell_edits: List<Text> = ["0", "3", "+", "-", backspace, delete, "x", "u"]
+
+test "undo retraces any three keys in a cell" {
+  set_time_limit(120s)
+  to_cell = each(to_requests, to_two_years)
+  expect_undo_retraces([to_cell, each(cell_edits), each(cell_edits), each(cell_edits)])
+}
+
+test "undo retraces any run of edits and moves" (choices: List<u8>) {
+  set_time_limit(120s)
+  keys = cell_edits + [up, down, right, "\t", "\r", "v", "e\r", "o1\r", "l5\r"]
+  expect_undo_retraces(choices.first_items(30).map(choice => keys[choice % keys.size]))
+}
+
 test "the selected title's checkouts and expirations are shown, with what its cell does" {
   var screen = Screen.new()
   shown = screen.press("")
