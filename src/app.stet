@@ -138,6 +138,8 @@ pub fn App.add_to_cell(edit self, step: Int) { @edit_cell(false, shown => shown 
 pub fn App.clear_cell(edit self) { @edit_cell(false, _ => none) }
 
 pub fn App.undo(edit self) {
+  // Even if there's nothing to undo, this drops the step that another digit would be added to.
+  @is_typing = false
   description = @book.undo() else return @warn("There's nothing to undo.")
   @move_to(@row, @month)
   @tell("Undid {description}.")
