@@ -164,6 +164,20 @@ test "the order list never replaces the plan" {
   expect main() == 0 and saved_cost() == 0 and Stdout.out.contains("it would replace the plan")
 }
 
+test "the order list never takes the place of a plan that hasn't been saved yet" {
+  run_as_written()
+  Env.arguments = if each(true, false) {
+    ["orders.csv"]
+  } else {
+    ["new.json", "--orders", "./new.json"]
+  }
+
+  Stdin.after(1s, "500\rwy")
+  Stdin.after(3s, "q")
+  expect main() == 0 and Stdout.out.contains("it would replace the plan")
+  expect Plan.from_json(Fs.files[Env.arguments[0]]).settings.budget == 500
+}
+
 test "it says so if the order list can't be written" {
   run_as_written()
   Fs.free_bytes = 0
