@@ -115,7 +115,11 @@ pub fn to_csv(orders: [Order]) -> Text {
 }
 
 pub fn write(orders: [Order], path: Path, plan_path: Path) {
-  is_plan = io.is_same_file(path, plan_path) catch e { fail WriteProblem { reason: "{e}" } }
+  // A new plan has no file yet, so its path is compared too.
+  is_plan = (io.is_same_file(path, plan_path) or io.is_within(path, plan_path)) catch e {
+    fail WriteProblem { reason: "{e}" }
+  }
+
   if is_plan { fail WriteProblem { reason: "it would replace the plan" } }
   io.save(path, to_csv(orders)) catch e { fail WriteProblem { reason: "{e}" } }
 }
