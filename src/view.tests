@@ -5,7 +5,9 @@ import time { YearMonth }
 import ./app { Row }
 import ./model
 import ./plan { Offer, Plan, Settings, Title, Usd, max_count }
-import ./samples { buying, drawn_plan, february, january, pay_per_use, plan_of, two_titles }
+import ./samples {
+  buying, drawn_plan, february, january, pay_per_use, plan_of, two_titles, two_years,
+}
 import ./searcher { Searcher }
 
 const up = "\x1b[A"
@@ -109,6 +111,12 @@ test "the most readers that can be left waiting are all counted" {
   shown = screen.press("")
   expect shown.contains("\n12,199,878 still waiting after Dec 2031")
   expect line_starting(shown, "A ").ends_with(" 6099k")
+}
+
+test "a large library can read how far over its budget it is" {
+  title = Title { name: "A", offers: [buying(two_years, january, 25_000)] }
+  var screen = Screen.new(plan_of(Settings { budget: 1_250_000, first_month: january }, [title]))
+  expect screen.press("").contains("$250,000.00")
 }
 
 test "the cursor stops at the edges, and brings later months into view" {
