@@ -4,7 +4,7 @@ import tasks
 import time { YearMonth }
 import ./app { Row }
 import ./model
-import ./plan { Offer, Plan, Settings, Title, Usd, max_count }
+import ./plan { Budget, Count, Offer, Plan, Quantity, Settings, Title, Usd, max_count }
 import ./samples {
   buying, drawn_plan, february, january, pay_per_use, plan_of, two_titles, two_years,
 }
@@ -117,6 +117,22 @@ test "a large library can read how far over its budget it is" {
   title = Title { name: "A", offers: [buying(two_years, january, 25_000)] }
   var screen = Screen.new(plan_of(Settings { budget: 1_250_000, first_month: january }, [title]))
   expect screen.press("").contains("$250,000.00")
+}
+
+test "the lines above and below the table are whole, however large their numbers" (
+  budget: Budget,
+  waiting: Count,
+  copies: Quantity,
+) {
+  title = Title { name: "A", waiting, offers: [buying(two_years, january, copies)] }
+  plan = plan_of(Settings { budget, first_month: january }, [title])
+  keys = each("", down, down + down)
+  var wide = Screen.new(plan, (200, 24)), narrow = Screen.new(plan, (each(40, 60, 80), 24))
+  lines = wide.press(keys).lines().map(line => Text(line))
+  shown = narrow.press(keys).replace("\n", " ")
+  for at in [0, 1, 21, 22] {
+    expect not lines[at].is_empty() and shown.contains(lines[at])
+  }
 }
 
 test "the cursor stops at the edges, and brings later months into view" {
