@@ -217,7 +217,7 @@ pub fn show(edit app: App) {
     selected = app.selected() else return
     if height >= min_rows_for_details { draw_details(app, columns, selected.title) }
     (first_line, second_line) = explanation(app, selected)
-    ui.label(first_line, style: Style { color: :cyan })
-    ui.label(second_line, style: Style { color: :cyan })
+    ui.text(first_line, style: Style { color: :cyan })
+    ui.text(second_line, style: Style { color: :cyan })
   })
 }

@@ -62,7 +62,7 @@ fn budget_line(app: App) {
 
   spending = "   Budget {money(plan.settings.budget)}   Planned {money(plan.cost())}   "
   name = Run { text: "Shorter Waits", style: Style { bold: true } }
-  ui.styled_text([name, Run { text: spending }, balance], wraps: false)
+  ui.styled_text([name, Run { text: spending }, balance])
 }
 
 fn totals_line(app: App) {
@@ -76,7 +76,7 @@ fn totals_line(app: App) {
 
   rest =
     "   Avg wait {average_wait(totals.waits)} days   {totals.unused.with_commas()} checkouts unused"
-  ui.styled_text([still_waiting, Run { text: rest }], wraps: false)
+  ui.styled_text([still_waiting, Run { text: rest }])
 }
 
 fn cell_keys(edit app: App) {
