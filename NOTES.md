@@ -22,6 +22,7 @@ None.
 - Readers who are on the list now count their wait from the forecast's first day, and are part of its first month's average.
 - A month's new requests are spread evenly over it. There are none before the first month that has a number.
 - Copies with no limit on checkouts are lent first, then metered ones, and pay per use last. Within each kind, the soonest to expire goes first, then the earliest to arrive, and then the highest in the table.
+- Since that order never looks ahead, a purchase can now and then make the waits longer. Its cell then shows a saving below zero.
 - A pay-per-use purchase sets money aside for that many checkouts, from its month on. Any number can be out at once, and all of them count against the budget even if they aren't used.
 - A metered license's checkouts are unused if it expires with them. Those that it still has when the forecast ends are shown apart, as "at end". Unmetered copies have one unused checkout for each loan's length that they spend on the shelf. The copies in one cell, or one row of owned copies, add their days together.
 - Suggestions keep spending while a copy saves even one day.

@@ -1,4 +1,5 @@
-import ./samples { buying, february, january, pay_per_use, two_years }
+import ./plan { Holding, Offer, Terms }
+import ./samples { buying, date, february, january, may, pay_per_use, two_years }
 
 const quarter = Settings { first_month: january, months: 3 }  // 90 days
 
@@ -23,4 +24,25 @@ test "a purchase is compared with the plan without it" {
 test "a purchase that nobody needs saves nothing" {
   title = Title { name: "A", offers: [buying(pay_per_use, january, max_count)] }
   expect describe(quarter, title, 0, january).0 == "Buying 99999 for $399,996.00 saves no waiting."
+}
+
+// A copy with no limit on checkouts is lent first, which changes when the others are free.
+test "a copy that makes the waits longer has a saving below zero" {
+  settings = Settings { first_month: january, months: 8, loan_days: 44 }
+  one_month = Offer { price: 1, terms: Terms { months: 1 } }
+  var title = Title {
+    name: "A",
+    requests: Map.of_pairs([(january, 3), (may, 0)]),
+    holdings: [
+      Holding { copies: 1, last_day: date("2027-07-01") },
+      Holding { copies: 2, last_day: date("2027-02-01"), checkouts_left: 3 },
+    ],
+    offers: [one_month],
+  }
+
+  expect describe(settings, title, 0, january).0
+    == "Buying 1 here for $1.00 would save -92 days of waiting."
+  title.offers[0].set_copies(january, 1)
+  expect describe(settings, title, 0, january).0
+    .starts_with("Buying 1 for $1.00 saves -92 days of waiting.")
 }
