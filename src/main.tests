@@ -1,4 +1,5 @@
 // These tests run the real main on a fake terminal. Time is simulated, so waiting takes no time.
+import clock { FakeClock }
 import csv
 import sockets { FakeSignals }
 import system { FakeDisk, FakeEnv, FakeLog, FakeStdin, FakeStdout }
@@ -30,6 +31,21 @@ test "q quits, and the terminal is put back" {
   Stdin.after(1s, "q")
   expect main() == 0 and Terminal.mode is :normal
   expect Stdout.out.contains("The Salt Road")
+}
+
+test "a new plan begins in the month that it is where the library is"
+    with Clock = FakeClock { ms: 0 } {
+  run_as_written()
+  (time_zone, now, month) = each(
+    ("PST8", "2027-02-01T01:00:00Z", "2027-01"),
+    ("AEST-10", "2027-01-31T23:00:00Z", "2027-02"),
+    ("No/Such_Place", "2027-01-31T23:00:00Z", "2027-01"),
+  )
+  Env.vars["TZ"] = time_zone
+  Clock.ms = (time.parse(now) else panic("that's a time")).ms()
+  Env.arguments = ["new.json"]
+  Stdin.after(1s, "500\rq")
+  expect main() == 0 and "{Plan.from_json(Fs.files["new.json"]).settings.first_month}" == month
 }
 
 test "a change is saved within a second, while the program runs" {
