@@ -5,9 +5,10 @@
 import cli
 import io
 import screen_io { ScreenIo }
+import system
 import tasks
 import terminal
-import time
+import zone
 import extra/term_ui as ui
 import ./app { App }
 import ./orders
@@ -50,7 +51,10 @@ fn autosave(edit state: State) {
 }
 
 fn new_plan() -> Plan {
-  first_month = FirstMonth.of(time.date(Clock.now()).year_month())
+  // A form shows this month before anything is entered, so an unknown zone needn't stop the
+  // program.
+  local_zone = zone.local(system.time_zone()) catch _ { zone.Zone.new_utc() }
+  first_month = FirstMonth.of(local_zone.to_local(Clock.now()).date.year_month())
     else fail Failure { message: "the computer's clock isn't set to a year from 2000 to 2999" }
   Plan { settings: Settings { first_month } }
 }

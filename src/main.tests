@@ -4,6 +4,7 @@ import csv
 import sockets { FakeSignals }
 import system { FakeDisk, FakeEnv, FakeLog, FakeStdin, FakeStdout }
 import tasks
+import time
 import unix { FakeTerminal }
 import ./samples { buying, january, metered, plan_of, two_titles }
 
