@@ -31,11 +31,11 @@ fn license_name(terms: Terms) -> Text {
   match (terms.months, terms.checkouts) {
     (none, none) => "no expiry"
     (none, some(1)) => "pay per use"
-    (none, some(checkouts)) => "{checkouts} checkouts"
+    (none, some(checkouts)) => "{checkouts.with_commas()} checkouts"
     (some(1), none) => "1 month"
     (some(months), none) => "{months.with_commas()} months"
-    (some(months), some(1)) => "{months} mo or 1 use"
-    (some(months), some(checkouts)) => "{months} mo or {checkouts.with_commas()} uses"
+    (some(months), some(1)) => "{months.with_commas()} mo or 1 use"
+    (some(months), some(checkouts)) => "{months.with_commas()} mo or {checkouts.with_commas()} uses"
   }
 }
 

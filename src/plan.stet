@@ -55,9 +55,10 @@ pub fn Terms.is_pay_per_use(self) -> Bool { @checkouts == 1 and @months is none 
 pub fn Terms.describe(self) -> Text {
   if @is_pay_per_use() { return "pay per use" }
   match (@months, @checkouts) {
-    (some(months), some(checkouts)) => "{months} mo or {checkouts.with_noun("use", "uses")}"
+    (some(months), some(checkouts)) =>
+      "{months.with_commas()} mo or {checkouts.with_noun("use", "uses")}"
     (some(months), none) => months.with_noun("month", "months")
-    (none, some(checkouts)) => "{checkouts} checkouts"
+    (none, some(checkouts)) => checkouts.with_noun("checkout", "checkouts")
     (none, none) => "no expiry"
   }
 }
