@@ -37,6 +37,9 @@ const order_columns = [
 
 const days_saved_column = ui.TableColumn { title: "Days saved", width: :fit, align: :right }
 
+// This keeps the scrollbar off the last number.
+const gap_column = ui.TableColumn { title: "", width: :fixed(0) }
+
 pub fn show(edit app: App, orders_file: Str, write_orders: fn([Order]) fails WriteProblem) {
   match copy app.dialog else return {
     :form(entries) => form_dialog(edit app, entries)
@@ -107,11 +110,11 @@ fn purchase_table(
   selected = app.dialog_row
   row = ui.table_list(
     "purchases",
-    columns,
+    columns + [gap_column],
     count,
     selected,
     height: :at_most(min(count, 12) + 1),
-    (at, column) => {
+    (at, column) => if column < columns.size {
       style = Style { color: if at == selected { :cyan } else { :usual } }
       ui.label(cells(at)[column], style: style, align: columns[column].align)
     },

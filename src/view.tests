@@ -398,9 +398,7 @@ fn Screen.listed_purchases(edit self, count: Size) -> List<Text> {
     rows = @press(if at == 0 { "" } else { down }).lines().filter(line => line.contains("×"))
     expect rows.size == min(count, 12)
 
-    // A long list has a scrollbar, which touches the last column.
-    row = rows[min(at, 11)].replace("┃", "│")
-    words = row.split_text("│").list()[1].words().list()
+    words = rows[min(at, 11)].split_text("│").list()[1].words().list()
     cost = words.find_where(word => word.starts_with("$")) else panic("a purchase has a cost")
     lines.push(words[..cost + 1].join(" "))
   }
