@@ -71,6 +71,22 @@ test "a plan that can't be saved says so, and is printed at the end" {
   expect Stdout.out.contains("Not saved") and Stdout.out.contains(`"2027-01": 2`)
 }
 
+test "once a save works again, it no longer says that the plan isn't saved" {
+  var state = State { app: App.new(two_titles()), file: plan_file.open("plan.json").0 }
+  var session = ui.Session.new((80, 24))
+  state.app.remove_row()
+  room = Fs.free_bytes
+  for is_full in [true, false] {
+    Fs.free_bytes = if is_full { 0 } else { room }
+    for _ in 0..2 {
+      session.advance(1s)
+      _ = session.render((edit provider) => with ui.View = edit provider { autosave(edit state) })
+    }
+
+    expect (state.app.save_problem is not none) == is_full and state.is_saved() != is_full
+  }
+}
+
 test "Ctrl-C isn't a success, but the last change is saved" {
   run_as_written()
   Stdin.after(1s, buy_two + "\x03")

@@ -3,6 +3,8 @@ import random
 import tasks
 import time { YearMonth }
 import ./app { Row }
+import ./effect
+import ./forecast { Waits }
 import ./model
 import ./plan { Budget, Count, Offer, Plan, Quantity, Settings, Title, Usd, max_count }
 import ./samples {
@@ -102,6 +104,70 @@ test "the readers that a model leaves waiting are shown in all, by title and by 
     }
 
     screen.press("\t")
+  }
+}
+
+fn shown_wait(waits: Waits) -> Text {
+  if waits.readers == 0 { return "–" }
+  "{(F64(waits.days) / F64(waits.readers)).round()}{if waits.still_waiting > 0 { "+" } else { "" }}"
+}
+
+fn shown_counts(counts: [Int]) -> Text {
+  counts.map(count => if count == 0 { "·" } else { "{count}" }).join(" ")
+}
+
+test "the waits, expirations and unused checkouts on the screen are a model's" (seed: u64) {
+  set_time_limit(120s)
+  var rng = random.new(seed)
+  plan = drawn_plan(edit rng, 14)
+  expected = plan.titles.map(title => model.forecast_of(plan.settings, title.value))
+  all_waits = Waits {
+    readers: expected.sum(projected => projected.totals.waits.readers),
+    days: expected.sum(projected => projected.totals.waits.days),
+    still_waiting: expected.sum(projected => projected.totals.waits.still_waiting),
+  }
+
+  unused = expected.sum(projected => projected.totals.unused)
+  var screen = Screen.new(plan, (140, 24))
+  expect screen.press("v")
+    .contains("Avg wait {shown_wait(all_waits)} days {unused.with_commas()} checkouts unused")
+  for at, projected in expected {
+    shown = screen.press(if at == 0 { "" } else { "\t" })
+    (months, totals) = (projected.months, projected.totals)
+    waits = months.map(month => shown_wait(month.waits)).join(" ")
+    at_end = if totals.left_over > 0 { " +{totals.left_over} at end" } else { "" }
+    expect shown.contains("\nBook {at + 1} {waits} {shown_wait(totals.waits)} ")
+    expect shown.contains("\nCheckouts {shown_counts(months.map(month => month.checkouts))}\n")
+    expect shown.contains(
+      "\nCopies expiring {shown_counts(months.map(month => month.copies_expiring))}\n"
+    )
+    expect shown.contains(
+      "\nCheckouts unused {shown_counts(months.map(month => month.unused))}{at_end}\n"
+    )
+  }
+}
+
+test "each license's row shows its own purchases and cost, and explains its own cell" (seed: u64) {
+  set_time_limit(120s)
+  var rng = random.new(seed)
+  plan = drawn_plan(edit rng, 14)
+  months =
+    List.filled_by(plan.settings.months, at => model.month_after(plan.settings.first_month, at))
+  var screen = Screen.new(plan, (140, 40))
+  for position, row in screen.app.rows() {
+    :offer(at) = row.part else continue
+    title = plan.titles[row.title]
+    copies = months.map(month => title.offers[at].purchases.get(month) else 0)
+    cost = if copies.sum() > 0 { " ${title.offers[at].price * copies.sum()}" } else { "" }
+    month = rng.below(months.size)
+    screen.app.move_to(position, month)
+    lines = screen.press("").lines().map(line => Text(line))
+
+    // Four lines come before the table's first row.
+    expect lines[4 + position].ends_with(
+      "{title.offers[at].terms.describe()} {shown_counts(copies)}{cost}"
+    )
+    expect lines.has(effect.describe(plan.settings, title.value, at, months[month]).0)
   }
 }
 
@@ -348,6 +414,7 @@ test "a suggestion for a cell that has copies already lists only the ones that i
   title = Title { name: "A", waiting: 5, offers: [buying(pay_per_use, january, 2)] }
   var screen = Screen.new(plan_of(Settings { budget: 100, first_month: january }, [title]))
   expect screen.suggest().contains("Jan 2027 A 3 × pay per use $12.00")
+  expect screen.press("").contains("$12.00 of the remaining $92.00")
   expect screen.press("yw").contains("Jan 2027 A 5 × pay per use $20.00")
 }
 
