@@ -6,9 +6,11 @@ import ./app { Row }
 import ./effect
 import ./forecast { Waits }
 import ./model
-import ./plan { Budget, Count, Offer, Plan, Quantity, Settings, Title, Usd, max_count }
+import ./plan {
+  Budget, Count, Holding, Offer, Plan, Quantity, Settings, Terms, Title, Usd, max_count,
+}
 import ./samples {
-  buying, drawn_plan, february, january, pay_per_use, plan_of, two_titles, two_years,
+  buying, date, drawn_plan, february, january, pay_per_use, plan_of, two_titles, two_years,
 }
 import ./searcher { Searcher }
 
@@ -346,6 +348,79 @@ test "a form with a mistake stays open at that field, and Escape drops it" {
 test "changing a price keeps the purchases" {
   var screen = Screen.new()
   expect screen.press(to_two_years + "2e" + clear_field + "75\r").contains("Planned $150.00")
+}
+
+// Returns the keys that replace each of a form's fields, and accept it.
+fn filling_in(texts: [Str]) -> Text { texts.map(text => clear_field + text).join("\t") + "\r" }
+
+// Presses the keys in one cell of the plan, which must then be as `change` leaves that cell's
+// title.
+fn expect_title_change(plan: Plan, row: Row, month: Size, keys: Str, change: fn(edit Title)) {
+  var screen = Screen.new(plan), expected = copy plan
+  screen.app.move_to(screen.app.rows().find(row) else panic("the table has that row"), month)
+  screen.press(keys)
+  expected.titles[row.title].edit_value(title => change(edit title))
+  expect screen.app.book.plan == expected
+}
+
+test "typing, editing and removing change what's under the cursor, and nothing else" (seed: u64) {
+  set_time_limit(120s)
+  var rng = random.new(seed)
+  plan = drawn_plan(edit rng, 6)
+  for row in App.new(plan).rows() {
+    index = rng.below(plan.settings.months)
+    month = model.month_after(plan.settings.first_month, index)
+    match row.part {
+      :waits => {
+        keys = "e" + filling_in(["New", "41", "978-1"])
+        expect_title_change(plan, row, index, keys, (edit title) => {
+          title = Title { ..title, name: "New", waiting: 41, isbn: "978-1" }
+        })
+
+        var screen = Screen.new(plan)
+        screen.press("\t".repeat(row.title) + "x")
+        others = plan.titles[..row.title] + plan.titles[row.title + 1..]
+        expect screen.app.book.plan == Plan { ..plan, titles: others }
+      }
+      :requests =>
+        expect_title_change(plan, row, index, "77", (edit title) => { title.requests[month] = 77 })
+      :holding(at) => {
+        holding = Holding { copies: 9, last_day: date("2030-05-06"), checkouts_left: 11 }
+        keys = "e" + filling_in(["9", "2030-05-06", "11"])
+        expect_title_change(plan, row, index, keys, (edit title) => {
+          title.holdings[at] = holding
+        })
+
+        expect_title_change(plan, row, index, "x", (edit title) => {
+          _ = title.holdings.remove(at)
+        })
+      }
+      :offer(at) => {
+        terms = Terms { months: 7, checkouts: 13 }
+        expect_title_change(
+          plan,
+          row,
+          index,
+          "e" + filling_in(["12.34", "7", "13"]),
+          (edit title) => {
+            title.offers[at] = Offer { ..title.offers[at], price: 12.34, terms }
+          },
+        )
+        expect_title_change(plan, row, index, "77", (edit title) => {
+          title.offers[at].purchases[month] = 77
+        })
+
+        expect_title_change(plan, row, index, "x", (edit title) => { _ = title.offers.remove(at) })
+      }
+    }
+  }
+}
+
+test "each of the settings can be changed" {
+  var screen = Screen.new()
+  screen.press("b" + filling_in(["750", "2027-02", "18", "14"]))
+  settings = Settings { budget: 750, first_month: february, months: 18, loan_days: 14 }
+  expect screen.app.book.plan == Plan { ..two_titles(), settings }
 }
 
 test "a shorter forecast brings the cursor back into the table" {
