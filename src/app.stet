@@ -71,7 +71,8 @@ pub fn App.move_to(edit self, row: Int, month: Int) {
 }
 
 fn App.select(edit self, row: Row) {
-  if @rows().find(row) is some(at) { @move_to(at, @month) }
+  at = @rows().find(row) else panic("the row is in the table")
+  @move_to(at, @month)
 }
 
 pub fn App.step_title(edit self, step: Int) {
@@ -179,7 +180,7 @@ pub fn App.edit_row(edit self) {
 // Closes the form and moves to the row that it has added. If a field is wrong, the form stays open,
 // and that field's position is returned.
 pub fn App.submit_form(edit self) -> Size? {
-  some(:form(entries)) = copy @dialog else return none
+  some(:form(entries)) = copy @dialog else panic("a form is open")
   changed = entries.apply(@book.plan) catch mistake {
     @dialog = :form(Form { ..entries, mistake })
     return mistake.field
@@ -258,7 +259,7 @@ pub fn App.show_outcome(edit self, outcome: Outcome) {
 
 // The plan can't have changed since the search began, because the dialogs take every key.
 pub fn App.accept_suggestions(edit self) {
-  some(:proposal(proposal)) = @dialog.take() else return
+  some(:proposal(proposal)) = @dialog.take() else panic("the suggestions are open")
   @book.change("the suggested purchases", proposal.plan)
   @tell(
     "Added {wording.counted(proposal.suggestions.size, "purchase", "purchases")}. Press u to undo."
