@@ -1,7 +1,10 @@
 # Notes
 
 ## Open questions
-None.
+- Should suggestions get closer to the best plan, if that makes them slower? The search is greedy. In examples/branch.json it leaves 4,021 days of waiting where the same $1,000 could leave 1,901, out of 186,191. With little money it can do much worse: given $120, it can spend $4 on one checkout and $60 on one copy, when two $60 copies would save 80% more. Trying swaps afterward would narrow that, though no quick search can promise the best.
+- Should it ask when owned copies are due back? It takes them all to be free on the first day, which was thought to make a wait at most one loan too short. But a copy that's out may expire before it's back. Its next reader is then shown as served at once, and really is never served.
+- What should happen to months that have passed? The program ignores today's date, so it suggests and orders purchases for them, and a new order list repeats what's been ordered already. To move the forecast on, I have to clear past purchases. Their cost then counts as unspent, and can be suggested again, unless I lower the budget myself. It could instead mark purchases as ordered, and go on charging them.
+- Should checkouts that are left when the forecast ends count in the total unused? They don't, since they could still be lent. So buying 1,000 pay-per-use checkouts that nobody needs reads "unused 0 → 0", and shows only as that title's "+1000 at end".
 
 ## Rules that always hold
 1. No checkout starts on a license that hasn't arrived, has expired or has no checkouts left.
@@ -30,5 +33,6 @@ None.
 - The forecast can't be moved or shortened so that a purchase falls outside it. Moving it doesn't update waiting lists or owned copies.
 - A forecast has up to 60 months, a count is at most 99,999, and a price is from $0.01 to $99,999.99.
 - The order list has every purchase, even over the budget, which it warns of. It's meant for a spreadsheet, so an ISBN, or a title that looks like a formula, gets a ' in front.
-- If another program changes the plan's file, it isn't overwritten. A plan that still can't be saved at the end is printed, and the exit code is 1.
+- If another program changes the plan's file, it isn't overwritten. A plan that still can't be saved at the end is printed, and the exit code is 1 unless a signal ended the program.
+- A new plan begins in this month, by the computer's time zone.
 - Undo goes back to the start of the run.

@@ -43,7 +43,7 @@ A title's row has the average wait of the readers who ask in each month. A `+` m
 | `v` | Show just one row for each title |
 | `u`, `?`, `q` | Undo, help, quit |
 
-The forecast takes the copies that the library owns to be free on its first day. Some may really be out on loan, so a wait can look up to one loan too short. NOTES.md has the forecast's other assumptions.
+The forecast takes the copies that the library owns to be free on its first day. Some may really be out on loan, so a wait can look a loan too short, or much more if the copy expires before it's back. NOTES.md has the forecast's other assumptions.
 
 ## What's proved
 The proofs start from the plan as it's held in memory, with its months and dates, and stop at the numbers and lists that are handed to the screen or the file. They cover the calls that finish, and don't rule out a crash.
@@ -67,11 +67,11 @@ The proofs start from the plan as it's held in memory, with its months and dates
 
 ## What's only tested
 - The days waited, the expirations and the unused checkouts, which day of its month a request comes on, which license is lent first, and that no single copy goes over its own checkouts. On generated plans, the whole forecast is compared with a model that follows single readers and copies on its own calendar. Those plans begin in any month, and cross leap and century years.
-- That the search suggests anything, since an empty list would meet the proofs, and how good its suggestions are. It's greedy and can miss the best plan. Over 100 small plans, it saves at least 99% of the waiting that trying every possibility does, though it can fall further short on a single one.
+- That the search suggests anything, since an empty list would meet the proofs, and how good its suggestions are. It's greedy and can miss the best plan. Over 100 small plans, it saves at least 99% of the waiting that trying every possibility does, but on a single one it can save little more than half. NOTES.md has examples.
 - The days that each suggestion saves, and that no suggested copy could be bought in a later month without readers waiting longer. On generated plans, each one is tried in every later month.
 - The text of the order list, which is compared field by field with the table on generated plans, and the order of its lines within a month.
-- The screen, including that it shows the readers still waiting, the suggestions and the orders, and that `y` adds the suggestions that it shows.
-- The keys, the forms, undo, and reading and saving the plan, including a full disk, a power cut, a closed terminal and several copies of the program on one file.
+- The screen, including that it shows the waits, the readers still waiting, the unused checkouts, the suggestions and the orders, and that `y` adds the suggestions that it shows.
+- The keys, the forms, undo, and reading and saving the plan, including a full disk, a power cut, a closed terminal, being stopped during a search, and several copies of the program on one file.
 
 ## What's checked as it runs
 Each entry is checked against its range when it's typed or read from the file. A file or a change of settings is refused if it would leave a purchase outside the forecast.
