@@ -1,11 +1,5 @@
 # Notes
 
-## Open questions
-- Should suggestions get closer to the best plan, if that makes them slower? The search is greedy. In examples/branch.json it leaves 4,021 days of waiting where the same $1,000 could leave 1,901, out of 186,191. With little money it can do much worse: given $120, it can spend $4 on one checkout and $60 on one copy, when two $60 copies would save 80% more. Trying swaps afterward would narrow that, though no quick search can promise the best.
-- Should it ask when owned copies are due back? It takes them all to be free on the first day, which was thought to make a wait at most one loan too short. But a copy that's out may expire before it's back. Its next reader is then shown as served at once, and really is never served.
-- What should happen to months that have passed? The program ignores today's date, so it suggests and orders purchases for them, and a new order list repeats what's been ordered already. To move the forecast on, I have to clear past purchases. Their cost then counts as unspent, and can be suggested again, unless I lower the budget myself. It could instead mark purchases as ordered, and go on charging them.
-- Should checkouts that are left when the forecast ends count in the total unused? They don't, since they could still be lent. So buying 1,000 pay-per-use checkouts that nobody needs reads "unused 0 → 0", and shows only as that title's "+1000 at end".
-
 ## Rules that always hold
 1. No checkout starts on a license that hasn't arrived, has expired or has no checkouts left.
 2. Readers are served in the order that they asked, and never before they asked.
@@ -15,10 +9,13 @@
 6. No suggested copy could be bought in a later month, on the same license, without readers waiting longer. A later cell that's full doesn't count.
 7. The order list has exactly the purchases in the table.
 8. What I typed is saved, or I'm told that it wasn't.
+9. If what's left of the budget would pay for a pay-per-use checkout for every reader, and the cells have room for them, the suggestions leave no waiting at all.
+10. Writing the order list never takes the plan's file.
 
 ## Other rules
 - Waiting is every day that every reader spends on a list, up to the forecast's end. So one reader's 100 days weigh the same as 100 readers' one day.
 - Typed purchases may go over the budget, and the table shows by how much. Only suggestions are held to it.
+- Owned copies are free on the forecast's first day. The program doesn't ask when they're due back.
 - A purchase arrives on the first of its month, and its months count from then, whether it's lent or not.
 - Every loan lasts the plan's loan length, 21 days at first. The copy goes to the next reader on the day that it's due, and nobody returns early, renews or leaves the list.
 - A loan that starts on a license's last day runs to its end.
@@ -27,12 +24,15 @@
 - Copies with no limit on checkouts are lent first, then metered ones, and pay per use last. Within each kind, the soonest to expire goes first, then the earliest to arrive, and then the highest in the table.
 - Since that order never looks ahead, a purchase can now and then make the waits longer. Its cell then shows a saving below zero.
 - A pay-per-use purchase sets money aside for that many checkouts, from its month on. Any number can be out at once, and all of them count against the budget even if they aren't used.
-- A metered license's checkouts are unused if it expires with them. Those that it still has when the forecast ends are shown apart, as "at end". Unmetered copies have one unused checkout for each loan's length that they spend on the shelf. The copies in one cell, or one row of owned copies, add their days together.
+- A metered license's checkouts are unused if it expires with them. Unmetered copies have one unused checkout for each loan's length that they spend on the shelf. The copies in one cell, or one row of owned copies, add their days together.
+- Checkouts that are left when the forecast ends aren't unused, since they could still be lent. They're shown apart, as "at end": for all titles in the totals and the suggestions' comparison, and for one title in its details and a cell's comparison. They're left out when there are none, before or after.
+- The counts in the totals and the comparisons have commas in their thousands. An average wait is written as it is in the table, with none.
 - Suggestions keep spending while a copy saves even one day.
+- Suggestions needn't be the very best, but never leave more waiting than buying greedily does. A search may take five times as long as that, or two seconds if that's more.
 - A suggestion's days saved suppose that the ones listed above it are bought. A cell's compare the plan with and without that cell.
 - The forecast can't be moved or shortened so that a purchase falls outside it. Moving it doesn't update waiting lists or owned copies.
 - A forecast has up to 60 months, a count is at most 99,999, and a price is from $0.01 to $99,999.99.
 - The order list has every purchase, even over the budget, which it warns of. It's meant for a spreadsheet, so an ISBN, or a title that looks like a formula, gets a ' in front.
 - If another program changes the plan's file, it isn't overwritten. A plan that still can't be saved at the end is printed, and the exit code is 1 unless a signal ended the program.
-- A new plan begins in this month, by the computer's time zone.
+- A new plan begins in this month, by the computer's time zone. After that, today's date is ignored, so a plan gives the same answers on any day, and months that have passed are suggested and ordered for like any others.
 - Undo goes back to the start of the run.
