@@ -49,6 +49,19 @@ test "a new plan begins in the month that it is where the library is"
   expect main() == 0 and "{Plan.from_json(Fs.files["new.json"]).settings.first_month}" == month
 }
 
+test "a saved budget of $0 needn't be typed again to change the length of a loan" {
+  run_as_written()
+  var saved = two_titles()
+  saved.settings.budget = 0
+  if each(false, true) { saved.titles.clear() }
+  Fs.files["plan.json"] = saved.to_json().into_bytes()
+  Stdin.after(1s, "b\t\t\t\x1514\r")
+  Stdin.after(2s, "\x03")
+  _ = main()
+  expect Plan.from_json(Fs.files["plan.json"]).settings
+    == Settings { ..saved.settings, loan_days: 14 }
+}
+
 test "a change is saved within a second, while the program runs" {
   run_as_written()
   Stdin.after(1s, buy_two)
