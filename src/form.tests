@@ -18,6 +18,25 @@ test "a form that's accepted as it opens changes nothing" {
   }
 }
 
+test "every form shows what the plan has, so it can be accepted as it opens" (
+  settings: Settings,
+  waiting: Count,
+  holding: Holding,
+  price: Price,
+  terms: Terms,
+) {
+  title = Title { name: "A", waiting, holdings: [holding], offers: [Offer { price, terms }] }
+  plan = plan_of(settings, [title])
+  for form in [
+    for_settings(settings),
+    for_title(plan, 0),
+    for_holding(plan, 0, 0),
+    for_offer(plan, 0, 0),
+  ] {
+    expect form.apply(plan) == plan
+  }
+}
+
 test "a title, its owned copies and an offer can be added" {
   var plan = plan_of(Settings { first_month: january }, [])
   plan = filled(for_title(plan, none), [" Émile ", "1,200", "5", "978-0"]).apply(plan)
