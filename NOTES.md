@@ -34,5 +34,6 @@
 - A forecast has up to 60 months, a count is at most 99,999, and a price is from $0.01 to $99,999.99.
 - The order list has every purchase, even over the budget, which it warns of. It's meant for a spreadsheet, so an ISBN, or a title that looks like a formula, gets a ' in front.
 - If another program changes the plan's file, it isn't overwritten. A plan that still can't be saved at the end is printed, and the exit code is 1 unless a signal ended the program.
+- A form shows what the plan has, zero included. Only a new plan, which has no file yet, opens the budget's form by itself, and only there is the budget blank.
 - A new plan begins in this month, by the computer's time zone. After that, today's date is ignored, so a plan gives the same answers on any day, and months that have passed are suggested and ordered for like any others.
 - Undo goes back to the start of the run.

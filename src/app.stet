@@ -39,10 +39,12 @@ pub data App {
   save_problem: Text? = none,
 }
 
-// A plan that has nothing in it yet begins by asking for its budget.
-pub fn App.new(take plan: Plan) -> App {
-  var app = App { book: Workbook.new(plan) }
-  if app.book.plan.titles.is_empty() and app.book.plan.settings.budget == 0 { app.edit_settings() }
+pub fn App.new(take plan: Plan) -> App { App { book: Workbook.new(plan) } }
+
+// A plan that has never been saved begins by asking for its budget.
+pub fn App.for_new_plan(take plan: Plan) -> App {
+  var app = App.new(plan)
+  app.open(:form(form.for_new_plan(app.book.plan.settings)))
   app
 }
 

@@ -27,12 +27,15 @@ fn text_of<T: Shown>(value: T?) -> Text {
 }
 
 pub fn for_settings(settings: Settings) -> Form {
-  budget = if settings.budget == 0 { "" } else { "{settings.budget}" }
   Form {
     target: :settings,
     heading: "Budget and forecast",
     fields: [
-      Field { label: "Budget", rule: "an amount from 0 to 999,999,999.99", text: budget },
+      Field {
+        label: "Budget",
+        rule: "an amount from 0 to 999,999,999.99",
+        text: "{settings.budget}",
+      },
       Field {
         label: "First month",
         rule: "a month such as 2027-01, from 2000 to 2999",
@@ -50,6 +53,13 @@ pub fn for_settings(settings: Settings) -> Form {
       },
     ],
   }
+}
+
+// A new plan's budget is blank, so that it has to be entered.
+pub fn for_new_plan(settings: Settings) -> Form {
+  var form = for_settings(settings)
+  form.fields[0].text.clear()
+  form
 }
 
 pub fn for_title(plan: Plan, at: Size?) -> Form {

@@ -76,7 +76,8 @@ fn run(options: Options) -> ui.Ending {
   plan_path = options.plan.path()
   orders_path: Path = options.orders?.path() else "orders.csv"
   (file, saved) = plan_file.open(plan_path) catch e { fail Failure { message: "{e}" } }
-  var state = State { app: App.new(saved else new_plan()), file }
+  app = if saved is some(plan) { App.new(plan) } else { App.for_new_plan(new_plan()) }
+  var state = State { app, file }
   (ending, received) = terminal.full_screen(time_to_stop, screen => with ScreenIo = screen.io() {
     tasks.cancel_when(() => interact(edit state, plan_path, orders_path), searcher.serve)
   }) catch e {

@@ -326,8 +326,10 @@ test "the selected title's checkouts and expirations are shown, with what its ce
 }
 
 test "a plan can be entered from nothing" {
-  var screen = Screen.new(Plan { settings: Settings { first_month: january } })
+  var screen = Screen.new()
+  screen.app = App.for_new_plan(Plan { settings: Settings { first_month: january } })
   expect screen.press("").contains("Budget and forecast")
+  expect screen.press("\r").contains("Budget: enter an amount")
   expect screen.press("500\r").contains("Press t to add a title")
   expect screen.press("l").contains("add a title first")
   screen.press("tQuiet Hours\t10" + down + "2\r")
@@ -421,6 +423,16 @@ test "each of the settings can be changed" {
   screen.press("b" + filling_in(["750", "2027-02", "18", "14"]))
   settings = Settings { budget: 750, first_month: february, months: 18, loan_days: 14 }
   expect screen.app.book.plan == Plan { ..two_titles(), settings }
+}
+
+test "the form shows a budget of $0, and closes without its being typed again" {
+  var plan = two_titles()
+  plan.settings.budget = 0
+  var screen = Screen.new(plan)
+  expect screen.press("b").contains("Budget 0.00")
+  shown = screen.press("\t\t\t" + clear_field + "14\r")
+  expect shown.contains("Budget $0.00") and not shown.contains("Budget and forecast")
+  expect screen.app.book.plan.settings == Settings { ..plan.settings, loan_days: 14 }
 }
 
 test "a shorter forecast brings the cursor back into the table" {
