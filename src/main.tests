@@ -1,6 +1,7 @@
 // These tests run the real main on a fake terminal. Time is simulated, so waiting takes no time.
 import clock { FakeClock }
 import csv
+import file_details
 import sockets { FakeSignals }
 import system { FakeDisk, FakeEnv, FakeLog, FakeStdin, FakeStdout }
 import tasks
@@ -222,6 +223,19 @@ test "the order list never takes the place of a plan that hasn't been saved yet"
   Stdin.after(3s, "q")
   expect main() == 0 and Stdout.out.contains("it would replace the plan")
   expect Plan.from_json(Fs.files[Env.arguments[0]]).settings.budget == 500
+}
+
+test "an order list that's a link to a plan that hasn't been saved yet is refused" {
+  run_as_written()
+  io.remove("plan.json")
+  file_details.make_symlink("plan.json", "o.csv")
+  Env.arguments = ["plan.json", "--orders", "o.csv"]
+  Stdin.after(1s, "\x1b")
+  Stdin.after(2s, "wy")
+  Stdin.after(3s, "b\x15500\rq")
+  expect main() == 0
+  expect Stdout.out.contains("The order list wasn't written: it would replace the plan")
+  expect Plan.from_json(Fs.files["plan.json"]).settings.budget == 500
 }
 
 test "it says so if the order list can't be written" {
