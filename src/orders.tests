@@ -1,4 +1,6 @@
+import file_details
 import random
+import system { FakeDisk }
 import ./plan { Settings, Title, max_count }
 import ./samples { buying, drawn_plan, january, march, metered, pay_per_use, plan_of, two_years }
 
@@ -84,4 +86,41 @@ test "purchases that are alike each have a line, and the largest is written in f
   lines = written_lines(plan_of(Settings { first_month: january }, [title, title]))
   expect lines.map(line => line.join("|"))
     == List.filled(4, "2027-03-01|A||1,200 months|99999|99999.99|9999899000.01")
+}
+
+// These lead to two files, a and b, neither of which has to exist.
+const names: List<Path> = [
+  "a", "./a", "to-a", "to-to-a", "here/a", "here/to-a", "folder/up-to-a", "to-here-a", "b", "to-b",
+]
+
+fn make_links() {
+  io.make_folders("folder")
+  file_details.make_symlink("a", "to-a")
+  file_details.make_symlink("to-a", "to-to-a")
+  file_details.make_symlink(".", "here")
+  file_details.make_symlink("../a", "folder/up-to-a")
+  file_details.make_symlink("here/a", "to-here-a")
+  file_details.make_symlink("b", "to-b")
+}
+
+fn contents(path: Path) -> Text? {
+  some(io.read_text(path)) catch io.Error { reason: :missing, .. } { none }
+}
+
+test "the order list is refused just when it would land in the plan's file, by any name"
+    with Fs, Disk, FileInfo, FileControl = FakeDisk.new() {
+  make_links()
+  (path, plan_path) = (names[each(0..names.size)], names[each(0..names.size)])
+  if each(false, true) { io.save(plan_path, "the plan") }
+
+  before = contents(plan_path)
+  var refusal: Text? = none
+  write([], path, plan_path) catch problem { refusal = problem.reason }
+  expect contents(plan_path) == before
+  if refusal is some(reason) {
+    io.save(path, "anything")
+    expect reason == "it would replace the plan" and contents(plan_path) == "anything"
+  } else {
+    expect contents(path) == to_csv([])
+  }
 }
