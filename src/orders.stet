@@ -1,5 +1,6 @@
 // The order list, which has a line for each purchase in the table.
 import csv
+import file_details
 import io
 import time { YearMonth }
 import ./plan {
@@ -114,12 +115,15 @@ pub fn to_csv(orders: [Order]) -> Text {
   "\u{feff}" + writer.take_text()
 }
 
-pub fn write(orders: [Order], path: Path, plan_path: Path) {
-  // A new plan has no file yet, so its path is compared too.
-  is_plan = (io.is_same_file(path, plan_path) or io.is_within(path, plan_path)) catch e {
-    fail WriteProblem { reason: "{e}" }
-  }
+// A new plan has no file yet, so the places where the two would be saved are compared too. A save
+// follows a link even if it leads to nothing, which `is_within` doesn't.
+fn is_plans_file(path: Path, plan_path: Path) -> Bool {
+  io.is_same_file(path, plan_path)
+    or io.is_within(file_details.resolve_link(path), file_details.resolve_link(plan_path))
+}
 
+pub fn write(orders: [Order], path: Path, plan_path: Path) {
+  is_plan = is_plans_file(path, plan_path) catch e { fail WriteProblem { reason: "{e}" } }
   if is_plan { fail WriteProblem { reason: "it would replace the plan" } }
   io.save(path, to_csv(orders)) catch e { fail WriteProblem { reason: "{e}" } }
 }
