@@ -16,10 +16,17 @@ fn totals_with(
   forecast.project(settings, changed).totals
 }
 
+fn change(before: Size, after: Size) -> Text { "{before.with_commas()} → {after.with_commas()}" }
+
 pub fn comparison(before: Totals, after: Totals) -> Text {
-  "Average wait {average_wait(before.waits)} → {average_wait(after.waits)} days"
-    + ", still waiting {before.waits.still_waiting} → {after.waits.still_waiting}"
-    + ", unused {before.unused} → {after.unused}"
+  var text = "Average wait {average_wait(before.waits)} → {average_wait(after.waits)} days"
+    + ", still waiting {change(before.waits.still_waiting, after.waits.still_waiting)}"
+    + ", unused {change(before.unused, after.unused)}"
+  if before.left_over > 0 or after.left_over > 0 {
+    text.add(", at end {change(before.left_over, after.left_over)}")
+  }
+
+  text
 }
 
 fn saving(before: Totals, after: Totals) -> Text {

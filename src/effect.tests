@@ -46,3 +46,17 @@ test "a copy that makes the waits longer has a saving below zero" {
   expect describe(settings, title, 0, january).0
     .starts_with("Buying 1 for $1.00 saves -92 days of waiting.")
 }
+
+test "a comparison has commas in its counts, and what's left at the end unless there's none" {
+  waits = forecast.Waits { readers: 2000, days: 2000, still_waiting: 1000 }
+  (before, after, ending) = each(
+    (0, 0, ""),
+    (0, 1260, ", at end 0 → 1,260"),
+    (1260, 0, ", at end 1,260 → 0"),
+    (1, 1, ", at end 1 → 1"),
+  )
+  expect comparison(
+    Totals { waits, unused: 3000, left_over: before },
+    Totals { waits, unused: 1_234_567, left_over: after },
+  ) == "Average wait 1+ → 1+ days, still waiting 1,000 → 1,000, unused 3,000 → 1,234,567{ending}"
+}

@@ -74,8 +74,8 @@ fn totals_line(app: App) {
     style: Style { color: if totals.waits.still_waiting > 0 { :red } else { :green } },
   }
 
-  rest =
-    "   Avg wait {average_wait(totals.waits)} days   {totals.unused.with_commas()} checkouts unused"
+  var rest = "   Avg wait {average_wait(totals.waits)} days   {totals.unused.with_commas()} unused"
+  if totals.left_over > 0 { rest.add("   +{totals.left_over.with_commas()} at end") }
   ui.styled_text([still_waiting, Run { text: rest }])
 }
 

@@ -10,9 +10,11 @@ import ./plan {
   Budget, Count, Holding, Offer, Plan, Quantity, Settings, Terms, Title, Usd, max_count,
 }
 import ./samples {
-  buying, date, drawn_plan, february, january, pay_per_use, plan_of, two_titles, two_years,
+  buying, date, drawn_plan, february, january, metered, pay_per_use, plan_of, two_titles, two_years,
 }
 import ./searcher { Searcher }
+
+const example: [u8] = embed "../examples/branch.json"
 
 const up = "\x1b[A"
 const down = "\x1b[B"
@@ -130,9 +132,11 @@ test "the waits, expirations and unused checkouts on the screen are a model's" (
   }
 
   unused = expected.sum(projected => projected.totals.unused)
+  left_over = expected.sum(projected => projected.totals.left_over)
+  all_at_end = if left_over > 0 { " +{left_over.with_commas()} at end" } else { "" }
   var screen = Screen.new(plan, (140, 24))
   expect screen.press("v")
-    .contains("Avg wait {shown_wait(all_waits)} days {unused.with_commas()} checkouts unused")
+    .contains("Avg wait {shown_wait(all_waits)} days {unused.with_commas()} unused{all_at_end}\n")
   for at, projected in expected {
     shown = screen.press(if at == 0 { "" } else { "\t" })
     (months, totals) = (projected.months, projected.totals)
@@ -323,6 +327,46 @@ test "the selected title's checkouts and expirations are shown, with what its ce
   expect screen.press("\t" + down + down + "2")
     .contains("Checkouts unused · · · · · · · +48 at end")
   expect screen.press("").contains("Buying 2 for $55.00 saves 1,418 days of waiting. One more: 21.")
+}
+
+// Nobody needs what's bought for Quiet, and Last's copy expires on the forecast's last day.
+fn overbought() -> Plan {
+  plan_of(Settings { budget: 5000, first_month: january, months: 12 }, [
+    Title {
+      name: "Quiet",
+      offers: [
+        buying(Offer { ..pay_per_use, price: 2 }, january, 1000),
+        buying(metered, january, 10),
+      ],
+    },
+    Title { name: "Other", waiting: 3, holdings: [Holding { copies: 1, checkouts_left: 40 }] },
+    Title {
+      name: "Last",
+      holdings: [Holding { copies: 1, last_day: date("2027-12-31"), checkouts_left: 5 }],
+    },
+  ])
+}
+
+test "the totals have every title's checkouts left at the end, and a cell has its own title's" {
+  var screen = Screen.new(overbought())
+  for _ in 0..3 {
+    expect screen.press("\t").contains(" 5 unused +1,297 at end\n")
+  }
+
+  expect screen.press(down + down).contains("unused 0 → 0, at end 260 → 1,260\n")
+}
+
+test "the suggestions compare the checkouts left at the end of the whole plan" {
+  plan = overbought().with_title(2, Title { name: "New", waiting: 1, offers: [metered] })
+  var screen = Screen.new(plan)
+  screen.suggest()
+  expect screen.press("").contains("1,297 → 1,322")
+}
+
+test "the example's totals fit one line of 80 columns once its suggestions are taken" {
+  var screen = Screen.new(Plan.from_json(example))
+  screen.suggest()
+  expect screen.press("y").lines()[1].ends_with(" at end")
 }
 
 test "a plan can be entered from nothing" {
