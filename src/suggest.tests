@@ -144,6 +144,52 @@ test "nothing is suggested for the example's book club before April" {
   expect proposed.suggestions.sum(suggestion => suggestion.days_saved) >= 182_170
 }
 
+fn line_of(waiting: Count, offers: [Offer], requests: Count = 0) -> Title {
+  Title { name: "A", waiting, requests: Map.of_pairs([(january, requests)]), offers }
+}
+
+const five_dollars_a_use = Offer { ..pay_per_use, price: 5 }
+
+// The cheapest is the best for its price and the dearest saves the most, but neither is in the best
+// plan for $120.
+fn four_lines() -> List<Title> {
+  [
+    line_of(1, [pay_per_use]),
+    line_of(10, [two_years]),
+    line_of(10, [two_years]),
+    line_of(12, [Offer { ..two_years, price: 95 }]),
+  ]
+}
+
+test "a line that the budget could serve today is served today" {
+  plan = plan_of(Settings { budget: 200, first_month: january }, [
+    line_of(40, [two_years, five_dollars_a_use]),
+  ])
+  expect summary(plan) == "40 in 2027-01 for $200.00, saving 29240"
+  expect proposal(plan).totals.waits.days == 0
+}
+
+test "a copy is given up if its price in checkouts saves more" {
+  plan = plan_of(Settings { budget: 240, first_month: january }, [
+    line_of(40, [two_years, pay_per_use], requests: 2),
+  ])
+  expect proposal(plan).totals.waits.days <= 1401
+}
+
+test "two middling purchases are made if they save more than the best and the cheapest" {
+  expect bought(120, four_lines())
+    == [(Cell { title: 1, offer: 0, month: 0 }, 1), (Cell { title: 2, offer: 0, month: 0 }, 1)]
+  plan = plan_of(Settings { budget: 120, first_month: january, months: 12 }, four_lines())
+  expect summary(plan) == "1 in 2027-01, 1 in 2027-01 for $120.00, saving 5410"
+}
+
+test "the example is left with at most 1,901 days of waiting" {
+  plan = Plan.from_json(example)
+  proposed = proposal(plan)
+  expect total_waiting(plan) == 186_191
+  expect proposed.plan.cost() <= 1000 and total_waiting(proposed.plan) <= 1901
+}
+
 type Few = Int where 0 <= it <= 12
 type OneToThree = Int where 1 <= it <= 3
 data SmallOffer { price: OneToThree, months: OneToThree?, checkouts: OneToThree?, is_bought: Bool }

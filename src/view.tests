@@ -363,6 +363,15 @@ test "the suggestions compare the checkouts left at the end of the whole plan" {
   expect screen.press("").contains("1,297 → 1,322")
 }
 
+test "checkouts that are all used leave nothing at the end to show" {
+  offers: List<Offer> = [two_years, Offer { ..pay_per_use, price: 5 }]
+  title = Title { name: "A", waiting: 40, offers }
+  var screen = Screen.new(plan_of(Settings { budget: 200, first_month: january }, [title]))
+  expect not screen.suggest().contains("at end")
+  shown = screen.press("y" + down.repeat(3))
+  expect shown.contains("Buying 40 for $200.00") and not shown.contains("at end")
+}
+
 test "the example's totals fit one line of 80 columns once its suggestions are taken" {
   var screen = Screen.new(Plan.from_json(example))
   screen.suggest()
