@@ -1,4 +1,5 @@
 import random
+import time { YearMonth }
 import ./model
 import ./plan { Budget, Holding, Offer, Terms, Usd, max_count }
 import ./samples {
@@ -150,6 +151,11 @@ fn line_of(waiting: Count, offers: [Offer], requests: Count = 0) -> Title {
 
 const five_dollars_a_use = Offer { ..pay_per_use, price: 5 }
 
+// Has 40 readers in line, for a title that's sold by the copy and by the checkout.
+fn one_line(by_use: Offer, requests: Count) -> List<Title> {
+  [line_of(40, [two_years, by_use], requests)]
+}
+
 // The cheapest is the best for its price and the dearest saves the most, but neither is in the best
 // plan for $120.
 fn four_lines() -> List<Title> {
@@ -259,12 +265,42 @@ test "no suggested copy is needless, and no single copy would do better or add t
   }
 }
 
-// Tries every way to spend the budget on the cells from `at` on.
-fn least_waiting(plan: Plan, at: Size) -> Int {
-  if at == 12 { return total_waiting(plan) }
-  more = with_more(plan, Cell { title: at / 6, offer: at / 3 % 2, month: at % 3 }, 1)
-  without = least_waiting(plan, at + 1)
-  if more.remaining_budget() < 0 { without } else { min(without, least_waiting(more, at)) }
+// Tries every way to spend the budget on one title's cells from `at` on, and keeps the least
+// waiting for each cost of the plan.
+fn try_cells(plan: Plan, title: Size, at: Size, edit least: Map<Usd, Int>) {
+  months = plan.settings.months
+  if at == months * plan.titles[title].offers.size {
+    waiting = forecast.project(plan.settings, plan.titles[title].value).totals.waits.days
+    edit known = least.get_or_insert(plan.cost(), waiting)
+    known = min(known, waiting)
+    return
+  }
+
+  try_cells(plan, title, at + 1, edit least)
+  more = with_more(plan, Cell { title, offer: at / months, month: at % months }, 1)
+  if more.remaining_budget() >= 0 { try_cells(more, title, at, edit least) }
+}
+
+// Tries every way to share the budget among the titles, and every way to spend each one's share.
+fn least_waiting(plan: Plan) -> Int {
+  var totals: List<(Usd, Int)> = [(plan.cost(), 0)]
+  for title in 0..plan.titles.size {
+    var least = Map<Usd, Int>()
+    try_cells(plan, title, 0, edit least)
+    totals = totals
+      .flat_map(
+        total => least.map((cost, waiting) => (total.0 + cost - plan.cost(), total.1 + waiting))
+      )
+      .filter(total => total.0 <= plan.settings.budget)
+  }
+
+  totals.map(total => total.1).min() else panic("buying nothing is possible")
+}
+
+// Returns the days that the suggestions save, and the most that any purchases could.
+fn saved_and_possible(plan: Plan) -> (Int, Int) {
+  before = total_waiting(plan)
+  (before - total_waiting(proposal(plan).plan), before - least_waiting(plan))
 }
 
 fn random_offer(edit rng: random.Rng) -> SmallOffer {
@@ -276,22 +312,48 @@ fn random_offer(edit rng: random.Rng) -> SmallOffer {
   }
 }
 
-test "over many small plans, the suggestions save 99% of what the best possible purchases do" {
+// Has two titles that are each sold in two ways, on any terms.
+fn plan_with_any_terms(edit rng: random.Rng) -> Plan {
+  small = List.filled_by(2, _ => SmallTitle {
+    waiting: rng.below(13),
+    requests: rng.below(5),
+    offers: [random_offer(edit rng), random_offer(edit rng)],
+  })
+
+  small_plan(2 + rng.below(4), small)
+}
+
+// Has up to four titles, which are sold by the copy, by the checkout or both. The budget pays for
+// only a few copies.
+fn plan_with_dear_copies(edit rng: random.Rng) -> Plan {
+  titles = List.filled_by(rng.between(1, 4), _ => {
+    by_copy = Offer { ..two_years, price: Usd.units(rng.between(250, 700)) }
+    by_use = Offer { ..pay_per_use, price: Usd.units(rng.between(90, 200)) }
+    choices: List<List<Offer>> = [[by_copy], [by_use], [by_copy, by_use], [by_copy, by_use]]
+    line_of(rng.between(1, 12), choices[rng.below(4)], requests: rng.below(2) * rng.below(4))
+  })
+
+  budget = Usd.units(rng.between(500, 1100))
+  plan_of(
+    Settings { budget, first_month: january, months: 3, loan_days: rng.between(5, 21) },
+    titles,
+  )
+}
+
+test "on each small plan, the suggestions save 99% of what the best possible purchases do" {
   set_time_limit(120s)
-  var rng = random.new(1), saved = 0, possible = 0
+  var rng = random.new(1)
+  has_any_terms = each(true, false)
   for _ in 0..100 {
-    small = List.filled_by(2, _ => SmallTitle {
-      waiting: rng.below(13),
-      requests: rng.below(5),
-      offers: [random_offer(edit rng), random_offer(edit rng)],
-    })
+    plan = if has_any_terms {
+      plan_with_any_terms(edit rng)
+    } else {
+      plan_with_dear_copies(edit rng)
+    }
 
-    plan = small_plan(2 + rng.below(4), small)
-    saved += total_waiting(plan) - total_waiting(proposal(plan).plan)
-    possible += total_waiting(plan) - least_waiting(plan, 0)
+    (saved, possible) = saved_and_possible(plan)
+    expect saved <= possible and saved * 100 >= possible * 99
   }
-
-  expect saved <= possible and saved * 100 >= possible * 99
 }
 
 // Tries each suggestion with one copy fewer, and with that copy in each later month.
@@ -415,4 +477,84 @@ test "on real dates, the suggestions keep their rules and do what a model says" 
   expect proposed.totals.waits.still_waiting == after.sum(waits => waits.still_waiting)
   expect proposed.suggestions.sum(suggestion => suggestion.days_saved)
     == before.sum(waits => waits.days) - after.sum(waits => waits.days)
+}
+
+// Adds a pay-per-use license to each title, and sets the budget to what's typed and a checkout for
+// every reader.
+fn with_money_for_everyone(take plan: Plan, edit rng: random.Rng) -> Plan {
+  var budget = plan.cost()
+  for at, waits in modeled_waits(plan) {
+    offer = Offer { ..pay_per_use, price: Usd.units(rng.between(1, 500)) }
+    plan.titles[at].edit_value(
+      title => title.offers.insert(rng.below(title.offers.size + 1), offer)
+    )
+    budget += offer.price * waits.readers
+  }
+
+  plan.settings.budget = budget
+  plan
+}
+
+test "nobody waits if the budget would pay for a checkout for every reader" (seed: u64) {
+  set_time_limit(120s)
+  var rng = random.new(seed)
+  by_copy = Offer { ..two_years, price: Usd.units(rng.between(500, 6000)) }
+  long_line = plan_of(Settings { first_month: january }, [line_of(rng.below(60), [by_copy])])
+  for drawn in [drawn_plan(edit rng, 8), long_line] {
+    plan = with_money_for_everyone(drawn, edit rng)
+    proposed = proposal(plan)
+    expect modeled_waits(proposed.plan).all(waits => waits.days == 0)
+    expect_every_copy_is_needed_in_its_month(proposed)
+    expect_suggestions_add_up(plan, proposed)
+  }
+}
+
+test "nobody waits if the checkouts only fit by using a dearer row too" {
+  // January's readers overflow the cheap row's cell. The budget is exactly enough.
+  requests: Map<YearMonth, Count> = Map.of_pairs([(january, 60_000), (february, 10), (march, 0)])
+  offers: List<Offer> = [
+    two_years,
+    five_dollars_a_use,
+    buying(pay_per_use, january, each(1, 50_000)),
+  ]
+  title = Title { name: "A", waiting: 70_000, requests, offers }
+  var plan = plan_of(Settings { first_month: january }, [title])
+  plan.settings.budget = Usd.units(400 * (max_count + 10) + 500 * (130_000 - max_count))
+  expect proposal(plan).totals.waits.days == 0
+}
+
+// Repeating the best purchases for a small plan is one way to buy for a larger one.
+test "a plan with more titles or longer lines does at least as well for its size" {
+  set_time_limit(120s)
+  (dollars, months, titles, waiting) = each(
+    (200, 24, one_line(five_dollars_a_use, 0), 0),
+    (240, 24, one_line(pay_per_use, 2), 1401),
+    (120, 12, four_lines(), 6635),
+  )
+  (repeats, scale) = each((25, 1), (1, 10), (1, 2000), (3, 50))
+  scaled = titles.map(
+    title => line_of(title.waiting * scale, title.offers, title.requests[january] * scale)
+  )
+  budget = Usd.units(100 * dollars * repeats * scale)
+  plan = plan_of(
+    Settings { budget, first_month: january, months },
+    List.filled(repeats, scaled).flat_map(part => part),
+  )
+  expect proposal(plan).totals.waits.days <= waiting * repeats * scale
+}
+
+// These were recorded from the search that only bought greedily, for the plans below.
+const greedy_waiting: List<Int> = [
+  140, 105, 8872, 18402, 2330, 0, 1382, 1122, 36, 0, 0, 0, 0, 0, 4, 50, 1157, 14933, 0, 0, 571, 0,
+  0, 0, 0, 26120, 0, 0, 767, 299, 0, 0, 0, 728, 0, 0, 6367, 0, 0, 0, 8095, 0, 3703, 19, 0, 0, 90, 0,
+  0, 0, 0, 240, 0, 0, 0, 0, 0, 0, 3246, 0, 814, 0, 0, 32, 21, 0, 0, 789, 365, 0, 2229, 0, 0, 8471,
+  0, 0, 0, 0, 0, 0,
+]
+
+test "no plan is left with more waiting than buying greedily left" {
+  set_time_limit(120s)
+  var rng = random.new(2)
+  for waiting in greedy_waiting {
+    expect proposal(uneven_plan(edit rng)).totals.waits.days <= waiting
+  }
 }
