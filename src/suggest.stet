@@ -10,8 +10,8 @@ import ./draft {
   same_tables_cost_the_same,
 }
 import ./forecast { Totals }
-import ./lending { Checkout }
-import ./plan { Count, Plan, Settings, Title, cents_spent, max_count }
+import ./meter { Meter }
+import ./plan { Count, Plan, Title, cents_spent, max_count }
 import ./supply
 
 // `days_saved` supposes that the suggestions before this one are bought too.
@@ -32,26 +32,20 @@ data Option { cell: Cell, copies: Count, waiting: Int, score: F64, version: Int 
 type Search {
   draft: Draft,
   standings: List<Standing>,
+  meter: Meter,
   // The cells that have been added to, including any that have been emptied again.
   changed: Set<Cell> = Set(),
 }
 
-fn checkouts_for(settings: Settings, title: Title, asked: [Size]) -> List<Checkout> {
-  lending.lend(asked, supply.lots(settings, title).map(lot => lot.license), settings.loan_days)
-}
-
-fn waiting_days(settings: Settings, title: Title, asked: [Size]) -> Int {
-  forecast.all_waits(asked, checkouts_for(settings, title, asked)).days
-}
-
 fn Search.new(take draft: Draft) -> Search {
   settings = draft.plan.settings
+  var meter = Meter.new()
   standings = draft.plan.titles.map(title => {
     asked = supply.readers_by_day(settings, title.value)
-    Standing { waiting: waiting_days(settings, title.value, asked), asked }
+    Standing { waiting: meter.waiting_days(settings, title.value, asked), asked }
   })
 
-  Search { draft, standings }
+  Search { draft, standings, meter }
 }
 
 fn Search.total_waiting(self) -> Int { @standings.sum(standing => standing.waiting) }
@@ -63,16 +57,16 @@ fn Search.title_with(self, cell: Cell, copies: Count) -> Title {
 }
 
 // Returns the title's days of waiting if the cell had this many copies.
-fn Search.waiting_with(self, cell: Cell, copies: Count) -> Int {
-  waiting_days(@draft.plan.settings, @title_with(cell, copies), @standings[cell.title].asked)
+fn Search.waiting_with(edit self, cell: Cell, copies: Count) -> Int {
+  @meter.waiting_days(@draft.plan.settings, @title_with(cell, copies), @standings[cell.title].asked)
 }
 
 // Returns the title's days of waiting if this many of the cell's copies were bought in `month`.
-fn Search.waiting_if_moved(self, cell: Cell, month: Size, copies: Count) -> Int {
+fn Search.waiting_if_moved(edit self, cell: Cell, month: Size, copies: Count) -> Int {
   settings = @draft.plan.settings
   var title = copy @draft.plan.titles[cell.title].value
   title.offers[cell.offer].move_copies(settings.month(cell.month), settings.month(month), copies)
-  waiting_days(settings, title, @standings[cell.title].asked)
+  @meter.waiting_days(settings, title, @standings[cell.title].asked)
 }
 
 fn Standing.record_change(edit self, waiting: Int) {
@@ -99,31 +93,31 @@ fn Search.move_copies(edit self, cell: Cell, month: Size, copies: Count, waiting
 }
 
 // Returns none if the budget has no room for another copy, or it would save nothing.
-fn Search.option(self, cell: Cell, ranking: Ranking) -> Option? {
+fn Search.option(edit self, cell: Cell, ranking: Ranking) -> Option? {
   claim if result is some(option) { option.cell == cell }
 
-  standing = @standings[cell.title]
+  (before, version) = (@standings[cell.title].waiting, @standings[cell.title].version)
   current = @draft.copies(cell)
 
   // The steps grow with what's been added, so that a list of thousands takes dozens of them.
   var copies = min(current + 1 + @draft.added_copies(cell) / 8, @draft.most_copies(cell))
-  if copies == current or standing.waiting == 0 { return none }
+  if copies == current or before == 0 { return none }
 
   var waiting = @waiting_with(cell, copies)
-  if waiting >= standing.waiting and copies > current + 1 {
+  if waiting >= before and copies > current + 1 {
     // More copies can undo what one saves, by changing which copy is lent when.
     copies = current + 1
     waiting = @waiting_with(cell, copies)
   }
 
-  if waiting >= standing.waiting { return none }
-  days_each = F64(standing.waiting - waiting) / F64(copies - current)
+  if waiting >= before { return none }
+  days_each = F64(before - waiting) / F64(copies - current)
   score = match ranking {
     :days_per_dollar => days_each / F64(@draft.price(cell).units)
     :days => days_each
   }
 
-  Option { cell, copies: copies - current, waiting, score, version: standing.version }
+  Option { cell, copies: copies - current, waiting, score, version }
 }
 
 // A tie goes to the later month, which leaves fewer copies to postpone.
@@ -132,12 +126,12 @@ fn is_better(a: Option, b: Option) -> Bool {
   (-a.cell.month, a.cell.title, a.cell.offer) < (-b.cell.month, b.cell.title, b.cell.offer)
 }
 
-fn Search.options(self, ranking: Ranking) -> List<Option> {
+fn Search.options(edit self, ranking: Ranking) -> List<Option> {
   claim every option in result { option.cell.month < @draft.typed.settings.months }
 
   var found = List<Option>()
-  for title, entry in @draft.plan.titles {
-    for offer in 0..entry.offers.size {
+  for title in 0..@draft.plan.titles.size {
+    for offer in 0..@draft.plan.titles[title].offers.size {
       for month in 0..@draft.plan.settings.months {
         if @option(Cell { title, offer, month }, ranking) is some(option) { found.push(option) }
       }
@@ -229,12 +223,12 @@ fn Search.postpone_to(edit self, cell: Cell, month: Size) {
 // than a farther one, so each has to be tried. But until a copy arrives, lending goes on as if it
 // weren't bought. So a month is too late if, without the copy, readers would by then have waited
 // longer than they now do in the whole forecast.
-fn Search.later_months(self, cell: Cell) -> List<Size> {
+fn Search.later_months(edit self, cell: Cell) -> List<Size> {
   claim every month in result { cell.month < month < @draft.typed.settings.months }
 
   settings = @draft.plan.settings
   standing = @standings[cell.title]
-  checkouts = checkouts_for(settings, @title_with(cell, @draft.copies(cell) - 1), standing.asked)
+  checkouts = @meter.checkouts(settings, @title_with(cell, @draft.copies(cell) - 1), standing.asked)
 
   var months = List<Size>()
   for month in cell.month + 1..settings.months {
@@ -303,7 +297,7 @@ spec fn cents_suggested(suggestions: [Suggestion], typed: Plan) -> Int {
 
 // Makes the search's additions to the original plan again, by title and month, to find what each
 // one saves.
-fn Search.explain(self) -> List<Suggestion> {
+fn Search.explain(edit self) -> List<Suggestion> {
   claim lists_additions(result, @draft.plan, @draft.typed)
   claim cents_suggested(result, @draft.typed)
     == cents_spent(@draft.plan) - cents_spent(@draft.typed)
@@ -340,9 +334,9 @@ fn Search.explain(self) -> List<Suggestion> {
     copies = @draft.added_copies(cell)
     asked = @standings[cell.title].asked
     var title = copy original.titles[cell.title].value
-    before = waiting_days(settings, title, asked)
+    before = @meter.waiting_days(settings, title, asked)
     title.offers[cell.offer].set_copies(settings.month(cell.month), @draft.copies(cell))
-    days_saved = before - waiting_days(settings, title, asked)
+    days_saved = before - @meter.waiting_days(settings, title, asked)
     suggestions.push(Suggestion { cell, copies, days_saved })
     original.titles[cell.title] = Frozen.of(title)
   }

@@ -1,7 +1,7 @@
 import random
 import time { YearMonth }
 import ./model
-import ./plan { Budget, Holding, Offer, Terms, Usd, max_count }
+import ./plan { Budget, Holding, Offer, Settings, Terms, Usd, max_count }
 import ./samples {
   april, buying, date, drawn_plan, february, january, march, may, metered, pay_per_use, plan_of,
   two_titles, two_years,
