@@ -127,6 +127,12 @@ pub fn Settings.start_of(self, index: Int) -> Size {
   @day_of(@month(index).first_day())
 }
 
+// Returns the index of the month that has the forecast's day with this number.
+pub fn Settings.month_of(self, day: Size) -> Size {
+  date = @first_month.first_day().plus_days(day) else panic("forecasts end within the calendar")
+  @first_month.months_until(date.year_month())
+}
+
 // The date of the forecast's day with this number.
 pub spec fn date_of(settings: Settings, day: Int) -> Date {
   time.date_of_epoch_day(time.epoch_day(settings.first_month.first_day()) + day)

@@ -4,21 +4,31 @@
 // are worth. So this buys greedily, once by days saved per dollar and once by days saved, and keeps
 // the better result. Either way alone can be far off, the first when something cheap leaves too
 // little for something much better. Then it puts off each copy for as long as that costs no
-// waiting.
+// waiting. Last, it looks for other ways to spend the same money, and takes one only if it leaves
+// less waiting.
+import ./basket { Basket, Slot }
 import ./draft {
   Cell, Draft, changes_only_purchases, copies_at, is_in_table, keeps_purchases,
   same_tables_cost_the_same,
 }
 import ./forecast { Totals }
+import ./menu { Listing, Menu }
 import ./meter { Meter }
 import ./plan { Count, Plan, Title, cents_spent, max_count }
 import ./supply
+import ./trades
 
 // `days_saved` supposes that the suggestions before this one are bought too.
 pub data Suggestion { cell: Cell, copies: Size, days_saved: Int }
 
 // `plan` has the suggestions in it, and `totals` sums up its forecast.
 pub data Proposal { plan: Plan, totals: Totals, suggestions: List<Suggestion> }
+
+// Looking for better purchases may take this many times the work of buying greedily, or about half
+// a second's if that's more. With the postponing that follows it, that keeps a search within the
+// time that NOTES.md allows, and leaves some to spare for a slower computer.
+const work_multiple = 2
+const least_work = 800_000_000
 
 type Ranking = days_per_dollar | days
 
@@ -271,6 +281,70 @@ fn Search.postpone(edit self, ranking: Ranking) {
   }
 }
 
+fn Search.basket(self, title: Size) -> Basket {
+  var basket = Basket.new()
+  for offer in 0..@draft.plan.titles[title].offers.size {
+    for month in 0..@draft.plan.settings.months {
+      copies = @draft.added_copies(Cell { title, offer, month })
+      if copies > 0 { basket.add(Slot { month, offer }, copies) }
+    }
+  }
+
+  basket
+}
+
+fn Search.set_added(edit self, title: Size, slot: Slot, added: Size, waiting: Int) {
+  cell = Cell { title, offer: slot.offer, month: slot.month }
+  copies = @draft.typed_copies(cell) + added
+  if cell.month >= @draft.typed.settings.months or copies > @draft.most_copies(cell) {
+    panic("the baskets fit the table and the budget")
+  }
+
+  @set_copies(cell, copies, waiting)
+}
+
+// Replaces what has been added to each title with its listing's basket. All that's given up goes
+// first, so that the draft is never over its budget.
+fn Search.switch_to(edit self, listings: [Listing]) {
+  var switched = List<Size>()
+  for title, listing in listings {
+    current = @basket(title)
+    if current == listing.basket { continue }
+    for item in current.items { @set_added(title, item.slot, 0, listing.choice.waiting) }
+    switched.push(title)
+  }
+
+  for title in switched {
+    Listing { basket, choice, .. } = listings[title]
+    for item in basket.items { @set_added(title, item.slot, item.copies, choice.waiting) }
+  }
+}
+
+// Spends the budget another way, if it finds one with less waiting. `start` has nothing added. Each
+// title's menu begins with what has been bought for it, and with a checkout for everyone who would
+// wait. So if the budget covers those checkouts, no waiting is left.
+fn Search.improve(edit self, start: Search) {
+  claim identical(@draft.typed, old @draft.typed)
+
+  if @total_waiting() == 0 { return }
+  budget = @draft.typed.remaining_budget().units
+  var meter = Meter.new(), menus = List<Menu>()
+  for at, title in @draft.typed.titles {
+    var menu = Menu.new(@draft.typed.settings, title, start.standings[at].waiting, budget)
+    _ = menu.consider(@basket(at), edit meter)
+    _ = menu.consider(menu.checkouts_for_everyone(edit meter), edit meter)
+    menus.push(menu)
+  }
+
+  listings = trades.best_listings(menus, budget, max(work_multiple * @meter.work, least_work))
+  if listings.sum(listing => listing.choice.waiting) >= @total_waiting() { return }
+
+  @switch_to(listings)
+  while @trim() {}
+  @spend(:days_per_dollar)
+  @postpone(:days_per_dollar)
+}
+
 // The suggestions are just what `plan` adds to `typed`, with one for each cell that has more
 // copies.
 spec fn lists_additions(suggestions: [Suggestion], plan: Plan, typed: Plan) -> Bool {
@@ -376,8 +450,11 @@ pub fn propose(plan: Plan) -> Proposal? {
 
   is_by_days_better = (by_days.total_waiting(), by_days.draft.plan.cost())
     < (by_value.total_waiting(), by_value.draft.plan.cost())
+  other_work = if is_by_days_better { by_value.meter.work } else { by_days.meter.work }
   var best = if is_by_days_better { by_days } else { by_value }
+  best.meter.add(other_work)
   best.postpone(if is_by_days_better { :days } else { :days_per_dollar })
+  best.improve(start)
 
   totals = forecast.plan_totals(best.draft.plan)
   Proposal { suggestions: best.explain(), totals, plan: best.draft.plan }
