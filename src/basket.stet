@@ -18,3 +18,9 @@ pub fn Basket.add(edit self, slot: Slot, copies: Int) {
   @items[at].copies += copies
   if @items[at].copies == 0 { _ = @items.remove(at) }
 }
+
+pub fn Basket.plus(self, slot: Slot, copies: Int) -> Basket {
+  var changed = copy self
+  changed.add(slot, copies)
+  changed
+}

@@ -53,7 +53,7 @@ pub fn all_waits(asked: [Size], checkouts: [Checkout]) -> Waits {
 }
 
 // Returns how many readers have been served by each day.
-fn served_by_day(checkouts: [Checkout], days: Size) -> List<Size> {
+pub fn served_by_day(checkouts: [Checkout], days: Size) -> List<Size> {
   claim result.size == days
     and every day, readers in result { readers == served_by(checkouts, day) }
   claim every checkout in checkouts { checkout.day < days }

@@ -7,8 +7,11 @@ import ./plan { Settings, Title, max_count }
 import ./supply
 import ./forecast
 
+// The months in which changes to a basket have been tried.
+pub type Reach = nowhere | nearby | everywhere
+
 // A basket, with its cost and the title's days of waiting if it's bought.
-pub data Listing { basket: Basket, choice: Choice }
+pub data Listing { basket: Basket, choice: Choice, tried: Reach = :nowhere }
 
 // `title` is as it was typed, and `budget` is the cents that are left for all titles. The first
 // listing is the empty basket, and each other costs more and leaves less waiting than the one
@@ -63,6 +66,17 @@ pub fn Menu.consider(edit self, take basket: Basket, edit meter: Meter) -> Bool 
   @listings.remove_range(first, end)
   @listings.insert(first, Listing { basket, choice: Choice { cents, waiting } })
   true
+}
+
+pub fn Menu.mark_tried(edit self, at: Size, reach: Reach) { @listings[at].tried = reach }
+
+pub fn Menu.first_month_with_a_line(self, basket: Basket, edit meter: Meter) -> Size? {
+  served = forecast.served_by_day(@checkouts_with(basket, edit meter), @asked.size)
+  for day, readers in @asked {
+    if served[day] < readers { return @settings.month_of(day) }
+  }
+
+  none
 }
 
 // Returns, for each month, the readers who would find no copy free if none were left to wait.

@@ -336,7 +336,8 @@ fn Search.improve(edit self, start: Search) {
     menus.push(menu)
   }
 
-  listings = trades.best_listings(menus, budget, max(work_multiple * @meter.work, least_work))
+  most_work = max(work_multiple * @meter.work, least_work)
+  listings = trades.best_listings(menus, budget, most_work)
   if listings.sum(listing => listing.choice.waiting) >= @total_waiting() { return }
 
   @switch_to(listings)

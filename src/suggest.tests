@@ -396,7 +396,13 @@ test "a copy that saves waiting is bought even if two would save none" {
   }
 
   settings = Settings { budget: 97, first_month: january, months: 4, loan_days: 38 }
-  expect_no_copy_is_worth_adding(proposal(plan_of(settings, [title])).plan)
+  plan = plan_of(settings, [title])
+  expect_no_copy_is_worth_adding(proposal(plan).plan)
+
+  // Trading leaves no money for another copy, so it's buying greedily that meets this case.
+  var search = Search.new(Draft.start(plan) else panic("the plan is within its budget"))
+  search.spend(each(Ranking.all))
+  expect_no_copy_is_worth_adding(search.draft.plan)
 }
 
 // Demand comes and goes, and the owned and typed copies can end in any month.
