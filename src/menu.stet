@@ -13,6 +13,8 @@ pub type Reach = nowhere | nearby | everywhere
 // A basket, with its cost and the title's days of waiting if it's bought.
 pub data Listing { basket: Basket, choice: Choice, tried: Reach = :nowhere }
 
+pub fn Listing.is_tried(self, reach: Reach) -> Bool { Int(@tried) >= Int(reach) }
+
 // `title` is as it was typed, and `budget` is the cents that are left for all titles. The first
 // listing is the empty basket, and each other costs more and leaves less waiting than the one
 // before.

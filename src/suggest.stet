@@ -28,7 +28,7 @@ pub data Proposal { plan: Plan, totals: Totals, suggestions: List<Suggestion> }
 // a second's if that's more. With the postponing that follows it, that keeps a search within the
 // time that NOTES.md allows, and leaves some to spare for a slower computer.
 const work_multiple = 2
-const least_work = 800_000_000
+const least_work = 1_000_000_000
 
 type Ranking = days_per_dollar | days
 

@@ -564,3 +564,11 @@ test "no plan is left with more waiting than buying greedily left" {
     expect proposal(uneven_plan(edit rng)).totals.waits.days <= waiting
   }
 }
+
+test "a library with many titles like the example's does as well for each" {
+  set_time_limit(120s)
+  var plan = Plan.from_json(example)
+  plan.titles = List.filled(75, plan.titles).flat_map(titles => titles)
+  plan.settings.budget = 75_000
+  expect proposal(plan).totals.waits.days <= 75 * 1901
+}

@@ -3,11 +3,14 @@
 // trading one purchase for another. Once that finds nothing, it tries the same on the runners-up.
 import ./basket { Basket, Item, Slot }
 import ./knapsack { Selection }
-import ./menu { Listing, Menu }
+import ./menu { Listing, Menu, Reach }
 import ./meter { Meter }
 
-// It gives up after this many rounds of runners-up have left the waiting as it was.
-const most_idle_rounds = 30
+// An idle round is one of runners-up, since the waiting last fell. Trying every month is slow, and
+// a large plan has little work for each title, so that waits for the first few. In the end it gives
+// up.
+const quick_idle_rounds = 5
+const most_idle_rounds = 35
 
 // `meter` has the work so far, and no more is begun once that's over `most_work`.
 type Trader { meter: Meter, most_work: Size }
@@ -100,12 +103,12 @@ fn Trader.explore(edit self, edit menu: Menu, at: Size) {
   }
 }
 
-// Returns the most promising listing that hasn't been tried everywhere.
-fn runner_up(menu: Menu, rate: F64) -> Size? {
+// Returns the most promising listing that hasn't been tried as far as `reach`.
+fn runner_up(menu: Menu, rate: F64, reach: Reach) -> Size? {
   at = try menu.listings.find_min_by(
-    listing => (listing.tried is :everywhere, listing.choice.burden(rate))
+    listing => (listing.is_tried(reach), listing.choice.burden(rate))
   )
-  if menu.listings[at].tried is :everywhere { none } else { at }
+  if menu.listings[at].is_tried(reach) { none } else { at }
 }
 
 // Returns a listing from each menu, which together fit the budget.
@@ -123,14 +126,14 @@ pub fn best_listings(take menus: List<Menu>, budget: Size, most_work: Size) -> L
     if waiting < least_waiting { (best, least_waiting, idle_rounds) = (picked, waiting, 0) }
     if waiting == 0 or trader.is_done() or idle_rounds == most_idle_rounds { return best }
 
-    // Every title gets the quick changes before any gets the slow ones.
-    least_tried = picked.map(listing => listing.tried).min_by(tried => Int(tried)) else :everywhere
-    if least_tried is :everywhere { idle_rounds += 1 }
+    reach: Reach = if idle_rounds < quick_idle_rounds { :nearby } else { :everywhere }
+    are_picks_tried = picked.all(listing => listing.is_tried(reach))
+    if are_picks_tried { idle_rounds += 1 }
     for at, edit menu in menus {
       if trader.is_done() { break }
-      if least_tried is :everywhere {
-        if runner_up(menu, rate) is some(next) { trader.explore(edit menu, next) }
-      } else if picked[at].tried == least_tried {
+      if are_picks_tried {
+        if runner_up(menu, rate, reach) is some(next) { trader.explore(edit menu, next) }
+      } else if not picked[at].is_tried(reach) {
         trader.explore(edit menu, picks[at])
       }
     }
