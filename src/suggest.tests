@@ -182,6 +182,12 @@ test "a copy is given up if its price in checkouts saves more" {
   expect proposal(plan).totals.waits.days <= 1401
 }
 
+test "a copy is given up for checkouts that take its price and what was left of the budget" {
+  title = line_of(6, [Offer { ..two_years, price: 3.10 }, Offer { ..pay_per_use, price: 1.82 }])
+  plan = plan_of(Settings { budget: 8.69, first_month: january, months: 3 }, [title])
+  expect summary(plan) == "1 in 2027-01, 3 in 2027-01 for $8.56, saving 477"
+}
+
 test "two middling purchases are made if they save more than the best and the cheapest" {
   expect bought(120, four_lines())
     == [(Cell { title: 1, offer: 0, month: 0 }, 1), (Cell { title: 2, offer: 0, month: 0 }, 1)]

@@ -32,14 +32,25 @@ fn Trader.try_fewer(edit self, edit menu: Menu, basket: Basket, item: Item) {
 }
 
 // Spends some of an item's money in another cell, and in the end all of it, which can help when a
-// part doesn't.
-fn Trader.try_trading(edit self, edit menu: Menu, basket: Basket, item: Item, slot: Slot) {
+// part doesn't. If the search is to reach everywhere, it also rounds the copies that it buys up.
+fn Trader.try_trading(
+  edit self,
+  edit menu: Menu,
+  basket: Basket,
+  item: Item,
+  slot: Slot,
+  reach: Reach,
+) {
   (old_price, new_price) = (menu.price(item.slot), menu.price(slot))
   all_cents = old_price * item.copies
   var cents = min(max(old_price, new_price), all_cents)
   loop {
     fewer = cents.ceil_div(old_price)
     traded = basket.plus(item.slot, -fewer).plus(slot, max(cents / new_price, 1))
+    if reach is :everywhere and cents > new_price and cents % new_price != 0 {
+      _ = menu.consider(traded.plus(slot, 1), edit @meter)
+    }
+
     is_listed = menu.consider(traded, edit @meter)
     if fewer == item.copies { return }
     cents = if is_listed { min(2 * cents, all_cents) } else { all_cents }
@@ -58,18 +69,25 @@ fn Trader.try_nearby(edit self, edit menu: Menu, basket: Basket) {
   for at, month in months {
     (first, last) = (months[max(at - 1, 0)], months[min(at + 1, months.size - 1)])
     neighbors = basket.items.filter(item => first <= item.slot.month <= last)
-    @try_month(edit menu, basket, month, neighbors)
+    @try_month(edit menu, basket, month, neighbors, :nearby)
   }
 }
 
 // Tries more copies in each of a month's cells, with new money and with that of each of `givers`.
-fn Trader.try_month(edit self, edit menu: Menu, basket: Basket, month: Size, givers: [Item]) {
+fn Trader.try_month(
+  edit self,
+  edit menu: Menu,
+  basket: Basket,
+  month: Size,
+  givers: [Item],
+  reach: Reach,
+) {
   for offer in 0..menu.title.offers.size {
     if @is_done() { return }
     slot = Slot { month, offer }
     @try_more(edit menu, basket, slot)
     for item in givers {
-      if item.slot != slot { @try_trading(edit menu, basket, item, slot) }
+      if item.slot != slot { @try_trading(edit menu, basket, item, slot, reach) }
     }
   }
 }
@@ -98,7 +116,9 @@ fn Trader.explore(edit self, edit menu: Menu, at: Size) {
     if listing.tried is :nowhere {
       @try_nearby(edit menu, basket)
     } else {
-      for month in 0..menu.settings.months { @try_month(edit menu, basket, month, basket.items) }
+      for month in 0..menu.settings.months {
+        @try_month(edit menu, basket, month, basket.items, :everywhere)
+      }
     }
   }
 }
