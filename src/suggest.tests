@@ -578,3 +578,33 @@ test "a library with many titles like the example's does as well for each" {
   plan.settings.budget = 75_000
   expect proposal(plan).totals.waits.days <= 75 * 1901
 }
+
+test "a row can be suggested more checkouts in all than one cell holds" {
+  title = line_of(0, [pay_per_use], requests: 60_000)
+  plan = plan_of(Settings { budget: 600_000, first_month: january, months: 3 }, [title])
+  expect summary(plan).starts_with("60000 in 2027-01, 60000 in 2027-02, 30000 in 2027-03 for")
+}
+
+test "the suggestions keep their rules when the lines and the cells are as large as they can be" (
+  seed: u64,
+) {
+  set_time_limit(120s)
+  var rng = random.new(seed)
+  var plan = drawn_plan(edit rng, 3)
+  for edit frozen in plan.titles {
+    frozen.edit_value(title => {
+      title.waiting = rng.below(2) * max_count
+      title.requests[plan.settings.first_month] = rng.between(1, 3) * 33_333
+      for edit offer in title.offers {
+        if rng.chance(0.3) {
+          offer.set_copies(plan.settings.first_month, max_count - rng.below(2))
+        }
+      }
+    })
+  }
+
+  plan.settings.budget = plan.cost() + Usd.units(rng.below(100_000_000))
+  proposed = proposal(plan)
+  expect_every_copy_is_needed_in_its_month(proposed)
+  expect_suggestions_add_up(plan, proposed)
+}
