@@ -39,6 +39,10 @@ fn Menu.room(self, slot: Slot) -> Size {
   max_count - @title.offers[slot.offer].copies_in(@settings.month(slot.month))
 }
 
+pub fn Menu.has_room_for(self, basket: Basket) -> Bool {
+  basket.items.all(item => item.copies <= @room(item.slot))
+}
+
 fn Menu.checkouts_with(self, basket: Basket, edit meter: Meter) -> List<Checkout> {
   var title = copy @title.value
   for item in basket.items {
@@ -55,7 +59,7 @@ fn Menu.checkouts_with(self, basket: Basket, edit meter: Meter) -> List<Checkout
 pub fn Menu.consider(edit self, take basket: Basket, edit meter: Meter) -> Bool {
   meter.add(100 + 50 * basket.items.size)
   cents = basket.items.sum(item => @price(item.slot) * item.copies)
-  if cents > @budget or basket.items.any(item => item.copies > @room(item.slot)) { return false }
+  if cents > @budget or not @has_room_for(basket) { return false }
 
   rival = @listings[@listings.partition_point(listing => listing.choice.cents <= cents) - 1]
   if rival.basket == basket { return true }

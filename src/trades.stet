@@ -92,14 +92,15 @@ fn Trader.try_month(
   }
 }
 
-// Moves all the copies of each license with no end date to the first month that has any. They're
-// nearly as useful there, and it takes one trade, not one for each month, to give them up.
+// Moves the copies of each license with no end date to the first month that has any, if they fit.
+// They're nearly as useful there, and it takes one trade, not one for each month, to give them up.
 fn pooled(menu: Menu, basket: Basket) -> Basket {
-  var pool = Basket.new()
+  var pool = copy basket
   for item in basket.items {
+    if menu.title.offers[item.slot.offer].terms.months is not none { continue }
     first = basket.items.first_where(other => other.slot.offer == item.slot.offer) else item
-    has_end_date = menu.title.offers[item.slot.offer].terms.months is not none
-    pool.add(if has_end_date { item.slot } else { first.slot }, item.copies)
+    moved = pool.plus(item.slot, -item.copies).plus(first.slot, item.copies)
+    if menu.has_room_for(moved) { pool = moved }
   }
 
   pool
