@@ -10,24 +10,24 @@ Press `s` for suggestions and `y` to take them, and then `w` and `y` to write or
 
 ## The table
 
-    Shorter Waits   Budget $1,000.00   Planned $998.88   Left $1.12
-    7 still waiting after Dec 2028   Avg wait 9+ days   133 checkouts unused
+    Shorter Waits   Budget $1,000.00   Planned $999.59   Left $0.41
+    1 still waiting after Dec 2028   Avg wait 4+ days   90 unused   +75 at end
                              2027                                     ▸  Avg  Still
     Wait in days, asking in   Jan   Feb   Mar   Apr   May   Jun   Jul  wait in line
-    The Salt Road               6    21    21    19    12     1     0      7      0
+    The Salt Road               0     0     0     1     1     0     0      0      0
       new requests             14    14    14    14     7     7     7        84 now
       own 4 copies            until 2027-06-30
-      $60 24 months             6     ·     ·     ·     ·     ·     ·       $360.00
-      $4.50 pay per use        63     6     ·     ·     ·     ·     ·       $310.50
+      $60 24 months             3     ·     ·     ·     ·     ·     ·       $180.00
+      $4.50 pay per use        85     5     5     3     ·     ·     2       $472.50
     ── The Salt Road ───────────────────────────────────────────────────────────────
-    Checkouts                  83    16    20    10    18     7     7
-    In line at month's end     15    13     7    11     ·     ·     ·
+    Checkouts                  98    13    15    13     8     7     7
+    In line at month's end      ·     1     ·     1     ·     ·     ·
     Copies expiring             ·     ·     ·     ·     ·     4     ·
-    Checkouts unused            ·     ·     ·     ·     ·     3     3
-    Buying 6 for $360.00 saves 53,001 days of waiting. One more: 548.
-    Average wait 248+ → 7 days, still waiting 115 → 0, unused 0 → 94
+    Checkouts unused            1     ·     ·     ·     1     4     ·
+    Buying 3 for $180.00 saves 30,191 days of waiting. One more: 35.
+    Average wait 137+ → 0 days, still waiting 79 → 0, unused 0 → 26
 
-A title's row has the average wait of the readers who ask in each month. A `+` means that some of them are still in line when the forecast ends, so the real wait is longer. Type the copies to buy into a row with a price, and the forecast follows each digit.
+A title's row has the average wait of the readers who ask in each month. A `+` means that some of them are still in line when the forecast ends, so the real wait is longer. Type the copies to buy into a row with a price, and the forecast follows each digit. "Unused" counts the checkouts that are lost for good, and "at end" those that could still be lent when the forecast ends.
 
 | Key | What it does |
 |-|-|
@@ -38,12 +38,22 @@ A title's row has the average wait of the readers who ask in each month. A `+` m
 | `l` | Add a license that's for sale, limited by months, checkouts, both or neither. One checkout with no months is pay per use |
 | `e`, `x` | Edit or remove the row |
 | `b` | Set the budget, the months to forecast and the length of a loan |
-| `s` | Suggest purchases, each copy as late as it can be bought without more waiting. This usually takes under a second for 200 titles over two years, and about ten for 2,000. Five years can take ten times as long. Esc stops it |
+| `s` | Suggest purchases, each copy as late as it can be bought without more waiting. Esc stops it |
 | `w` | Look over the order list, and write it |
 | `v` | Show just one row for each title |
 | `u`, `?`, `q` | Undo, help, quit |
 
 The forecast takes the copies that the library owns to be free on its first day. Some may really be out on loan, so a wait can look a loan too short, or much more if the copy expires before it's back. NOTES.md has the forecast's other assumptions.
+
+## How good the suggestions are
+The search buys greedily, and then trades purchases for others that remove more waiting. It can still miss the best plan. On 20,000 small drawn plans, it saved as much as trying every possibility did on all but four. **The worst share of the best saving was 96.5%,** or 389 days of 403. Larger plans have too many possibilities to try. The example is left with 1,747 of its 186,191 days of waiting, where 1,724 is the least that's been found.
+
+| Titles, with $200 for each | A search over two years | Over five years |
+|-|-|-|
+| 200 | 1 second | 2 seconds |
+| 2,000 | 7 seconds | 18 seconds |
+
+The example takes a tenth of a second. More money takes longer: $10,000 each for 2,000 titles over five years took 42 seconds. The search stops after a set amount of work and not by the clock, so a plan gets the same suggestions on any computer.
 
 ## What's proved
 The proofs start from the plan as it's held in memory, with its months and dates, and stop at the numbers and lists that are handed to the screen or the file. They cover the calls that finish, and don't rule out a crash.
@@ -67,10 +77,12 @@ The proofs start from the plan as it's held in memory, with its months and dates
 
 ## What's only tested
 - The days waited, the expirations and the unused checkouts, which day of its month a request comes on, which license is lent first, and that no single copy goes over its own checkouts. On generated plans, the whole forecast is compared with a model that follows single readers and copies on its own calendar. Those plans begin in any month, and cross leap and century years.
-- That the search suggests anything, since an empty list would meet the proofs, and how good its suggestions are. It's greedy and can miss the best plan. Over 100 small plans, it saves at least 99% of the waiting that trying every possibility does, but on a single one it can save little more than half. NOTES.md has examples.
+- That the search suggests anything, since an empty list would meet the proofs, and how good its suggestions are. On each of 200 small plans, it saves at least 99% of what trying every possibility does. On a few kinds of plan, it does as well for its size with many more titles or readers. On 80 others, it leaves no more waiting than buying greedily did. The times above were measured by hand.
+- That nobody waits if the budget would pay for a pay-per-use checkout for every reader, and the cells have room.
 - The days that each suggestion saves, and that no suggested copy could be bought in a later month without readers waiting longer. On generated plans, each one is tried in every later month.
 - The text of the order list, which is compared field by field with the table on generated plans, and the order of its lines within a month.
-- The screen, including that it shows the waits, the readers still waiting, the unused checkouts, the suggestions and the orders, and that `y` adds the suggestions that it shows.
+- That the order list never takes the plan's file, even through links, and before the plan's first save.
+- The screen, including that it shows the waits, the readers still waiting, the checkouts unused and at end, the suggestions and the orders, and that `y` adds the suggestions that it shows.
 - The keys, the forms, undo, and reading and saving the plan, including a full disk, a power cut, a closed terminal, being stopped during a search, and several copies of the program on one file.
 
 ## What's checked as it runs

@@ -362,6 +362,20 @@ test "on each small plan, the suggestions save 99% of what the best possible pur
   }
 }
 
+// README.md gives this share, the worst in the first 10,000 plans of each kind above.
+test "the worst small plan that's been found gets 96.5% of the best saving" {
+  short = Offer { price: 0.70, terms: Terms { months: 1, checkouts: 3 } }
+  long = Offer { price: 0.70, terms: Terms { months: 3, checkouts: 2 } }
+  dear: List<Offer> = [
+    Offer { price: 2.10, terms: Terms { checkouts: 3 } },
+    Offer { price: 2.10, terms: Terms {} },
+  ]
+  titles = [line_of(0, [short, long], requests: 3), line_of(1, dear, requests: 2)]
+  (saved, possible) =
+    saved_and_possible(plan_of(Settings { budget: 3, first_month: january, months: 3 }, titles))
+  expect saved >= 389 and possible == 403
+}
+
 // Tries each suggestion with one copy fewer, and with that copy in each later month.
 fn expect_every_copy_is_needed_in_its_month(proposed: Proposal) {
   settings = proposed.plan.settings

@@ -6,9 +6,8 @@ import ./knapsack { Selection }
 import ./menu { Listing, Menu, Reach }
 import ./meter { Meter }
 
-// An idle round is one of runners-up, since the waiting last fell. Trying every month is slow, and
-// a large plan has little work for each title, so that waits for the first few. In the end it gives
-// up.
+// Idle rounds are those spent on runners-up since the waiting last fell. The first few try only
+// nearby months, because trying every month could use up all the work that a large plan is allowed.
 const quick_idle_rounds = 5
 const most_idle_rounds = 35
 
