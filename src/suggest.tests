@@ -200,6 +200,7 @@ test "the example is left with at most 1,901 days of waiting" {
   proposed = proposal(plan)
   expect total_waiting(plan) == 186_191
   expect proposed.plan.cost() <= 1000 and total_waiting(proposed.plan) <= 1901
+  expect_every_copy_is_needed_in_its_month(proposed)
 }
 
 type Few = Int where 0 <= it <= 12

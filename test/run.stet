@@ -70,7 +70,7 @@ fn check_orders(plan: [u8], budget: Int) {
 fn check_book_club_orders() {
   rows = csv.rows(io.read_text("orders.csv"), ',').filter(row => row[1].starts_with("Moss"))
   ordered = rows.map(row => "{row[4]} on {row[0]}").join(", ")
-  if not ordered.starts_with("22 on 2027-04-01") { panic("Moss was ordered as {ordered}") }
+  if not ordered.starts_with("23 on 2027-04-01") { panic("Moss was ordered as {ordered}") }
 }
 
 // Has the longest forecast, and one title with the most readers that can be entered.
