@@ -2,7 +2,7 @@
 // one of these, so it can't overspend or undo a typed purchase however it goes about its job.
 import time { YearMonth }
 import ./plan {
-  Count, Offer, Plan, Price, Title, Usd, cents_for_offer, cents_for_title, cents_spent, max_count,
+  Count, Offer, Plan, Price, Title, Usd, cents_for_offer, cents_for_title, cents_planned, max_count,
 }
 
 // A place in the table. `month` counts from the forecast's first.
@@ -73,11 +73,11 @@ spec fn lists_additions_before(
 pub type Draft { pub readonly plan: Plan, pub readonly typed: Plan, left: Usd }
   claim keeps_purchases(@plan, @typed)
   claim changes_only_purchases(@plan, @typed)
-  claim @left >= 0 and @left.units == @plan.settings.budget.units - cents_spent(@plan)
+  claim @left >= 0 and @left.units == @plan.settings.budget.units - cents_planned(@plan)
 
 // Returns none if the plan is over its budget already.
 pub fn Draft.start(take plan: Plan) -> Draft? {
-  claim (result is none) == (cents_spent(plan) > plan.settings.budget.units)
+  claim (result is none) == (cents_planned(plan) > plan.settings.budget.units)
   claim if result is some(draft) {
     draft.plan.settings == plan.settings and identical(draft.typed, plan)
   }
@@ -165,7 +165,7 @@ proof fn same_copies_cost_the_same(a: Offer, b: Offer) {
 pub proof fn same_tables_cost_the_same(a: Plan, b: Plan, typed: Plan) {
   require changes_only_purchases(a, typed) and changes_only_purchases(b, typed)
   require every cell: Cell { copies_at(a, cell) == copies_at(b, cell) }
-  claim cents_spent(a) == cents_spent(b)
+  claim cents_planned(a) == cents_planned(b)
 
   prove every title in 0..a.titles.size {
     cents_for_title(a.titles[title].value) == cents_for_title(b.titles[title].value)

@@ -4,7 +4,7 @@ import file_details
 import io
 import time { YearMonth }
 import ./plan {
-  Offer, Plan, Price, Quantity, Terms, Title, Usd, cents_for_offer, cents_for_title, cents_spent,
+  Offer, Plan, Price, Quantity, Terms, Title, Usd, cents_for_offer, cents_for_title, cents_planned,
 }
 
 pub data Order {
@@ -67,7 +67,7 @@ fn orders_for(title: Title, offer: Offer) -> List<Order> {
 // Returns the orders by month, and within a month in the table's order.
 pub fn list(plan: Plan) -> List<Order> {
   // The orders cost exactly what the table's purchases do.
-  claim cents_ordered(result) == cents_spent(plan)
+  claim cents_ordered(result) == cents_planned(plan)
 
   // Each purchase in the table has a line, and there are no others.
   claim every order: Order {

@@ -169,12 +169,12 @@ pub spec fn cents_for_title(title: Title) -> Int {
 }
 
 // The cost of every purchase in the plan.
-pub spec fn cents_spent(plan: Plan) -> Int {
+pub spec fn cents_planned(plan: Plan) -> Int {
   plan.titles.sum(title => cents_for_title(title.value))
 }
 
 pub fn Plan.cost(self) -> Usd {
-  claim result.units == cents_spent(self)
+  claim result.units == cents_planned(self)
 
   @titles.sum(title => title.cost())
 }

@@ -14,7 +14,7 @@ import ./draft {
 import ./forecast { Totals }
 import ./menu { Listing, Menu }
 import ./meter { Meter }
-import ./plan { Count, Plan, Title, cents_spent, max_count }
+import ./plan { Count, Plan, Title, cents_planned, max_count }
 import ./supply
 import ./trades
 
@@ -375,7 +375,7 @@ spec fn cents_suggested(suggestions: [Suggestion], typed: Plan) -> Int {
 fn Search.explain(edit self) -> List<Suggestion> {
   claim lists_additions(result, @draft.plan, @draft.typed)
   claim cents_suggested(result, @draft.typed)
-    == cents_spent(@draft.plan) - cents_spent(@draft.typed)
+    == cents_planned(@draft.plan) - cents_planned(@draft.typed)
 
   var suggestions = List<Suggestion>(), original = copy @draft.typed
   settings = original.settings
@@ -392,8 +392,8 @@ fn Search.explain(edit self) -> List<Suggestion> {
     )
 
     invariant changes_only_purchases(original, @draft.typed)
-    invariant cents_spent(original)
-      == cents_spent(@draft.typed) + cents_suggested(suggestions, @draft.typed)
+    invariant cents_planned(original)
+      == cents_planned(@draft.typed) + cents_suggested(suggestions, @draft.typed)
     invariant every other: Cell {
       copies_at(original, other)
         == if cells[..at].count(listed => listed == other) > 0 {
@@ -422,10 +422,10 @@ fn Search.explain(edit self) -> List<Suggestion> {
 
 // Returns none if the plan is over its budget already.
 pub fn propose(plan: Plan) -> Proposal? {
-  claim (result is none) == (cents_spent(plan) > plan.settings.budget.units)
+  claim (result is none) == (cents_planned(plan) > plan.settings.budget.units)
 
   // With the suggestions in it, the plan still costs no more than the budget.
-  claim if result is some(proposal) { cents_spent(proposal.plan) <= plan.settings.budget.units }
+  claim if result is some(proposal) { cents_planned(proposal.plan) <= plan.settings.budget.units }
 
   // No typed purchase is moved or removed.
   claim if result is some(proposal) { keeps_purchases(proposal.plan, plan) }
@@ -438,7 +438,7 @@ pub fn propose(plan: Plan) -> Proposal? {
 
   // At the prices that were typed, the list costs no more than what was left of the budget.
   claim if result is some(proposal) {
-    cents_suggested(proposal.suggestions, plan) <= plan.settings.budget.units - cents_spent(plan)
+    cents_suggested(proposal.suggestions, plan) <= plan.settings.budget.units - cents_planned(plan)
   }
 
   // The waits that are shown with the list are those of the plan that holds it.
