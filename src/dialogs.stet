@@ -21,7 +21,7 @@ const keys = [
   ("o", "Add copies of this title that the library owns."),
   ("l", "Add a license that's for sale: by date, by use or per use."),
   ("e, x", "Edit this row, or remove it."),
-  ("b", "Set the budget, the months to forecast and a loan's length."),
+  ("b", "Set the budget, what's spent, the months and a loan's length."),
   ("s", "Suggest how to spend the rest of the budget."),
   ("w", "Look over the order list, and write it as a CSV file."),
   ("u", "Undo."),

@@ -2,7 +2,8 @@
 // one of these, so it can't overspend or undo a typed purchase however it goes about its job.
 import time { YearMonth }
 import ./plan {
-  Count, Offer, Plan, Price, Title, Usd, cents_for_offer, cents_for_title, cents_planned, max_count,
+  Count, Offer, Plan, Price, Title, Usd, cents_for_offer, cents_for_title, cents_left,
+  cents_planned, max_count,
 }
 
 // A place in the table. `month` counts from the forecast's first.
@@ -73,11 +74,11 @@ spec fn lists_additions_before(
 pub type Draft { pub readonly plan: Plan, pub readonly typed: Plan, left: Usd }
   claim keeps_purchases(@plan, @typed)
   claim changes_only_purchases(@plan, @typed)
-  claim @left >= 0 and @left.units == @plan.settings.budget.units - cents_planned(@plan)
+  claim @left >= 0 and @left.units == cents_left(@plan)
 
 // Returns none if the plan is over its budget already.
 pub fn Draft.start(take plan: Plan) -> Draft? {
-  claim (result is none) == (cents_planned(plan) > plan.settings.budget.units)
+  claim (result is none) == (cents_left(plan) < 0)
   claim if result is some(draft) {
     draft.plan.settings == plan.settings and identical(draft.typed, plan)
   }

@@ -20,6 +20,7 @@ pub data Field { label: Text, rule: Text, text: Text }
 pub data Mistake { field: Size, message: Text }
 pub data Form { target: Target, heading: Text, fields: List<Field>, mistake: Mistake? = none }
 
+const budget_rule = "an amount from 0 to 999,999,999.99"
 const count_rule = "a whole number from 0 to 99,999"
 
 fn text_of<T: Shown>(value: T?) -> Text {
@@ -31,11 +32,7 @@ pub fn for_settings(settings: Settings) -> Form {
     target: :settings,
     heading: "Budget and forecast",
     fields: [
-      Field {
-        label: "Budget",
-        rule: "an amount from 0 to 999,999,999.99",
-        text: "{settings.budget}",
-      },
+      Field { label: "Budget", rule: budget_rule, text: "{settings.budget}" },
       Field {
         label: "First month",
         rule: "a month such as 2027-01, from 2000 to 2999",
@@ -51,6 +48,7 @@ pub fn for_settings(settings: Settings) -> Form {
         rule: "a whole number from 1 to 365",
         text: "{settings.loan_days}",
       },
+      Field { label: "Spent so far", rule: budget_rule, text: "{settings.spent}" },
     ],
   }
 }
@@ -159,6 +157,7 @@ fn Form.with_settings(self, plan: Plan) -> Plan {
     first_month: @required(1, text => FirstMonth.of(try YearMonth.read(text))),
     months: @required(2, text => ForecastMonths.of(try whole_number(text))),
     loan_days: @required(3, text => LoanDays.of(try whole_number(text))),
+    spent: @required(4, text => Budget.of(try amount(text))),
   }
 
   changed = Plan { ..plan, settings }

@@ -58,6 +58,15 @@ test "a price is refused unless it's exact and in range" {
   expect filled(for_offer(plan, 0, none), [price]).apply(plan) fails Mistake { field: 0, .. }
 }
 
+test "what's been spent has the budget's range" {
+  plan = two_titles()
+  var form = for_settings(plan.settings)
+  form.fields[4].text = "$999,999,999.99"
+  expect form.apply(plan).settings.spent == 999_999_999.99
+  form.fields[4].text = each("", "-1", "1000000000", "0.001")
+  expect form.apply(plan) fails Mistake { field: 4, .. }
+}
+
 test "a mistake names its field" {
   plan = two_titles()
   expect filled(for_title(plan, none), ["\u{a0}"]).apply(plan) fails Mistake { field: 0, .. }

@@ -40,6 +40,8 @@ pub data Settings {
   first_month: FirstMonth,
   months: ForecastMonths = 24,
   loan_days: LoanDays = 21,
+  // What has gone from the budget already, apart from the purchases in the table.
+  spent: Budget = 0,
 }
 
 // The titles are frozen so that the versions kept for undo share those that haven't changed.
@@ -179,8 +181,17 @@ pub fn Plan.cost(self) -> Usd {
   @titles.sum(title => title.cost())
 }
 
-// This is negative if the purchases are over the budget.
-pub fn Plan.remaining_budget(self) -> Usd { @settings.budget - @cost() }
+// The budget, less what has been spent already and what the purchases in the table cost.
+pub spec fn cents_left(plan: Plan) -> Int {
+  plan.settings.budget.units - plan.settings.spent.units - cents_planned(plan)
+}
+
+// This is negative if the plan is over its budget.
+pub fn Plan.remaining_budget(self) -> Usd {
+  claim result.units == cents_left(self)
+
+  @settings.budget - @settings.spent - @cost()
+}
 
 // A purchase in a month that the table doesn't show would be paid for without being seen.
 pub fn Plan.check_purchases(self) {

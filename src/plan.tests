@@ -19,6 +19,13 @@ test "the remaining budget counts every purchase, and may be negative" {
   expect plan.cost() == 110.50 and plan.remaining_budget() == -10.50
 }
 
+test "what has been spent comes out of the remaining budget, and isn't part of the cost" {
+  plan = plan_of(Settings { budget: 100, first_month: january, spent: 30 }, [
+    Title { name: "A", offers: [buying(pay_per_use, march, 2)] },
+  ])
+  expect plan.cost() == 8 and plan.remaining_budget() == 62
+}
+
 test "a plan reads back as it was saved" (plan: Plan) {
   expect json.decode_saved<Plan>(plan.to_json()) == plan
 }

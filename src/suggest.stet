@@ -14,7 +14,7 @@ import ./draft {
 import ./forecast { Totals }
 import ./menu { Listing, Menu }
 import ./meter { Meter }
-import ./plan { Count, Plan, Title, cents_planned, max_count }
+import ./plan { Count, Plan, Title, cents_left, cents_planned, max_count }
 import ./supply
 import ./trades
 
@@ -422,10 +422,13 @@ fn Search.explain(edit self) -> List<Suggestion> {
 
 // Returns none if the plan is over its budget already.
 pub fn propose(plan: Plan) -> Proposal? {
-  claim (result is none) == (cents_planned(plan) > plan.settings.budget.units)
+  claim (result is none) == (cents_left(plan) < 0)
 
-  // With the suggestions in it, the plan still costs no more than the budget.
-  claim if result is some(proposal) { cents_planned(proposal.plan) <= plan.settings.budget.units }
+  // With the suggestions in it, the plan and what's been spent still come to no more than the
+  // budget.
+  claim if result is some(proposal) {
+    cents_planned(proposal.plan) + plan.settings.spent.units <= plan.settings.budget.units
+  }
 
   // No typed purchase is moved or removed.
   claim if result is some(proposal) { keeps_purchases(proposal.plan, plan) }
@@ -438,7 +441,7 @@ pub fn propose(plan: Plan) -> Proposal? {
 
   // At the prices that were typed, the list costs no more than what was left of the budget.
   claim if result is some(proposal) {
-    cents_suggested(proposal.suggestions, plan) <= plan.settings.budget.units - cents_planned(plan)
+    cents_suggested(proposal.suggestions, plan) <= cents_left(plan)
   }
 
   // The waits that are shown with the list are those of the plan that holds it.

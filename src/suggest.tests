@@ -241,7 +241,8 @@ fn expect_suggestions_add_up(plan: Plan, proposed: Proposal) {
     expect suggestion.copies > 0 and suggestion.days_saved == before - total_waiting(expected)
   }
 
-  expect proposed.plan == expected and expected.cost() <= plan.settings.budget
+  expect proposed.plan == expected
+  expect plan.settings.spent + expected.cost() <= plan.settings.budget
   expect proposed.totals.waits.days == total_waiting(expected)
 }
 
@@ -494,7 +495,8 @@ test "on real dates, the suggestions keep their rules and do what a model says" 
   set_time_limit(120s)
   var rng = random.new(seed)
   var plan = drawn_plan(edit rng, 6)
-  plan.settings.budget = plan.cost() + Usd.units(rng.below(6000))
+  plan.settings.spent = Usd.units(rng.below(2) * rng.below(6000))
+  plan.settings.budget = plan.settings.spent + plan.cost() + Usd.units(rng.below(6000))
   proposed = proposal(plan)
   expect_every_copy_is_needed_in_its_month(proposed)
   expect_no_copy_is_worth_adding(proposed.plan)

@@ -60,7 +60,9 @@ fn budget_line(app: App) {
     Run { text: "Left {money(left)}", style: Style { color: :green, bold: true } }
   }
 
-  spending = "   Budget {money(plan.settings.budget)}   Planned {money(plan.cost())}   "
+  var spending = "   Budget {money(plan.settings.budget)}"
+  if plan.settings.spent > 0 { spending.add("   Spent {money(plan.settings.spent)}") }
+  spending.add("   Planned {money(plan.cost())}   ")
   name = Run { text: "Shorter Waits", style: Style { bold: true } }
   ui.styled_text([name, Run { text: spending }, balance])
 }

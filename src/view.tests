@@ -193,11 +193,12 @@ test "a large library can read how far over its budget it is" {
 
 test "the lines above and below the table are whole, however large their numbers" (
   budget: Budget,
+  spent: Budget,
   waiting: Count,
   copies: Quantity,
 ) {
   title = Title { name: "A", waiting, offers: [buying(two_years, january, copies)] }
-  plan = plan_of(Settings { budget, first_month: january }, [title])
+  plan = plan_of(Settings { budget, first_month: january, spent }, [title])
   keys = each("", down, down + down)
   var wide = Screen.new(plan, (200, 24)), narrow = Screen.new(plan, (each(40, 60, 80), 24))
   lines = wide.press(keys).lines().map(line => Text(line))
@@ -473,8 +474,15 @@ test "typing, editing and removing change what's under the cursor, and nothing e
 
 test "each of the settings can be changed" {
   var screen = Screen.new()
-  screen.press("b" + filling_in(["750", "2027-02", "18", "14"]))
-  settings = Settings { budget: 750, first_month: february, months: 18, loan_days: 14 }
+  screen.press("b" + filling_in(["750", "2027-02", "18", "14", "12.50"]))
+  settings = Settings {
+    budget: 750,
+    first_month: february,
+    months: 18,
+    loan_days: 14,
+    spent: 12.50,
+  }
+
   expect screen.app.book.plan == Plan { ..two_titles(), settings }
 }
 
@@ -573,6 +581,23 @@ test "the order list is shown before it's written, with a warning if it's over t
   expect shown.contains("Feb 2027 The Salt Road 4 × 24 months $240.00")
   expect shown.contains("That's $40.00 over the budget.")
   expect screen.press("y").contains("Wrote 1 order to orders.csv.")
+}
+
+fn setting_spent(amount: Str) -> Text { "b\t\t\t\t" + clear_field + amount + "\r" }
+
+test "what's been spent is shown, and the suggestions and the warnings go by what it leaves" {
+  title = Title { name: "A", waiting: 15, offers: [pay_per_use] }
+  var screen = Screen.new(plan_of(Settings { budget: 100, first_month: january }, [title]))
+  expect screen.press(setting_spent("60"))
+    .contains("Budget $100.00 Spent $60.00 Planned $0.00 Left $40.00")
+  expect screen.suggest().contains("$40.00 of the remaining $40.00")
+  screen.press(escape)
+
+  expect screen.press(setting_spent("110")).contains("Spent $110.00 Planned $0.00 Over by $10.00")
+  expect screen.suggest().contains("over its budget")
+  expect screen.press("w").contains("That's $10.00 over the budget.")
+  expect screen.press("n" + setting_spent("0"))
+    .contains("Budget $100.00 Planned $0.00 Left $100.00")
 }
 
 test "a month without requests says so" {
