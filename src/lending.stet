@@ -9,6 +9,8 @@ pub data License {
   // The first day on which it can't be lent. A loan that started earlier runs to its end.
   expires: Size?,
   checkouts: Size?,  // for all of the copies together
+  // Licenses in the same row are neighbors in a list. They take turns, as one license's copies do.
+  row: Size? = none,
 }
 
 // `readers` readers, numbered from `first_reader`, each borrow a copy of one license.
@@ -17,6 +19,42 @@ pub data Checkout { day: Size, license: Size, first_reader: Size, readers: Size 
 pub type LoanDays = Int where 1 <= it <= 365
 
 pub fn License.has_expired(self, day: Int) -> Bool { @expires is some(end) and day >= end }
+
+// Returns how many copies could be lent on this day, after `used` checkouts.
+fn License.free_copies(self, day: Int, on_loan: Int, used: Int) -> Int {
+  if day < @arrives or @has_expired(day) { return 0 }
+  if @checkouts is some(limit) { min(@copies - on_loan, limit - used) } else { @copies - on_loan }
+}
+
+// Copies of the license at this position that are next to be lent.
+data Turn { license: Size, copies: Int }
+
+// Returns the free copies with the most checkouts left, among the license at `first` and the rest
+// of its row.
+fn next_turn(licenses: [License], first: Size, day: Int, on_loan: [Int], used: [Int]) -> Turn {
+  var turn = Turn {
+    license: first,
+    copies: licenses[first].free_copies(day, on_loan[first], used[first]),
+  }
+
+  row = licenses[first].row else return turn
+  var most_left = 0
+  for at in first..licenses.size {
+    license = licenses[at]
+    if license.row != row { break }
+    limit = license.checkouts else break
+    free = license.free_copies(day, on_loan[at], used[at])
+    if free <= 0 { continue }
+
+    // The copies that this round of the rotation hasn't reached have one more than the others.
+    left = (limit - used[at]).ceil_div(license.copies)
+    if left <= most_left { continue }
+    most_left = left
+    turn = Turn { license: at, copies: min(free, license.copies - used[at] % license.copies) }
+  }
+
+  turn
+}
 
 // The number of checkouts that are made on one license.
 pub spec fn lent(checkouts: [Checkout], license: Int) -> Int {
@@ -95,7 +133,8 @@ proof fn loans_out(checkouts: [Checkout], returned: Int, license: Int, day: Int,
 }
 
 // Returns the checkouts in the order that they happen. `asked[day]` is the number of readers who
-// have asked by that day. When several licenses have a copy free, the earliest in the list is used.
+// have asked by that day. When several licenses have a copy free, the earliest in the list is used,
+// except that a row's take turns.
 pub fn lend(asked: [Size], licenses: [License], loan_days: LoanDays) -> List<Checkout> {
   // No checkout starts on a license that hasn't arrived or has expired.
   claim every checkout in result {
@@ -221,15 +260,14 @@ pub fn lend(asked: [Size], licenses: [License], loan_days: LoanDays) -> List<Che
 
       if served >= readers_so_far { break }
       if day < license.arrives { next_arrival = min(next_arrival, license.arrives) }
-      if day < license.arrives or license.has_expired(day) { continue }
-      var readers = min(readers_so_far - served, license.copies - on_loan[at])
-      if license.checkouts is some(limit) { readers = min(readers, limit - used[at]) }
-      if readers == 0 { continue }
-
-      checkouts.push(Checkout { day, license: at, first_reader: served, readers })
-      served += readers
-      on_loan[at] += readers
-      used[at] += readers
+      while served < readers_so_far and license.free_copies(day, on_loan[at], used[at]) > 0 {
+        turn = next_turn(licenses, at, day, on_loan, used)
+        readers = min(readers_so_far - served, turn.copies)
+        checkouts.push(Checkout { day, license: turn.license, first_reader: served, readers })
+        served += readers
+        on_loan[turn.license] += readers
+        used[turn.license] += readers
+      }
     }
 
     if served < readers_so_far { none_free_until = next_arrival }

@@ -34,6 +34,25 @@ test "nothing is lent without readers, days or licenses" {
   expect lend([5, 5], [], 10).is_empty()
 }
 
+test "in a row, the free copy with the most checkouts left is lent first" {
+  row = [
+    License { ..one_copy, checkouts: 2, row: 0 },
+    License { ..one_copy, arrives: 1, checkouts: 4, row: 0 },
+  ]
+
+  // One reader asks each day, and a loan lasts a day.
+  loans = by_reader(lend(List.filled_by(9, day => day + 1), row, 1))
+  expect loans.map(loan => loan.1) == [0, 1, 1, 1, 0, 1]
+}
+
+test "a copy that's used up doesn't borrow the checkouts of one that's still to come" {
+  row = [
+    License { ..one_copy, checkouts: 2, row: 0 },
+    License { ..one_copy, arrives: 55, checkouts: 1, row: 0 },
+  ]
+  expect by_reader(lend(List.filled(100, 9), row, 10)) == [(0, 0), (10, 0), (55, 1)]
+}
+
 type Few = Int where 0 <= it <= 4
 type Day = Int where 0 <= it <= 30
 data SmallLicense { copies: Few, arrives: Day, expires: Day?, checkouts_each: Few? }
@@ -77,4 +96,52 @@ test "it agrees with a model of single readers and copies" (
 
   loan_days = 1 + extra_loan_days
   expect by_reader(lend(asked, licenses, loan_days)) == model(new_readers, small, loan_days)
+}
+
+data SmallBatch { copies: Few, arrives: Day, checkouts_each: Few }
+data RowCopy { due: Int, left: Int }
+
+// Returns each reader's day, and the checkouts that their copy had left.
+fn row_model(new_readers: [Few], row: [SmallBatch], loan_days: Int) -> List<(Int, Int)> {
+  var shelf = row.flat_map(batch => List.filled(batch.copies, RowCopy {
+    due: batch.arrives,
+    left: batch.checkouts_each,
+  }))
+
+  var loans = List<(Int, Int)>(), queue = 0
+  for day, arrivals in new_readers {
+    queue += arrivals
+    shelf.sort_by(book => -book.left)
+    for edit book in shelf {
+      if queue == 0 or book.due > day or book.left == 0 { continue }
+      loans.push((day, book.left))
+      (book.due, book.left, queue) = (day + loan_days, book.left - 1, queue - 1)
+    }
+  }
+
+  loans
+}
+
+test "a row lends as a model of single copies does, however its copies differ" (
+  new_readers: [Few; 30],
+  row: List<SmallBatch>,
+  extra_loan_days: Few,
+) {
+  var asked = List<Size>()
+  for arrivals in new_readers { asked.push((asked.last() else 0) + arrivals) }
+  licenses = row.map(batch => License {
+    copies: batch.copies,
+    arrives: batch.arrives,
+    expires: none,
+    checkouts: batch.checkouts_each * batch.copies,
+    row: 0,
+  })
+
+  var loans = List<(Int, Int)>(), used = List.filled(row.size, 0)
+  for (day, at) in by_reader(lend(asked, licenses, 1 + extra_loan_days)) {
+    loans.push((day, row[at].checkouts_each - used[at] / row[at].copies))
+    used[at] += 1
+  }
+
+  expect loans == row_model(new_readers, row, 1 + extra_loan_days)
 }
