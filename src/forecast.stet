@@ -112,19 +112,24 @@ fn copies_ended(license: License, lent: [Size], day: Size) -> Size {
 }
 
 // Returns how many checkouts have been lost when this day begins. A metered license loses what it
-// has left when it expires. Any other loses one for each loan's worth of days on the shelf.
-fn checkouts_lost(license: License, lent: [Size], day: Size, loan_days: LoanDays) -> Size {
-  if license.checkouts is some(limit) {
-    return if license.has_expired(day) { limit - before(lent, day) } else { 0 }
+// has left when it expires.
+fn checkouts_lost(license: License, lent: [Size], day: Size) -> Size {
+  limit = license.checkouts else return 0
+  if license.has_expired(day) { limit - before(lent, day) } else { 0 }
+}
+
+// Returns the days that copies with no limit on checkouts spend on the shelf, from `start` up to
+// `end`.
+fn idle_days(license: License, lent: [Size], start: Size, end: Size, loan_days: LoanDays) -> Size {
+  if license.checkouts is not none { return 0 }
+
+  var days = 0
+  for day in max(start, license.arrives)..min(end, license.expires else end) {
+    on_loan = lent[day] - before(lent, day + 1 - loan_days)
+    days += license.copies - on_loan
   }
 
-  var idle_days = 0
-  for past in license.arrives..min(day, license.expires else day) {
-    on_loan = lent[past] - before(lent, past + 1 - loan_days)
-    idle_days += license.copies - on_loan
-  }
-
-  idle_days / loan_days
+  days
 }
 
 // The readers who ask in the forecast's first `months` months. In the first month, that includes
@@ -220,13 +225,25 @@ pub fn project(settings: Settings, title: Title) -> Forecast {
   Schedule { asked, lots, checkouts } = schedule.play(settings, title)
   var months = readers_by_month(settings, proof_only(title), asked, checkouts)
   var totals = Totals { waits: all_waits(asked, checkouts) }
+
+  // The days on the shelf by each month's end, for the cell or the row that the lot is in.
+  var idle_by_month: List<Size> = List.filled(settings.months, 0)
   for at, lot in lots {
+    is_last_in_row = lot.license.row is none or lots.get(at + 1)?.license.row != lot.license.row
     lent = served_by_day(checkouts.filter(checkout => checkout.license == at), asked.size)
-    var ended_before = copies_ended(lot.license, lent, 0), lost_before = 0
+    var ended_before = copies_ended(lot.license, lent, 0), lost_before = 0, idle = 0
     for month in 0..settings.months {
-      end = settings.start_of(month + 1)
+      (start, end) = (settings.start_of(month), settings.start_of(month + 1))
       ended = copies_ended(lot.license, lent, end)
-      lost = checkouts_lost(lot.license, lent, end, settings.loan_days)
+      var lost = checkouts_lost(lot.license, lent, end)
+      idle += idle_days(lot.license, lent, start, end, settings.loan_days)
+      idle_by_month[month] += idle
+
+      // A checkout is lost for each loan's worth of those days.
+      if is_last_in_row {
+        lost += replace(edit idle_by_month[month], 0) / settings.loan_days
+      }
+
       if not lot.is_pay_per_use { months[month].copies_expiring += ended - ended_before }
       months[month].unused += lost - lost_before
       (ended_before, lost_before) = (ended, lost)

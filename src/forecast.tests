@@ -1,8 +1,10 @@
 import random
 import time { YearMonth }
 import ./model
-import ./plan { Holding, Offer, Terms }
-import ./samples { buying, date, drawn_plan, february, january, march, pay_per_use, two_years }
+import ./plan { Batch, Holding, Offer, Terms }
+import ./samples {
+  buying, date, drawn_plan, february, january, march, pay_per_use, row_of, two_years,
+}
 
 const quarter = Settings { first_month: january, months: 3, loan_days: 21 }  // 90 days
 
@@ -41,6 +43,26 @@ test "checkouts are unused if they expire, and left over if they outlast the for
 test "time on the shelf counts as unused checkouts" {
   title = Title { name: "A", waiting: 1, offers: [buying(two_years, january, 1)] }
   expect project(quarter, title).months.map(month => month.unused) == [0, 1, 2]
+}
+
+test "a copy that's on loan is lent again on the day that it's due, and isn't idle until then" {
+  holdings = [row_of([Batch { copies: 1, due: date("2027-03-01") }])]
+  result = project(quarter, Title { name: "A", waiting: 1, holdings })
+  expect result.totals == Totals { waits: Waits { readers: 1, days: 59 } }
+}
+
+test "a copy that expires while it's on loan is never lent again" {
+  out = Batch { copies: 1, checkouts_left: 5, due: date("2027-02-12") }
+  holdings = [row_of([out], date("2027-01-31"))]
+  result = project(quarter, Title { name: "A", waiting: 1, holdings })
+  expect result.months.map(month => (month.checkouts, month.copies_expiring, month.unused))
+    == [(0, 1, 5), (0, 0, 0), (0, 0, 0)]
+}
+
+test "a row's copies add their days on the shelf together, whenever they came back" {
+  // They're idle for 10 and 11 days.
+  batches = ["2027-03-22", "2027-03-21"].map(due => Batch { copies: 1, due: date(due) })
+  expect project(quarter, Title { name: "A", holdings: [row_of(batches)] }).totals.unused == 1
 }
 
 test "paying per use serves readers all at once, and has no copies to expire" {

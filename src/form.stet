@@ -193,7 +193,10 @@ fn Form.with_holding(self, take title: Title, at: Size?) -> Title {
   }
 
   if at is some(position) {
-    title.holdings[position] = holding
+    // A row keeps its loans and its uneven checkouts until one of its numbers is changed.
+    edit row = title.holdings[position]
+    is_recounted = holding.copies != row.copies or holding.checkouts_left != row.checkouts_left
+    if is_recounted { row = holding } else { row.last_day = holding.last_day }
   } else {
     title.holdings.push(holding)
   }

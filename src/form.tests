@@ -1,4 +1,5 @@
-import ./samples { buying, date, january, march, metered, plan_of, two_titles }
+import ./plan { Batch }
+import ./samples { buying, date, january, march, metered, plan_of, row_of, two_titles }
 
 fn filled(take form: Form, texts: [Str]) -> Form {
   for at, text in texts { form.fields[at].text = text }
@@ -50,6 +51,21 @@ test "a title, its owned copies and an offer can be added" {
     holdings: [Holding { copies: 2, last_day: date("2027-06-30") }],
     offers: [metered],
   }
+}
+
+test "a row keeps its loans if only its last day changes, and loses them if a number does" {
+  batches = [
+    Batch { copies: 2, checkouts_left: 25 },
+    Batch { copies: 1, checkouts_left: 24, due: date("2027-01-12") },
+  ]
+  plan = two_titles().with_title(0, Title { name: "A", holdings: [row_of(batches)] })
+  (texts, expected) = each(
+    (["03", "2028-06-30", " 25"], row_of(batches, date("2028-06-30"))),
+    (["4", "", "25"], Holding { copies: 4, checkouts_left: 25 }),
+    (["3", "", "24"], Holding { copies: 3, checkouts_left: 24 }),
+    (["3", "", ""], Holding { copies: 3 }),
+  )
+  expect filled(for_holding(plan, 0, 0), texts).apply(plan).titles[0].holdings == [expected]
 }
 
 test "a price is refused unless it's exact and in range" {

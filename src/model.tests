@@ -3,12 +3,18 @@
 // functions, so that a mistake in one of them can't be in both.
 import time { Date, YearMonth }
 import ./forecast { Forecast, MonthForecast, Totals, Waits }
-import ./plan { Settings, Title }
+import ./plan { Batch, Settings, Title }
 
 // `month` is the one that the reader asked in, counting from the forecast's first.
 data Reader { month: Size, days_waited: Size = 0 }
 
-data Book { uses_left: Size?, loans: Size = 0, days_until_due: Size = 0, has_ended: Bool = false }
+// `carried_until` is the day that it's due, if it was on loan before the forecast began.
+data Book {
+  uses_left: Size?,
+  carried_until: Date? = none,
+  days_until_due: Size = 0,
+  has_ended: Bool = false,
+}
 
 // Copies that are entered together, in one row of owned copies or one cell of the table. They can
 // be lent from `first_day` through `last_day`.
@@ -41,11 +47,17 @@ fn shelves_for(settings: Settings, title: Title) -> List<Shelf> {
   today = dates_in(settings.first_month)[0]
   var shelves = List<Shelf>()
   for holding in title.holdings {
-    has_ended = holding.checkouts_left == 0 or (holding.last_day is some(last) and last < today)
+    has_expired = holding.last_day is some(last) and last < today
+    alike: List<Batch> = [Batch { copies: holding.copies, checkouts_left: holding.checkouts_left }]
+    batches = if holding.batches.is_empty() { alike } else { holding.batches }
     shelves.push(Shelf {
       first_day: today,
       last_day: holding.last_day,
-      books: List.filled(holding.copies, Book { uses_left: holding.checkouts_left, has_ended }),
+      books: batches.flat_map(batch => List.filled(batch.copies, Book {
+        uses_left: batch.checkouts_left,
+        carried_until: batch.due,
+        has_ended: has_expired or batch.checkouts_left == 0,
+      })),
       is_metered: holding.checkouts_left is not none,
     })
   }
@@ -86,7 +98,8 @@ fn request_days(title: Title, month: YearMonth) -> List<Int> {
   List.filled_by(requests, at => 1 + (2 * at + 1) * days / (2 * requests))
 }
 
-// Lends the shelf's free copies to the front of the line, the least used first, and ends its day.
+// Lends the shelf's free copies to the front of the line, those with the most uses left first, and
+// ends its day.
 fn Shelf.open_for_a_day(
   edit self,
   date: Date,
@@ -95,20 +108,20 @@ fn Shelf.open_for_a_day(
   edit served: List<Reader>,
   edit month: MonthForecast,
 ) {
-  @books.sort_by(book => book.loans)
+  @books.sort_by(book => -(book.uses_left else 0))
   for edit book in @books {
     if book.has_ended { continue }
-    if book.days_until_due == 0 and line.pop_front() is some(reader) {
+    is_carried = book.carried_until is some(due) and date < due
+    if not is_carried and book.days_until_due == 0 and line.pop_front() is some(reader) {
       served.push(reader)
       month.checkouts += 1
-      book.loans += 1
       book.days_until_due = loan_days
       book.uses_left = book.uses_left.map(left => left - 1)
     }
 
     if book.days_until_due > 0 {
       book.days_until_due -= 1
-    } else if not @is_metered {
+    } else if not is_carried and not @is_metered {
       @idle_days += 1
       if @idle_days % loan_days == 0 { month.unused += 1 }
     }

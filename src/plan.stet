@@ -22,8 +22,26 @@ pub data Terms { months: LicenseMonths? = none, checkouts: Quantity? = none }
 // One way to buy a title, and the copies that are to be bought that way in each month.
 pub data Offer { price: Price, terms: Terms, purchases: Map<YearMonth, Quantity> = Map() }
 
-// Copies that the library has already. `checkouts_left` is for each of them.
-pub data Holding { copies: Quantity, last_day: Date? = none, checkouts_left: Count? = none }
+// Owned copies that are alike. If they're on loan, `due` is the day that they can be lent again.
+pub data Batch { copies: Quantity, checkouts_left: Count? = none, due: Date? = none }
+
+// A row of copies that the library has already. Unless it lists `batches`, they're all free and
+// each has `checkouts_left`. If it does, that's the most that any of them has.
+pub data Holding {
+  copies: Quantity,
+  last_day: Date? = none,
+  checkouts_left: Count? = none,
+  batches: List<Batch> = [],
+}
+  where batches.is_empty() or are_batches_of(batches, copies, checkouts_left),
+    "must agree with its batches"
+
+fn are_batches_of(batches: [Batch], copies: Int, checkouts_left: Count?) -> Bool {
+  batches.size <= copies
+    and batches.sum(batch => batch.copies) == copies
+    and batches.all(batch => (batch.checkouts_left is none) == (checkouts_left is none))
+    and batches.filter_map(batch => batch.checkouts_left).max() == checkouts_left
+}
 
 pub data Title {
   name: Name,
@@ -63,6 +81,18 @@ pub fn Terms.describe(self) -> Text {
     (none, some(checkouts)) => checkouts.with_noun("checkout", "checkouts")
     (none, none) => "no expiry"
   }
+}
+
+pub fn Holding.batch_count(self) -> Size { max(@batches.size, 1) }
+
+// A row that lists no batches is one batch.
+pub fn Holding.batch(self, at: Size) -> Batch {
+  @batches.get(at) else Batch { copies: @copies, checkouts_left: @checkouts_left }
+}
+
+// A copy that's due on this date is free.
+pub fn Holding.copies_out(self, date: Date) -> Size {
+  @batches.sum(batch => if batch.due is some(due) and date < due { batch.copies } else { 0 })
 }
 
 pub fn Offer.copies_in(self, month: YearMonth) -> Count { @purchases.get(month) else 0 }

@@ -1,4 +1,6 @@
-import ./samples { buying, february, january, march, metered, pay_per_use, plan_of, two_titles }
+import ./samples {
+  buying, february, january, march, metered, pay_per_use, plan_of, row_of, two_titles,
+}
 
 test "a rate of requests holds until the next one, whichever was entered first" {
   title = Title { name: "A", requests: Map.of_pairs([(march, 2), (february, 7)]) }
@@ -42,4 +44,13 @@ test "a file is refused if a number is out of range or a purchase is outside the
       ..,
     }
   }
+}
+
+test "a file is refused if a row of owned copies disagrees with its batches" {
+  row = row_of([Batch { copies: 1, checkouts_left: 24 }, Batch { copies: 2, checkouts_left: 25 }])
+  plan = two_titles().with_title(0, Title { name: "A", holdings: [row] })
+  expect Plan.from_json(plan.to_json()) == plan
+
+  (was, now) = each((`"copies": 3`, `"copies": 4`), (": 24", ": 26"), (": 24", ": null"))
+  expect Plan.from_json(plan.to_json().replace(was, now)) fails json.Error { .. }
 }

@@ -2,7 +2,7 @@
 import random { Rng }
 import time { Date, YearMonth }
 import ./model { month_after }
-import ./plan { Count, Holding, Offer, Plan, Settings, Terms, Title, Usd }
+import ./plan { Batch, Count, Holding, Offer, Plan, Settings, Terms, Title, Usd }
 
 pub const january = YearMonth { year: 2027, month: 1 }
 pub const february = YearMonth { year: 2027, month: 2 }
@@ -58,13 +58,37 @@ fn drawn_month(edit rng: Rng, settings: Settings, margin: Int) -> YearMonth {
   month_after(settings.first_month, rng.between(-margin, settings.months - 1 + margin))
 }
 
-fn drawn_holding(edit rng: Rng, settings: Settings) -> Holding {
+fn drawn_date(edit rng: Rng, settings: Settings) -> Date {
   last_of_month = drawn_month(edit rng, settings, 1).last_day()
   any_day = rng.between(1, 31)
-  last_day = last_of_month.with_day(one_of(edit rng, [1, 31, any_day]))
+  last_of_month.with_day(one_of(edit rng, [1, 31, any_day]))
+}
+
+pub fn row_of(batches: [Batch], last_day: Date? = none) -> Holding {
+  Holding {
+    copies: batches.sum(batch => batch.copies),
+    last_day,
+    checkouts_left: batches.filter_map(batch => batch.checkouts_left).max(),
+    batches,
+  }
+}
+
+// The copies can differ by many checkouts, and be out for longer than a loan now lasts.
+fn drawn_batches(edit rng: Rng, settings: Settings) -> List<Batch> {
+  is_metered = rng.chance(0.6)
+  List.filled_by(rng.between(1, 4), _ => Batch {
+    copies: rng.between(1, 3),
+    checkouts_left: if is_metered { rng.below(8) } else { none },
+    due: if rng.chance(0.3) { none } else { drawn_date(edit rng, settings) },
+  })
+}
+
+fn drawn_holding(edit rng: Rng, settings: Settings) -> Holding {
+  last_day = if rng.chance(0.3) { none } else { some(drawn_date(edit rng, settings)) }
+  if rng.chance(0.3) { return row_of(drawn_batches(edit rng, settings), last_day) }
   Holding {
     copies: rng.between(1, 3),
-    last_day: if rng.chance(0.3) { none } else { last_day },
+    last_day,
     checkouts_left: if rng.chance(0.5) { none } else { rng.below(8) },
   }
 }

@@ -1,17 +1,26 @@
 // Turns a title's owned copies and purchases into licenses on the forecast's calendar.
 import time { Date, YearMonth }
 import ./lending { License }
-import ./plan { Count, Settings, Title, date_of, max_days, readers_expected }
+import ./plan { Batch, Count, Settings, Title, date_of, max_days, readers_expected }
 
-// Where a title's copies were entered: in a row of owned copies, or in a cell of the table.
-pub type Entry = owned(row: Size) | bought(row: Size, month: YearMonth)
+// Where a title's copies were entered: in one batch of a row of owned copies, or in a cell of the
+// table.
+pub type Entry = owned(row: Size, batch: Size) | bought(row: Size, month: YearMonth)
 
 pub data Lot { entry: ProofOnly<Entry>, license: License, is_pay_per_use: Bool }
+
+spec fn owned_batch(title: Title, row: Size, at: Size) -> Batch? {
+  if row < title.holdings.size and at < title.holdings[row].batch_count() {
+    title.holdings[row].batch(at)
+  } else {
+    none
+  }
+}
 
 // The copies that were entered there, or 0 if there's no such place.
 pub spec fn copies_entered(title: Title, entry: Entry) -> Int {
   match entry {
-    :owned(row) => if row < title.holdings.size { title.holdings[row].copies } else { 0 }
+    :owned(row, at) => if owned_batch(title, row, at) is some(batch) { batch.copies } else { 0 }
     :bought(row, month) => if row < title.offers.size {
       title.offers[row].purchases.get(month) else 0
     } else {
@@ -23,7 +32,11 @@ pub spec fn copies_entered(title: Title, entry: Entry) -> Int {
 // The checkouts that each of those copies allows, if there's a limit.
 pub spec fn checkouts_each(title: Title, entry: Entry) -> Int? {
   match entry {
-    :owned(row) => if row < title.holdings.size { title.holdings[row].checkouts_left } else { none }
+    :owned(row, at) => if owned_batch(title, row, at) is some(batch) {
+      batch.checkouts_left
+    } else {
+      none
+    }
     :bought(row, _) => if row < title.offers.size {
       title.offers[row].terms.checkouts
     } else {
@@ -32,12 +45,13 @@ pub spec fn checkouts_each(title: Title, entry: Entry) -> Int? {
   }
 }
 
-// Owned copies last through their last day. A purchase lasts from the month that it's bought in,
-// for its number of calendar months.
+// Owned copies can be lent from the day that they're due back, if they're out, through their last
+// day. A purchase lasts from the month that it's bought in, for its number of calendar months.
 pub spec fn is_in_term(title: Title, entry: Entry, date: Date) -> Bool {
   match entry {
-    :owned(row) =>
-      row < title.holdings.size and not (title.holdings[row].last_day is some(last) and last < date)
+    :owned(row, at) => owned_batch(title, row, at) is some(batch)
+      and not (batch.due is some(due) and date < due)
+      and not (title.holdings[row].last_day is some(last) and last < date)
     :bought(row, month) => {
       age = month.months_until(date.year_month())
       row < title.offers.size
@@ -71,7 +85,9 @@ pub spec fn are_all_entries(lots: [Lot], settings: Settings, title: Title) -> Bo
 
 spec fn needs_lot(settings: Settings, title: Title, entry: Entry) -> Bool {
   copies_entered(title, entry) > 0
-    and (entry is :bought(_, _) or is_in_term(title, entry, settings.first_month.first_day()))
+    and not (entry is :owned(row, _)
+      and title.holdings[row].last_day is some(last)
+      and last < settings.first_month.first_day())
 }
 
 // A day's number and its date compare alike with any other date.
@@ -83,10 +99,11 @@ proof fn numbers_follow_dates(settings: Settings, date: Date) {
 }
 
 // Returns none for copies that expired before the forecast began.
-fn owned_lot(settings: Settings, title: Title, row: Size) -> Lot? {
-  claim (result is not none) == needs_lot(settings, title, :owned(row))
+fn owned_lot(settings: Settings, title: Title, row: Size, at: Size) -> Lot? {
+  proved require owned_batch(title, row, at) is not none
+  claim (result is not none) == needs_lot(settings, title, :owned(row, at))
   claim if result is some(lot) {
-    lot.entry == :owned(row) and is_as_entered(lot, settings, title)
+    lot.entry == :owned(row, at) and is_as_entered(lot, settings, title)
   }
 
   holding = title.holdings[row]
@@ -96,10 +113,12 @@ fn owned_lot(settings: Settings, title: Title, row: Size) -> Lot? {
     expires = last_day + 1
   }
 
-  checkouts = holding.checkouts_left.map(left => left * holding.copies)
+  batch = holding.batch(at)
+  arrives = if batch.due is some(due) { max(settings.day_of(due), 0) } else { 0 }
+  checkouts = batch.checkouts_left.map(left => left * batch.copies)
   Lot {
-    entry: proof_only(:owned(row)),
-    license: License { copies: holding.copies, arrives: 0, expires, checkouts },
+    entry: proof_only(:owned(row, at)),
+    license: License { copies: batch.copies, arrives, expires, checkouts, row },
     is_pay_per_use: false,
   }
 }
@@ -129,13 +148,21 @@ pub fn lots(settings: Settings, title: Title) -> List<Lot> {
   claim are_all_entries(result, settings, title)
 
   var found = List<Lot>()
-  for row in 0..title.holdings.size {
+  for row, holding in title.holdings {
+    invariant found.all(lot => is_as_entered(lot, settings, title))
     invariant every entry: Entry {
-      is_done = entry is :owned(at) and at < row
+      is_done = entry is :owned(at, _) and at < row
       found.count(lot => lot.entry == entry) == Int(is_done and needs_lot(settings, title, entry))
     }
 
-    if owned_lot(settings, title, row) is some(lot) { found.push(lot) }
+    for batch in 0..holding.batch_count() {
+      invariant every entry: Entry {
+        is_done = entry is :owned(at, other) and (at < row or (at == row and other < batch))
+        found.count(lot => lot.entry == entry) == Int(is_done and needs_lot(settings, title, entry))
+      }
+
+      if owned_lot(settings, title, row, batch) is some(lot) { found.push(lot) }
+    }
   }
 
   for row, offer in title.offers {
@@ -156,7 +183,8 @@ pub fn lots(settings: Settings, title: Title) -> List<Lot> {
       lot.license.checkouts is not none,
       lot.is_pay_per_use,
       lot.license.expires else Int.max_value(),
-      lot.license.arrives,
+      // Being out on loan doesn't move a batch from its row.
+      if lot.license.row is none { lot.license.arrives } else { 0 },
     )
   )
   found
