@@ -18,7 +18,7 @@ const muted = Style { dim: true }
 const strong = Style { bold: true }
 
 // The columns that fit on the screen: a label, the months from `first` up to `end`, and a summary.
-data Columns { label_width: Size, first: Size, end: Size }
+data Columns { width: Size, label_width: Size, first: Size, end: Size }
 
 // The months turn a page at a time, so that they don't shift at every move of the cursor.
 fn Columns.fitting(width: Size, app: App) -> Columns {
@@ -26,7 +26,12 @@ fn Columns.fitting(width: Size, app: App) -> Columns {
   room = width - summary_width - scrollbar_width
   shown = ((room - (width / 4).clamp(23, 36)) / cell_width).clamp(1, months)
   first = min(app.month / shown * shown, months - shown)
-  Columns { label_width: (room - shown * cell_width).clamp(0, 44), first, end: first + shown }
+  Columns {
+    width,
+    label_width: (room - shown * cell_width).clamp(0, 44),
+    first,
+    end: first + shown,
+  }
 }
 
 fn padded(text: Str, width: Size) -> Text {
@@ -106,13 +111,15 @@ fn draw_row(app: App, columns: Columns, row: Row, is_selected: Bool) {
     }
     :holding(at) => {
       holding = title.holdings[at]
-      label =
-        padded("  own {wording.counted(holding.copies, "copy", "copies")}", columns.label_width + 3)
       limits = Run {
-        text: wording.holding_limits(holding),
+        text: wording.holding_limits(holding, settings.first_month.first_day()),
         style: Style { ..muted, reverse: is_selected },
       }
 
+      // Long limits begin further left, so that their end isn't cut off.
+      owned = "  own {wording.counted(holding.copies, "copy", "copies")} "
+      room = columns.width - scrollbar_width - tui.display_width(limits.text)
+      label = padded(owned, min(columns.label_width + 3, max(room, owned.size)))
       ui.styled_text([Run { text: label, style: label_style }, limits], wraps: false)
     }
     :offer(at) => {

@@ -7,10 +7,11 @@ import ./effect
 import ./forecast { Waits }
 import ./model
 import ./plan {
-  Budget, Count, Holding, Offer, Plan, Quantity, Settings, Terms, Title, Usd, max_count,
+  Batch, Budget, Count, Holding, Offer, Plan, Quantity, Settings, Terms, Title, Usd, max_count,
 }
 import ./samples {
-  buying, date, drawn_plan, february, january, metered, pay_per_use, plan_of, two_titles, two_years,
+  buying, date, drawn_plan, february, january, metered, pay_per_use, plan_of, row_of, two_titles,
+  two_years,
 }
 import ./searcher { Searcher }
 
@@ -206,6 +207,28 @@ test "the lines above and below the table are whole, however large their numbers
   for at in [0, 1, 21, 22] {
     expect not lines[at].is_empty() and shown.contains(lines[at])
   }
+}
+
+test "a row of owned copies shows their range of checkouts, and how many are out" {
+  (first, second) = (date("2027-01-01"), date("2027-01-02"))
+  (holding, expected) = each(
+    (row_of([Batch { copies: 2, due: first }]), "own 2 copies no expiry"),
+    (row_of([Batch { copies: 2, due: second }]), "own 2 copies no expiry, 2 out"),
+    (row_of([Batch { copies: 1, checkouts_left: 1, due: second }]), "own 1 copy 1 use left, 1 out"),
+    (
+      row_of(
+        [
+          Batch { copies: 1, checkouts_left: 99_999 },
+          Batch { copies: 99_998, checkouts_left: 99_998, due: second },
+        ],
+        date("2028-12-31"),
+      ),
+      "own 99,999 copies until 2028-12-31, 99,998–99,999 uses left each, 99,998 out",
+    ),
+  )
+  settings = Settings { first_month: january, months: each(1, 24) }
+  var screen = Screen.new(plan_of(settings, [Title { name: "A", holdings: [holding] }]))
+  expect line_starting(screen.press(""), "own") == expected
 }
 
 test "the cursor stops at the edges, and brings later months into view" {

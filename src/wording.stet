@@ -1,5 +1,5 @@
 // How amounts, months and waits are written on the screen.
-import time { YearMonth }
+import time { Date, YearMonth }
 import ./forecast { Waits }
 import ./plan { Holding, Usd }
 
@@ -32,16 +32,25 @@ pub fn average_wait(waits: Waits) -> Text {
   if waits.still_waiting > 0 { "{days}+" } else { "{days}" }
 }
 
-pub fn holding_limits(holding: Holding) -> Text {
+// Ends with the copies that are on loan on `first_day`, if any are.
+pub fn holding_limits(holding: Holding, first_day: Date) -> Text {
   var limits = List<Text>()
   if holding.last_day is some(date) { limits.push("until {date}") }
   if holding.checkouts_left is some(left) {
-    limits.push(
-      "{counted(left, "use", "uses")} left{if holding.copies > 1 { " each" } else { "" }}"
-    )
+    fewest = holding.batches.filter_map(batch => batch.checkouts_left).min() else left
+    amount = if fewest == left {
+      counted(left, "use", "uses")
+    } else {
+      "{fewest.with_commas()}–{left.with_commas()} uses"
+    }
+
+    limits.push("{amount} left{if holding.copies > 1 { " each" } else { "" }}")
   }
 
-  if limits.is_empty() { "no expiry" } else { limits.join(", ") }
+  if limits.is_empty() { limits.push("no expiry") }
+  copies_out = holding.copies_out(first_day)
+  if copies_out > 0 { limits.push("{copies_out.with_commas()} out") }
+  limits.join(", ")
 }
 
 expect money(1234.5) == "$1,234.50"
