@@ -78,6 +78,14 @@ pub fn for_title(plan: Plan, at: Size?) -> Form {
 
 pub fn for_holding(plan: Plan, title: Size, at: Size?) -> Form {
   holding = at.map(position => plan.titles[title].holdings[position])
+  if holding is some(row) and row.prepaid_checkouts() is some(checkouts) {
+    return Form {
+      target: :holding(title, at),
+      heading: "Pay-per-use checkouts of {plan.titles[title].name}",
+      fields: [Field { label: "Checkouts left", rule: count_rule, text: "{checkouts}" }],
+    }
+  }
+
   Form {
     target: :holding(title, at),
     heading: "Owned copies of {plan.titles[title].name}",
@@ -186,6 +194,12 @@ fn Form.with_title(self, plan: Plan, at: Size?) -> Plan {
 }
 
 fn Form.with_holding(self, take title: Title, at: Size?) -> Title {
+  if at is some(position) and title.holdings[position].is_pay_per_use {
+    checkouts = @required(0, text => Count.of(try whole_number(text)))
+    title.holdings[position] = Holding.pay_per_use(checkouts)
+    return title
+  }
+
   holding = Holding {
     copies: @required(0, text => Quantity.of(try whole_number(text))),
     last_day: @optional(1, text => Date.read(text)),

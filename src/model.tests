@@ -59,6 +59,7 @@ fn shelves_for(settings: Settings, title: Title) -> List<Shelf> {
         has_ended: has_expired or batch.checkouts_left == 0,
       })),
       is_metered: holding.checkouts_left is not none,
+      is_pay_per_use: holding.is_pay_per_use,
     })
   }
 

@@ -32,9 +32,15 @@ pub data Holding {
   last_day: Date? = none,
   checkouts_left: Count? = none,
   batches: List<Batch> = [],
+  is_pay_per_use: Bool = false,
 }
   where batches.is_empty() or are_batches_of(batches, copies, checkouts_left),
-    "must agree with its batches"
+    "must agree with its batches",
+    not is_pay_per_use
+      or (last_day is none
+        and batches.is_empty()
+        and (checkouts_left == 1 or (checkouts_left == 0 and copies == 1))),
+    "must have only a number of checkouts, if it's pay per use"
 
 fn are_batches_of(batches: [Batch], copies: Int, checkouts_left: Count?) -> Bool {
   batches.size <= copies
@@ -81,6 +87,18 @@ pub fn Terms.describe(self) -> Text {
     (none, some(checkouts)) => checkouts.with_noun("checkout", "checkouts")
     (none, none) => "no expiry"
   }
+}
+
+// Each checkout is a copy that allows just one, as when it's bought. A row can't have no copies, so
+// one with no checkouts has a copy that's used up.
+pub fn Holding.pay_per_use(checkouts: Count) -> Holding {
+  Holding { copies: max(checkouts, 1), checkouts_left: min(checkouts, 1), is_pay_per_use: true }
+}
+
+// Returns none unless the row is pay per use.
+pub fn Holding.prepaid_checkouts(self) -> Count? {
+  if not @is_pay_per_use { return none }
+  if @checkouts_left == 0 { 0 } else { @copies }
 }
 
 pub fn Holding.batch_count(self) -> Size { max(@batches.size, 1) }

@@ -84,6 +84,7 @@ fn drawn_batches(edit rng: Rng, settings: Settings) -> List<Batch> {
 }
 
 fn drawn_holding(edit rng: Rng, settings: Settings) -> Holding {
+  if rng.chance(0.1) { return Holding.pay_per_use(rng.below(12)) }
   last_day = if rng.chance(0.3) { none } else { some(drawn_date(edit rng, settings)) }
   if rng.chance(0.3) { return row_of(drawn_batches(edit rng, settings), last_day) }
   Holding {

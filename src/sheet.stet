@@ -117,7 +117,7 @@ fn draw_row(app: App, columns: Columns, row: Row, is_selected: Bool) {
       }
 
       // Long limits begin further left, so that their end isn't cut off.
-      owned = "  own {wording.counted(holding.copies, "copy", "copies")} "
+      owned = "  own {wording.holding_size(holding)} "
       room = columns.width - scrollbar_width - tui.display_width(limits.text)
       label = padded(owned, min(columns.label_width + 3, max(room, owned.size)))
       ui.styled_text([Run { text: label, style: label_style }, limits], wraps: false)

@@ -119,7 +119,7 @@ fn owned_lot(settings: Settings, title: Title, row: Size, at: Size) -> Lot? {
   Lot {
     entry: proof_only(:owned(row, at)),
     license: License { copies: batch.copies, arrives, expires, checkouts, row },
-    is_pay_per_use: false,
+    is_pay_per_use: holding.is_pay_per_use,
   }
 }
 

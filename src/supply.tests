@@ -34,6 +34,16 @@ test "unmetered copies are lent first, then those that expire soonest, and pay p
   expect licenses(title).map(license => license.copies) == [1, 2, 3, 4]
 }
 
+test "checkouts that are owned are lent after every copy, and before those that are bought" {
+  title = Title {
+    name: "A",
+    holdings: [Holding.pay_per_use(2)],
+    offers: [buying(pay_per_use, january, 3), buying(metered, march, 1)],
+  }
+
+  expect licenses(title).map(license => license.copies) == [1, 2, 3]
+}
+
 test "a single request comes in the middle of its month" {
   asked = readers_by_day(settings, Title { name: "A", requests: Map.of_pairs([(january, 1)]) })
   expect [1, 2, 3].map(readers => asked.find(readers)) == [15, 45, 74]

@@ -424,6 +424,18 @@ test "a form with a mistake stays open at that field, and Escape drops it" {
   expect screen.app.book.plan == two_titles()
 }
 
+test "a pay-per-use row's form asks only for its checkouts, and it stays pay per use" {
+  title = Title { name: "A", waiting: 9, holdings: [Holding.pay_per_use(6)] }
+  var screen = Screen.new(plan_of(Settings { first_month: january }, [title]))
+  expect screen.press("").contains("own 6 checkouts pay per use\n")
+  shown = screen.press(down + down + "e")
+  expect shown.contains("Checkouts left 6") and not shown.contains("Last day")
+  expect screen.press(filling_in(["0"])).contains("own 0 checkouts pay per use\n")
+  expect screen.press("").contains("\n9 still waiting")
+  expect screen.press("e" + filling_in(["1"])).contains("own 1 checkout pay per use\n")
+  expect screen.press("").contains("\n8 still waiting")
+}
+
 test "changing a price keeps the purchases" {
   var screen = Screen.new()
   expect screen.press(to_two_years + "2e" + clear_field + "75\r").contains("Planned $150.00")
@@ -464,8 +476,13 @@ test "typing, editing and removing change what's under the cursor, and nothing e
       :requests =>
         expect_title_change(plan, row, index, "77", (edit title) => { title.requests[month] = 77 })
       :holding(at) => {
-        holding = Holding { copies: 9, last_day: date("2030-05-06"), checkouts_left: 11 }
-        keys = "e" + filling_in(["9", "2030-05-06", "11"])
+        var holding = Holding { copies: 9, last_day: date("2030-05-06"), checkouts_left: 11 }
+        var keys = "e" + filling_in(["9", "2030-05-06", "11"])
+        if plan.titles[row.title].holdings[at].is_pay_per_use {
+          holding = Holding { copies: 19, checkouts_left: 1, is_pay_per_use: true }
+          keys = "e" + filling_in(["19"])
+        }
+
         expect_title_change(plan, row, index, keys, (edit title) => {
           title.holdings[at] = holding
         })

@@ -32,8 +32,15 @@ pub fn average_wait(waits: Waits) -> Text {
   if waits.still_waiting > 0 { "{days}+" } else { "{days}" }
 }
 
+pub fn holding_size(holding: Holding) -> Text {
+  checkouts = holding.prepaid_checkouts() else return counted(holding.copies, "copy", "copies")
+  counted(checkouts, "checkout", "checkouts")
+}
+
 // Ends with the copies that are on loan on `first_day`, if any are.
 pub fn holding_limits(holding: Holding, first_day: Date) -> Text {
+  if holding.is_pay_per_use { return "pay per use" }
+
   var limits = List<Text>()
   if holding.last_day is some(date) { limits.push("until {date}") }
   if holding.checkouts_left is some(left) {
