@@ -4,7 +4,7 @@ import unicode
 import ./lending { LoanDays }
 import ./plan {
   Budget, Count, FirstMonth, ForecastMonths, Holding, LicenseMonths, Name, Offer, Plan, Price,
-  Quantity, Settings, Terms, Title, Usd,
+  Quantity, Settings, Terms, Title, Usd, is_closed,
 }
 import ./wording
 
@@ -160,12 +160,23 @@ fn Form.optional<T: Owned>(self, field: Size, parse: fn(Str) -> T?) -> T? {
 }
 
 fn Form.with_settings(self, plan: Plan) -> Plan {
+  budget = @required(0, text => Budget.of(try amount(text)))
+  first_month = @required(1, text => FirstMonth.of(try YearMonth.read(text)))
+  last_closed = plan.settings.last_closed
+  if last_closed is some(closed) and is_closed(first_month, closed) {
+    fail Mistake {
+      field: 1,
+      message: "{wording.month_and_year(closed)} is closed, so the first month has to be later.",
+    }
+  }
+
   settings = Settings {
-    budget: @required(0, text => Budget.of(try amount(text))),
-    first_month: @required(1, text => FirstMonth.of(try YearMonth.read(text))),
+    budget,
+    first_month,
     months: @required(2, text => ForecastMonths.of(try whole_number(text))),
     loan_days: @required(3, text => LoanDays.of(try whole_number(text))),
     spent: @required(4, text => Budget.of(try amount(text))),
+    last_closed,
   }
 
   changed = Plan { ..plan, settings }

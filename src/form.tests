@@ -101,6 +101,17 @@ test "the forecast can't be moved or shortened past a purchase" {
   expect filled(form, ["1,000.50", "2027-03", "1"]).apply(plan).settings.budget == 1000.50
 }
 
+test "the forecast can't begin in or before a closed month" {
+  plan = plan_of(Settings { first_month: march, last_closed: january }, [])
+  form = for_settings(plan.settings)
+  expect filled(form, ["1", each("2027-01", "2026-12")]).apply(plan) fails Mistake {
+    field: 1,
+    message: "Jan 2027 is closed, so the first month has to be later.",
+  }
+
+  expect filled(form, ["1", "2027-02"]).apply(plan).settings.last_closed == january
+}
+
 test "whatever is typed, a form is refused or gives a plan that reads back" (
   text: Text,
   field: u8,

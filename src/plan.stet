@@ -66,6 +66,12 @@ pub data Settings {
   loan_days: LoanDays = 21,
   // What has gone from the budget already, apart from the purchases in the table.
   spent: Budget = 0,
+  last_closed: YearMonth? = none,
+} where not is_closed(first_month, last_closed), "must begin after the last month that was closed"
+
+// A month that was skipped counts as closed once a later one is.
+pub fn is_closed(month: YearMonth, last_closed: YearMonth?) -> Bool {
+  last_closed is some(last) and month <= last
 }
 
 // The titles are frozen so that the versions kept for undo share those that haven't changed.

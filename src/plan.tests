@@ -54,3 +54,8 @@ test "a file is refused if a row of owned copies disagrees with its batches" {
   (was, now) = each((`"copies": 3`, `"copies": 4`), (": 24", ": 26"), (": 24", ": null"))
   expect Plan.from_json(plan.to_json().replace(was, now)) fails json.Error { .. }
 }
+
+test "a file is refused if its forecast begins in a closed month" {
+  saved = plan_of(Settings { first_month: february, last_closed: january }, []).to_json()
+  expect Plan.from_json(saved.replace("2027-02", "2027-01")) fails json.Error { .. }
+}
