@@ -3,7 +3,7 @@
 // functions, so that a mistake in one of them can't be in both.
 import time { Date, YearMonth }
 import ./forecast { Forecast, MonthForecast, Totals, Waits }
-import ./plan { Batch, Settings, Title }
+import ./plan { Batch, Holding, Settings, Title }
 
 // `month` is the one that the reader asked in, counting from the forecast's first.
 data Reader { month: Size, days_waited: Size = 0 }
@@ -17,8 +17,9 @@ data Book {
 }
 
 // Copies that are entered together, in one row of owned copies or one cell of the table. They can
-// be lent from `first_day` through `last_day`.
+// be lent from `first_day` through `last_day`. `position` is their place in the table.
 data Shelf {
+  position: Size,
   first_day: Date,
   last_day: Date?,
   books: List<Book>,
@@ -42,18 +43,22 @@ fn dates_in(month: YearMonth) -> List<Date> {
   })
 }
 
+fn batches_of(holding: Holding) -> List<Batch> {
+  alike: List<Batch> = [Batch { copies: holding.copies, checkouts_left: holding.checkouts_left }]
+  if holding.batches.is_empty() { alike } else { holding.batches }
+}
+
 // Returns the shelves in the order that they're lent from.
 fn shelves_for(settings: Settings, title: Title) -> List<Shelf> {
   today = dates_in(settings.first_month)[0]
   var shelves = List<Shelf>()
   for holding in title.holdings {
     has_expired = holding.last_day is some(last) and last < today
-    alike: List<Batch> = [Batch { copies: holding.copies, checkouts_left: holding.checkouts_left }]
-    batches = if holding.batches.is_empty() { alike } else { holding.batches }
     shelves.push(Shelf {
+      position: shelves.size,
       first_day: today,
       last_day: holding.last_day,
-      books: batches.flat_map(batch => List.filled(batch.copies, Book {
+      books: batches_of(holding).flat_map(batch => List.filled(batch.copies, Book {
         uses_left: batch.checkouts_left,
         carried_until: batch.due,
         has_ended: has_expired or batch.checkouts_left == 0,
@@ -68,6 +73,7 @@ fn shelves_for(settings: Settings, title: Title) -> List<Shelf> {
       last_day =
         offer.terms.months.map(months => dates_in(month_after(month, months - 1)).reversed()[0])
       shelves.push(Shelf {
+        position: shelves.size,
         first_day: dates_in(month)[0],
         last_day,
         books: List.filled(copies, Book { uses_left: offer.terms.checkouts }),
@@ -143,7 +149,8 @@ fn waits_of(served: [Reader], in_line: [Reader]) -> Waits {
   }
 }
 
-pub fn forecast_of(settings: Settings, title: Title) -> Forecast {
+// Returns the forecast, and the shelves as it leaves them.
+fn play(settings: Settings, title: Title) -> (Forecast, List<Shelf>) {
   var shelves = shelves_for(settings, title), months = List<MonthForecast>()
   var line = Deque<Reader>(), served = List<Reader>()
   for _ in 0..title.waiting { line.push_back(Reader { month: 0 }) }
@@ -179,5 +186,58 @@ pub fn forecast_of(settings: Settings, title: Title) -> Forecast {
     left_over: books_left.sum(book => book.uses_left else 0),
   }
 
-  Forecast { months, totals }
+  (Forecast { months, totals }, shelves)
+}
+
+pub fn forecast_of(settings: Settings, title: Title) -> Forecast { play(settings, title).0 }
+
+// A row of owned copies, with each copy's uses left and the day that it's due, if it's out.
+pub data OwnedRow { last_day: Date?, is_pay_per_use: Bool, copies: List<(Int?, Date?)> }
+
+fn owned_row(last_day: Date?, is_pay_per_use: Bool, copies: [(Int?, Date?)]) -> OwnedRow {
+  OwnedRow {
+    last_day,
+    is_pay_per_use,
+    copies: copies.sorted_by(((uses, due)) => (uses else 0, due.map(date => "{date}") else "")),
+  }
+}
+
+pub fn rows_entered(title: Title) -> List<OwnedRow> {
+  title.holdings.map(holding => {
+    var copies = List<(Int?, Date?)>()
+    for batch in batches_of(holding) {
+      copies.grow_by(batch.copies, (batch.checkouts_left.map(left => Int(left)), batch.due))
+    }
+
+    owned_row(holding.last_day, holding.is_pay_per_use, copies)
+  })
+}
+
+// Returns the rows of owned copies that moving on should leave.
+pub fn rows_after_a_month(settings: Settings, title: Title) -> List<OwnedRow> {
+  // No loan lasts beyond these dates.
+  dates = List
+    .filled_by(14, at => dates_in(month_after(settings.first_month, at + 1)))
+    .flat_map(days => days)
+  var rows = List<OwnedRow>()
+  for shelf in play(Settings { ..settings, months: 1 }, title).1
+      .sorted_by(shelf => shelf.position) {
+    var copies = List<(Int?, Date?)>()
+    for book in shelf.books {
+      if book.has_ended or shelf.first_day >= dates[0] { continue }
+      due = if book.days_until_due > 0 {
+        dates[book.days_until_due]
+      } else {
+        book.carried_until else dates[0]
+      }
+
+      copies.push((book.uses_left.map(left => Int(left)), if due > dates[0] { due } else { none }))
+    }
+
+    if not copies.is_empty() {
+      rows.push(owned_row(shelf.last_day, shelf.is_pay_per_use, copies))
+    }
+  }
+
+  rows
 }

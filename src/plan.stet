@@ -115,8 +115,10 @@ pub fn Holding.batch(self, at: Size) -> Batch {
 }
 
 // A copy that's due on this date is free.
+pub fn Batch.is_out(self, date: Date) -> Bool { @due is some(due) and date < due }
+
 pub fn Holding.copies_out(self, date: Date) -> Size {
-  @batches.sum(batch => if batch.due is some(due) and date < due { batch.copies } else { 0 })
+  @batches.sum(batch => if batch.is_out(date) { batch.copies } else { 0 })
 }
 
 pub fn Offer.copies_in(self, month: YearMonth) -> Count { @purchases.get(month) else 0 }
@@ -183,10 +185,13 @@ pub fn Settings.start_of(self, index: Int) -> Size {
   @day_of(@month(index).first_day())
 }
 
+pub fn Settings.date_on(self, day: Size) -> Date {
+  @first_month.first_day().plus_days(day) else panic("forecasts and loans end within the calendar")
+}
+
 // Returns the index of the month that has the forecast's day with this number.
 pub fn Settings.month_of(self, day: Size) -> Size {
-  date = @first_month.first_day().plus_days(day) else panic("forecasts end within the calendar")
-  @first_month.months_until(date.year_month())
+  @first_month.months_until(@date_on(day).year_month())
 }
 
 // The date of the forecast's day with this number.
@@ -233,6 +238,10 @@ pub fn Plan.cost(self) -> Usd {
   claim result.units == cents_planned(self)
 
   @titles.sum(title => title.cost())
+}
+
+pub fn Plan.cost_in(self, month: YearMonth) -> Usd {
+  @titles.sum(title => title.offers.sum(offer => offer.price * offer.copies_in(month)))
 }
 
 // The budget, less what has been spent already and what the purchases in the table cost.

@@ -7,7 +7,7 @@ import ./plan { Batch, Count, Settings, Title, date_of, max_days, readers_expect
 // table.
 pub type Entry = owned(row: Size, batch: Size) | bought(row: Size, month: YearMonth)
 
-pub data Lot { entry: ProofOnly<Entry>, license: License, is_pay_per_use: Bool }
+pub data Lot { entry: Entry, license: License, is_pay_per_use: Bool }
 
 spec fn owned_batch(title: Title, row: Size, at: Size) -> Batch? {
   if row < title.holdings.size and at < title.holdings[row].batch_count() {
@@ -117,7 +117,7 @@ fn owned_lot(settings: Settings, title: Title, row: Size, at: Size) -> Lot? {
   arrives = if batch.due is some(due) { max(settings.day_of(due), 0) } else { 0 }
   checkouts = batch.checkouts_left.map(left => left * batch.copies)
   Lot {
-    entry: proof_only(:owned(row, at)),
+    entry: :owned(row, at),
     license: License { copies: batch.copies, arrives, expires, checkouts, row },
     is_pay_per_use: holding.is_pay_per_use,
   }
@@ -138,7 +138,7 @@ fn bought_lot(settings: Settings, title: Title, row: Size, month: YearMonth, cop
 
   proof numbers_follow_dates(settings, settings.month(index).first_day())
   proof numbers_follow_dates(settings, settings.month(index + (terms.months else 0)).first_day())
-  Lot { entry: proof_only(:bought(row, month)), license, is_pay_per_use: terms.is_pay_per_use() }
+  Lot { entry: :bought(row, month), license, is_pay_per_use: terms.is_pay_per_use() }
 }
 
 // Returns the lots in the order that they should be lent. Copies that aren't metered cost nothing

@@ -1,0 +1,129 @@
+// Closes the forecast's first month, and begins the plan again from where that month leaves it.
+import time { Date }
+import ./forecast
+import ./lending { Checkout, License }
+import ./plan { Batch, Budget, Count, FirstMonth, Holding, Offer, Plan, Settings, Title, Usd }
+import ./schedule { Schedule }
+import ./supply { Entry }
+
+// What a move would take past its limit.
+pub type Refusal = waiting_list(title: Text) | spent | first_month
+
+// Returns a license's copies as these loans leave them. They're lent in rotation, so each loan
+// takes its copies from the front of a queue and puts them at the back.
+fn after_loans(settings: Settings, license: License, loans: [Checkout]) -> List<Batch> {
+  var queue = Deque<Batch>()
+  queue.push_back(Batch {
+    copies: license.copies,
+    checkouts_left: license.checkouts.map(all => all / license.copies),
+    due: settings.date_on(license.arrives),
+  })
+
+  for loan in loans {
+    due = settings.date_on(loan.day + settings.loan_days)
+    var readers = loan.readers
+    while readers > 0 {
+      next = queue.pop_front() else panic("a license has copies")
+      copies = min(readers, next.copies)
+      if copies < next.copies {
+        queue.push_front(Batch { ..next, copies: next.copies - copies })
+      }
+
+      queue.push_back(Batch {
+        copies,
+        checkouts_left: next.checkouts_left.map(left => left - 1),
+        due,
+      })
+
+      readers -= copies
+    }
+  }
+
+  queue.map(batch => batch)
+}
+
+// Returns the copies that can still be lent after the first month, from the entries that
+// `is_in_row` picks.
+fn copies_left(settings: Settings, played: Schedule, is_in_row: fn(Entry) -> Bool) -> List<Batch> {
+  end = settings.start_of(1)
+  checkouts = played.checkouts[..played.checkouts.partition_point(checkout => checkout.day < end)]
+  var batches = List<Batch>()
+  for at, lot in played.lots {
+    if not is_in_row(lot.entry) or lot.license.has_expired(end) { continue }
+    batches.append(
+      after_loans(settings, lot.license, checkouts.filter(checkout => checkout.license == at))
+    )
+  }
+
+  batches.filter(batch => batch.checkouts_left != 0)
+}
+
+// Puts the copies in one row, with those that are alike on `first_day` together. Returns none if
+// there are no copies.
+fn row_of(
+  copies_left: [Batch],
+  first_day: Date,
+  last_day: Date?,
+  is_pay_per_use: Bool,
+) -> Holding? {
+  var alike = Map<(Count?, Date?), Int>()
+  for batch in copies_left {
+    due = if batch.is_out(first_day) { batch.due } else { none }
+    alike.get_or_insert((batch.checkouts_left, due), 0) += batch.copies
+  }
+
+  if alike.is_empty() { return none }
+  var batches = alike.map(((checkouts_left, due), copies) => Batch { copies, checkouts_left, due })
+  batches.sort_by(batch => (batch.due else first_day, batch.checkouts_left else 0))
+  Holding {
+    copies: batches.sum(batch => batch.copies),
+    last_day,
+    checkouts_left: batches.filter_map(batch => batch.checkouts_left).max(),
+    batches: if batches is [only] and only.due is none { [] } else { batches },
+    is_pay_per_use,
+  }
+}
+
+// The new rows go below the old ones, which keeps the order that copies are lent in.
+fn carried_holdings(settings: Settings, title: Title, played: Schedule) -> List<Holding> {
+  first_day = settings.month(1).first_day()
+  var rows = List<Holding?>()
+  for row, holding in title.holdings {
+    batches = copies_left(settings, played, entry => entry is :owned(at, _) and at == row)
+    rows.push(row_of(batches, first_day, holding.last_day, holding.is_pay_per_use))
+  }
+
+  for row, offer in title.offers {
+    batches = copies_left(settings, played, entry => entry == :bought(row, settings.first_month))
+    last_day = offer.terms.months.map(months => settings.month(months - 1).last_day())
+    rows.push(row_of(batches, first_day, last_day, offer.terms.is_pay_per_use()))
+  }
+
+  rows.filter_map(row => row)
+}
+
+fn carried_title(settings: Settings, title: Title) -> Title {
+  played = schedule.play(settings, title)
+  last_day = settings.start_of(1) - 1
+  served = forecast.served_by_day(played.checkouts, played.asked.size)
+  waiting =
+    Count.of(played.asked[last_day] - served[last_day]) else fail Refusal.waiting_list(title.name)
+
+  var carried = Title { ..title, waiting, holdings: carried_holdings(settings, title, played) }
+  for edit offer in carried.offers { offer.set_copies(settings.first_month, 0) }
+  carried
+}
+
+// Returns the plan as it stands when its second month begins.
+pub fn move_on(plan: Plan) -> Plan {
+  settings = plan.settings
+  first_month = FirstMonth.of(settings.month(1)) else fail Refusal.first_month
+  var titles = List<Frozen<Title>>()
+  for title in plan.titles { titles.push(Frozen.of(carried_title(settings, title.value))) }
+
+  spent = Budget.of(settings.spent + plan.cost_in(settings.first_month)) else fail Refusal.spent
+  Plan {
+    settings: Settings { ..settings, first_month, spent, last_closed: settings.first_month },
+    titles,
+  }
+}
