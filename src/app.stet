@@ -1,4 +1,5 @@
 // The state of the interface, and what the user can do to it. It knows nothing about the screen.
+import ./closing { Refusal }
 import ./form { Form }
 import ./orders { Order }
 import ./plan { Count, Plan, Title, max_count }
@@ -14,13 +15,15 @@ pub data Row { title: Size, part: Part }
 // A message that stays until the next key.
 pub data Notice { text: Text, is_warning: Bool = false }
 
-// `searching` is shown while the search for suggestions runs.
+// `searching` is shown while the search for suggestions runs. `closing` has the first month's
+// orders.
 pub type Dialog =
   | form(Form)
   | help
   | searching
   | proposal(Frozen<Proposal>)
   | orders(Frozen<List<Order>>)
+  | closing(Frozen<List<Order>>)
 
 pub data App {
   book: Workbook,
@@ -269,3 +272,32 @@ pub fn App.accept_suggestions(edit self) {
 }
 
 pub fn App.review_orders(edit self) { @open(:orders(Frozen.of(orders.list(@book.plan)))) }
+
+pub fn App.ask_to_move_on(edit self) {
+  month = @book.plan.settings.first_month
+  @open(:closing(Frozen.of(orders.list(@book.plan).filter(order => order.month == month))))
+}
+
+fn reason_for(refusal: Refusal) -> Text {
+  match refusal {
+    :waiting_list(title) => "the waiting list for {title} would be over {max_count.with_commas()}"
+    :spent => "Spent would be over $999,999,999.99"
+    :first_month => "the first month would be after Dec 2999"
+  }
+}
+
+pub fn App.move_on(edit self) {
+  @dialog = none
+  moved = closing.move_on(@book.plan) catch refusal {
+    return @warn("Can't move on: {reason_for(refusal)}.")
+  }
+
+  month = wording.month_and_year(@book.plan.settings.first_month)
+  cursor = @selected()
+  @book.change("closing {month}", moved)
+  @tell("Closed {month}. Press u to undo.")
+
+  // Rows of owned copies come and go, so from one of those the cursor goes to its title.
+  row = cursor else return
+  @select(if row.part is :holding(_) { Row { ..row, part: :waits } } else { row })
+}

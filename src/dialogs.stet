@@ -21,9 +21,10 @@ const keys = [
   ("o", "Add copies of this title that the library owns."),
   ("l", "Add a license that's for sale: by date, by use or per use."),
   ("e, x", "Edit this row, or remove it."),
-  ("b", "Set the budget, what's spent, the months and a loan's length."),
+  ("b", "Set the budget, Spent, the months and a loan's length."),
   ("s", "Suggest how to spend the rest of the budget."),
   ("w", "Look over the order list, and write it as a CSV file."),
+  ("m", "Move on a month, and count its purchases as bought."),
   ("u", "Undo."),
   ("q", "Quit. The plan is saved as it changes."),
 ]
@@ -51,6 +52,7 @@ pub fn show(edit app: App, orders_file: Str, write_orders: fn([Order]) fails Wri
     :searching => searching_dialog(edit app)
     :proposal(proposal) => proposal_dialog(edit app, proposal.value)
     :orders(orders) => orders_dialog(edit app, orders.value, orders_file, write_orders)
+    :closing(orders) => closing_dialog(edit app, orders.value)
   }
 }
 
@@ -200,6 +202,28 @@ fn orders_dialog(edit app: App, orders: [Order], file: Str, write: fn([Order]) f
       app.tell("Wrote {count} to {file}.")
     }
 
+    ui.key_help()
+  })
+}
+
+fn closing_dialog(edit app: App, orders: [Order]) {
+  settings = copy app.book.plan.settings
+  month = wording.month_and_year(settings.first_month)
+  ui.dialog("closing", "Close {month}", width: width, () => {
+    purchase_table(edit app, order_columns, orders.size, at => order_cells(orders[at]))
+    ui.separator()
+
+    count = wording.counted(orders.size, "purchase", "purchases")
+    cost = orders.sum(order => order.cost())
+    ui.text("{count} for {money(cost)} in {month}.", style: Style { bold: true })
+    if not orders.is_empty() {
+      ui.text("They'll count as bought, and leave the order list.")
+    }
+
+    ui.text("The forecast will begin in {wording.month_and_year(settings.month(1))}.")
+
+    if ui.is_pressed(:char('y'), help: "move on") { app.move_on() }
+    if ui.is_pressed(:escape, help: "cancel") or ui.is_pressed(:char('n')) { app.dialog = none }
     ui.key_help()
   })
 }

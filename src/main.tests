@@ -7,6 +7,7 @@ import system { FakeDisk, FakeEnv, FakeLog, FakeStdin, FakeStdout }
 import tasks
 import time
 import unix { FakeTerminal }
+import ./closing
 import ./samples { buying, january, metered, plan_of, two_titles }
 
 fn disk_with_plan() -> FakeDisk {
@@ -74,6 +75,16 @@ test "a change is saved within a second, while the program runs" {
       expect saved_cost() == 120
     },
   )
+}
+
+test "a move is saved, with its loans and the month that it closed" {
+  run_as_written()
+  Stdin.after(1s, buy_two + "myq")
+  expect main() == 0
+
+  var bought = two_titles()
+  bought.titles[0].edit_value(title => title.offers[0].set_copies(january, 2))
+  expect Plan.from_json(Fs.files["plan.json"]) == closing.move_on(bought)
 }
 
 test "a plan that can't be saved says so, and is printed at the end" {

@@ -110,6 +110,7 @@ fn command_keys(edit app: App) {
   if ui.is_pressed(:char('x')) { app.remove_row() }
   if ui.is_pressed(:char('s'), help: "suggest") { app.ask_for_suggestions() }
   if ui.is_pressed(:char('w'), help: "orders") { app.review_orders() }
+  if ui.is_pressed(:char('m')) { app.ask_to_move_on() }
   if ui.is_pressed(:char('u'), help: "undo") { app.undo() }
   if ui.is_pressed(:char('?'), help: "help") { app.show_help() }
   if ui.is_pressed(:char('q'), help: "quit") { ui.quit() }

@@ -10,9 +10,10 @@ import ./plan {
   Batch, Budget, Count, Holding, Offer, Plan, Quantity, Settings, Terms, Title, Usd, max_count,
 }
 import ./samples {
-  buying, date, drawn_plan, february, january, metered, pay_per_use, plan_of, row_of, two_titles,
-  two_years,
+  buying, date, drawn_plan, february, january, march, metered, pay_per_use, plan_of, row_of,
+  two_titles, two_years,
 }
+import ./schedule
 import ./searcher { Searcher }
 
 const example: [u8] = embed "../examples/branch.json"
@@ -336,7 +337,7 @@ test "undo retraces any three keys in a cell" {
 
 test "undo retraces any run of edits and moves" (choices: List<u8>) {
   set_time_limit(120s)
-  keys = cell_edits + [up, down, right, "\t", "\r", "v", "e\r", "o1\r", "l5\r"]
+  keys = cell_edits + [up, down, right, "\t", "\r", "v", "e\r", "o1\r", "l5\r", "my"]
   expect_undo_retraces(choices.first_items(30).map(choice => keys[choice % keys.size]))
 }
 
@@ -554,6 +555,7 @@ test "the help fits on a small screen" {
   var screen = Screen.new()
   shown = screen.press("?")
   expect shown.contains("Arrows") and shown.contains("close")
+  expect shown.contains("m Move on a month") and not shown.contains("…")
   expect not screen.press(escape).contains("Arrows")
 }
 
@@ -717,7 +719,7 @@ test "an order list that's longer than its dialog scrolls to every line" {
 // Accepting suggestions replaces the whole plan, and the order list is made when its dialog opens.
 // So a change behind either dialog would be lost.
 test "no key changes the table behind the suggestions or the order list" {
-  keys = each("7", "+", "-", "=", backspace, delete, "x", "u", "e", "t", "l", "o", "b", "\r")
+  keys = each("7", "+", "-", "=", backspace, delete, "x", "u", "e", "t", "l", "o", "b", "m", "\r")
   var screen = Screen.new()
   screen.press(to_two_years + "1")
   typed = copy screen.app.book.plan
@@ -730,4 +732,172 @@ test "no key changes the table behind the suggestions or the order list" {
   }
 
   expect screen.app.book.plan == typed
+}
+
+fn year_of(titles: [Title], budget: Budget = 500) -> Screen {
+  Screen.new(plan_of(Settings { budget, first_month: january, months: 12 }, titles))
+}
+
+fn two_now_and_one_in_march() -> Screen {
+  offer = Offer { ..two_years, purchases: Map.of_pairs([(january, 2), (march, 1)]) }
+  year_of([Title { name: "A", waiting: 10, offers: [offer] }])
+}
+
+fn owned_rows(shown: Str) -> List<Text> {
+  shown.lines().filter(line => line.starts_with("own ")).map(line => Text(line))
+}
+
+test "m lists the first month's purchases, and no key but y changes the plan" {
+  var screen = two_now_and_one_in_march()
+  before = screen.press(down + down)
+  shown = screen.press("m")
+  expect shown.contains("Close Jan 2027") and shown.contains("Jan 2027 A 2 × 24 months $120.00")
+  expect shown.contains("1 purchase for $120.00") and shown.count("×") == 1
+  expect shown.contains("count as bought, and leave the order list")
+  screen.press(each("7", "+", delete, "x", "u", "e", "b", "m", "s", "\r"))
+  expect screen.press(escape) == before and screen.app.book.revision == 0
+}
+
+test "moving on carries over the line, the copies, their loans and the money, and u undoes it" {
+  var screen = two_now_and_one_in_march()
+  before = copy screen.app.book.plan
+  shown = screen.press("my")
+  expect shown.contains("Budget $500.00 Spent $120.00 Planned $60.00 Left $320.00")
+  expect shown.contains("asking in Feb Mar") and shown.contains("after Jan 2028")
+  expect shown.contains(" 6 now") and owned_rows(shown) == ["own 2 copies until 2028-12-31, 2 out"]
+  expect shown.contains("Checkouts 2 4 ·") and shown.contains("In line at month's end 4 · ·")
+
+  orders = screen.press("w")
+  expect orders.contains("Mar 2027 A 1 × 24 months") and orders.contains("1 order for $60.00")
+
+  undone = screen.press("nu")
+  expect undone.contains("Undid closing Jan 2027.") and not undone.contains("Spent")
+  expect screen.app.book.plan == before
+}
+
+test "what was carried over can be corrected, but a closed month can't be opened by b" {
+  var screen = two_now_and_one_in_march()
+  expect screen.press("myb\t" + filling_in(["2027-01"])).contains("Jan 2027 is closed")
+  screen.press(escape)
+
+  dated = screen.press(down + down + "e\t" + filling_in(["2028-06-30"]))
+  expect owned_rows(dated) == ["own 2 copies until 2028-06-30, 2 out"]
+  expect dated.contains("Checkouts 2 ")
+
+  recounted = screen.press("e" + filling_in(["3"]))
+  expect owned_rows(recounted) == ["own 3 copies until 2028-06-30"]
+  expect recounted.contains("Checkouts 6 ")
+
+  removed = screen.press("x")
+  expect owned_rows(removed).is_empty() and removed.contains("Spent $120.00")
+  expect screen.press("\tx").contains("Spent $120.00 Planned $0.00")
+}
+
+test "a carried loan is due when it was, whatever the length of a loan becomes" {
+  var screen = two_now_and_one_in_march()
+  screen.press("myb\t\t\t" + filling_in([each("1", "365")]))
+  played = schedule.play(screen.app.book.plan.settings, screen.app.title(0))
+  expect played.checkouts[0].day == 11
+}
+
+test "a row with uneven checkouts shows their range, and its form the larger number" {
+  var screen = year_of([Title { name: "A", waiting: 4, offers: [buying(metered, january, 3)] }])
+  shown = screen.press("my")
+  expect owned_rows(shown) == ["own 3 copies 24–25 uses left each, 1 out"]
+  expect shown.lines()[1].ends_with("+74 at end")
+
+  moved = copy screen.app.book.plan
+  expect screen.press(down + down + "e").contains("Checkouts left on each 25")
+  screen.press("\r")
+  expect screen.app.book.plan == moved
+
+  changed = screen.press("e\t\t" + filling_in(["20"]))
+  expect owned_rows(changed) == ["own 3 copies 20 uses left each"]
+  expect changed.lines()[1].ends_with("+60 at end")
+}
+
+test "pay-per-use checkouts are carried over, and are still lent last" {
+  requests: Map<YearMonth, Count> = Map.of_pairs([(february, 1), (march, 0)])
+  offers: List<Offer> = [
+    buying(Offer { ..pay_per_use, price: 2 }, january, 10),
+    buying(metered, february, 1),
+  ]
+  var screen = year_of([Title { name: "A", waiting: 4, requests, offers }])
+  first = screen.press("my")
+  expect first.contains("Spent $20.00") and owned_rows(first) == ["own 6 checkouts pay per use"]
+
+  second = screen.press("my")
+  expect second.contains("Spent $47.50")
+  expect owned_rows(second) == ["own 6 checkouts pay per use", "own 1 copy 25 uses left, 1 out"]
+  expect screen.press("w").contains("0 orders")
+}
+
+test "copies that have expired or are used up are dropped" {
+  holdings =
+    ["2027-01-31", "2027-02-01"].map(last_day => Holding { copies: 1, last_day: date(last_day) })
+  var screen = year_of([
+    Title { name: "A", holdings },
+    Title { name: "B", waiting: 1, holdings: [Holding { copies: 2, checkouts_left: 1 }] },
+    Title { name: "C", waiting: 2, holdings: [Holding { copies: 1, checkouts_left: 2 }] },
+  ])
+  shown = screen.press("my")
+  expect owned_rows(shown) == ["own 1 copy until 2027-02-01", "own 1 copy 1 use left"]
+  expect screen.app.book.plan.titles.map(title => title.holdings.size) == [1, 1, 0]
+  expect shown.count(" 0 now") == 3 and not shown.contains("Spent")
+}
+
+test "after a move, the suggestions go by what's left" {
+  title = Title { name: "A", waiting: 30, offers: [buying(pay_per_use, january, 15)] }
+  var screen = year_of([title], 100)
+  shown = screen.press("my")
+  expect shown.contains(" 15 now") and shown.contains("Left $40.00")
+  expect screen.suggest().contains("Feb 2027 A 10 × pay per use $40.00 3,650")
+
+  screen.press("n" + setting_spent("0"))
+  expect screen.suggest().contains("Feb 2027 A 15 × pay per use $60.00")
+
+  expect screen.press("n" + setting_spent("110")).contains("Over by $10.00")
+  expect screen.suggest().contains("over its budget") and screen.app.dialog is none
+  expect screen.press("w").contains("That's $10.00 over the budget.")
+}
+
+test "a move that would pass a limit says which, and changes nothing" {
+  crowded = Title { name: "Moss", waiting: max_count, requests: Map.of_pairs([(january, 1)]) }
+  bought = Title { name: "A", offers: [buying(metered, january, 1)] }
+  (plan, reason) = each(
+    (
+      plan_of(Settings { first_month: january }, [bought, crowded]),
+      "the waiting list for Moss would be over 99,999",
+    ),
+    (
+      plan_of(Settings { first_month: january, spent: 999_999_999 }, [bought]),
+      "Spent would be over $999,999,999.99",
+    ),
+    (
+      plan_of(Settings { first_month: YearMonth { year: 2999, month: 12 } }, []),
+      "the first month would be after Dec 2999",
+    ),
+  )
+  var screen = Screen.new(plan)
+  expect screen.press("my").contains("Can't move on: {reason}.")
+  expect screen.app.book.plan == plan and screen.press("u").contains("nothing to undo")
+}
+
+test "the example can be moved on through all of its months" {
+  var screen = Screen.new(Plan.from_json(example))
+  screen.suggest()
+  expect screen.press("y").lines()[0].ends_with("Planned $999.59 Left $0.41")
+  for _ in 0..24 {
+    expect screen.press("my").lines()[0].ends_with(" Left $0.41")
+  }
+
+  expect screen.press("").contains("Spent $999.59 Planned $0.00")
+  expect screen.app.book.plan.settings.first_month == YearMonth { year: 2029, month: 1 }
+  expect screen.press("w").contains("0 orders")
+}
+
+test "the cursor stays on its license when a move adds a row above it" {
+  var screen = two_now_and_one_in_march()
+  screen.press(down + down + "my")
+  expect screen.app.selected() == Row { title: 0, part: :offer(0) }
 }
