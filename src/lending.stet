@@ -1,6 +1,8 @@
 // Plays one title's waiting list against its licenses, a day at a time. Days are numbered from 0,
 // and so are readers, in the order that they asked.
 
+import hint
+
 // Copies that arrive together on the same terms. They're lent in rotation, so their checkouts can
 // be counted as one pool.
 pub data License {
@@ -20,9 +22,8 @@ pub type LoanDays = Int where 1 <= it <= 365
 
 pub fn License.has_expired(self, day: Int) -> Bool { @expires is some(end) and day >= end }
 
-// Returns how many copies could be lent on this day, after `used` checkouts.
-fn License.free_copies(self, day: Int, on_loan: Int, used: Int) -> Int {
-  if day < @arrives or @has_expired(day) { return 0 }
+// Returns how many copies could be lent on a day within its term, after `used` checkouts.
+fn License.free_copies(self, on_loan: Int, used: Int) -> Int {
   if @checkouts is some(limit) { min(@copies - on_loan, limit - used) } else { @copies - on_loan }
 }
 
@@ -32,24 +33,23 @@ data Turn { license: Size, copies: Int }
 // Returns the free copies with the most checkouts left, among the license at `first` and the rest
 // of its row.
 fn next_turn(licenses: [License], first: Size, day: Int, on_loan: [Int], used: [Int]) -> Turn {
+  hint.no_inline()
   var turn = Turn {
     license: first,
-    copies: licenses[first].free_copies(day, on_loan[first], used[first]),
+    copies: licenses[first].free_copies(on_loan[first], used[first]),
   }
 
-  row = licenses[first].row else return turn
   var most_left = 0
   for at in first..licenses.size {
     license = licenses[at]
-    if license.row != row { break }
+    if license.row != licenses[first].row { break }
     limit = license.checkouts else break
-    free = license.free_copies(day, on_loan[at], used[at])
-    if free <= 0 { continue }
+    if day < license.arrives or license.has_expired(day) { continue }
+    free = license.free_copies(on_loan[at], used[at])
+    if free <= 0 or limit - used[at] <= most_left * license.copies { continue }
 
     // The copies that this round of the rotation hasn't reached have one more than the others.
-    left = (limit - used[at]).ceil_div(license.copies)
-    if left <= most_left { continue }
-    most_left = left
+    most_left = (limit - used[at]).ceil_div(license.copies)
     turn = Turn { license: at, copies: min(free, license.copies - used[at] % license.copies) }
   }
 
@@ -220,8 +220,8 @@ pub fn lend(asked: [Size], licenses: [License], loan_days: LoanDays) -> List<Che
 
     if day < none_free_until { continue }
 
-    var next_arrival = asked.size
-    for at, license in licenses {
+    var next_arrival = asked.size, at = 0
+    while at < licenses.size {
       invariant served == checkouts.sum(checkout => checkout.readers)
       invariant is_in_request_order(checkouts, asked)
       invariant every checkout in checkouts { checkout.day <= day }
@@ -259,15 +259,26 @@ pub fn lend(asked: [Size], licenses: [License], loan_days: LoanDays) -> List<Che
       }
 
       if served >= readers_so_far { break }
+      license = licenses[at]
       if day < license.arrives { next_arrival = min(next_arrival, license.arrives) }
-      while served < readers_so_far and license.free_copies(day, on_loan[at], used[at]) > 0 {
-        turn = next_turn(licenses, at, day, on_loan, used)
-        readers = min(readers_so_far - served, turn.copies)
-        checkouts.push(Checkout { day, license: turn.license, first_reader: served, readers })
-        served += readers
-        on_loan[turn.license] += readers
-        used[turn.license] += readers
+      if day < license.arrives or license.has_expired(day) {
+        at += 1
+        continue
       }
+
+      var turn = Turn { license: at, copies: license.free_copies(on_loan[at], used[at]) }
+      if turn.copies == 0 {
+        at += 1
+        continue
+      }
+
+      // A row can take several turns before this license has nothing free.
+      if license.row is none { at += 1 } else { turn = next_turn(licenses, at, day, on_loan, used) }
+      readers = min(readers_so_far - served, turn.copies)
+      checkouts.push(Checkout { day, license: turn.license, first_reader: served, readers })
+      served += readers
+      on_loan[turn.license] += readers
+      used[turn.license] += readers
     }
 
     if served < readers_so_far { none_free_until = next_arrival }

@@ -26,7 +26,8 @@ pub fn Meter.lend(
   checkouts = lending.lend(asked, licenses, settings.loan_days)
 
   // These weights come from timing it, together with setting up the licenses.
-  @add(500 + 2 * asked.size + 100 * licenses.size + checkouts.size * (15 + licenses.size))
+  per_checkout = 15 + licenses.size + 3 * licenses.count(license => license.row is not none)
+  @add(500 + 2 * asked.size + 100 * licenses.size + checkouts.size * per_checkout)
   checkouts
 }
 

@@ -116,9 +116,12 @@ fn owned_lot(settings: Settings, title: Title, row: Size, at: Size) -> Lot? {
   batch = holding.batch(at)
   arrives = if batch.due is some(due) { max(settings.day_of(due), 0) } else { 0 }
   checkouts = batch.checkouts_left.map(left => left * batch.copies)
+
+  // Taking turns is slower, and a row of one batch has no need to.
+  shared_row = if holding.batch_count() > 1 { some(row) } else { none }
   Lot {
     entry: :owned(row, at),
-    license: License { copies: batch.copies, arrives, expires, checkouts, row },
+    license: License { copies: batch.copies, arrives, expires, checkouts, row: shared_row },
     is_pay_per_use: holding.is_pay_per_use,
   }
 }
@@ -184,7 +187,7 @@ pub fn lots(settings: Settings, title: Title) -> List<Lot> {
       lot.is_pay_per_use,
       lot.license.expires else Int.max_value(),
       // Being out on loan doesn't move a batch from its row.
-      if lot.license.row is none { lot.license.arrives } else { 0 },
+      if lot.entry is :owned(_, _) { 0 } else { lot.license.arrives },
     )
   )
   found
