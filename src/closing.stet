@@ -1,8 +1,11 @@
 // Closes the forecast's first month, and begins the plan again from where that month leaves it.
-import time { Date }
+import time { Date, YearMonth }
 import ./forecast
 import ./lending { Checkout, License }
-import ./plan { Batch, Budget, Count, FirstMonth, Holding, Offer, Plan, Settings, Title, Usd }
+import ./plan {
+  Batch, Budget, Count, FirstMonth, Holding, Offer, Plan, Settings, Title, cents_for_title,
+  cents_in_month, cents_left, max_count,
+}
 import ./schedule { Schedule }
 import ./supply { Entry }
 
@@ -85,7 +88,8 @@ fn row_of(
 }
 
 // The new rows go below the old ones, which keeps the order that copies are lent in.
-fn carried_holdings(settings: Settings, title: Title, played: Schedule) -> List<Holding> {
+fn carried_holdings(settings: Settings, title: Title) -> List<Holding> {
+  played = schedule.play(settings, title)
   first_day = settings.month(1).first_day()
   var rows = List<Holding?>()
   for row, holding in title.holdings {
@@ -102,20 +106,82 @@ fn carried_holdings(settings: Settings, title: Title, played: Schedule) -> List<
   rows.filter_map(row => row)
 }
 
-fn carried_title(settings: Settings, title: Title) -> Title {
-  played = schedule.play(settings, title)
-  last_day = settings.start_of(1) - 1
-  served = forecast.served_by_day(played.checkouts, played.asked.size)
-  waiting =
-    Count.of(played.asked[last_day] - served[last_day]) else fail Refusal.waiting_list(title.name)
+// The line that the table shows for the end of the first month.
+fn line_at_end(settings: Settings, title: Title) -> Size {
+  forecast.project(settings, title).months[0].waiting_at_end
+}
 
-  var carried = Title { ..title, waiting, holdings: carried_holdings(settings, title, played) }
-  for edit offer in carried.offers { offer.set_copies(settings.first_month, 0) }
-  carried
+// `carried` is `title` with nothing bought in `month`, apart from its line and its owned copies.
+spec fn keeps_entries(carried: Title, title: Title, month: YearMonth) -> Bool {
+  identical(
+    Title { ..carried, waiting: title.waiting, holdings: title.holdings, offers: title.offers },
+    title,
+  )
+    and carried.offers.size == title.offers.size
+    and every row, offer in title.offers { is_cleared(carried.offers[row], offer, month) }
+}
+
+spec fn is_cleared(cleared: Offer, offer: Offer, month: YearMonth) -> Bool {
+  cleared.price == offer.price and cleared.terms == offer.terms and every other: YearMonth {
+    cleared.copies_in(other) == if other == month { 0 } else { offer.copies_in(other) }
+  }
+}
+
+fn carried_title(settings: Settings, title: Title) -> Title {
+  claim fails == (line_at_end(settings, title) > max_count)
+  claim if succeeds { result.waiting == line_at_end(settings, title) }
+  claim if succeeds { keeps_entries(result, title, settings.first_month) }
+  claim if succeeds {
+    cents_for_title(result) == cents_for_title(title) - cents_in_month(title, settings.first_month)
+  }
+
+  waiting = Count.of(line_at_end(settings, title)) else fail Refusal.waiting_list(title.name)
+  var offers = List<Offer>()
+  for offer in title.offers {
+    var cleared = copy offer
+    cleared.set_copies(settings.first_month, 0)
+    offers.push(cleared)
+  }
+
+  Title { ..title, waiting, holdings: carried_holdings(settings, title), offers }
 }
 
 // Returns the plan as it stands when its second month begins.
 pub fn move_on(plan: Plan) -> Plan {
+  // It's refused just when it would pass a limit.
+  claim fails
+    == (plan.settings.first_month == YearMonth { year: 2999, month: 12 }
+      or plan.settings.spent.units
+          + plan.titles.sum(title => cents_in_month(title.value, plan.settings.first_month))
+        > 99_999_999_999
+      or any title in plan.titles { line_at_end(plan.settings, title.value) > max_count })
+
+  // What's left of the budget is the same to the cent.
+  claim if succeeds { cents_left(result) == cents_left(plan) }
+
+  // The forecast begins a month later and is as long as before.
+  claim if succeeds {
+    (before, after) = (plan.settings, result.settings)
+    before.first_month.months_until(after.first_month) == 1
+      and after.last_closed == before.first_month
+      and (after.budget, after.months, after.loan_days)
+        == (before.budget, before.months, before.loan_days)
+  }
+
+  // The closed month's purchases leave the table, and all others stay, as do the new requests.
+  claim if succeeds {
+    result.titles.size == plan.titles.size and every at, title in plan.titles {
+      keeps_entries(result.titles[at].value, title.value, plan.settings.first_month)
+    }
+  }
+
+  // Each waiting list is the line that was forecast.
+  claim if succeeds {
+    every at, title in plan.titles {
+      result.titles[at].waiting == line_at_end(plan.settings, title.value)
+    }
+  }
+
   settings = plan.settings
   first_month = FirstMonth.of(settings.month(1)) else fail Refusal.first_month
   var titles = List<Frozen<Title>>()

@@ -240,7 +240,13 @@ pub fn Plan.cost(self) -> Usd {
   @titles.sum(title => title.cost())
 }
 
+pub spec fn cents_in_month(title: Title, month: YearMonth) -> Int {
+  title.offers.sum(offer => offer.price.units * offer.copies_in(month))
+}
+
 pub fn Plan.cost_in(self, month: YearMonth) -> Usd {
+  claim result.units == @titles.sum(title => cents_in_month(title.value, month))
+
   @titles.sum(title => title.offers.sum(offer => offer.price * offer.copies_in(month)))
 }
 
