@@ -97,6 +97,36 @@ fn large_plan(title_count: Size, budget: Int) -> Text {
     + "]}"
 }
 
+// Has the longest forecast and loans. The first title has the most copies that a cell can hold, and
+// some of them are lent on every day.
+fn plan_with_purchases(title_count: Size) -> Text {
+  titles = List.filled_by(title_count, at => {
+    (requests, copies) = if at == 0 { (8000, 99_999) } else { (at % 60, 1 + at % 40) }
+    `{"name":"`
+      + "Title {at}"
+      + `","requests":{"2027-01":`
+      + "{requests}"
+      + `},"offers":[{"price":27.5,"terms":{"checkouts":26},"purchases":{"2027-01":`
+      + "{copies}"
+      + "}}]}"
+  })
+
+  `{"settings":{"first_month":"2027-01","months":60,"loan_days":365},"titles":[`
+    + titles.join(",")
+    + "]}"
+}
+
+// Moves on for a year, and looks at the result in a second run.
+fn check_moving_on() {
+  io.save("plan.json", plan_with_purchases(2000))
+  play([
+    ("m", "2,000 purchases for $3,877,445.00"),
+    ("y", "Closed Jan 2027"),
+    ("my".repeat(11), "Closed Dec 2027"),
+  ])
+  play([("", "Spent $3,877,445.00"), ("", "25–26 uses left each, 95,742 out")])
+}
+
 // Types a number, starts a search that would take about a minute, and lets `end` end the program.
 fn check_saved_during_search<E>(end: fn(exec.Child, net.Conn) fails E) {
   io.save("plan.json", large_plan(2000, 20_000_000))
@@ -132,5 +162,6 @@ fn main() {
   check_orders(example, 1000)
   check_book_club_orders()
   check_orders(large_plan(200, 2_000_000), 2_000_000)
+  check_moving_on()
   check_endings_during_search()
 }
