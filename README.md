@@ -37,13 +37,28 @@ A title's row has the average wait of the readers who ask in each month. A `+` m
 | `o` | Add copies that the library owns |
 | `l` | Add a license that's for sale, limited by months, checkouts, both or neither. One checkout with no months is pay per use |
 | `e`, `x` | Edit or remove the row |
-| `b` | Set the budget, the months to forecast and the length of a loan |
+| `b` | Set the budget, the months to forecast, the length of a loan and what's been spent so far |
 | `s` | Suggest purchases, each copy as late as it can be bought without more waiting. Esc stops it |
 | `w` | Look over the order list, and write it |
+| `m` | Close the first month, and move the plan on |
 | `v` | Show just one row for each title |
 | `u`, `?`, `q` | Undo, help, quit |
 
-The forecast takes the copies that the library owns to be free on its first day. Some may really be out on loan, so a wait can look a loan too short, or much more if the copy expires before it's back. NOTES.md has the forecast's other assumptions.
+The forecast takes the owned copies that you type to be free on its first day. Some may really be out on loan, so a wait can look a loan too short, or much more if the copy expires before it's back. NOTES.md has the forecast's other assumptions.
+
+## A month's routine
+1. Before the month begins, type its purchases or take the suggestions, and write the order list with `w`. Order that month's lines.
+2. When it's over, make its column match what you really bought. Press `m`, look over the purchases, and press `y`. One `u` takes that back.
+3. Correct what differs from the forecast with `e` and `x`: the waiting lists, and the copies and checkouts that are left.
+4. If the invoice differs, put the real total under "Spent so far" in `b`. For a new year, set the new budget there, and Spent to 0.
+
+A move adds the month's cost to Spent, and what's left is the budget less Spent and Planned. The forecast begins a month later, with the lines that it expected. The month's purchases leave the order list and become owned copies, and those that have ended are dropped:
+
+    own 2 copies            until 2028-12-31, 2 out
+    own 3 copies            24–25 uses left each, 1 out
+    own 6 checkouts         pay per use
+
+Copies that are "out" stay on loan until they're due. Changing a row's last day keeps those loans, but changing its copies or checkouts makes them all alike and free. `b` can't go back to a closed month.
 
 ## How good the suggestions are
 The search buys greedily, and then trades purchases for others that remove more waiting. It can still miss the best plan. On 20,000 small drawn plans, it saved as much as trying every possibility did on all but four. **The worst share of the best saving was 96.5%,** or 389 days of 403. Larger plans have too many possibilities to try. The example is left with 1,747 of its 186,191 days of waiting, where 1,724 is the least that's been found.
@@ -59,8 +74,8 @@ The example takes a tenth of a second. More money takes longer: $10,000 each for
 The proofs start from the plan as it's held in memory, with its months and dates, and stop at the numbers and lists that are handed to the screen or the file. They cover the calls that finish, and don't rule out a crash.
 
 **Lending**
-- Every projected checkout is of a copy that's owned or bought, on a real date within its term: through an owned copy's last day, or from a purchase's month for its number of calendar months.
-- The copies in a cell, or in a row of owned copies, never make more checkouts than they allow together, and no more of them are out than there are. Nobody waits while one of them could be lent.
+- Every projected checkout is of a copy that's owned or bought, on a real date within its term: through an owned copy's last day, and not before it's due if it was carried over on loan, or from a purchase's month for its number of calendar months.
+- The copies in a cell, or in a row of owned copies, never make more checkouts than they allow together, and no more of them are out than there are. Nobody waits while one of them could be lent. In a row that was carried over, this holds for each group of copies with the same checkouts left and the same due date.
 - Readers are served in the order that they asked, none before asking, and none is skipped or served twice. Each month's requests join the line within that month.
 
 **Readers still waiting**
@@ -69,14 +84,21 @@ The proofs start from the plan as it's held in memory, with its months and dates
 - The table's forecasts are always those of the current plan. Its total still waiting covers every title, and so does the total for a plan with suggestions in it.
 
 **Suggestions**
-- The suggestions listed cost no more than the remaining budget, and the plan with them in it costs no more than the budget.
+- The suggestions listed cost no more than the remaining budget, and the plan with them in it, together with Spent, comes to no more than the budget.
 - That plan has exactly the listed copies added, all in the forecast's months. No typed purchase is moved or removed, and the settings, titles, waiting lists, requests, owned copies, prices and terms are unchanged.
 
 **The order list**
 - It has one line for each purchase in the table and no others, with that purchase's title, ISBN, month, license, quantity and price. The lines are in order of month, and add up to the cost of the table's purchases.
 
+**Moving on**
+- What's left of the budget is the same to the cent. The forecast begins a month later, with the same budget, length and loans' length.
+- The closed month's purchases leave the table. Every other purchase stays in its month, and the titles, requests, prices and terms are unchanged.
+- Each waiting list is the line that was forecast for the closed month's end.
+- A move is refused just when it would take a waiting list, Spent or the first month past its limit.
+
 ## What's only tested
-- The days waited, the expirations and the unused checkouts, which day of its month a request comes on, which license is lent first, and that no single copy goes over its own checkouts. On generated plans, the whole forecast is compared with a model that follows single readers and copies on its own calendar. Those plans begin in any month, and cross leap and century years.
+- The owned copies that a move leaves, with their checkouts and loans, and that moving on never changes later months' checkouts, lines or expirations. Generated plans are moved on eight times, with the length of a loan sometimes changed in between. Each move is compared with the forecast before it, and copy by copy with the model.
+- The days waited, the expirations and the unused checkouts, which day of its month a request comes on, which license or copy is lent first, and that no single copy goes over its own checkouts. On generated plans, the whole forecast is compared with a model that follows single readers and copies on its own calendar. Those plans begin in any month, and cross leap and century years.
 - That the search suggests anything, since an empty list would meet the proofs, and how good its suggestions are. On each of 200 small plans, it saves at least 99% of what trying every possibility does. On a few kinds of plan, it does as well for its size with many more titles or readers. On 80 others, it leaves no more waiting than buying greedily did. The times above were measured by hand.
 - That nobody waits if the budget would pay for a pay-per-use checkout for every reader, and the cells have room.
 - The days that each suggestion saves, and that no suggested copy could be bought in a later month without readers waiting longer. On generated plans, each one is tried in every later month.
@@ -86,4 +108,4 @@ The proofs start from the plan as it's held in memory, with its months and dates
 - The keys, the forms, undo, and reading and saving the plan, including a full disk, a power cut, a closed terminal, being stopped during a search, and several copies of the program on one file.
 
 ## What's checked as it runs
-Each entry is checked against its range when it's typed or read from the file. A file or a change of settings is refused if it would leave a purchase outside the forecast.
+Each entry is checked against its range when it's typed or read from the file. A file or a change of settings is refused if it would leave a purchase outside the forecast, or begin the forecast in or before a closed month. So is a file in which a row of owned copies disagrees with its own groups of copies.
