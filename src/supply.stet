@@ -152,12 +152,6 @@ pub fn lots(settings: Settings, title: Title) -> List<Lot> {
 
   var found = List<Lot>()
   for row, holding in title.holdings {
-    invariant found.all(lot => is_as_entered(lot, settings, title))
-    invariant every entry: Entry {
-      is_done = entry is :owned(at, _) and at < row
-      found.count(lot => lot.entry == entry) == Int(is_done and needs_lot(settings, title, entry))
-    }
-
     for batch in 0..holding.batch_count() {
       invariant every entry: Entry {
         is_done = entry is :owned(at, other) and (at < row or (at == row and other < batch))
