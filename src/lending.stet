@@ -1,8 +1,6 @@
 // Plays one title's waiting list against its licenses, a day at a time. Days are numbered from 0,
 // and so are readers, in the order that they asked.
 
-import hint
-
 // Copies that arrive together on the same terms. They're lent in rotation, so their checkouts can
 // be counted as one pool.
 pub data License {
@@ -33,7 +31,6 @@ data Turn { license: Size, copies: Int }
 // Returns the free copies with the most checkouts left, among the license at `first` and the rest
 // of its row.
 fn next_turn(licenses: [License], first: Size, day: Int, on_loan: [Int], used: [Int]) -> Turn {
-  hint.no_inline()
   var turn = Turn {
     license: first,
     copies: licenses[first].free_copies(on_loan[first], used[first]),
