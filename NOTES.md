@@ -1,5 +1,8 @@
 # Notes
 
+## Open question
+- Should a joined row spread its checkouts evenly over its copies, as a row that I type does? That would change when copies run out, which rule 11 forbids. So it goes on lending them in the order that their separate rows had.
+
 ## Rules that always hold
 1. No checkout starts on a license that hasn't arrived, has expired or has no checkouts left.
 2. Readers are served in the order that they asked, and never before they asked.
@@ -13,10 +16,13 @@
 10. Writing the order list never takes the plan's file.
 11. Moving on never changes the future. In every month that both forecasts cover, each title has the same checkouts, line at month's end and copies expiring. What's left of the budget is the same to the cent.
 12. The rules for lending and for suggestions hold for carried copies and loans too.
+13. Joining rows never adds or loses a copy, a checkout or a loan.
+14. A plan that an earlier version saved opens with the same rows and answers.
 
 ## Other rules
 - Waiting is every day that every reader spends on a list, up to the forecast's end. So one reader's 100 days weigh the same as 100 readers' one day.
 - What's left of the budget is the budget less Spent and Planned. Spent changes only by a move or in `b`, and is shown unless it's zero.
+- The top line leaves out the program's name when it wouldn't fit with it. If it's still too long, it wraps.
 - Typed purchases may go over the budget, and the table shows by how much. Only suggestions are held to it.
 - Owned copies that I type are free on the forecast's first day. One that's carried over on loan stays out until the date that it's due, whatever I then do to the first month or a loan's length. No form asks for due dates.
 - A purchase arrives on the first of its month, and its months count from then, whether it's lent or not.
@@ -25,7 +31,7 @@
 - Readers who are on the list now count their wait from the forecast's first day, and are part of its first month's average.
 - A month's new requests are spread evenly over it. There are none before the first month that has a number.
 - Copies with no limit on checkouts are lent first, then metered ones, and pay per use last. Within each kind, the soonest to expire goes first, then the earliest to arrive, and then the highest in the table. Owned copies count as arriving on the first day, even if they're out then.
-- Within a cell or a row of owned copies, the free copy with the most checkouts left is lent first. So a row's copies differ by at most one checkout, unless loans were shortened while some were out.
+- Within a cell or a row of owned copies, the free copy with the most checkouts left is lent first. So a row's copies differ by at most one checkout, unless loans were shortened while some were out. In a joined row, this goes for each of the rows that it was made from, and the highest of those is still lent first.
 - Since that order never looks ahead, a purchase can now and then make the waits longer. Its cell then shows a saving below zero.
 - A pay-per-use purchase sets money aside for that many checkouts, from its month on. Any number can be out at once, and all of them count against the budget even if they aren't used.
 - A metered license's checkouts are unused if it expires with them. Unmetered copies have one unused checkout for each loan's length that they spend on the shelf. The copies in one cell, or one row of owned copies, add their days together.
@@ -34,7 +40,7 @@
 - Suggestions keep spending while a copy saves even one day.
 - Suggestions needn't be the very best, but never leave more waiting than buying greedily does. A search may take five times as long as that, or two seconds if that's more.
 - A suggestion's days saved suppose that the ones listed above it are bought. A cell's compare the plan with and without that cell.
-- `b` can't move or shorten the forecast so that a purchase falls outside it, or begin it in or before a closed month. Moving it there closes no month, and doesn't update waiting lists or owned copies.
+- `b` can't move or shorten the forecast so that a purchase falls outside it, or begin it in or before a closed month. If a purchase comes before the new first month, it names the title and month, and points to `m`. Changing the first month in `b` closes no month, and doesn't update waiting lists or owned copies.
 - A forecast has up to 60 months, a count is at most 99,999, and a price is from $0.01 to $99,999.99.
 - The order list has every purchase, even over the budget, which it warns of. It's meant for a spreadsheet, so an ISBN, or a title that looks like a formula, gets a ' in front.
 - If another program changes the plan's file, it isn't overwritten. A plan that still can't be saved at the end is printed, and the exit code is 1 unless a signal ended the program.
@@ -47,6 +53,9 @@
 - Each waiting list becomes the line that was forecast for the month's end. Waits and days on the shelf count from the new first day.
 - Each cell that was bought becomes one row of owned copies with its license's last day, below the title's other owned rows and in the table's order. Pay-per-use checkouts that weren't used stay pay per use.
 - Each copy keeps the checkouts that the forecast left it. One that has expired or has none left is dropped, even if it's on loan, and so is a row with no copies left. A copy that's due on the first day is free.
+- Then a title's owned rows of the same kind become one, in the place of the highest. A kind is a last day, or none, and whether checkouts are limited. Pay per use is a kind of its own. Only a move joins rows.
+- If the rows of one kind come to more than 99,999 copies or pay-per-use checkouts, not counting those that were dropped, they all stay apart and the move goes ahead.
+- A joined row adds its copies' days on the shelf together, so it can count a few more checkouts as unused than its separate rows did.
 - A move is refused at `y` if it would take a waiting list, Spent or the first month past its limit. Being over the budget doesn't stop it.
-- A carried row's form shows the most checkouts that any of its copies has. Changing only the last day keeps its loans and checkouts. Changing the copies or the checkouts to another number makes them all alike and free.
+- A carried row's form shows the most checkouts that any of its copies has. Changing only the last day keeps its loans, its checkouts and the order that it lends in. Changing the copies or the checkouts to another number makes them all alike and free.
 - A pay-per-use row's form asks only for its checkouts. It takes 0, and the row then stays until it's removed or the plan moves on.
