@@ -20,6 +20,7 @@ fn after_loans(settings: Settings, license: License, loans: [Checkout]) -> List<
     copies: license.copies,
     checkouts_left: license.checkouts.map(all => all / license.copies),
     due: settings.date_on(license.arrives),
+    rank: license.rank,
   })
 
   for loan in loans {
@@ -36,6 +37,7 @@ fn after_loans(settings: Settings, license: License, loans: [Checkout]) -> List<
         copies,
         checkouts_left: next.checkouts_left.map(left => left - 1),
         due,
+        rank: next.rank,
       })
 
       readers -= copies
@@ -69,15 +71,16 @@ fn row_of(
   last_day: Date?,
   is_pay_per_use: Bool,
 ) -> Holding? {
-  var alike = Map<(Count?, Date?), Int>()
+  var alike = Map<(Count?, Date?, Count), Int>()
   for batch in copies_left {
     due = if batch.is_out(first_day) { batch.due } else { none }
-    alike.get_or_insert((batch.checkouts_left, due), 0) += batch.copies
+    alike.get_or_insert((batch.checkouts_left, due, batch.rank), 0) += batch.copies
   }
 
   if alike.is_empty() { return none }
-  var batches = alike.map(((checkouts_left, due), copies) => Batch { copies, checkouts_left, due })
-  batches.sort_by(batch => (batch.due else first_day, batch.checkouts_left else 0))
+  var batches =
+    alike.map(((checkouts_left, due, rank), copies) => Batch { copies, checkouts_left, due, rank })
+  batches.sort_by(batch => (batch.rank, batch.due else first_day, batch.checkouts_left else 0))
   Holding {
     copies: batches.sum(batch => batch.copies),
     last_day,

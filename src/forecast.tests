@@ -65,6 +65,14 @@ test "a row's copies add their days on the shelf together, whenever they came ba
   expect project(quarter, Title { name: "A", holdings: [row_of(batches)] }).totals.unused == 1
 }
 
+test "a row's lower ranks are used up first, and the copies of one rank take turns" {
+  (ranks, expiring) = each(([0, 0, 0], [0, 0, 0]), ([0, 1, 1], [1, 0, 0]), ([0, 0, 1], [0, 1, 1]))
+  batches =
+    List.filled_by(3, at => Batch { copies: 1, checkouts_left: [1, 2, 9][at], rank: ranks[at] })
+  title = Title { name: "A", requests: Map.of_pairs([(january, 1)]), holdings: [row_of(batches)] }
+  expect project(quarter, title).months.map(month => month.copies_expiring) == expiring
+}
+
 test "paying per use serves readers all at once, and has no copies to expire" {
   title = Title { name: "A", waiting: 7, offers: [buying(pay_per_use, february, 10)] }
   result = project(quarter, title)

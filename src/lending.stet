@@ -9,8 +9,10 @@ pub data License {
   // The first day on which it can't be lent. A loan that started earlier runs to its end.
   expires: Size?,
   checkouts: Size?,  // for all of the copies together
-  // Licenses in the same row are neighbors in a list. They take turns, as one license's copies do.
+  // Licenses in the same row are neighbors in a list. Those of the same rank take turns, as one
+  // license's copies do.
   row: Size? = none,
+  rank: Size = 0,
 }
 
 // `readers` readers, numbered from `first_reader`, each borrow a copy of one license.
@@ -29,7 +31,7 @@ fn License.free_copies(self, on_loan: Int, used: Int) -> Int {
 data Turn { license: Size, copies: Int }
 
 // Returns the free copies with the most checkouts left, among the license at `first` and the rest
-// of its row.
+// of its rank in its row.
 fn next_turn(licenses: [License], first: Size, day: Int, on_loan: [Int], used: [Int]) -> Turn {
   var turn = Turn {
     license: first,
@@ -39,7 +41,7 @@ fn next_turn(licenses: [License], first: Size, day: Int, on_loan: [Int], used: [
   var most_left = 0
   for at in first..licenses.size {
     license = licenses[at]
-    if license.row != licenses[first].row { break }
+    if license.row != licenses[first].row or license.rank != licenses[first].rank { break }
     limit = license.checkouts else break
     if day < license.arrives or license.has_expired(day) { continue }
     free = license.free_copies(on_loan[at], used[at])
@@ -131,7 +133,7 @@ proof fn loans_out(checkouts: [Checkout], returned: Int, license: Int, day: Int,
 
 // Returns the checkouts in the order that they happen. `asked[day]` is the number of readers who
 // have asked by that day. When several licenses have a copy free, the earliest in the list is used,
-// except that a row's take turns.
+// except that those of one row and rank take turns.
 pub fn lend(asked: [Size], licenses: [License], loan_days: LoanDays) -> List<Checkout> {
   // No checkout starts on a license that hasn't arrived or has expired.
   claim every checkout in result {

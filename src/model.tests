@@ -8,9 +8,11 @@ import ./plan { Batch, Holding, Settings, Title }
 // `month` is the one that the reader asked in, counting from the forecast's first.
 data Reader { month: Size, days_waited: Size = 0 }
 
-// `carried_until` is the day that it's due, if it was on loan before the forecast began.
+// `carried_until` is the day that it's due, if it was on loan before the forecast began. `rank` is
+// the place of the row that it was in before that was joined.
 data Book {
   uses_left: Size?,
+  rank: Size = 0,
   carried_until: Date? = none,
   days_until_due: Size = 0,
   has_ended: Bool = false,
@@ -60,6 +62,7 @@ fn shelves_for(settings: Settings, title: Title) -> List<Shelf> {
       last_day: holding.last_day,
       books: batches_of(holding).flat_map(batch => List.filled(batch.copies, Book {
         uses_left: batch.checkouts_left,
+        rank: batch.rank,
         carried_until: batch.due,
         has_ended: has_expired or batch.checkouts_left == 0,
       })),
@@ -105,8 +108,8 @@ fn request_days(title: Title, month: YearMonth) -> List<Int> {
   List.filled_by(requests, at => 1 + (2 * at + 1) * days / (2 * requests))
 }
 
-// Lends the shelf's free copies to the front of the line, those with the most uses left first, and
-// ends its day.
+// Lends the shelf's free copies to the front of the line, by rank and then those with the most uses
+// left first, and ends its day.
 fn Shelf.open_for_a_day(
   edit self,
   date: Date,
@@ -115,7 +118,7 @@ fn Shelf.open_for_a_day(
   edit served: List<Reader>,
   edit month: MonthForecast,
 ) {
-  @books.sort_by(book => -(book.uses_left else 0))
+  @books.sort_by(book => (book.rank, -(book.uses_left else 0)))
   for edit book in @books {
     if book.has_ended { continue }
     is_carried = book.carried_until is some(due) and date < due

@@ -23,7 +23,13 @@ pub data Terms { months: LicenseMonths? = none, checkouts: Quantity? = none }
 pub data Offer { price: Price, terms: Terms, purchases: Map<YearMonth, Quantity> = Map() }
 
 // Owned copies that are alike. If they're on loan, `due` is the day that they can be lent again.
-pub data Batch { copies: Quantity, checkouts_left: Count? = none, due: Date? = none }
+// Metered copies are lent only while their row has none of a lower `rank` free.
+pub data Batch {
+  copies: Quantity,
+  checkouts_left: Count? = none,
+  due: Date? = none,
+  rank: Count = 0,
+}
 
 // A row of copies that the library has already. Unless it lists `batches`, they're all free and
 // each has `checkouts_left`. If it does, that's the most that any of them has.
@@ -36,6 +42,9 @@ pub data Holding {
 }
   where batches.is_empty() or are_batches_of(batches, copies, checkouts_left),
     "must agree with its batches",
+    batches.map(batch => batch.rank).is_sorted()
+      and batches.all(batch => batch.rank == 0 or batch.checkouts_left is not none),
+    "must list its batches by rank, and rank only metered ones",
     not is_pay_per_use
       or (last_day is none
         and batches.is_empty()
@@ -112,6 +121,11 @@ pub fn Holding.batch_count(self) -> Size { max(@batches.size, 1) }
 // A row that lists no batches is one batch.
 pub fn Holding.batch(self, at: Size) -> Batch {
   @batches.get(at) else Batch { copies: @copies, checkouts_left: @checkouts_left }
+}
+
+pub fn Holding.shares_rank(self, at: Size) -> Bool {
+  rank = @batch(at).rank
+  @batches.get(at - 1)?.rank == rank or @batches.get(at + 1)?.rank == rank
 }
 
 // A copy that's due on this date is free.

@@ -1,5 +1,6 @@
+import random
 import ./samples {
-  buying, february, january, march, metered, pay_per_use, plan_of, row_of, two_titles,
+  buying, drawn_plan, february, january, march, metered, pay_per_use, plan_of, row_of, two_titles,
 }
 
 test "a rate of requests holds until the next one, whichever was entered first" {
@@ -32,6 +33,13 @@ test "a plan reads back as it was saved" (plan: Plan) {
   expect json.decode_saved<Plan>(plan.to_json()) == plan
 }
 
+// The test above seldom hits on batches that agree with their row.
+test "a plan with carried rows reads back as it was saved" (seed: u64) {
+  var rng = random.new(seed)
+  plan = drawn_plan(edit rng, 6)
+  expect Plan.from_json(plan.to_json()) == plan
+}
+
 test "a file is refused if a number is out of range or a purchase is outside the forecast" {
   saved = two_titles().to_json()
   expect Plan.from_json(saved) == two_titles()
@@ -52,6 +60,15 @@ test "a file is refused if a row of owned copies disagrees with its batches" {
   expect Plan.from_json(plan.to_json()) == plan
 
   (was, now) = each((`"copies": 3`, `"copies": 4`), (": 24", ": 26"), (": 24", ": null"))
+  expect Plan.from_json(plan.to_json().replace(was, now)) fails json.Error { .. }
+}
+
+test "a file is refused if a row's ranks are out of order, or aren't of metered copies" {
+  row = row_of([1, 2].map(rank => Batch { copies: 1, checkouts_left: 77, rank }))
+  plan = two_titles().with_title(0, Title { name: "A", holdings: [row] })
+  expect Plan.from_json(plan.to_json()) == plan
+
+  (was, now) = each((`"rank": 1`, `"rank": 3`), (": 77", ": null"))
   expect Plan.from_json(plan.to_json().replace(was, now)) fails json.Error { .. }
 }
 

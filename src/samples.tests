@@ -76,11 +76,15 @@ pub fn row_of(batches: [Batch], last_day: Date? = none) -> Holding {
 // The copies can differ by many checkouts, and be out for longer than a loan now lasts.
 fn drawn_batches(edit rng: Rng, settings: Settings) -> List<Batch> {
   is_metered = rng.chance(0.6)
-  List.filled_by(rng.between(1, 4), _ => Batch {
+  ranks = if is_metered { rng.between(1, 3) } else { 1 }
+  batches = List.filled_by(rng.between(1, 4), _ => Batch {
     copies: rng.between(1, 3),
     checkouts_left: if is_metered { rng.below(8) } else { none },
     due: if rng.chance(0.3) { none } else { drawn_date(edit rng, settings) },
+    rank: rng.below(ranks),
   })
+
+  batches.sorted_by(batch => batch.rank)
 }
 
 fn drawn_holding(edit rng: Rng, settings: Settings) -> Holding {

@@ -117,11 +117,18 @@ fn owned_lot(settings: Settings, title: Title, row: Size, at: Size) -> Lot? {
   arrives = if batch.due is some(due) { max(settings.day_of(due), 0) } else { 0 }
   checkouts = batch.checkouts_left.map(left => left * batch.copies)
 
-  // Taking turns is slower, and a row of one batch has no need to.
-  shared_row = if holding.batch_count() > 1 { some(row) } else { none }
+  // Taking turns is slower, and a batch that's alone in its rank has no need to.
+  shared_row = if holding.shares_rank(at) { some(row) } else { none }
   Lot {
     entry: :owned(row, at),
-    license: License { copies: batch.copies, arrives, expires, checkouts, row: shared_row },
+    license: License {
+      copies: batch.copies,
+      arrives,
+      expires,
+      checkouts,
+      row: shared_row,
+      rank: batch.rank,
+    },
     is_pay_per_use: holding.is_pay_per_use,
   }
 }

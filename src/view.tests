@@ -901,3 +901,17 @@ test "the cursor stays on its license when a move adds a row above it" {
   screen.press(down + down + "my")
   expect screen.app.selected() == Row { title: 0, part: :offer(0) }
 }
+
+test "a plan that was saved before rows were joined opens with the same rows and answers" {
+  uneven = `{"copies":2,"checkouts_left":9,"batches":[{"copies":1,"checkouts_left":2,"due":null},`
+    + `{"copies":1,"checkouts_left":9,"due":"2027-02-12"}]}`
+  saved = `{"settings":{"first_month":"2027-02","months":12,"last_closed":"2027-01"},"titles":[`
+    + `{"name":"A","requests":{"2027-02":1},"holdings":[`
+    + uneven
+    + `,{"copies":1,"checkouts_left":1}]}]}`
+  var screen = Screen.new(Plan.from_json(saved))
+  shown = screen.press("")
+  expect owned_rows(shown) == ["own 2 copies 2–9 uses left each, 1 out", "own 1 copy 1 use left"]
+  expect shown.contains("Checkouts 1 1 1 1 1 1 1")
+    and shown.contains("Copies expiring · · · · · · ·")
+}
