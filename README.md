@@ -58,6 +58,8 @@ A move adds the month's cost to Spent, and what's left is the budget less Spent 
     own 3 copies            24–25 uses left each, 1 out
     own 6 checkouts         pay per use
 
+A move also joins each title's owned rows of the same kind, in the place of the highest, whether you typed them or they came from purchases. Rows are of the same kind if they have the same last day, or neither has one, and either both or neither have a limit on checkouts. Pay-per-use rows are a kind of their own. Each copy keeps its checkouts and its due date, and those from the higher rows are still used up first. If one kind comes to more than 99,999 copies or pay-per-use checkouts, its rows all stay apart. Only a move joins rows, and `u` brings them back.
+
 Copies that are "out" stay on loan until they're due. Changing a row's last day keeps those loans, but changing its copies or checkouts makes them all alike and free. `b` can't go back to a closed month.
 
 ## How good the suggestions are

@@ -90,6 +90,52 @@ fn row_of(
   }
 }
 
+data Kind { last_day: Date?, is_metered: Bool, is_pay_per_use: Bool }
+
+fn kind_of(row: Holding) -> Kind {
+  Kind {
+    last_day: row.last_day,
+    is_metered: row.checkouts_left is not none,
+    is_pay_per_use: row.is_pay_per_use,
+  }
+}
+
+// Makes one row of rows of the same kind. Which metered copy is lent decides when each runs out, so
+// those are ranked in the order that their rows were lent in. Any other copy is as good as the
+// next.
+fn joined_row(rows: [Holding], first_day: Date) -> Holding {
+  kind = kind_of(rows[0])
+  var batches = List<Batch>(), ranks = Map<(Size, Count), Count>()
+  for place, row in rows {
+    for at in 0..row.batch_count() {
+      var batch = row.batch(at)
+      if kind.is_metered and not kind.is_pay_per_use {
+        batch.rank = ranks.get_or_insert((place, batch.rank), ranks.size)
+      }
+
+      batches.push(batch)
+    }
+  }
+
+  row_of(batches, first_day, kind.last_day, kind.is_pay_per_use) else panic("a row has copies")
+}
+
+// Puts each kind's rows together in the place of the highest, unless that's too many for one row.
+fn join_rows(rows: [Holding], first_day: Date) -> List<Holding> {
+  kinds = rows.group_by(kind_of)
+  var joined = List<Holding>(), done = Set<Kind>()
+  for row in rows {
+    alike = kinds[kind_of(row)]
+    if alike.sum(other => other.copies) > max_count {
+      joined.push(row)
+    } else if done.add(kind_of(row)) {
+      joined.push(joined_row(alike, first_day))
+    }
+  }
+
+  joined
+}
+
 // The new rows go below the old ones, which keeps the order that copies are lent in.
 fn carried_holdings(settings: Settings, title: Title) -> List<Holding> {
   played = schedule.play(settings, title)
@@ -106,7 +152,7 @@ fn carried_holdings(settings: Settings, title: Title) -> List<Holding> {
     rows.push(row_of(batches, first_day, last_day, offer.terms.is_pay_per_use()))
   }
 
-  rows.filter_map(row => row)
+  join_rows(rows.filter_map(row => row), first_day)
 }
 
 // The line that the table shows for the end of the first month.

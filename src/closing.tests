@@ -3,7 +3,7 @@ import time { YearMonth }
 import ./model
 import ./plan { Terms, max_count }
 import ./samples {
-  buying, date, drawn_plan, february, january, march, metered, pay_per_use, plan_of, two_years,
+  buying, date, drawn_plan, february, january, march, may, metered, pay_per_use, plan_of, two_years,
 }
 
 const year = Settings { budget: 500, first_month: january, months: 12 }
@@ -51,6 +51,41 @@ test "a purchase that has ended leaves no row, and its whole cost is spent" {
   expect moved.titles[0].holdings.is_empty() and moved.settings.spent == 22
 }
 
+test "a joined row still uses up its highest row's copies first" {
+  requests: Map<YearMonth, Count> = Map.of_pairs([(february, 1), (may, 3)])
+  holdings = [3, 26].map(checkouts_left => Holding { copies: 1, checkouts_left })
+  moved = move_on(plan_of(year, [Title { name: "A", requests, holdings }]))
+  expect moved.titles[0].holdings.size == 1
+
+  // If the fuller copy were lent first, both would last until June, and nobody would wait in May.
+  months = forecast.project(moved.settings, moved.titles[0].value).months
+  expect future(months[..4]) == [(1, 0, 0), (1, 0, 0), (1, 0, 1), (2, 1, 0)]
+}
+
+test "a joined row adds its copies' days on the shelf together" {
+  settings = Settings { ..year, months: 1, loan_days: 40 }
+  holdings = List.filled(2, Holding { copies: 1 })
+  moved = move_on(plan_of(settings, [Title { name: "A", holdings }]))
+  expect forecast.project(moved.settings, moved.titles[0].value).totals.unused == 1
+}
+
+test "rows with too many copies for one stay where they are, while other kinds are joined" {
+  (many, one) = each(
+    (Holding { copies: max_count }, Holding { copies: 1 }),
+    (Holding { copies: max_count, checkouts_left: 2 }, Holding { copies: 1, checkouts_left: 5 }),
+    (Holding.pay_per_use(max_count), Holding.pay_per_use(1)),
+  )
+  dated = Holding { copies: 1, last_day: date("2028-12-31") }
+  expect rows_after_move(Title { name: "A", holdings: [one, dated, many, dated, one] })
+    == [one, Holding { ..dated, copies: 2 }, many, one]
+}
+
+test "checkouts that the month used up don't count toward a row's limit" {
+  offers = [buying(pay_per_use, january, 5)]
+  title = Title { name: "A", waiting: 5, holdings: [Holding.pay_per_use(max_count)], offers }
+  expect rows_after_move(title) == [Holding.pay_per_use(max_count)]
+}
+
 test "a move can reach each limit, and is refused if it would pass one" {
   requests: Map<YearMonth, Count> = Map.of_pairs([(january, 1)])
   full = move_on(plan_of(year, [
@@ -78,10 +113,28 @@ fn future(months: [forecast.MonthForecast]) -> List<(Int, Int, Int)> {
   months.map(month => (month.checkouts, month.waiting_at_end, month.copies_expiring))
 }
 
+// Buys a copy or two of the same kind in most months, for about as many readers as they can serve.
+fn topped_up_title(edit rng: random.Rng, settings: Settings) -> Title {
+  var offer = Offer { price: 1, terms: Terms { checkouts: rng.between(2, 6) } }
+  var requests = Map<YearMonth, Count>()
+  for index in 0..settings.months {
+    offer.set_copies(settings.month(index), rng.below(3))
+    requests[settings.month(index)] = rng.below(7)
+  }
+
+  holdings = List.filled_by(rng.below(3), _ => Holding {
+    copies: rng.between(1, 3),
+    checkouts_left: rng.below(8),
+  })
+
+  Title { name: "Topped up", requests, holdings, offers: [offer] }
+}
+
 // Moves a drawn plan on several times, and now and then changes the length of a loan in between.
 fn for_each_move(seed: u64, check: fn(Plan, Plan)) {
   var rng = random.new(seed)
   var plan = drawn_plan(edit rng, 14)
+  plan.titles.push(Frozen.of(topped_up_title(edit rng, plan.settings)))
   for _ in 0..8 {
     if plan.settings.first_month == YearMonth { year: 2999, month: 12 } { return }
     moved = move_on(plan)

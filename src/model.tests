@@ -216,6 +216,26 @@ pub fn rows_entered(title: Title) -> List<OwnedRow> {
   })
 }
 
+fn are_same_kind(one: OwnedRow, other: OwnedRow) -> Bool {
+  one.last_day == other.last_day
+    and one.is_pay_per_use == other.is_pay_per_use
+    and (one.copies[0].0 is none) == (other.copies[0].0 is none)
+}
+
+fn put_together(rows: [OwnedRow]) -> List<OwnedRow> {
+  var together = List<OwnedRow>()
+  for at, row in rows {
+    copies = rows.filter(other => are_same_kind(row, other)).flat_map(other => other.copies)
+    if copies.size > 99_999 {
+      together.push(row)
+    } else if not rows[..at].any(higher => are_same_kind(row, higher)) {
+      together.push(owned_row(row.last_day, row.is_pay_per_use, copies))
+    }
+  }
+
+  together
+}
+
 // Returns the rows of owned copies that moving on should leave.
 pub fn rows_after_a_month(settings: Settings, title: Title) -> List<OwnedRow> {
   // No loan lasts beyond these dates.
@@ -242,5 +262,5 @@ pub fn rows_after_a_month(settings: Settings, title: Title) -> List<OwnedRow> {
     }
   }
 
-  rows
+  put_together(rows)
 }

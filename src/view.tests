@@ -902,6 +902,108 @@ test "the cursor stays on its license when a move adds a row above it" {
   expect screen.app.selected() == Row { title: 0, part: :offer(0) }
 }
 
+fn Screen.reopened(self) -> Screen { Screen.new(Plan.from_json(@app.book.plan.to_json())) }
+
+test "each month's pay-per-use checkouts join one row" {
+  purchases: Map<YearMonth, Quantity> = Map.of_pairs([(january, 10), (february, 5), (march, 3)])
+  offer = Offer { ..pay_per_use, price: 2, purchases }
+  var screen = year_of([Title { name: "A", waiting: 4, offers: [offer] }])
+  for checkouts in [6, 11, 14] {
+    expect owned_rows(screen.press("my")) == ["own {checkouts} checkouts pay per use"]
+  }
+
+  expect screen.press("").contains("Spent $36.00")
+  shown = screen.press(down + down + "e")
+  expect shown.contains("Checkouts left 14") and not shown.contains("Last day")
+}
+
+test "a purchase joins the row with its last day, and every loan is kept" {
+  holdings =
+    ["2028-12-31", "2027-06-30"].map(last_day => Holding { copies: 1, last_day: date(last_day) })
+  offers = [buying(two_years, january, 2)]
+  var screen = year_of([Title { name: "A", waiting: 10, holdings, offers }])
+  shown = screen.press("my")
+  expect shown.contains(" 2 now") and shown.contains("\nCheckouts 2 ")
+  expect owned_rows(shown)
+    == ["own 3 copies until 2028-12-31, 3 out", "own 1 copy until 2027-06-30, 1 out"]
+
+  dated = screen.press(down + down + "e\t" + filling_in(["2028-06-30"]))
+  expect owned_rows(dated)[0] == "own 3 copies until 2028-06-30, 3 out"
+  expect owned_rows(screen.press("x")) == ["own 1 copy until 2027-06-30, 1 out"]
+}
+
+test "metered copies from different months make one row, which is like any carried row" {
+  offer = Offer { ..metered, purchases: Map.of_pairs([(january, 1), (february, 2)]) }
+  var screen = year_of([Title { name: "A", waiting: 2, offers: [offer] }])
+  screen.press("mymy")
+  shown = screen.press(up)
+  expect owned_rows(shown) == ["own 3 copies 24–26 uses left each"]
+  expect shown.lines()[1].ends_with("+76 at end")
+
+  moved = copy screen.app.book.plan
+  expect screen.press(down + down + "e").contains("Checkouts left on each 26")
+  screen.press("\r")
+  var reopened = screen.reopened()
+  expect reopened.app.book.plan == moved and reopened.press("") == shown
+
+  screen.press("e\t\t" + filling_in(["20"]))
+  expect screen.app.title(0).holdings == [Holding { copies: 3, checkouts_left: 20 }]
+}
+
+fn rows_of_each_kind() -> Screen {
+  last_day = date("2027-12-31")
+  holdings: List<Holding> = [
+    Holding { copies: 1 },
+    Holding { copies: 1, checkouts_left: 1 },
+    Holding { copies: 2 },
+    Holding { copies: 1, last_day },
+    Holding { copies: 1, last_day, checkouts_left: 5 },
+  ]
+  offers = [buying(Offer { ..pay_per_use, price: 2 }, january, 3)]
+  year_of([
+    Title { name: "A", holdings, offers },
+    Title { name: "B", holdings: [Holding { copies: 1 }] },
+  ])
+}
+
+test "only one title's rows of one kind are joined, and u brings them back" {
+  var screen = rows_of_each_kind().reopened()
+  before = owned_rows(screen.press(""))
+  expect screen.app.title(0).holdings.size == 5
+  expect owned_rows(screen.press("my")) == [
+    "own 3 copies no expiry",
+    "own 1 copy 1 use left",
+    "own 1 copy until 2027-12-31",
+    "own 1 copy until 2027-12-31, 5 uses left",
+    "own 3 checkouts pay per use",
+    "own 1 copy no expiry",
+  ]
+  expect owned_rows(screen.press("u")) == before
+  expect screen.app.book.plan == rows_of_each_kind().app.book.plan
+}
+
+test "o, e and opening a plan join no rows, but the next move does" {
+  var screen = rows_of_each_kind()
+  screen.press("my\to1\r")
+  screen.press("e\r")
+  screen = screen.reopened()
+  expect owned_rows(screen.press(""))[5..] == ["own 1 copy no expiry", "own 1 copy no expiry"]
+  expect owned_rows(screen.press("my"))[5..] == ["own 2 copies no expiry"]
+}
+
+test "rows are joined up to 99,999 copies, and past that they all stay apart" {
+  holdings = [99_998, 1, 1].map(copies => Holding { copies })
+  var screen =
+    year_of([Title { name: "A", holdings: holdings[..2] }, Title { name: "B", holdings }])
+  expect owned_rows(screen.press("my")) == [
+    "own 99,999 copies no expiry",
+    "own 99,998 copies no expiry",
+    "own 1 copy no expiry",
+    "own 1 copy no expiry",
+  ]
+  expect screen.app.title(1).holdings == holdings
+}
+
 test "a plan that was saved before rows were joined opens with the same rows and answers" {
   uneven = `{"copies":2,"checkouts_left":9,"batches":[{"copies":1,"checkouts_left":2,"due":null},`
     + `{"copies":1,"checkouts_left":9,"due":"2027-02-12"}]}`
