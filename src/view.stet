@@ -60,11 +60,15 @@ fn budget_line(app: App) {
     Run { text: "Left {money(left)}", style: Style { color: :green, bold: true } }
   }
 
-  var spending = "   Budget {money(plan.settings.budget)}"
+  var spending = "Budget {money(plan.settings.budget)}"
   if plan.settings.spent > 0 { spending.add("   Spent {money(plan.settings.spent)}") }
   spending.add("   Planned {money(plan.cost())}   ")
-  name = Run { text: "Shorter Waits", style: Style { bold: true } }
-  ui.styled_text([name, Run { text: spending }, balance])
+  name = Run { text: "Shorter Waits   ", style: Style { bold: true } }
+  ui.with_size(height: :fit, (width, _) => {
+    var runs: List<Run> = [Run { text: spending }, balance]
+    if tui.display_width(name.text + spending + balance.text) <= width { runs.insert(0, name) }
+    ui.styled_text(runs)
+  })
 }
 
 fn totals_line(app: App) {

@@ -202,8 +202,15 @@ test "the lines above and below the table are whole, however large their numbers
   title = Title { name: "A", waiting, offers: [buying(two_years, january, copies)] }
   plan = plan_of(Settings { budget, first_month: january, spent }, [title])
   keys = each("", down, down + down)
-  var wide = Screen.new(plan, (200, 24)), narrow = Screen.new(plan, (each(40, 60, 80), 24))
-  lines = wide.press(keys).lines().map(line => Text(line))
+  width = each(40, 60, 80)
+  var wide = Screen.new(plan, (200, 24)), narrow = Screen.new(plan, (width, 24))
+  var lines = wide.press(keys).lines().map(line => Text(line))
+
+  // Each of the top line's gaps is two columns wider than `press` returns it.
+  if lines[0].size + 2 * lines[0].count("$") > width {
+    lines[0] = Text(lines[0].trim_prefix("Shorter Waits "))
+  }
+
   shown = narrow.press(keys).replace("\n", " ")
   for at in [0, 1, 21, 22] {
     expect not lines[at].is_empty() and shown.contains(lines[at])
@@ -1002,6 +1009,18 @@ test "rows are joined up to 99,999 copies, and past that they all stay apart" {
     "own 1 copy no expiry",
   ]
   expect screen.app.title(1).holdings == holdings
+}
+
+test "the top line leaves out the program's name just when it wouldn't fit" {
+  offer = Offer { ..two_years, purchases: Map.of_pairs([(january, 200), (march, 300)]) }
+  var screen = year_of([Title { name: "A", offers: [offer] }], 50_000)
+  expect screen.press("").starts_with("Shorter Waits Budget")
+  amounts = "Budget $50,000.00 Spent $12,000.00 Planned $18,000.00 Left $20,000.00"
+  expect screen.press("my").starts_with("{amounts}\n0 still waiting")
+
+  (width, name) = each((75, ""), (90, ""), (91, "Shorter Waits "), (100, "Shorter Waits "))
+  var resized = Screen.new(screen.app.book.plan, (width, 24))
+  expect resized.press("").starts_with("{name}{amounts}\n0 still waiting")
 }
 
 test "a plan that was saved before rows were joined opens with the same rows and answers" {

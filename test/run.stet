@@ -33,7 +33,7 @@ fn play_and_end<E>(steps: [(Str, Str)], end: fn(exec.Child, net.Conn) fails E) {
   :started(child) = exec.start("{program} plan.json", options) else panic("it didn't start")
   terminal = Exec.stream(child, :input) else panic("it has no terminal")
   var screen = tui.Pane.new(80, 24, 0)
-  wait_for(terminal, edit screen, "Shorter Waits")
+  wait_for(terminal, edit screen, "Planned $")
   for (keys, expected) in steps {
     terminal.add(keys.bytes)
     wait_for(terminal, edit screen, expected)
