@@ -181,10 +181,16 @@ fn Form.with_settings(self, plan: Plan) -> Plan {
 
   changed = Plan { ..plan, settings }
   changed.check_purchases() catch stray {
+    (field, advice) = if stray.month < settings.first_month {
+      (1, "To count it as bought, cancel this and press m to move on.")
+    } else {
+      (2, "Clear it first, and if it's been bought, add it as owned copies.")
+    }
+
     fail Mistake {
-      field: if stray.month < settings.first_month { 1 } else { 2 },
+      field,
       message: "{stray.title} has a purchase in {wording.month_and_year(stray.month)}, which this "
-        + "leaves out. Clear it first, and if it's been bought, add it as owned copies.",
+        + "leaves out. {advice}",
     }
   }
 

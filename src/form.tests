@@ -97,7 +97,11 @@ test "the forecast can't be moved or shortened past a purchase" {
   plan = two_titles().with_title(1, Title { name: "A", offers: [buying(metered, march, 2)] })
   form = for_settings(plan.settings)
   expect filled(form, ["1", "2027-04"]).apply(plan) fails Mistake { field: 1, .. }
-  expect filled(form, ["1", "2027-01", "2"]).apply(plan) fails Mistake { field: 2, .. }
+  expect filled(form, ["1", "2027-01", "2"]).apply(plan) fails Mistake {
+    field: 2,
+    message: "A has a purchase in Mar 2027, which this leaves out. Clear it first, and if it's been bought, add it as owned copies.",
+  }
+
   expect filled(form, ["1,000.50", "2027-03", "1"]).apply(plan).settings.budget == 1000.50
 }
 

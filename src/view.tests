@@ -1023,6 +1023,13 @@ test "the top line leaves out the program's name just when it wouldn't fit" {
   expect resized.press("").starts_with("{name}{amounts}\n0 still waiting")
 }
 
+test "b refuses a first month after a purchase, and points to m" {
+  var screen = year_of([Title { name: "Moss", offers: [buying(metered, january, 1)] }])
+  shown = screen.press("b\t" + filling_in(["2027-02"]))
+  expect shown.contains("Moss has a purchase in Jan 2027") and shown.contains("press m to move on")
+  expect not shown.contains("owned copies") and screen.app.book.revision == 0
+}
+
 test "a plan that was saved before rows were joined opens with the same rows and answers" {
   uneven = `{"copies":2,"checkouts_left":9,"batches":[{"copies":1,"checkouts_left":2,"due":null},`
     + `{"copies":1,"checkouts_left":9,"due":"2027-02-12"}]}`
