@@ -63,6 +63,29 @@ fn copies_left(settings: Settings, played: Schedule, is_in_row: fn(Entry) -> Boo
   batches.filter(batch => batch.checkouts_left != 0)
 }
 
+// All that matters about one copy. `due` is none if it's free on the forecast's first day.
+data CopyState { last_day: Date?, is_pay_per_use: Bool, checkouts_left: Count?, due: Date? }
+
+spec fn is_like(checkouts_left: Count?, due: Date?, state: CopyState, first_day: Date) -> Bool {
+  checkouts_left == state.checkouts_left
+    and state.due == if due is some(day) and first_day < day { due } else { none }
+}
+
+spec fn batched_like(batches: [Batch], state: CopyState, first_day: Date) -> Int {
+  batches.sum(batch => if is_like(batch.checkouts_left, batch.due, state, first_day) {
+    batch.copies
+  } else {
+    0
+  })
+}
+
+// How many of the row's copies are in this state.
+spec fn copies_like(row: Holding, state: CopyState, first_day: Date) -> Int {
+  if row.last_day != state.last_day or row.is_pay_per_use != state.is_pay_per_use { return 0 }
+  if not row.batches.is_empty() { return batched_like(row.batches, state, first_day) }
+  if is_like(row.checkouts_left, none, state, first_day) { row.copies } else { 0 }
+}
+
 // Puts the copies in one row, with those that are alike on `first_day` together. Returns none if
 // there are no copies.
 fn row_of(
@@ -71,8 +94,27 @@ fn row_of(
   last_day: Date?,
   is_pay_per_use: Bool,
 ) -> Holding? {
+  claim if result is some(row) {
+    every state: CopyState {
+      copies_like(row, state, first_day)
+        == if state.last_day == last_day and state.is_pay_per_use == is_pay_per_use {
+          batched_like(copies_left, state, first_day)
+        } else {
+          0
+        }
+    }
+  }
+
   var alike = Map<(Count?, Date?, Count), Int>()
-  for batch in copies_left {
+  for at, batch in copies_left {
+    invariant every state: CopyState {
+      alike.entry_list().sum(entry => if is_like(entry.key.0, entry.key.1, state, first_day) {
+        entry.value
+      } else {
+        0
+      }) == batched_like(copies_left[..at], state, first_day)
+    }
+
     due = if batch.is_out(first_day) { batch.due } else { none }
     alike.get_or_insert((batch.checkouts_left, due, batch.rank), 0) += batch.copies
   }
@@ -80,7 +122,15 @@ fn row_of(
   if alike.is_empty() { return none }
   var batches =
     alike.map(((checkouts_left, due, rank), copies) => Batch { copies, checkouts_left, due, rank })
+  prove every state: CopyState {
+    batched_like(batches, state, first_day) == batched_like(copies_left, state, first_day)
+  }
+
   batches.sort_by(batch => (batch.rank, batch.due else first_day, batch.checkouts_left else 0))
+  prove every state: CopyState {
+    batched_like(batches, state, first_day) == batched_like(copies_left, state, first_day)
+  }
+
   Holding {
     copies: batches.sum(batch => batch.copies),
     last_day,
@@ -100,20 +150,27 @@ fn kind_of(row: Holding) -> Kind {
   }
 }
 
-// Makes one row of rows of the same kind. Which metered copy is lent decides when each runs out, so
-// those are ranked in the order that their rows were lent in. Any other copy is as good as the
-// next.
-fn joined_row(rows: [Holding], first_day: Date) -> Holding {
-  kind = kind_of(rows[0])
-  var batches = List<Batch>(), ranks = Map<(Size, Count), Count>()
-  for place, row in rows {
-    for at in 0..row.batch_count() {
-      var batch = row.batch(at)
-      if kind.is_metered and not kind.is_pay_per_use {
-        batch.rank = ranks.get_or_insert((place, batch.rank), ranks.size)
+// Which metered copy is lent decides when each runs out, so those are ranked in the order that they
+// were lent in before. Any other copy is as good as the next.
+fn joined_row(higher: Holding, lower: Holding, first_day: Date) -> Holding {
+  proved require kind_of(higher) == kind_of(lower)
+  claim every state: CopyState {
+    copies_like(result, state, first_day)
+      == copies_like(higher, state, first_day) + copies_like(lower, state, first_day)
+  }
+
+  kind = kind_of(higher)
+  var batches = higher.all_batches() + lower.all_batches()
+  spec unranked = batches
+  if kind.is_metered and not kind.is_pay_per_use {
+    var ranks = Map<(Bool, Count), Count>()
+    for at, edit batch in batches {
+      invariant every state: CopyState {
+        batched_like(batches, state, first_day) == batched_like(unranked, state, first_day)
       }
 
-      batches.push(batch)
+      is_lower = at >= higher.batch_count()
+      batch.rank = ranks.get_or_insert((is_lower, batch.rank), ranks.size)
     }
   }
 
@@ -122,14 +179,28 @@ fn joined_row(rows: [Holding], first_day: Date) -> Holding {
 
 // Puts each kind's rows together in the place of the highest, unless that's too many for one row.
 fn join_rows(rows: [Holding], first_day: Date) -> List<Holding> {
-  kinds = rows.group_by(kind_of)
-  var joined = List<Holding>(), done = Set<Kind>()
-  for row in rows {
-    alike = kinds[kind_of(row)]
-    if alike.sum(other => other.copies) > max_count {
+  // No copy is added or lost, and each keeps its last day, its checkouts and its loan.
+  claim every state: CopyState {
+    result.sum(row => copies_like(row, state, first_day))
+      == rows.sum(row => copies_like(row, state, first_day))
+  }
+
+  var copies = Map<Kind, Int>()
+  for row in rows { copies.get_or_insert(kind_of(row), 0) += row.copies }
+
+  var joined = List<Holding>()
+  for done, row in rows {
+    invariant every state: CopyState {
+      joined.sum(other => copies_like(other, state, first_day))
+        == rows[..done].sum(other => copies_like(other, state, first_day))
+    }
+
+    kind = kind_of(row)
+    if copies[kind] <= max_count
+        and joined.find_where(other => kind_of(other) == kind) is some(at) {
+      joined[at] = joined_row(joined[at], row, first_day)
+    } else {
       joined.push(row)
-    } else if done.add(kind_of(row)) {
-      joined.push(joined_row(alike, first_day))
     }
   }
 

@@ -123,6 +123,10 @@ pub fn Holding.batch(self, at: Size) -> Batch {
   @batches.get(at) else Batch { copies: @copies, checkouts_left: @checkouts_left }
 }
 
+pub fn Holding.all_batches(self) -> List<Batch> {
+  if @batches.is_empty() { [@batch(0)] } else { @batches }
+}
+
 pub fn Holding.shares_rank(self, at: Size) -> Bool {
   rank = @batch(at).rank
   @batches.get(at - 1)?.rank == rank or @batches.get(at + 1)?.rank == rank
