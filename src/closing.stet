@@ -105,6 +105,13 @@ fn row_of(
     }
   }
 
+  claim every is_metered: Bool {
+    if result is some(row)
+        and copies_left.all(batch => (batch.checkouts_left is not none) == is_metered) {
+      kind_of(row) == Kind { last_day, is_metered, is_pay_per_use }
+    }
+  }
+
   var alike = Map<(Count?, Date?, Count), Int>()
   for at, batch in copies_left {
     invariant every state: CopyState {
@@ -114,6 +121,8 @@ fn row_of(
         0
       }) == batched_like(copies_left[..at], state, first_day)
     }
+
+    invariant every key, _ in alike { copies_left.any(other => other.checkouts_left == key.0) }
 
     due = if batch.is_out(first_day) { batch.due } else { none }
     alike.get_or_insert((batch.checkouts_left, due, batch.rank), 0) += batch.copies
@@ -131,6 +140,12 @@ fn row_of(
     batched_like(batches, state, first_day) == batched_like(copies_left, state, first_day)
   }
 
+  prove batches.size > 0
+  prove every batch in batches {
+    copies_left.any(other => other.checkouts_left == batch.checkouts_left)
+  }
+
+  prove copies_left.any(other => other.checkouts_left == batches[0].checkouts_left)
   Holding {
     copies: batches.sum(batch => batch.copies),
     last_day,
@@ -154,6 +169,7 @@ fn kind_of(row: Holding) -> Kind {
 // were lent in before. Any other copy is as good as the next.
 fn joined_row(higher: Holding, lower: Holding, first_day: Date) -> Holding {
   proved require kind_of(higher) == kind_of(lower)
+  claim kind_of(result) == kind_of(higher)
   claim every state: CopyState {
     copies_like(result, state, first_day)
       == copies_like(higher, state, first_day) + copies_like(lower, state, first_day)
@@ -162,6 +178,7 @@ fn joined_row(higher: Holding, lower: Holding, first_day: Date) -> Holding {
   kind = kind_of(higher)
   var batches = higher.all_batches() + lower.all_batches()
   spec unranked = batches
+  prove batches.all(batch => (batch.checkouts_left is not none) == kind.is_metered)
   if kind.is_metered and not kind.is_pay_per_use {
     var ranks = Map<(Bool, Count), Count>()
     for at, edit batch in batches {
@@ -169,12 +186,20 @@ fn joined_row(higher: Holding, lower: Holding, first_day: Date) -> Holding {
         batched_like(batches, state, first_day) == batched_like(unranked, state, first_day)
       }
 
+      invariant batches.all(other => other.checkouts_left is not none)
+
       is_lower = at >= higher.batch_count()
       batch.rank = ranks.get_or_insert((is_lower, batch.rank), ranks.size)
     }
   }
 
   row_of(batches, first_day, kind.last_day, kind.is_pay_per_use) else panic("a row has copies")
+}
+
+spec fn rows_of(rows: [Holding], kind: Kind) -> Int { rows.count(row => kind_of(row) == kind) }
+
+spec fn copies_of(rows: [Holding], kind: Kind) -> Int {
+  rows.sum(row => if kind_of(row) == kind { row.copies } else { 0 })
 }
 
 // Puts each kind's rows together in the place of the highest, unless that's too many for one row.
@@ -185,14 +210,38 @@ fn join_rows(rows: [Holding], first_day: Date) -> List<Holding> {
       == rows.sum(row => copies_like(row, state, first_day))
   }
 
+  // Each kind ends up as one row, unless it has too many copies. Then it has as many rows as
+  // before.
+  claim every kind: Kind {
+    rows_of(result, kind)
+      == if copies_of(rows, kind) > 99_999 {
+        rows_of(rows, kind)
+      } else {
+        min(rows_of(rows, kind), 1)
+      }
+  }
+
   var copies = Map<Kind, Int>()
-  for row in rows { copies.get_or_insert(kind_of(row), 0) += row.copies }
+  for done, row in rows {
+    invariant every kind: Kind { (copies.get(kind) else 0) == copies_of(rows[..done], kind) }
+
+    copies.get_or_insert(kind_of(row), 0) += row.copies
+  }
 
   var joined = List<Holding>()
   for done, row in rows {
     invariant every state: CopyState {
       joined.sum(other => copies_like(other, state, first_day))
         == rows[..done].sum(other => copies_like(other, state, first_day))
+    }
+
+    invariant every other: Kind {
+      rows_of(joined, other)
+        == if copies_of(rows, other) > 99_999 {
+          rows_of(rows[..done], other)
+        } else {
+          min(rows_of(rows[..done], other), 1)
+        }
     }
 
     kind = kind_of(row)
