@@ -127,6 +127,23 @@ fn check_moving_on() {
   play([("", "Spent $3,877,445.00"), ("", "25–26 uses left each, 95,742 out")])
 }
 
+// Tops up a bestseller for the longest forecast, and moves on through all of it. Its 60 purchases
+// come to nearly the most copies that a row can hold.
+fn check_joining_rows() {
+  purchases = List.filled_by(60, at => "\"{2027 + at / 12}-{(at % 12 + 1).zero_pad(2)}\":1666")
+  io.save(
+    "plan.json",
+    `{"settings":{"first_month":"2027-01","months":60},"titles":[{"name":"Moss",`
+      + `"requests":{"2027-01":1000},"offers":[{"price":1,"terms":{"checkouts":99999},"purchases":{`
+      + purchases.join(",")
+      + "}}]}]}",
+  )
+  play([("my".repeat(60), "Closed Dec 2031")])
+
+  // Each copy allowed 99,999 checkouts. There have been 60,000, and 60,000 more are forecast.
+  play([("", "own 99,960 copies"), ("", "+9,995,780,040 at")])
+}
+
 // Types a number, starts a search that would take about a minute, and lets `end` end the program.
 fn check_saved_during_search<E>(end: fn(exec.Child, net.Conn) fails E) {
   io.save("plan.json", large_plan(2000, 20_000_000))
@@ -163,5 +180,6 @@ fn main() {
   check_book_club_orders()
   check_orders(large_plan(200, 2_000_000), 2_000_000)
   check_moving_on()
+  check_joining_rows()
   check_endings_during_search()
 }
