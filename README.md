@@ -96,10 +96,11 @@ The proofs start from the plan as it's held in memory, with its months and dates
 - What's left of the budget is the same to the cent. The forecast begins a month later, with the same budget, length and loans' length.
 - The closed month's purchases leave the table. Every other purchase stays in its month, and the titles, requests, prices and terms are unchanged.
 - Each waiting list is the line that was forecast for the closed month's end.
+- Joining a title's rows adds and loses no copy, and each keeps its last day, its checkouts and its loan, and stays pay per use if it was. Each kind becomes one row, or keeps its number of rows if it has more than 99,999 copies. Working out the rows that go into that is only tested.
 - A move is refused just when it would take a waiting list, Spent or the first month past its limit.
 
 ## What's only tested
-- The owned copies that a move leaves, with their checkouts and loans, and that moving on never changes later months' checkouts, lines or expirations. Generated plans are moved on eight times, with the length of a loan sometimes changed in between. Each move is compared with the forecast before it, and copy by copy with the model.
+- The owned copies that the closed month leaves, with their checkouts and loans, the order of their rows, and that moving on never changes later months' checkouts, lines or expirations, even when it joins rows. Generated plans are moved on eight times, with the length of a loan sometimes changed in between. Each move is compared with the forecast before it, and copy by copy with the model.
 - The days waited, the expirations and the unused checkouts, which day of its month a request comes on, which license or copy is lent first, and that no single copy goes over its own checkouts. On generated plans, the whole forecast is compared with a model that follows single readers and copies on its own calendar. Those plans begin in any month, and cross leap and century years.
 - That the search suggests anything, since an empty list would meet the proofs, and how good its suggestions are. On each of 200 small plans, it saves at least 99% of what trying every possibility does. On a few kinds of plan, it does as well for its size with many more titles or readers. On 80 others, it leaves no more waiting than buying greedily did. The times above were measured by hand.
 - That nobody waits if the budget would pay for a pay-per-use checkout for every reader, and the cells have room.
@@ -107,7 +108,8 @@ The proofs start from the plan as it's held in memory, with its months and dates
 - The text of the order list, which is compared field by field with the table on generated plans, and the order of its lines within a month.
 - That the order list never takes the plan's file, even through links, and before the plan's first save.
 - The screen, including that it shows the waits, the readers still waiting, the checkouts unused and at end, the suggestions and the orders, and that `y` adds the suggestions that it shows.
+- That a plan that was saved before rows were joined opens with the same rows and answers.
 - The keys, the forms, undo, and reading and saving the plan, including a full disk, a power cut, a closed terminal, being stopped during a search, and several copies of the program on one file.
 
 ## What's checked as it runs
-Each entry is checked against its range when it's typed or read from the file. A file or a change of settings is refused if it would leave a purchase outside the forecast, or begin the forecast in or before a closed month. So is a file in which a row of owned copies disagrees with its own groups of copies.
+Each entry is checked against its range when it's typed or read from the file. A file or a change of settings is refused if it would leave a purchase outside the forecast, or begin the forecast in or before a closed month. So is a file in which a row of owned copies disagrees with its own groups of copies, or has them out of their lending order.
