@@ -73,11 +73,11 @@ The search buys greedily, and then trades purchases for others that remove more 
 The example takes a tenth of a second. More money takes longer: $10,000 each for 2,000 titles over five years took 42 seconds. The search stops after a set amount of work and not by the clock, so a plan gets the same suggestions on any computer.
 
 ## What's proved
-The proofs start from the plan as it's held in memory, with its months and dates, and stop at the numbers and lists that are handed to the screen or the file. They cover the calls that finish, and don't rule out a crash.
+The proofs cover the calculations below. Reading what you type, drawing the screen, and reading and writing files are only tested. The proofs don't rule out a crash, or a calculation that never finishes.
 
 **Lending**
-- Every projected checkout is of a copy that's owned or bought, on a real date within its term: through an owned copy's last day, and not before it's due if it was carried over on loan, or from a purchase's month for its number of calendar months.
-- The copies in a cell, or in a row of owned copies, never make more checkouts than they allow together, and no more of them are out than there are. Nobody waits while one of them could be lent. In a row that was carried over, this holds for each group of copies with the same checkouts left and the same due date.
+- Every projected checkout is of a copy that's owned or bought, on a date when it can be lent. An owned copy can be lent through its last day, but not before it's due back. A purchase can be lent from the first of its month, for its number of months.
+- The copies in a cell, or in a row of owned copies, never make more checkouts than they allow together, and no more of them are out than there are. Nobody waits while one of them could be lent. Copies that a move left with different checkouts or due dates are counted separately.
 - Readers are served in the order that they asked, none before asking, and none is skipped or served twice. Each month's requests join the line within that month.
 
 **Readers still waiting**
@@ -96,8 +96,11 @@ The proofs start from the plan as it's held in memory, with its months and dates
 - What's left of the budget is the same to the cent. The forecast begins a month later, with the same budget, length and loans' length.
 - The closed month's purchases leave the table. Every other purchase stays in its month, and the titles, requests, prices and terms are unchanged.
 - Each waiting list is the line that was forecast for the closed month's end.
-- Joining a title's rows adds and loses no copy, and each keeps its last day, its checkouts and its loan, and stays pay per use if it was. Each kind becomes one row, or keeps its number of rows if it has more than 99,999 copies. Working out the rows that go into that is only tested.
-- A move is refused just when it would take a waiting list, Spent or the first month past its limit.
+- A move is refused if it would take a waiting list, Spent or the first month past its limit, and for no other reason.
+- The step that joins rows adds and loses no copy. Each copy keeps its last day, its checkouts and its loan, and stays pay per use if it was.
+- That step makes each kind one row, unless the kind has more than 99,999 copies. Which rows count as the same kind is only tested.
+
+That you own the right copies after a move is not proved, since joining is only its last step. Turning the month's purchases into owned copies, taking off the checkouts that were used, carrying over the loans and dropping the copies that have ended are only tested.
 
 ## What's only tested
 - The owned copies that the closed month leaves, with their checkouts and loans, the order of their rows, and that moving on never changes later months' checkouts, lines or expirations, even when it joins rows. Generated plans are moved on eight times, with the length of a loan sometimes changed in between. Each move is compared with the forecast before it, and copy by copy with the model.
