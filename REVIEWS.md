@@ -18,3 +18,23 @@ These follow the notes, but could hurt a user. The worst is first.
 3. **A month can be closed without its order list ever being written.** `m` says that the purchases will leave the list, and only `u` in the same run brings them back. After quitting, the plan has Spent and the owned rows, but not what was bought at what price.
 4. **Suggestions are made for months that have passed.** A plan that begins in March 2026, opened in January 2027, suggests buying in March 2026 and counts the days saved from then. Nothing on the screen says that the plan is behind.
 5. **A search can take much longer than README.md's times suggest,** when the budget is nearly enough to end the waiting. Over five years, 200 titles with 33 to 100 requests a month at first and $1.4 million took about 3 minutes, where buying greedily took 78 seconds. Three titles with about 15,000 requests a month each and $9 million took 4 minutes, against 58 seconds. Both are within the five times that the notes allow, and were timed with other searches running. The screen shows no progress meanwhile.
+
+## 2027-01-09, of 3221baa: no bug found
+A second review of the same code, which looked where the first didn't. I typed into the built program on a terminal.
+
+### What I tried
+- **The numbers that the first review didn't compare.** On 260 drawn plans I made about 6,000 changes: purchases, requests, owned copies, terms, last days, settings, suggestions and moves. After each, a model of my own that follows single copies agreed with the screen on the average waits, the checkouts unused and at end, a cell's comparison and "One more", and the suggestions' total saving. The order list then matched the table, and undo retraced each run.
+- **Changing only the budget,** on about 600 small plans with 9 to 11 budgets each. Just once did more money save fewer days, by 1.7%.
+- **Time.** About 1,280 searches stayed within the notes' limit. I timed the slower ones against a build that only buys greedily. Two years of searching and moving on each month, on five plans, slowed no search past a few seconds at the months that I sampled. With 2,000 titles, twelve moves took 3.5 seconds and edits were instant.
+- **The terminal.** Typing ahead through several forms, the mouse, resizing inside a form, odd time zones, and Ctrl-Z just after a change and then closing the terminal. The change was saved each time.
+- **Files and edges.** An order list aimed at a folder, a pipe or a full device; a plan with a byte-order mark or private permissions; titles such as "11/22/63" and "007"; the largest costs; and moving on in 2999.
+
+### For the owner to decide
+These break no rule in the spec or the notes, but could hurt a user. The worst is first. The first review's five still stand.
+
+1. **When the budget can end all waiting, the suggestions can spend much more than that takes.** Start a plan with $1,000. Add a title with 100 waiting and no new requests, sold at $4 per use and at $27.50 for 26 checkouts. `s` suggests 94 uses and 6 copies for **$541**, which leaves 150 checkouts that nobody asks for. With a budget of $400 it suggests 100 uses for **$400**. Both save the same 73,100 days and leave nobody waiting. Of 489 drawn plans with ample money, 32 spent over 10% more than the program itself did for the same saving on a smaller budget, and the worst 55% more. Should the cheaper of two equally good lists win?
+2. **A window that's been left open can write an order list that's out of date, with no warning.** Open one plan in two terminals. In the first, close January and quit. In the second, `w` and `y` write January's purchases to orders.csv, though the plan now has them as bought, so they could be ordered twice. That window says that the file has changed only after an edit.
+3. **Work that can't be saved is hard to get back.** After an edit in that second window, no key saves under another name, and `q` quits without asking. The only copy of the edits is the plan that's printed, which for 200 titles was about 6,900 lines, more than many terminals keep.
+4. **The first review's slow searches reach 7 minutes, with less money than README.md's example.** README.md says that 2,000 titles over five years take 18 seconds with $200 each and 42 with $10,000, and that more money takes longer. Mine had up to 150 waiting and 20 requests a month each. They took 11 seconds with $200 each, and 424 with $1,000, which is four times greedy. For 200 such titles, $200, $1,000 and $10,000 each took 1, 31 and 7 seconds.
+5. **A series' titles can't be told apart in the suggestions.** Three Harry Potter books are each listed as "Harry Potter and the…", even at 200 columns. You see which is which only after taking them.
+6. **A click picks the row but not the month.** In the example, clicking April in the $60 row and typing 7 buys them in January, where the cursor was. The mouse isn't in the help, but it does move the cursor.
