@@ -1043,3 +1043,55 @@ test "a plan that was saved before rows were joined opens with the same rows and
   expect shown.contains("Checkouts 1 1 1 1 1 1 1")
     and shown.contains("Copies expiring · · · · · · ·")
 }
+
+// Has a copy that was bought in each month of 2027, after all of those months were closed.
+fn topped_up_for_a_year() -> Screen {
+  var offer = copy metered
+  for index in 0..12 { offer.set_copies(model.month_after(january, index), 1) }
+  requests: Map<YearMonth, Count> = Map.of_pairs([(january, 10)])
+  var screen = year_of([Title { name: "A", waiting: 200, requests, offers: [offer] }])
+  screen.press("my".repeat(12))
+  screen.app.move_to(2, 0)
+  screen
+}
+
+test "correcting a joined row keeps its copies' checkouts and loans, and u undoes it" {
+  var screen = topped_up_for_a_year()
+  before = copy screen.app.book.plan
+  expect owned_rows(screen.press("")) == ["own 12 copies 8–24 uses left each, 12 out"]
+  expect screen.press("").contains("\n147 still waiting")
+
+  for (keys, row, waiting, checkouts) in [
+    (filling_in(["11"]), "own 11 copies 10–24 uses left each, 11 out", 155, 17),
+    (filling_in(["13"]), "own 13 copies 8–24 uses left each, 12 out", 129, 20),
+    ("\t\t" + filling_in(["10"]), "own 12 copies 10 uses left each, 12 out", 201, 18),
+  ] {
+    shown = screen.press("e" + keys)
+    expect owned_rows(shown) == [row]
+    expect shown.contains("\n{waiting} still waiting")
+      and shown.contains("\nCheckouts {checkouts} ")
+    screen.press("u")
+    expect screen.app.book.plan == before
+  }
+}
+
+test "a row's form gives the range of its copies' checkouts, just while they differ" {
+  var screen = topped_up_for_a_year()
+  shown = screen.press("e")
+  expect shown.contains("Checkouts left on each 24")
+  expect shown.contains("The copies have 8–24 checkouts left. A new number goes to every copy.")
+  expect not screen.press("\t\t" + filling_in(["10"]) + "e").contains("every copy")
+}
+
+test "taking a copy away drops a free one before one that's out, and the others stay out" {
+  (waiting, copies_out, checkouts) = each((10, 3, 2), (5, 2, 0))
+  var screen = year_of([Title { name: "A", waiting, holdings: [Holding { copies: 3 }] }])
+  expect owned_rows(screen.press("my")) == ["own 3 copies no expiry, {copies_out} out"]
+
+  screen.press(down + down + "e" + filling_in(["2"]))
+  var reopened = screen.reopened()
+  for shown in [screen.press(""), reopened.press("")] {
+    expect owned_rows(shown) == ["own 2 copies no expiry, 2 out"]
+    expect shown.contains("\nCheckouts {shown_counts([checkouts])} ")
+  }
+}
