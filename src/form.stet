@@ -1,6 +1,7 @@
 // The forms that add to a plan or change it, and how their fields are read.
 import time { Date, YearMonth }
 import unicode
+import ./correction
 import ./lending { LoanDays }
 import ./plan {
   Budget, Count, FirstMonth, ForecastMonths, Holding, LicenseMonths, Name, Offer, Plan, Price,
@@ -210,7 +211,7 @@ fn Form.with_title(self, plan: Plan, at: Size?) -> Plan {
   Plan { ..plan, titles: plan.titles + [Frozen.of(Title { name, isbn, waiting, requests })] }
 }
 
-fn Form.with_holding(self, take title: Title, at: Size?) -> Title {
+fn Form.with_holding(self, settings: Settings, take title: Title, at: Size?) -> Title {
   if at is some(position) and title.holdings[position].is_pay_per_use {
     checkouts = @required(0, text => Count.of(try whole_number(text)))
     title.holdings[position] = Holding.pay_per_use(checkouts)
@@ -224,10 +225,7 @@ fn Form.with_holding(self, take title: Title, at: Size?) -> Title {
   }
 
   if at is some(position) {
-    // A row keeps its loans and its uneven checkouts until one of its numbers is changed.
-    edit row = title.holdings[position]
-    is_recounted = holding.copies != row.copies or holding.checkouts_left != row.checkouts_left
-    if is_recounted { row = holding } else { row.last_day = holding.last_day }
+    title.holdings[position] = correction.corrected(settings, title.holdings[position], holding)
   } else {
     title.holdings.push(holding)
   }
@@ -257,7 +255,7 @@ pub fn Form.apply(self, plan: Plan) -> Plan {
   match @target {
     :settings => @with_settings(plan)
     :title(at) => @with_title(plan, at)
-    :holding(title, at) => plan.with_title(title, @with_holding(plan.titles[title].value, at))
+    :holding(title, at) => plan.with_title(title, @with_holding(plan.settings, plan.titles[title].value, at))
     :offer(title, at) => plan.with_title(title, @with_offer(plan.titles[title].value, at))
   }
 }

@@ -264,3 +264,45 @@ pub fn rows_after_a_month(settings: Settings, title: Title) -> List<OwnedRow> {
 
   put_together(rows)
 }
+
+// `free_from` is the forecast's first day unless the copy is out then.
+pub data OwnedCopy { uses_left: Size?, free_from: Date, rank: Size }
+
+// Returns a row's copies, in an order that depends on nothing else about the row.
+pub fn copies_of(settings: Settings, row: Holding) -> List<OwnedCopy> {
+  today = dates_in(settings.first_month)[0]
+  in_order(batches_of(row).flat_map(batch => List.filled(batch.copies, OwnedCopy {
+    uses_left: batch.checkouts_left,
+    free_from: if batch.due is some(due) and due > today { due } else { today },
+    rank: batch.rank,
+  })))
+}
+
+// Those with the fewest uses come first, then those that are free soonest, then those lent last.
+fn in_order(copies: [OwnedCopy]) -> List<OwnedCopy> {
+  copies.sorted_by(one => (one.uses_left else 0, one.free_from, -one.rank))
+}
+
+// Returns the copies that a row should have once `entered` is typed into its form.
+pub fn copies_after_correction(
+  settings: Settings,
+  row: Holding,
+  entered: Holding,
+) -> List<OwnedCopy> {
+  var copies = copies_of(settings, row)
+  while copies.size > entered.copies { _ = copies.remove(0) }
+  copies.grow_to(entered.copies, OwnedCopy {
+    uses_left: entered.checkouts_left,
+    free_from: dates_in(settings.first_month)[0],
+    rank: copies.map(one => one.rank).max() else 0,
+  })
+
+  if entered.checkouts_left != row.checkouts_left {
+    for edit one in copies {
+      one.uses_left = entered.checkouts_left
+      if one.uses_left is none { one.rank = 0 }
+    }
+  }
+
+  in_order(copies)
+}
