@@ -1,7 +1,7 @@
 # Notes
 
 ## Open question
-- Should a joined row spread its checkouts evenly over its copies, as a row that I type does? That would change when copies run out, which rule 11 forbids. So it goes on lending them in the order that their separate rows had.
+- When are copies that I add to a joined row lent? The ticket doesn't say. They take turns with those from the lowest of the rows that it was made from, as they would in a row that was never joined.
 
 ## Rules that always hold
 1. No checkout starts on a license that hasn't arrived, has expired or has no checkouts left.
@@ -18,6 +18,7 @@
 12. The rules for lending and for suggestions hold for carried copies and loans too.
 13. Joining rows never adds or loses a copy, a checkout or a loan.
 14. A plan that an earlier version saved opens with the same rows and answers.
+15. Correcting a row's number of copies never changes the checkouts or the loan of a copy that stays.
 
 ## Other rules
 - Waiting is every day that every reader spends on a list, up to the forecast's end. So one reader's 100 days weigh the same as 100 readers' one day.
@@ -57,5 +58,7 @@
 - If the rows of one kind come to more than 99,999 copies or pay-per-use checkouts, not counting those that were dropped, they all stay apart and the move goes ahead.
 - A joined row adds its copies' days on the shelf together, so it can count a few more checkouts as unused than its separate rows did.
 - A move is refused at `y` if it would take a waiting list, Spent or the first month past its limit. Being over the budget doesn't stop it.
-- A carried row's form shows the most checkouts that any of its copies has. Changing only the last day keeps its loans, its checkouts and the order that it lends in. Changing the copies or the checkouts to another number makes them all alike and free.
+- A carried row's form shows the most checkouts that any of its copies has. That number isn't a change, even if I type it again. While the copies' checkouts differ, the form gives their range.
+- With fewer copies, a row drops those with the fewest checkouts left, then those that are free soonest, and then those that are lent last. Added copies are free, and have the form's checkouts.
+- A new number of checkouts, or a blank, goes to every copy, after any change to the number of copies. The copies that stay keep their loans and their lending order, whichever fields are changed.
 - A pay-per-use row's form asks only for its checkouts. It takes 0, and the row then stays until it's removed or the plan moves on.

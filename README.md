@@ -60,7 +60,7 @@ A move adds the month's cost to Spent, and what's left is the budget less Spent 
 
 A move also joins each title's owned rows of the same kind, in the place of the highest, whether you typed them or they came from purchases. Rows are of the same kind if they have the same last day, or neither has one, and either both or neither have a limit on checkouts. Pay-per-use rows are a kind of their own. Each copy keeps its checkouts and its due date, and those from the higher rows are still used up first. If one kind comes to more than 99,999 copies or pay-per-use checkouts, its rows all stay apart. Only a move joins rows, and `u` brings them back.
 
-Copies that are "out" stay on loan until they're due. Changing a row's last day keeps those loans, but changing its copies or checkouts makes them all alike and free. `b` can't go back to a closed month.
+Copies that are "out" stay on loan until they're due. Correcting a row keeps those loans. If you lower its copies, the ones with the fewest checkouts left go first, and the rest stay as they are. Copies that you add are free, and a new number of checkouts goes to every copy. `b` can't go back to a closed month.
 
 ## How good the suggestions are
 The search buys greedily, and then trades purchases for others that remove more waiting. It can still miss the best plan. On 20,000 small drawn plans, it saved as much as trying every possibility did on all but four. **The worst share of the best saving was 96.5%,** or 389 days of 403. Larger plans have too many possibilities to try. The example is left with 1,747 of its 186,191 days of waiting, where 1,724 is the least that's been found.
@@ -102,7 +102,12 @@ The proofs cover the calculations below. Reading what you type, drawing the scre
 
 That you own the right copies after a move is not proved, since joining is only its last step. Turning the month's purchases into owned copies, taking off the checkouts that were used, carrying over the loans and dropping the copies that have ended are only tested.
 
+**Correcting a row of owned copies**
+- The row gets the number of copies and the last day that were entered. If its checkouts aren't changed too, every copy that stays keeps its checkouts, its loan and its place in the lending order.
+- No correction adds a loan or moves its due date, and none ends a loan unless it takes copies away.
+
 ## What's only tested
+- Which copies a correction drops, the checkouts of those that it adds, and that a new number of checkouts goes to every copy. Generated rows are corrected, and compared copy by copy with a model.
 - The owned copies that the closed month leaves, with their checkouts and loans, the order of their rows, and that moving on never changes later months' checkouts, lines or expirations, even when it joins rows. Generated plans are moved on eight times, with the length of a loan sometimes changed in between. Each move is compared with the forecast before it, and copy by copy with the model.
 - The days waited, the expirations and the unused checkouts, which day of its month a request comes on, which license or copy is lent first, and that no single copy goes over its own checkouts. On generated plans, the whole forecast is compared with a model that follows single readers and copies on its own calendar. Those plans begin in any month, and cross leap and century years.
 - That the search suggests anything, since an empty list would meet the proofs, and how good its suggestions are. On each of 200 small plans, it saves at least 99% of what trying every possibility does. On a few kinds of plan, it does as well for its size with many more titles or readers. On 80 others, it leaves no more waiting than buying greedily did. The times above were measured by hand.

@@ -1,6 +1,6 @@
 // Corrects a row of owned copies to the numbers in its form.
 import time { Date }
-import ./plan { Batch, Count, Holding, Settings }
+import ./plan { Batch, Count, Holding, Quantity, Settings }
 
 // How many of the copies have these checkouts, this loan and this place in the lending order.
 spec fn copies_like(batches: [Batch], checkouts_left: Count?, due: Date?, rank: Count) -> Int {
@@ -17,9 +17,45 @@ spec fn copies_due(batches: [Batch], date: Date) -> Int {
   batches.sum(batch => if batch.due == date { batch.copies } else { 0 })
 }
 
+// Keeps the copies with the most checkouts left, then those that are out longest, and then those
+// that are lent first.
+fn with_fewer(settings: Settings, batches: [Batch], copies: Quantity) -> List<Batch> {
+  claim result.is_empty() == batches.is_empty()
+  claim every checkouts_left: Count?, due: Date?, rank: Count {
+    copies_like(result, checkouts_left, due, rank)
+      <= copies_like(batches, checkouts_left, due, rank)
+  }
+
+  claim every date: Date { copies_due(result, date) <= copies_due(batches, date) }
+
+  by_worth = batches.sorted_by(batch => {
+    days_out = if batch.due is some(due) { max(settings.day_of(due), 0) } else { 0 }
+    (-(batch.checkouts_left else 0), -days_out, batch.rank)
+  })
+
+  var kept = List<Batch>(), room: Count = copies
+  for at, batch in by_worth {
+    invariant kept.is_empty() == (at == 0) and if at == 0 { room > 0 }
+    invariant every checkouts_left: Count?, due: Date?, rank: Count {
+      copies_like(kept, checkouts_left, due, rank)
+        <= copies_like(by_worth[..at], checkouts_left, due, rank)
+    }
+
+    invariant every date: Date { copies_due(kept, date) <= copies_due(by_worth[..at], date) }
+
+    if room > 0 {
+      kept.push(Batch { ..batch, copies: min(batch.copies, room) })
+    }
+
+    room -= min(batch.copies, room)
+  }
+
+  kept.sorted_by(batch => batch.rank)
+}
+
 // `entered` has the form's three fields. Its checkouts are new unless they're the row's own, which
 // is the most that any of its copies has.
-pub fn corrected(_settings: Settings, row: Holding, entered: Holding) -> Holding {
+pub fn corrected(settings: Settings, row: Holding, entered: Holding) -> Holding {
   require entered.batches.is_empty()
   claim result.copies == entered.copies and result.last_day == entered.last_day
 
@@ -39,6 +75,27 @@ pub fn corrected(_settings: Settings, row: Holding, entered: Holding) -> Holding
     if entered.copies < row.copies { after <= before } else { after == before }
   }
 
-  is_recounted = entered.copies != row.copies or entered.checkouts_left != row.checkouts_left
-  if is_recounted { entered } else { Holding { ..row, last_day: entered.last_day } }
+  // Such a row's copies are all alike and free.
+  if row.batches.is_empty() { return entered }
+
+  var batches = copy row.batches
+  if entered.copies < row.copies {
+    batches = with_fewer(settings, batches, entered.copies)
+  } else if entered.copies > row.copies {
+    batches.push(Batch {
+      copies: entered.copies - row.copies,
+      checkouts_left: row.checkouts_left,
+      rank: batches[batches.size - 1].rank,
+    })
+  }
+
+  if entered.checkouts_left != row.checkouts_left {
+    batches = batches.map(batch => Batch {
+      ..batch,
+      checkouts_left: entered.checkouts_left,
+      rank: if entered.checkouts_left is none { 0 } else { batch.rank },
+    })
+  }
+
+  Holding { ..entered, batches }
 }

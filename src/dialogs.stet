@@ -83,6 +83,7 @@ fn form_fields(edit entries: Form) -> Bool {
     })
   }
 
+  if entries.note is some(note) { ui.text(note) }
   ui.text(entries.mistake?.message else " ", style: ui.theme().error)
   is_submitted
 }

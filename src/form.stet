@@ -19,7 +19,15 @@ pub type Target =
 // `rule` says what the field accepts.
 pub data Field { label: Text, rule: Text, text: Text }
 pub data Mistake { field: Size, message: Text }
-pub data Form { target: Target, heading: Text, fields: List<Field>, mistake: Mistake? = none }
+
+// `note` is shown below the fields.
+pub data Form {
+  target: Target,
+  heading: Text,
+  fields: List<Field>,
+  note: Text? = none,
+  mistake: Mistake? = none,
+}
 
 const budget_rule = "an amount from 0 to 999,999,999.99"
 const count_rule = "a whole number from 0 to 99,999"
@@ -107,6 +115,11 @@ pub fn for_holding(plan: Plan, title: Size, at: Size?) -> Form {
         text: text_of(holding?.checkouts_left),
       },
     ],
+    note: if holding is some(row) and wording.checkouts_range(row) is some(range) {
+      "The copies have {range} checkouts left. A new number goes to every copy."
+    } else {
+      none
+    },
   }
 }
 
@@ -255,7 +268,8 @@ pub fn Form.apply(self, plan: Plan) -> Plan {
   match @target {
     :settings => @with_settings(plan)
     :title(at) => @with_title(plan, at)
-    :holding(title, at) => plan.with_title(title, @with_holding(plan.settings, plan.titles[title].value, at))
+    :holding(title, at) =>
+      plan.with_title(title, @with_holding(plan.settings, plan.titles[title].value, at))
     :offer(title, at) => plan.with_title(title, @with_offer(plan.titles[title].value, at))
   }
 }

@@ -53,17 +53,17 @@ test "a title, its owned copies and an offer can be added" {
   }
 }
 
-test "a row keeps its loans if only its last day changes, and loses them if a number does" {
-  batches = [
-    Batch { copies: 2, checkouts_left: 25 },
-    Batch { copies: 1, checkouts_left: 24, due: date("2027-01-12") },
-  ]
+test "a row keeps its loans, whichever of its fields is changed" {
+  free = Batch { copies: 2, checkouts_left: 25 }
+  out = Batch { copies: 1, checkouts_left: 24, due: date("2027-01-12") }
+  batches = [free, out]
   plan = two_titles().with_title(0, Title { name: "A", holdings: [row_of(batches)] })
   (texts, expected) = each(
     (["03", "2028-06-30", " 25"], row_of(batches, date("2028-06-30"))),
-    (["4", "", "25"], Holding { copies: 4, checkouts_left: 25 }),
-    (["3", "", "24"], Holding { copies: 3, checkouts_left: 24 }),
-    (["3", "", ""], Holding { copies: 3 }),
+    (["4", "", "25"], row_of([free, out, Batch { ..free, copies: 1 }])),
+    (["3", "", "24"], row_of([Batch { ..free, checkouts_left: 24 }, out])),
+    (["3", "", ""], row_of(batches.map(batch => Batch { ..batch, checkouts_left: none }))),
+    (["2", "", "7"], row_of([Batch { ..free, checkouts_left: 7 }])),
   )
   expect filled(for_holding(plan, 0, 0), texts).apply(plan).titles[0].holdings == [expected]
 }

@@ -3,6 +3,7 @@ import random
 import tasks
 import time { YearMonth }
 import ./app { Row }
+import ./correction
 import ./effect
 import ./forecast { Waits }
 import ./model
@@ -484,7 +485,9 @@ test "typing, editing and removing change what's under the cursor, and nothing e
       :requests =>
         expect_title_change(plan, row, index, "77", (edit title) => { title.requests[month] = 77 })
       :holding(at) => {
-        var holding = Holding { copies: 9, last_day: date("2030-05-06"), checkouts_left: 11 }
+        entered = Holding { copies: 9, last_day: date("2030-05-06"), checkouts_left: 11 }
+        var holding =
+          correction.corrected(plan.settings, plan.titles[row.title].holdings[at], entered)
         var keys = "e" + filling_in(["9", "2030-05-06", "11"])
         if plan.titles[row.title].holdings[at].is_pay_per_use {
           holding = Holding { copies: 19, checkouts_left: 1, is_pay_per_use: true }
@@ -792,8 +795,8 @@ test "what was carried over can be corrected, but a closed month can't be opened
   expect dated.contains("Checkouts 2 ")
 
   recounted = screen.press("e" + filling_in(["3"]))
-  expect owned_rows(recounted) == ["own 3 copies until 2028-06-30"]
-  expect recounted.contains("Checkouts 6 ")
+  expect owned_rows(recounted) == ["own 3 copies until 2028-06-30, 2 out"]
+  expect recounted.contains("Checkouts 4 ")
 
   removed = screen.press("x")
   expect owned_rows(removed).is_empty() and removed.contains("Spent $120.00")
@@ -819,7 +822,7 @@ test "a row with uneven checkouts shows their range, and its form the larger num
   expect screen.app.book.plan == moved
 
   changed = screen.press("e\t\t" + filling_in(["20"]))
-  expect owned_rows(changed) == ["own 3 copies 20 uses left each"]
+  expect owned_rows(changed) == ["own 3 copies 20 uses left each, 1 out"]
   expect changed.lines()[1].ends_with("+60 at end")
 }
 
@@ -954,7 +957,12 @@ test "metered copies from different months make one row, which is like any carri
   expect reopened.app.book.plan == moved and reopened.press("") == shown
 
   screen.press("e\t\t" + filling_in(["20"]))
-  expect screen.app.title(0).holdings == [Holding { copies: 3, checkouts_left: 20 }]
+  expect screen.app.title(0).holdings == [
+    row_of([
+      Batch { copies: 1, checkouts_left: 20 },
+      Batch { copies: 2, checkouts_left: 20, rank: 1 },
+    ]),
+  ]
 }
 
 fn rows_of_each_kind() -> Screen {

@@ -37,6 +37,13 @@ pub fn holding_size(holding: Holding) -> Text {
   counted(checkouts, "checkout", "checkouts")
 }
 
+// Returns none unless the row's copies have different numbers of checkouts left.
+pub fn checkouts_range(holding: Holding) -> Text? {
+  most = try holding.checkouts_left
+  fewest = try holding.batches.filter_map(batch => batch.checkouts_left).min()
+  if fewest < most { "{fewest.with_commas()}–{most.with_commas()}" } else { none }
+}
+
 // Ends with the copies that are on loan on `first_day`, if any are.
 pub fn holding_limits(holding: Holding, first_day: Date) -> Text {
   if holding.is_pay_per_use { return "pay per use" }
@@ -44,11 +51,10 @@ pub fn holding_limits(holding: Holding, first_day: Date) -> Text {
   var limits = List<Text>()
   if holding.last_day is some(date) { limits.push("until {date}") }
   if holding.checkouts_left is some(left) {
-    fewest = holding.batches.filter_map(batch => batch.checkouts_left).min() else left
-    amount = if fewest == left {
-      counted(left, "use", "uses")
+    amount = if checkouts_range(holding) is some(range) {
+      "{range} uses"
     } else {
-      "{fewest.with_commas()}–{left.with_commas()} uses"
+      counted(left, "use", "uses")
     }
 
     limits.push("{amount} left{if holding.copies > 1 { " each" } else { "" }}")
