@@ -195,6 +195,30 @@ test "two middling purchases are made if they save more than the best and the ch
   expect summary(plan) == "1 in 2027-01, 1 in 2027-01 for $120.00, saving 5410"
 }
 
+test "money to spare doesn't buy copies where checkouts end the waiting for less" {
+  settings = Settings { budget: each(400, 1000), first_month: january, months: 12 }
+  plan = plan_of(settings, [line_of(100, [pay_per_use, metered])])
+  expect summary(plan) == "100 in 2027-01 for $400.00, saving 36500"
+}
+
+test "two years' readers cost no more than a checkout for each" {
+  offers: List<Offer> = [
+    Offer { price: 35, terms: Terms { months: 12 } },
+    Offer { ..pay_per_use, price: 3 },
+  ]
+  proposed = proposal(plan_of(Settings { budget: 2000, first_month: january }, [
+    line_of(40, offers, requests: 4),
+  ]))
+  expect proposed.totals.waits.days == 0 and proposed.plan.cost() <= 408
+}
+
+test "a mix of copies and checkouts costs no more for a larger budget" {
+  settings = Settings { budget: each(205, 500), first_month: january, months: 12 }
+  proposed = proposal(plan_of(settings, [line_of(5, [two_years, five_dollars_a_use], requests: 4)]))
+  expect proposed.totals.waits.days == 0 and proposed.plan.cost() == 205
+  expect proposed.plan.titles[0].offers.map(offer => offer.purchases.values().sum()) == [3, 5]
+}
+
 test "the example is left with at most 1,901 days of waiting" {
   plan = Plan.from_json(example)
   proposed = proposal(plan)
