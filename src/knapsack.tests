@@ -2,12 +2,17 @@ import random
 
 const ample = 1_000_000_000
 
-fn drawn_lists(edit rng: random.Rng, titles: Size, most_cents: Int) -> List<List<Choice>> {
+fn drawn_lists(
+  edit rng: random.Rng,
+  titles: Size,
+  most_cents: Int,
+  most_days: Int = 200,
+) -> List<List<Choice>> {
   List.filled_by(titles, _ => {
     var choice = Choice { cents: 0, waiting: 1000 }, choices: List<Choice> = [choice]
     for _ in 0..rng.below(4) {
       choice.cents += rng.between(1, most_cents)
-      choice.waiting -= rng.between(1, 200)
+      choice.waiting -= rng.between(1, most_days)
       choices.push(choice)
     }
 
@@ -23,20 +28,31 @@ fn total(lists: [List<Choice>], selection: Selection) -> Choice {
   }
 }
 
-fn least_waiting(lists: [List<Choice>], budget: Int) -> Int {
-  if lists.is_empty() { return 0 }
-  lists[0]
-      .filter(choice => choice.cents <= budget)
-      .map(choice => choice.waiting + least_waiting(lists[1..], budget - choice.cents))
-      .min()
-    else panic("the first choice is free")
+// Tries every way to pick, and returns the least waiting and then the least cost.
+fn best_outcome(lists: [List<Choice>], budget: Int) -> (Int, Int) {
+  if lists.is_empty() { return (0, 0) }
+  outcomes = lists[0].filter(choice => choice.cents <= budget).map(choice => {
+    (waiting, cents) = best_outcome(lists[1..], budget - choice.cents)
+    (choice.waiting + waiting, choice.cents + cents)
+  })
+
+  outcomes.min() else panic("the first choice is free")
 }
 
 test "with small amounts, the picks are the best that fit" (seed: u64) {
   var rng = random.new(seed)
   (lists, budget) = (drawn_lists(edit rng, rng.below(7), 7), rng.below(60))
   picked = total(lists, choose(lists, budget, ample))
-  expect picked.cents <= budget and picked.waiting == least_waiting(lists, budget)
+  expect picked.cents <= budget and picked.waiting == best_outcome(lists, budget).0
+}
+
+test "of picks that leave the same waiting, the cheapest are made" (seed: u64) {
+  var rng = random.new(seed)
+  for _ in 0..20 {
+    (lists, budget) = (drawn_lists(edit rng, rng.below(6), 7, most_days: 3), rng.below(40))
+    picked = total(lists, choose(lists, budget, ample))
+    expect (picked.waiting, picked.cents) == best_outcome(lists, budget)
+  }
 }
 
 test "the picks fit however little work is allowed, and are each list's last if those fit" (

@@ -314,7 +314,8 @@ fn try_cells(plan: Plan, title: Size, at: Size, edit least: Map<Usd, Int>) {
 }
 
 // Tries every way to share the budget among the titles, and every way to spend each one's share.
-fn least_waiting(plan: Plan) -> Int {
+// Returns the plan's cost and waiting with each.
+fn all_outcomes(plan: Plan) -> List<(Usd, Int)> {
   var totals: List<(Usd, Int)> = [(plan.cost(), 0)]
   for title in 0..plan.titles.size {
     var least = Map<Usd, Int>()
@@ -326,7 +327,11 @@ fn least_waiting(plan: Plan) -> Int {
       .filter(total => total.0 <= plan.settings.budget)
   }
 
-  totals.map(total => total.1).min() else panic("buying nothing is possible")
+  totals
+}
+
+fn least_waiting(plan: Plan) -> Int {
+  all_outcomes(plan).map(total => total.1).min() else panic("buying nothing is possible")
 }
 
 // Returns the days that the suggestions save, and the most that any purchases could.
@@ -400,6 +405,48 @@ test "the worst small plan that's been found gets 96.5% of the best saving" {
   (saved, possible) =
     saved_and_possible(plan_of(Settings { budget: 3, first_month: january, months: 3 }, titles))
   expect saved >= 389 and possible == 403
+}
+
+// Returns what the suggestions cost, and the least that any list with just as much waiting does.
+fn paid_and_needed(plan: Plan) -> (Usd, Usd) {
+  proposed = proposal(plan)
+  var no_dearer = copy plan
+  no_dearer.settings.budget = proposed.plan.cost()
+  as_good = all_outcomes(no_dearer).filter(total => total.1 == proposed.totals.waits.days)
+  (proposed.plan.cost(), as_good.map(total => total.0).min() else panic("the suggestions are one"))
+}
+
+// Has one title with a few readers, which is sold in two ways, and far more money than it needs.
+fn plan_with_money_to_spare(edit rng: random.Rng) -> Plan {
+  offers = List.filled_by(2, at => {
+    SmallOffer { months, checkouts, .. } = random_offer(edit rng)
+    if at == 0 and rng.chance(0.6) {
+      Offer { ..pay_per_use, price: Usd.units(rng.between(90, 200)) }
+    } else {
+      Offer { price: Usd.units(rng.between(150, 500)), terms: Terms { months, checkouts } }
+    }
+  })
+
+  plan_of(
+    Settings { budget: 1000, first_month: january, months: 3, loan_days: rng.between(5, 21) },
+    [line_of(rng.below(4), offers, requests: rng.below(3))],
+  )
+}
+
+test "on each small plan, no other list leaves the same waiting for less" {
+  set_time_limit(120s)
+  var rng = random.new(3)
+  has_money_to_spare = each(true, false)
+  for _ in 0..100 {
+    plan = if has_money_to_spare {
+      plan_with_money_to_spare(edit rng)
+    } else {
+      plan_with_any_terms(edit rng)
+    }
+
+    (paid, needed) = paid_and_needed(plan)
+    expect paid == needed
+  }
 }
 
 // Tries each suggestion with one copy fewer, and with that copy in each later month.
@@ -559,6 +606,48 @@ test "nobody waits if the budget would pay for a checkout for every reader" (see
     expect modeled_waits(proposed.plan).all(waits => waits.days == 0)
     expect_every_copy_is_needed_in_its_month(proposed)
     expect_suggestions_add_up(plan, proposed)
+  }
+}
+
+// Returns what the fewest checkouts on the title's cheapest pay-per-use license cost, if they're to
+// leave no waiting in the model. No month is better for them than the first.
+fn cost_by_use(settings: Settings, title: Title) -> Usd? {
+  price =
+    try title.offers.filter(offer => offer.terms.is_pay_per_use()).map(offer => offer.price).min()
+  var fewest = 0, enough = model.forecast_of(settings, title).totals.waits.readers
+  while fewest < enough {
+    checkouts = (fewest + enough) / 2
+    var offer = copy pay_per_use
+    offer.set_copies(settings.first_month, checkouts)
+    waits =
+      model.forecast_of(settings, Title { ..title, offers: title.offers + [offer] }).totals.waits
+    if waits.days == 0 { enough = checkouts } else { fewest = checkouts + 1 }
+  }
+
+  price * enough
+}
+
+fn expect_no_title_costs_more_than_by_use(typed: Plan, suggested: Plan) {
+  for at, title in typed.titles {
+    most = cost_by_use(typed.settings, title.value) else continue
+    expect suggested.titles[at].cost() - title.cost() <= most
+  }
+}
+
+test "whatever the budget, no title costs more than ending its waiting by pay per use" (seed: u64) {
+  set_time_limit(120s)
+  var rng = random.new(seed)
+  for drawn in [drawn_plan(edit rng, 8), uneven_plan(edit rng)] {
+    var plan = with_money_for_everyone(drawn, edit rng)
+    for_everyone = (plan.settings.budget - plan.cost()).units
+    for cents in [
+      rng.between(0, for_everyone / 4),
+      rng.between(0, for_everyone),
+      10 * for_everyone,
+    ] {
+      plan.settings.budget = plan.cost() + Usd.units(cents)
+      expect_no_title_costs_more_than_by_use(plan, proposal(plan).plan)
+    }
   }
 }
 
