@@ -19,6 +19,7 @@
 13. Joining rows never adds or loses a copy, a checkout or a loan.
 14. A plan that an earlier version saved opens with the same rows and answers.
 15. Correcting a row's number of copies never changes the checkouts or the loan of a copy that stays.
+16. A title's suggestions never cost more than the fewest checkouts on its cheapest pay-per-use license that would leave it no waiting, if it has one and the cells have room.
 
 ## Other rules
 - Waiting is every day that every reader spends on a list, up to the forecast's end. So one reader's 100 days weigh the same as 100 readers' one day.
@@ -38,7 +39,7 @@
 - A metered license's checkouts are unused if it expires with them. Unmetered copies have one unused checkout for each loan's length that they spend on the shelf. The copies in one cell, or one row of owned copies, add their days together.
 - Checkouts that are left when the forecast ends aren't unused, since they could still be lent. They're shown apart, as "at end": for all titles in the totals and the suggestions' comparison, and for one title in its details and a cell's comparison. They're left out when there are none, before or after.
 - The counts in the totals and the comparisons have commas in their thousands. An average wait is written as it is in the table, with none.
-- Suggestions keep spending while a copy saves even one day.
+- Suggestions keep spending while a copy saves even one day. Of two lists that leave the same waiting, the cheaper is suggested, though the search needn't find the cheapest.
 - Suggestions needn't be the very best, but never leave more waiting than buying greedily does. A search may take five times as long as that, or two seconds if that's more.
 - A suggestion's days saved suppose that the ones listed above it are bought. A cell's compare the plan with and without that cell.
 - `b` can't move or shorten the forecast so that a purchase falls outside it, or begin it in or before a closed month. If a purchase comes before the new first month, it names the title and month, and points to `m`. Changing the first month in `b` closes no month, and doesn't update waiting lists or owned copies.

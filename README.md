@@ -63,14 +63,16 @@ A move also joins each title's owned rows of the same kind, in the place of the 
 Copies that are "out" stay on loan until they're due. Correcting a row keeps those loans. If you lower its copies, the ones with the fewest checkouts left go first, and the rest stay as they are. Copies that you add are free, and a new number of checkouts goes to every copy. `b` can't go back to a closed month.
 
 ## How good the suggestions are
-The search buys greedily, and then trades purchases for others that remove more waiting. It can still miss the best plan. On 20,000 small drawn plans, it saved as much as trying every possibility did on all but four. **The worst share of the best saving was 96.5%,** or 389 days of 403. Larger plans have too many possibilities to try. The example is left with 1,747 of its 186,191 days of waiting, where 1,724 is the least that's been found.
+The search buys greedily, and then trades purchases for others that remove more waiting, or as much for less money. It can still miss the best plan. On 20,000 small drawn plans, it saved as much as trying every possibility did on all but four. **The worst share of the best saving was 96.5%,** or 389 days of 403. Larger plans have too many possibilities to try. The example is left with 1,747 of its 186,191 days of waiting, where 1,724 is the least that's been found.
+
+It can miss the cheapest list too. On those 20,000 plans, no list did as well for less. On 10,000 others, each with one title and money to spare, it found the cheapest way to end the waiting on all but 12. **The worst cost 29% more than it had to,** or $16.71 where $12.92 would do. Whatever the budget, a title's suggestions cost no more than ending its waiting on its cheapest pay-per-use license, if it has one and the cells have room.
 
 | Titles, with $200 for each | A search over two years | Over five years |
 |-|-|-|
 | 200 | 1 second | 2 seconds |
 | 2,000 | 7 seconds | 18 seconds |
 
-The example takes a tenth of a second. More money takes longer: $10,000 each for 2,000 titles over five years took 42 seconds. The search stops after a set amount of work and not by the clock, so a plan gets the same suggestions on any computer.
+The example takes a tenth of a second. More money takes longer, even once nobody waits, since the search then looks for a cheaper list: $10,000 each for 2,000 titles over five years took two and a half minutes. The search stops after a set amount of work and not by the clock, so a plan gets the same suggestions on any computer.
 
 ## What's proved
 The proofs cover the calculations below. Reading what you type, drawing the screen, and reading and writing files are only tested. The proofs don't rule out a crash, or a calculation that never finishes.
@@ -111,6 +113,7 @@ That you own the right copies after a move is not proved, since joining is only 
 - The owned copies that the closed month leaves, with their checkouts and loans, the order of their rows, and that moving on never changes later months' checkouts, lines or expirations, even when it joins rows. Generated plans are moved on eight times, with the length of a loan sometimes changed in between. Each move is compared with the forecast before it, and copy by copy with the model.
 - The days waited, the expirations and the unused checkouts, which day of its month a request comes on, which license or copy is lent first, and that no single copy goes over its own checkouts. On generated plans, the whole forecast is compared with a model that follows single readers and copies on its own calendar. Those plans begin in any month, and cross leap and century years.
 - That the search suggests anything, since an empty list would meet the proofs, and how good its suggestions are. On each of 200 small plans, it saves at least 99% of what trying every possibility does. On a few kinds of plan, it does as well for its size with many more titles or readers. On 80 others, it leaves no more waiting than buying greedily did. The times above were measured by hand.
+- What the suggestions cost, apart from fitting the budget. On generated plans with small and large budgets, no title costs more than the pay-per-use checkouts that the model needs to end its waiting. On each of 200 small plans, no list does as well for less.
 - That nobody waits if the budget would pay for a pay-per-use checkout for every reader, and the cells have room.
 - The days that each suggestion saves, and that no suggested copy could be bought in a later month without readers waiting longer. On generated plans, each one is tried in every later month.
 - The text of the order list, which is compared field by field with the table on generated plans, and the order of its lines within a month.

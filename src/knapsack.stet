@@ -105,7 +105,7 @@ fn Selection.make_swaps(edit self, lists: [List<Choice>], left: Size, most_work:
           last: links.size,
         }
 
-        is_best = next.left >= 0 and next.saved > best.saved
+        is_best = next.left >= 0 and (next.saved, next.left) > (best.saved, best.left)
         is_kept = not (mixes.get(band(next.left)) is some(rival) and rival.loss <= loss)
         if is_best { best = next }
         if is_kept { mixes[band(next.left)] = next }
@@ -123,9 +123,9 @@ fn Selection.make_swaps(edit self, lists: [List<Choice>], left: Size, most_work:
   }
 }
 
-// Returns picks that fit the budget, with as little waiting as it can find in about `most_work`,
-// as a Meter counts it. Each list begins with a choice that's free, and each of its other choices
-// costs more and leaves less waiting than the one before.
+// Returns picks that fit the budget, with as little waiting and then as little cost as it can find
+// in about `most_work`, as a Meter counts it. Each list begins with a choice that's free, and each
+// of its other choices costs more and leaves less waiting than the one before.
 pub fn choose(lists: [List<Choice>], budget: Size, most_work: Size) -> Selection {
   var selection = by_value(lists, budget), left = budget
   for title, pick in selection.picks { left -= lists[title][pick].cents }

@@ -74,6 +74,12 @@ pub fn Menu.consider(edit self, take basket: Basket, edit meter: Meter) -> Bool 
   true
 }
 
+// Returns a listing that leaves nobody waiting and costs less than `cents`, if there is one.
+pub fn Menu.no_waiting_for_less(self, cents: Size) -> Listing? {
+  last = @listings[@listings.size - 1]
+  if last.choice.waiting == 0 and last.choice.cents < cents { last } else { none }
+}
+
 pub fn Menu.mark_tried(edit self, at: Size, reach: Reach) { @listings[at].tried = reach }
 
 pub fn Menu.first_month_with_a_line(self, basket: Basket, edit meter: Meter) -> Size? {

@@ -5,13 +5,14 @@
 // the better result. Either way alone can be far off, the first when something cheap leaves too
 // little for something much better. Then it puts off each copy for as long as that costs no
 // waiting. Last, it looks for other ways to spend the same money, and takes one only if it leaves
-// less waiting.
+// less waiting, or as much for less money.
 import ./basket { Basket, Slot }
 import ./draft {
   Cell, Draft, changes_only_purchases, copies_at, is_in_table, keeps_purchases,
   same_tables_cost_the_same,
 }
 import ./forecast { Totals }
+import ./knapsack { Choice }
 import ./menu { Listing, Menu }
 import ./meter { Meter }
 import ./plan { Count, Plan, Title, cents_left, cents_planned, max_count }
@@ -293,6 +294,17 @@ fn Search.basket(self, title: Size) -> Basket {
   basket
 }
 
+// Returns what has been added to each title.
+fn Search.listings(self) -> List<Listing> {
+  List.filled_by(@standings.size, title => {
+    cost = @draft.plan.titles[title].cost() - @draft.typed.titles[title].cost()
+    Listing {
+      basket: @basket(title),
+      choice: Choice { cents: cost.units, waiting: @standings[title].waiting },
+    }
+  })
+}
+
 fn Search.set_added(edit self, title: Size, slot: Slot, added: Size, waiting: Int) {
   cell = Cell { title, offer: slot.offer, month: slot.month }
   copies = @draft.typed_copies(cell) + added
@@ -303,9 +315,11 @@ fn Search.set_added(edit self, title: Size, slot: Slot, added: Size, waiting: In
   @set_copies(cell, copies, waiting)
 }
 
-// Replaces what has been added to each title with its listing's basket. All that's given up goes
-// first, so that the draft is never over its budget.
+// Replaces what has been added to each title with its listing's basket, and spends what that
+// leaves. All that's given up goes first, so that the draft is never over its budget.
 fn Search.switch_to(edit self, listings: [Listing]) {
+  claim identical(@draft.typed, old @draft.typed)
+
   var switched = List<Size>()
   for title, listing in listings {
     current = @basket(title)
@@ -318,15 +332,33 @@ fn Search.switch_to(edit self, listings: [Listing]) {
     Listing { basket, choice, .. } = listings[title]
     for item in basket.items { @set_added(title, item.slot, item.copies, choice.waiting) }
   }
+
+  while @trim() {}
+  @spend(:days_per_dollar)
+  @postpone(:days_per_dollar)
 }
 
-// Spends the budget another way, if it finds one with less waiting. `start` has nothing added. Each
-// title's menu begins with what has been bought for it, and with a checkout for everyone who would
-// wait. So if the budget covers those checkouts, no waiting is left.
-fn Search.improve(edit self, start: Search) {
+// Switches each title to its menu's way of ending the waiting, if that's cheaper than what it has.
+// The money that this frees goes to other titles, which may then have to switch too. This ends
+// because nothing is added to a title once nobody waits for it.
+fn Search.stop_overpaying(edit self, menus: [Menu]) {
   claim identical(@draft.typed, old @draft.typed)
 
-  if @total_waiting() == 0 { return }
+  loop {
+    current = @listings()
+    cheaper = List.filled_by(
+      current.size,
+      title => menus[title].no_waiting_for_less(current[title].choice.cents) else current[title],
+    )
+    if cheaper == current { return }
+    @switch_to(cheaper)
+  }
+}
+
+// Each title's menu begins with what has been bought for it, and with a checkout for everyone who
+// would wait. So if the budget covers those checkouts, no waiting is left, and no title has to cost
+// more than they do. `start` has nothing added.
+fn Search.menus(self, start: Search) -> List<Menu> {
   budget = @draft.typed.remaining_budget().units
   var meter = Meter.new(), menus = List<Menu>()
   for at, title in @draft.typed.titles {
@@ -336,14 +368,20 @@ fn Search.improve(edit self, start: Search) {
     menus.push(menu)
   }
 
-  most_work = max(work_multiple * @meter.work, least_work)
-  listings = trades.best_listings(menus, budget, most_work)
-  if listings.sum(listing => listing.choice.waiting) >= @total_waiting() { return }
+  menus
+}
 
-  @switch_to(listings)
-  while @trim() {}
-  @spend(:days_per_dollar)
-  @postpone(:days_per_dollar)
+// Spends the budget another way, if it finds one with less waiting, or as much for less money.
+fn Search.improve(edit self, start: Search) {
+  claim identical(@draft.typed, old @draft.typed)
+
+  var menus = @menus(start)
+  most_work = max(work_multiple * @meter.work, least_work)
+  listings = trades.best_listings(edit menus, @draft.typed.remaining_budget().units, most_work)
+  if trades.outcome_of(listings) < trades.outcome_of(@listings()) { @switch_to(listings) }
+
+  // Sharing the budget can miss a saving, and spending what it leaves can overshoot.
+  @stop_overpaying(menus)
 }
 
 // The suggestions are just what `plan` adds to `typed`, with one for each cell that has more

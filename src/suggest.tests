@@ -407,12 +407,12 @@ test "the worst small plan that's been found gets 96.5% of the best saving" {
   expect saved >= 389 and possible == 403
 }
 
-// Returns what the suggestions cost, and the least that any list with just as much waiting does.
+// Returns what the suggestions cost, and the least that any list with no more waiting does.
 fn paid_and_needed(plan: Plan) -> (Usd, Usd) {
   proposed = proposal(plan)
   var no_dearer = copy plan
   no_dearer.settings.budget = proposed.plan.cost()
-  as_good = all_outcomes(no_dearer).filter(total => total.1 == proposed.totals.waits.days)
+  as_good = all_outcomes(no_dearer).filter(total => total.1 <= proposed.totals.waits.days)
   (proposed.plan.cost(), as_good.map(total => total.0).min() else panic("the suggestions are one"))
 }
 
@@ -447,6 +447,17 @@ test "on each small plan, no other list leaves the same waiting for less" {
     (paid, needed) = paid_and_needed(plan)
     expect paid == needed
   }
+}
+
+// README.md gives this price, the worst in the first 10,000 plans of each of the three kinds above.
+test "the dearest small plan that's been found costs 29% more than it has to" {
+  offers: List<Offer> = [
+    Offer { price: 4.10, terms: Terms { months: 1, checkouts: 2 } },
+    Offer { price: 4.41, terms: Terms { checkouts: 2 } },
+  ]
+  settings = Settings { budget: 1000, first_month: january, months: 3, loan_days: 12 }
+  (paid, needed) = paid_and_needed(plan_of(settings, [line_of(3, offers, requests: 1)]))
+  expect paid <= 16.71 and needed == 12.92
 }
 
 // Tries each suggestion with one copy fewer, and with that copy in each later month.
@@ -649,6 +660,23 @@ test "whatever the budget, no title costs more than ending its waiting by pay pe
       expect_no_title_costs_more_than_by_use(plan, proposal(plan).plan)
     }
   }
+}
+
+// Trading seldom leaves such a title, so this begins from what buying greedily left.
+test "a title that trading leaves dearer than pay per use is switched to it" (seed: u64) {
+  set_time_limit(120s)
+  var rng = random.new(seed)
+  var plan = with_money_for_everyone(drawn_plan(edit rng, 8), edit rng)
+  plan.settings.budget -= Usd.units(rng.between(0, plan.remaining_budget().units))
+  start = Search.new(Draft.start(plan) else panic("the plan is within its budget"))
+  var search = copy start
+  search.spend(:days)
+  before = search.total_waiting()
+
+  search.stop_overpaying(search.menus(start))
+  expect_no_title_costs_more_than_by_use(plan, search.draft.plan)
+  expect_no_copy_is_worth_adding(search.draft.plan)
+  expect total_waiting(search.draft.plan) <= before
 }
 
 test "nobody waits if the checkouts only fit by using a dearer row too" {

@@ -6,7 +6,7 @@ import ./knapsack { Selection }
 import ./menu { Listing, Menu, Reach }
 import ./meter { Meter }
 
-// Idle rounds are those spent on runners-up since the waiting last fell. The first few try only
+// Idle rounds are those spent on runners-up since the picks last got better. The first few try only
 // nearby months, because trying every month could use up all the work that a large plan is allowed.
 const quick_idle_rounds = 5
 const most_idle_rounds = 35
@@ -131,10 +131,16 @@ fn runner_up(menu: Menu, rate: F64, reach: Reach) -> Size? {
   if menu.listings[at].is_tried(reach) { none } else { at }
 }
 
-// Returns a listing from each menu, which together fit the budget.
-pub fn best_listings(take menus: List<Menu>, budget: Size, most_work: Size) -> List<Listing> {
+// Returns the days of waiting and then the cents, which is the order that they matter in.
+pub fn outcome_of(listings: [Listing]) -> (Int, Int) {
+  (listings.sum(listing => listing.choice.waiting), listings.sum(listing => listing.choice.cents))
+}
+
+// Returns a listing from each menu, which together fit the budget. It goes on looking once nobody
+// waits, since the same may be had for less.
+pub fn best_listings(edit menus: List<Menu>, budget: Size, most_work: Size) -> List<Listing> {
   var trader = Trader { meter: Meter.new(), most_work }
-  var best = List<Listing>(), least_waiting = Int.max_value(), idle_rounds = 0
+  var best = List<Listing>(), best_outcome = (Int.max_value(), 0), idle_rounds = 0
   loop {
     // No one round of picking may use up the work, which would leave the menus as they began.
     lists = menus.map(menu => menu.listings.map(listing => listing.choice))
@@ -142,9 +148,9 @@ pub fn best_listings(take menus: List<Menu>, budget: Size, most_work: Size) -> L
     trader.meter.add(work)
 
     picked = List.filled_by(menus.size, at => menus[at].listings[picks[at]])
-    waiting = picked.sum(listing => listing.choice.waiting)
-    if waiting < least_waiting { (best, least_waiting, idle_rounds) = (picked, waiting, 0) }
-    if waiting == 0 or trader.is_done() or idle_rounds == most_idle_rounds { return best }
+    outcome = outcome_of(picked)
+    if outcome < best_outcome { (best, best_outcome, idle_rounds) = (picked, outcome, 0) }
+    if outcome == (0, 0) or trader.is_done() or idle_rounds == most_idle_rounds { return best }
 
     reach: Reach = if idle_rounds < quick_idle_rounds { :nearby } else { :everywhere }
     are_picks_tried = picked.all(listing => listing.is_tried(reach))
