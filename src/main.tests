@@ -8,7 +8,7 @@ import tasks
 import time
 import unix { FakeTerminal }
 import ./closing
-import ./samples { buying, january, metered, plan_of, two_titles }
+import ./samples { buying, january, march, metered, plan_of, two_titles, two_years }
 
 fn disk_with_plan() -> FakeDisk {
   var disk = FakeDisk.new()
@@ -212,6 +212,36 @@ test "the order list is written only after y" {
     expect rows[1..].map(row => row.join("|"))
       == ["2027-01-01|The Salt Road|'9780000000019|24 months|2|60.00|120.00"]
   }
+}
+
+test "a window that was left open doesn't order a month that another has closed" {
+  run_as_written()
+  offer = plan.Offer { ..two_years, purchases: Map.of_pairs([(january, 2), (march, 1)]) }
+  settings = Settings { budget: 500, first_month: january, months: 12 }
+  opened = plan_of(settings, [plan.Title { name: "A", waiting: 4, offers: [offer] }])
+  io.save("plan.json", opened.to_json())
+
+  // The other window acts before the list is on the screen, or while it is.
+  Stdin.after(each(3s, 1s), "w")
+  Stdin.after(4s, "y")
+  Stdin.after(6s, "q")
+  moved = closing.move_on(opened)
+  march_only = orders.to_csv(orders.list(moved))
+  _ = tasks.all(
+    () => { expect main() == 0 },
+    () => {
+      _ = tasks.sleep(2s)
+      io.save("plan.json", moved.to_json())
+      io.save("orders.csv", march_only)
+    },
+  )
+  expect Fs.files["orders.csv"] == march_only.bytes
+  expect Stdout.out.contains("the plan has changed, and should be reopened")
+  expect not Stdout.out.contains("Wrote") and not Stdout.out.contains(`"settings"`)
+
+  io.remove("orders.csv")
+  Stdin.after(1s, "wyq")
+  expect main() == 0 and Fs.files["orders.csv"] == march_only.bytes
 }
 
 test "the order list never replaces the plan" {
