@@ -17,6 +17,18 @@ import ./plan_file { PlanFile }
 import ./searcher
 import ./view
 
+// Nothing but the plan is written without a fresh check that the plan's file is as this run left
+// it.
+claim before io.save(_, _, _) inside orders.write { last PlanFile.check_unchanged returned _ }
+
+claim never uses files except [
+  io.read,
+  io.save,
+  PlanFile.save,
+  orders.is_plans_file,
+  system.time_zone,
+]
+
 // Plans a library's ebook purchases, and shows what they do to readers' waits. The plan is
 // saved in PLAN, which is created if it doesn't exist.
 data Options {

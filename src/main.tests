@@ -244,6 +244,39 @@ test "a window that was left open doesn't order a month that another has closed"
   expect main() == 0 and Fs.files["orders.csv"] == march_only.bytes
 }
 
+test "the order list is refused just when the plan's file has changed, whatever was typed" {
+  run_as_written()
+  is_new = each(false, true)
+  if is_new { io.remove("plan.json") }
+  io.save("orders.csv", "earlier")
+
+  // The budget may be changed before the other program acts, and after.
+  (early, late) = (each("", "b\x15300\r"), each("", "b\x15400\r"))
+  if is_new { Stdin.after(500ms, "\x1b") }
+  Stdin.after(1s, early + "w")
+  Stdin.after(4s, if late.is_empty() { "y" } else { "n{late}wy" })
+  Stdin.after(6s, "q")
+  action = each("nothing", "same bytes", "remove", "empty", "other plan")
+  _ = tasks.all(
+    () => main(),
+    () => {
+      _ = tasks.sleep(3s)
+      match action {
+        "same bytes" => if io.exists("plan.json") { io.save("plan.json", io.read("plan.json")) }
+        "remove" => io.remove("plan.json")
+        "empty" => io.save("plan.json", "")
+        "other plan" => io.save("plan.json", closing.move_on(two_titles()).to_json())
+        else => {}
+      }
+    },
+  )
+
+  has_changed = action == "empty" or action == "other plan"
+  expect (Fs.files["orders.csv"] == "earlier") == has_changed
+  expect Stdout.out.contains("should be reopened") == has_changed
+  expect Log.lines.any(line => line.contains("can't save")) == (has_changed and late != "")
+}
+
 test "the order list never replaces the plan" {
   run_as_written()
   Env.arguments = ["plan.json", "--orders", "./plan.json"]

@@ -42,6 +42,20 @@ pub fn open(path: Path) -> (PlanFile, Plan?) {
   (PlanFile { path, known: [Frozen.of(bytes)] }, saved)
 }
 
+// Fails with `changed` just when a save would. A file that has gone can be saved again.
+pub fn PlanFile.check_unchanged(self) {
+  claim if succeeds {
+    not any io.read(_, _) returned current { @known.all(version => version.value != current) }
+  }
+
+  current = io.read(@path) catch e {
+    if e.reason is :missing { return }
+    fail Problem.io(e)
+  }
+
+  if not @known.any(version => version.value == current) { fail Problem.changed }
+}
+
 pub fn PlanFile.save(edit self, plan: Plan) {
   bytes = Frozen.of(plan.to_json().into_bytes())
   var known = copy @known
