@@ -1,7 +1,8 @@
 # Notes
 
-## Open question
+## Open questions
 - When are copies that I add to a joined row lent? The ticket doesn't say. They take turns with those from the lowest of the rows that it was made from, as they would in a row that was never joined.
+- Should the order list be written if the plan's file is there but can't be read? Nothing then shows that it hasn't changed, so rule 17 wins: the list is refused, with the reason.
 
 ## Rules that always hold
 1. No checkout starts on a license that hasn't arrived, has expired or has no checkouts left.
@@ -20,6 +21,7 @@
 14. A plan that an earlier version saved opens with the same rows and answers.
 15. Correcting a row's number of copies never changes the checkouts or the loan of a copy that stays.
 16. A title's suggestions never cost more than the fewest checkouts on its cheapest pay-per-use license that would leave it no waiting, if it has one and the cells have room.
+17. No order list is written from a plan whose file another program has changed.
 
 ## Other rules
 - Waiting is every day that every reader spends on a list, up to the forecast's end. So one reader's 100 days weigh the same as 100 readers' one day.
@@ -45,7 +47,7 @@
 - `b` can't move or shorten the forecast so that a purchase falls outside it, or begin it in or before a closed month. If a purchase comes before the new first month, it names the title and month, and points to `m`. Changing the first month in `b` closes no month, and doesn't update waiting lists or owned copies.
 - A forecast has up to 60 months, a count is at most 99,999, and a price is from $0.01 to $99,999.99.
 - The order list has every purchase, even over the budget, which it warns of. It's meant for a spreadsheet, so an ISBN, or a title that looks like a formula, gets a ' in front.
-- If another program changes the plan's file, it isn't overwritten. A plan that still can't be saved at the end is printed, and the exit code is 1 unless a signal ended the program.
+- If another program changes the plan's file, it isn't overwritten, and `w` leaves any earlier order list as it is. A file that has only been removed, or saved again with the same contents, doesn't count as changed. A plan that still can't be saved at the end is printed, and the exit code is 1 unless a signal ended the program.
 - A form shows what the plan has, zero included. Only a new plan, which has no file yet, opens the budget's form by itself, and only there is the budget blank.
 - A new plan begins in this month, by the computer's time zone. After that, today's date is ignored, so a plan gives the same answers on any day, and months that have passed are suggested and ordered for like any others until they're closed.
 - Undo goes back to the start of the run.

@@ -6,7 +6,7 @@ A library's buying table, in the terminal. It plays each title's waiting list ag
     cp examples/branch.json plan.json
     tmp/main plan.json
 
-Press `s` for suggestions and `y` to take them, and then `w` and `y` to write orders.csv. To start a plan of your own, name a file that doesn't exist yet. The plan is saved as it changes. `--orders FILE` puts the order list somewhere else.
+Press `s` for suggestions and `y` to take them, and then `w` and `y` to write orders.csv. To start a plan of your own, name a file that doesn't exist yet. The plan is saved as it changes. `--orders FILE` puts the order list somewhere else. If another window or program has changed the plan's file, neither the plan nor the order list is written, so quit and reopen it.
 
 ## The table
 
@@ -75,7 +75,7 @@ It can miss the cheapest list too. On those 20,000 plans, no list did as well fo
 The example takes a tenth of a second. More money takes longer, even once nobody waits, since the search then looks for a cheaper list: $10,000 each for 2,000 titles over five years took two and a half minutes. The search stops after a set amount of work and not by the clock, so a plan gets the same suggestions on any computer.
 
 ## What's proved
-The proofs cover the calculations below. Reading what you type, drawing the screen, and reading and writing files are only tested. The proofs don't rule out a crash, or a calculation that never finishes.
+The proofs cover the calculations below. Reading what you type, drawing the screen, and reading and writing files are only tested, apart from the one check before an order list is written. The proofs don't rule out a crash, or a calculation that never finishes.
 
 **Lending**
 - Every projected checkout is of a copy that's owned or bought, on a date when it can be lent. An owned copy can be lent through its last day, but not before it's due back. A purchase can be lent from the first of its month, for its number of months.
@@ -93,6 +93,7 @@ The proofs cover the calculations below. Reading what you type, drawing the scre
 
 **The order list**
 - It has one line for each purchase in the table and no others, with that purchase's title, ISBN, month, license, quantity and price. The lines are in order of month, and add up to the cost of the table's purchases.
+- It's written only after a fresh look at the plan's file has found it missing, or holding a version that this window has on record. That the record has just what the window read or saved is only tested. A change in the instant between that look and the write isn't noticed.
 
 **Moving on**
 - What's left of the budget is the same to the cent. The forecast begins a month later, with the same budget, length and loans' length.
@@ -117,7 +118,7 @@ That you own the right copies after a move is not proved, since joining is only 
 - That nobody waits if the budget would pay for a pay-per-use checkout for every reader, and the cells have room.
 - The days that each suggestion saves, and that no suggested copy could be bought in a later month without readers waiting longer. On generated plans, each one is tried in every later month.
 - The text of the order list, which is compared field by field with the table on generated plans, and the order of its lines within a month.
-- That the order list never takes the plan's file, even through links, and before the plan's first save.
+- That the order list never takes the plan's file, even through links, and before the plan's first save. Also that it's still written if no other program has changed that file.
 - The screen, including that it shows the waits, the readers still waiting, the checkouts unused and at end, the suggestions and the orders, and that `y` adds the suggestions that it shows.
 - That a plan that was saved before rows were joined opens with the same rows and answers.
 - The keys, the forms, undo, and reading and saving the plan, including a full disk, a power cut, a closed terminal, being stopped during a search, and several copies of the program on one file.

@@ -71,13 +71,13 @@ fn new_plan() -> Plan {
   Plan { settings: Settings { first_month } }
 }
 
-fn interact(edit state: State, plan_path: Path, orders_path: Path) -> ui.Ending {
+fn interact(edit state: State, orders_path: Path) -> ui.Ending {
   ui.run(edit state, ui.Options { theme: view.theme }, (edit draft, edit provider) => {
     with ui.View = edit provider {
       view.show(
         edit draft.app,
         "{orders_path.display()}",
-        list => orders.write(list, orders_path, plan_path),
+        list => orders.write(list, orders_path, draft.file),
       )
       autosave(edit draft)
     }
@@ -91,7 +91,7 @@ fn run(options: Options) -> ui.Ending {
   app = if saved is some(plan) { App.new(plan) } else { App.for_new_plan(new_plan()) }
   var state = State { app, file }
   (ending, received) = terminal.full_screen(time_to_stop, screen => with ScreenIo = screen.io() {
-    tasks.cancel_when(() => interact(edit state, plan_path, orders_path), searcher.serve)
+    tasks.cancel_when(() => interact(edit state, orders_path), searcher.serve)
   }) catch e {
     fail Failure { message: "can't use the terminal: {e}" }
   }

@@ -6,6 +6,7 @@ import time { YearMonth }
 import ./plan {
   Offer, Plan, Price, Quantity, Terms, Title, Usd, cents_for_offer, cents_for_title, cents_planned,
 }
+import ./plan_file { PlanFile }
 
 pub data Order {
   month: YearMonth,
@@ -122,8 +123,21 @@ fn is_plans_file(path: Path, plan_path: Path) -> Bool {
     or io.is_within(file_details.resolve_link(path), file_details.resolve_link(plan_path))
 }
 
-pub fn write(orders: [Order], path: Path, plan_path: Path) {
-  is_plan = is_plans_file(path, plan_path) catch e { fail WriteProblem { reason: "{e}" } }
+pub fn write(orders: [Order], path: Path, plan_file: PlanFile) {
+  is_plan = is_plans_file(path, plan_file.path) catch e { fail WriteProblem { reason: "{e}" } }
   if is_plan { fail WriteProblem { reason: "it would replace the plan" } }
-  io.save(path, to_csv(orders)) catch e { fail WriteProblem { reason: "{e}" } }
+
+  // This comes last, to leave another program as little time as possible.
+  text = to_csv(orders)
+  plan_file.check_unchanged() catch e {
+    fail WriteProblem {
+      reason: if e is :changed {
+        "the plan has changed, and should be reopened."
+      } else {
+        "can't check the plan's file: {e}"
+      },
+    }
+  }
+
+  io.save(path, text) catch e { fail WriteProblem { reason: "{e}" } }
 }

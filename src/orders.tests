@@ -2,7 +2,9 @@ import file_details
 import random
 import system { FakeDisk }
 import ./plan { Settings, Title, max_count }
-import ./samples { buying, drawn_plan, january, march, metered, pay_per_use, plan_of, two_years }
+import ./samples {
+  buying, drawn_plan, january, march, metered, pay_per_use, plan_of, two_titles, two_years,
+}
 
 test "orders are by month, and a title can't break the file or run as a formula" {
   plan = plan_of(Settings { first_month: january }, [
@@ -111,11 +113,12 @@ test "the order list is refused just when it would land in the plan's file, by a
     with Fs, Disk, FileInfo, FileControl = FakeDisk.new() {
   make_links()
   (path, plan_path) = (names[each(0..names.size)], names[each(0..names.size)])
-  if each(false, true) { io.save(plan_path, "the plan") }
+  if each(false, true) { io.save(plan_path, two_titles().to_json()) }
 
   before = contents(plan_path)
   var refusal: Text? = none
-  write([], path, plan_path) catch problem { refusal = problem.reason }
+  file = plan_file.open(plan_path).0
+  write([], path, file) catch problem { refusal = problem.reason }
   expect contents(plan_path) == before
   if refusal is some(reason) {
     io.save(path, "anything")
@@ -123,4 +126,12 @@ test "the order list is refused just when it would land in the plan's file, by a
   } else {
     expect contents(path) == to_csv([])
   }
+}
+
+test "the order list isn't written if the plan's file can't be read"
+    with Fs, Disk, FileInfo, FileControl = FakeDisk.new() {
+  file = plan_file.open("plan.json").0
+  io.make_folders("plan.json")
+  expect write([], "orders.csv", file) fails WriteProblem { .. }
+  expect contents("orders.csv") is none
 }

@@ -23,7 +23,7 @@ pub Problem is Shown {
 
 // `known` has what the file may hold if nobody else has written it. There are two versions after a
 // save that failed, since that may have replaced the file or not.
-pub type PlanFile { path: Path, known: List<Frozen<List<u8>>> }
+pub type PlanFile { pub readonly path: Path, known: List<Frozen<List<u8>>> }
 
 // The plan is none if there's no such file yet.
 pub fn open(path: Path) -> (PlanFile, Plan?) {
