@@ -11,7 +11,7 @@ import ./plan {
   Batch, Budget, Count, Holding, Offer, Plan, Quantity, Settings, Terms, Title, Usd, max_count,
 }
 import ./samples {
-  buying, date, drawn_plan, february, january, march, metered, pay_per_use, plan_of, row_of,
+  april, buying, date, drawn_plan, february, january, march, metered, pay_per_use, plan_of, row_of,
   two_titles, two_years,
 }
 import ./schedule
@@ -38,15 +38,20 @@ fn Screen.new(plan: Plan = two_titles(), size: (Int, Int) = (80, 24)) -> Screen 
   Screen { app: App.new(plan), session: ui.Session.new(size, theme) }
 }
 
-// Types the keys, and returns the text on the screen with each run of spaces as one space.
-fn Screen.press(edit self, keys: Str) -> ignorable Text {
-  @session.send_keys(keys, uses_alt: false)
+// Returns the screen's lines as they're drawn.
+fn Screen.lines(edit self) -> List<Text> {
   edit state = @app
   frame = @session.render((edit provider) => with ui.View = edit provider {
     show(edit state, "orders.csv", _ => {})
   })
 
-  frame.text().lines().map(line => line.words().list().join(" ")).join("\n")
+  frame.text().lines().map(line => Text(line))
+}
+
+// Types the keys, and returns the text on the screen with each run of spaces as one space.
+fn Screen.press(edit self, keys: Str) -> ignorable Text {
+  @session.send_keys(keys, uses_alt: false)
+  @lines().map(line => line.words().list().join(" ")).join("\n")
 }
 
 // Lets any search finish, and a second pass on the screen.
@@ -1102,4 +1107,27 @@ test "taking a copy away drops a free one before one that's out, and the others 
     expect owned_rows(shown) == ["own 2 copies no expiry, 2 out"]
     expect shown.contains("\nCheckouts {shown_counts([checkouts])} ")
   }
+}
+
+// Returns what a terminal sends for a click. The column and the line count from 0.
+fn click(column: Int, line: Int) -> Text {
+  "\x1b[<0;{column + 1};{line + 1}M\x1b[<0;{column + 1};{line + 1}m"
+}
+
+// Returns the column and the line where the text first begins.
+fn Screen.place_of(edit self, text: Str) -> (Int, Int) {
+  for line, shown in @lines() {
+    if shown.cut_text(text) is (before, some(_)) { return (before.char_count(), line) }
+  }
+
+  panic("the screen doesn't show {text}")
+}
+
+test "a click picks the month that it's under, and one on a label keeps the month" {
+  var screen = year_of([Title { name: "A", waiting: 4, offers: [two_years] }])
+  screen.press(click(screen.place_of("Apr").0, screen.place_of("$60").1) + "7")
+  (column, line) = screen.place_of("new requests")
+  screen.press(click(column, line) + "3")
+  expect screen.app.title(0).offers == [buying(two_years, april, 7)]
+  expect screen.app.title(0).requests == Map.of_pairs([(april, 3)])
 }
