@@ -1131,3 +1131,61 @@ test "a click picks the month that it's under, and one on a label keeps the mont
   expect screen.app.title(0).offers == [buying(two_years, april, 7)]
   expect screen.app.title(0).requests == Map.of_pairs([(april, 3)])
 }
+
+// Returns the month whose heading is over this column, going only by what's drawn. Each heading
+// ends its column, which is six wide, and the first has its year above it.
+fn month_over(lines: [Text], heading_line: Int, column: Int) -> YearMonth? {
+  (years, names) = (lines[heading_line - 1].char_list(), lines[heading_line].char_list())
+  var year = 0
+  for end in 6..=min(names.size, years.size) {
+    name = names[end - 3..end].map(letter => "{letter}").join("")
+    month = time.month_names.find_where(full => full[..3] == name) else continue
+    year = years[end - 4..end].map(digit => "{digit}").join("").to_int() else year
+    if end - 6 <= column < end { return YearMonth { year, month: month + 1 } }
+  }
+
+  none
+}
+
+test "wherever a row is clicked, the cursor goes there and nothing else changes" (seed: u64) {
+  set_time_limit(120s)
+  var rng = random.new(seed)
+  titles = List.filled_by(30, at => Title {
+    name: "Book {at}",
+    holdings: [Holding { copies: at + 1 }],
+    offers: [Offer { ..two_years, price: Usd.units(100 * (at + 1)) }],
+  })
+
+  plan = plan_of(Settings { first_month: march, months: rng.between(1, 60) }, titles)
+  width = rng.between(60, 200)
+  var screen = Screen.new(plan, (width, rng.between(22, 30)))
+  screen.press(if rng.chance(0.3) { "v" } else { "" })
+  for _ in 0..8 {
+    screen.app.move_to(rng.below(screen.app.rows().size), rng.below(plan.settings.months))
+    (before, heading_line) = (screen.lines(), screen.place_of("Wait in days").1)
+
+    // The table's lines are counted from the first title that it shows.
+    title_line = before.find_where(line => line.starts_with("Book")) else panic("a title is shown")
+    title = before[title_line].words().list()[1].to_int() else panic("a title has a number")
+    title_row = screen.app.rows().find(Row { title, part: :waits }) else panic("it has a row")
+    (column, line) = (rng.below(width - 1), heading_line + rng.between(1, 8))
+    month = month_over(before, heading_line, column) else plan.settings.month(screen.app.month)
+
+    // The second click of a double click has to find the same cell under it.
+    for _ in 0..2 {
+      screen.press(click(column, line))
+      expect screen.app.row == title_row + line - title_line
+      expect plan.settings.month(screen.app.month) == month
+      expect screen.app.book.revision == 0
+    }
+  }
+}
+
+test "a click ends a number, even in the same cell, and does nothing behind a dialog" {
+  var screen = year_of([Title { name: "A", offers: [two_years] }])
+  line = screen.place_of("$60").1
+  (in_march, in_april) =
+    (click(screen.place_of("Mar").0, line), click(screen.place_of("Apr").0, line))
+  screen.press(in_march + "1" + in_april + "2" + in_april + "3?" + in_march + "\r+")
+  expect screen.app.title(0).offers[0].purchases == Map.of_pairs([(march, 1), (april, 4)])
+}
