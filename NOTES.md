@@ -50,6 +50,7 @@
 - If another program changes the plan's file, it isn't overwritten, and `w` leaves any earlier order list as it is. A file that has only been removed, or saved again with the same contents, doesn't count as changed. A plan that still can't be saved at the end is printed, and the exit code is 1 unless a signal ended the program.
 - A form shows what the plan has, zero included. Only a new plan, which has no file yet, opens the budget's form by itself, and only there is the budget blank.
 - A new plan begins in this month, by the computer's time zone. After that, today's date is ignored, so a plan gives the same answers on any day, and months that have passed are suggested and ordered for like any others until they're closed.
+- A click on a row ends the number that I was typing, and never changes the plan or which months are on the screen. One on the headings or the details does nothing.
 - Undo goes back to the start of the run.
 
 ### Moving on

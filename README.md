@@ -32,6 +32,7 @@ A title's row has the average wait of the readers who ask in each month. A `+` m
 | Key | What it does |
 |-|-|
 | Arrows, Tab, Shift-Tab | Move by a cell, or by a title |
+| A click | Go to that row and month. On a row's label or totals, it keeps the month |
 | 0 to 9, `+`, `-`, Backspace, Delete | Set the copies to buy, or the new requests from that month on |
 | `t` | Add a title and its waiting list |
 | `o` | Add copies that the library owns |
@@ -121,7 +122,7 @@ That you own the right copies after a move is not proved, since joining is only 
 - That the order list never takes the plan's file, even through links, and before the plan's first save. Also that it's still written if no other program has changed that file.
 - The screen, including that it shows the waits, the readers still waiting, the checkouts unused and at end, the suggestions and the orders, and that `y` adds the suggestions that it shows.
 - That a plan that was saved before rows were joined opens with the same rows and answers.
-- The keys, the forms, undo, and reading and saving the plan, including a full disk, a power cut, a closed terminal, being stopped during a search, and several copies of the program on one file.
+- The keys, the clicks, the forms, undo, and reading and saving the plan, including a full disk, a power cut, a closed terminal, being stopped during a search, and several copies of the program on one file.
 
 ## What's checked as it runs
 Each entry is checked against its range when it's typed or read from the file. A file or a change of settings is refused if it would leave a purchase outside the forecast, or begin the forecast in or before a closed month. So is a file in which a row of owned copies disagrees with its own groups of copies, or has them out of their lending order.

@@ -30,6 +30,8 @@ pub data App {
   // The cursor. `row` is a position in `rows()`, or 0 if there are none.
   row: Size = 0,
   month: Size = 0,
+  // The first month that was on the screen when the cursor's month was clicked, if it was.
+  clicked_page: Size? = none,
   // The overview has only the rows of waits.
   is_overview: Bool = false,
   // While this is true, a digit adds to the cell's number and doesn't replace it.
@@ -72,7 +74,14 @@ pub fn App.selected(self) -> Row? { @rows().get(@row) }
 pub fn App.move_to(edit self, row: Int, month: Int) {
   @is_typing = false
   @row = max(min(row, @rows().size - 1), 0)
-  @month = month.clamp(0, @book.plan.settings.months - 1)
+  in_table = month.clamp(0, @book.plan.settings.months - 1)
+  if in_table != @month { @clicked_page = none }
+  @month = in_table
+}
+
+pub fn App.click(edit self, row: Size, month: Size, page: Size) {
+  @move_to(row, month)
+  @clicked_page = page
 }
 
 fn App.select(edit self, row: Row) {

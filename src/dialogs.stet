@@ -14,6 +14,7 @@ const width: ui.Length = :fixed(76)
 
 const keys = [
   ("Arrows", "Move. Page Up, Page Down, Home and End work too."),
+  ("Click", "Go to that row and month. A label or total keeps the month."),
   ("Tab", "Go to the next title, or with Shift, the one before."),
   ("v", "Show only the waits, with one row for each title."),
   ("0-9 + - Del", "Set the copies to buy, or the new requests a month."),

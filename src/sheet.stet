@@ -20,18 +20,32 @@ const strong = Style { bold: true }
 // The columns that fit on the screen: a label, the months from `first` up to `end`, and a summary.
 data Columns { width: Size, label_width: Size, first: Size, end: Size }
 
-// The months turn a page at a time, so that they don't shift at every move of the cursor.
+// The months turn a page at a time, so that they don't shift at every move of the cursor. The last
+// page can overlap the one before, and a click mustn't turn it, or a second click would be on
+// another month.
 fn Columns.fitting(width: Size, app: App) -> Columns {
   months = app.book.plan.settings.months
   room = width - summary_width - scrollbar_width
   shown = ((room - (width / 4).clamp(23, 36)) / cell_width).clamp(1, months)
-  first = min(app.month / shown * shown, months - shown)
+  page = if app.clicked_page is some(start) and app.month < start + shown {
+    start
+  } else {
+    app.month / shown * shown
+  }
+
+  first = min(page, months - shown)
   Columns {
     width,
     label_width: (room - shown * cell_width).clamp(0, 44),
     first,
     end: first + shown,
   }
+}
+
+// Returns none for a column of the label or the summary.
+fn Columns.month_at(self, column: Int) -> Size? {
+  month = @first + (column - @label_width).floor_div(cell_width)
+  if @first <= month < @end { month } else { none }
 }
 
 fn padded(text: Str, width: Size) -> Text {
@@ -208,18 +222,33 @@ fn explanation(app: App, row: Row) -> (Text, Text) {
   }
 }
 
+// Takes a click in the element that's being drawn, and returns its column there.
+fn clicked_column() -> Int? {
+  var column: Int? = none
+  ui.on_event(event => {
+    if event is :mouse(mouse) and mouse.act is :press(:left) { column = mouse.column }
+    column is not none
+  })
+
+  column
+}
+
 pub fn show(edit app: App) {
   ui.with_size((width, height) => {
     columns = Columns.fitting(width, app)
     draw_headings(app, columns)
     rows = app.rows()
-    row = ui.list(
-      "sheet",
-      rows.size,
-      app.row,
-      at => draw_row(app, columns, rows[at], at == app.row),
-    )
-    if row != app.row { app.move_to(row, app.month) }
+    var click: (Size, Int)? = none
+    row = ui.list("sheet", rows.size, app.row, at => {
+      draw_row(app, columns, rows[at], at == app.row)
+      if clicked_column() is some(column) { click = (at, column) }
+    })
+
+    if click is some((at, column)) {
+      app.click(at, columns.month_at(column) else app.month, columns.first)
+    } else if row != app.row {
+      app.move_to(row, app.month)
+    }
 
     selected = app.selected() else return
     if height >= min_rows_for_details { draw_details(app, columns, selected.title) }

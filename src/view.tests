@@ -569,7 +569,7 @@ test "rows can be removed, and brought back" {
 test "the help fits on a small screen" {
   var screen = Screen.new()
   shown = screen.press("?")
-  expect shown.contains("Arrows") and shown.contains("close")
+  expect shown.contains("Arrows") and shown.contains("Click") and shown.contains("close")
   expect shown.contains("m Move on a month") and not shown.contains("…")
   expect not screen.press(escape).contains("Arrows")
 }
