@@ -1189,3 +1189,32 @@ test "a click ends a number, even in the same cell, and does nothing behind a di
   screen.press(in_march + "1" + in_april + "2" + in_april + "3?" + in_march + "\r+")
   expect screen.app.title(0).offers[0].purchases == Map.of_pairs([(march, 1), (april, 4)])
 }
+
+// Returns what's between the open dialog's borders, as one line.
+fn in_dialog(shown: Str) -> Text {
+  lines =
+    shown.lines().filter_map(line => line.split_text("│").list().get(1).map(part => Text(part)))
+  lines.join(" ").words().list().join(" ")
+}
+
+test "a series' titles are whole in the suggestions, the order list and the month's purchases" {
+  offer = Offer { price: 55, terms: Terms { months: 24, checkouts: 52 } }
+  titles = [1, 2, 3].map(volume => Title {
+    name: "The Walking Dead Compendium, Volume {volume}",
+    waiting: 10 * volume,
+    offers: [offer],
+  })
+
+  plan = plan_of(Settings { budget: 500, first_month: january, months: 12 }, titles)
+  var screen = Screen.new(plan, (each(80, 200), 24))
+  suggested = in_dialog(screen.suggest())
+  some(:proposal(proposal)) = copy screen.app.dialog else panic("there are suggestions")
+  (ordered, closed) = (in_dialog(screen.press("yw")), in_dialog(screen.press("nm")))
+  expect proposal.suggestions.size == 3
+  for at, suggestion in proposal.suggestions {
+    copies = suggestion.copies
+    line = "Jan 2027 {titles[at].name} {copies} × 24 mo or 52 uses ${offer.price * copies}"
+    expect suggested.contains("{line} {suggestion.days_saved.with_commas()} ")
+    expect ordered.contains(line) and closed.contains(line)
+  }
+}
