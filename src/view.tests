@@ -1218,3 +1218,54 @@ test "a series' titles are whole in the suggestions, the order list and the mont
     expect ordered.contains(line) and closed.contains(line)
   }
 }
+
+// Has up to 120 characters, which may be wide, and may have no spaces to break at.
+fn drawn_name(edit rng: random.Rng) -> Text {
+  alphabets: List<Text> = ["abcdefgh", "abcdéf-  ", "源氏物語", "ab源氏 "]
+  letters = alphabets[rng.below(4)].char_list()
+  size = if rng.chance(0.3) { 120 } else { rng.between(1, 120) }
+  "A" + List.filled_by(size - 1, _ => "{letters[rng.below(letters.size)]}").join("")
+}
+
+// Scrolls to each line in turn, which has to be whole then, wherever it's broken.
+fn Screen.expect_whole_lines(edit self, lines: [Text]) {
+  for line in lines {
+    shown = in_dialog(@press(""))
+    expect shown.replace(" ", "").contains(line.replace(" ", ""))
+    expect shown.contains("Esc")
+    @press(down)
+  }
+}
+
+test "every list shows each title whole with its numbers, however long they all are" (seed: u64) {
+  set_time_limit(120s)
+  var rng = random.new(seed)
+  (waiting, offer) = each(
+    (3, two_years),
+    (max_count, Offer { price: 999.99, terms: Terms { months: 1200, checkouts: max_count } }),
+  )
+  titles = List.filled_by(rng.between(1, 8), _ => Title {
+    name: drawn_name(edit rng),
+    waiting,
+    offers: [offer],
+  })
+
+  plan = plan_of(Settings { budget: 999_999_999, first_month: january, months: 2 }, titles)
+  var screen = Screen.new(plan, (if rng.chance(0.5) { 80 } else { rng.between(80, 260) }, 24))
+  screen.suggest()
+  some(:proposal(proposal)) = copy screen.app.dialog else panic("there are suggestions")
+  var lines = List<Text>(), with_days = List<Text>()
+  for suggestion in proposal.suggestions {
+    (name, copies) = (titles[suggestion.cell.title].name, suggestion.copies)
+    cost = (offer.price * copies).text().with_commas()
+    line = "Jan 2027 {name} {copies} × {offer.terms.describe()} ${cost}"
+    with_days.push("{line} {suggestion.days_saved.with_commas()}")
+    lines.push(line)
+  }
+
+  screen.expect_whole_lines(with_days)
+  for keys in ["yw", "nm"] {
+    screen.press(keys)
+    screen.expect_whole_lines(lines)
+  }
+}
