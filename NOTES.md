@@ -51,6 +51,7 @@
 - A form shows what the plan has, zero included. Only a new plan, which has no file yet, opens the budget's form by itself, and only there is the budget blank.
 - A new plan begins in this month, by the computer's time zone. After that, today's date is ignored, so a plan gives the same answers on any day, and months that have passed are suggested and ordered for like any others until they're closed.
 - A click on a row ends the number that I was typing, and never changes the plan or which months are on the screen. One on the headings or the details does nothing.
+- The lists of `s`, `w` and `m` show a title of up to 120 characters whole, at 80 columns or more. The box grows as far as the screen allows, and a title that still doesn't fit its column has its numbers on the line below it.
 - Undo goes back to the start of the run.
 
 ### Moving on

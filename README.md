@@ -120,7 +120,7 @@ That you own the right copies after a move is not proved, since joining is only 
 - The days that each suggestion saves, and that no suggested copy could be bought in a later month without readers waiting longer. On generated plans, each one is tried in every later month.
 - The text of the order list, which is compared field by field with the table on generated plans, and the order of its lines within a month.
 - That the order list never takes the plan's file, even through links, and before the plan's first save. Also that it's still written if no other program has changed that file.
-- The screen, including that it shows the waits, the readers still waiting, the checkouts unused and at end, the suggestions and the orders, and that `y` adds the suggestions that it shows.
+- The screen, including that it shows the waits, the readers still waiting, the checkouts unused and at end, the suggestions and the orders with their titles whole, and that `y` adds the suggestions that it shows.
 - That a plan that was saved before rows were joined opens with the same rows and answers.
 - The keys, the clicks, the forms, undo, and reading and saving the plan, including a full disk, a power cut, a closed terminal, being stopped during a search, and several copies of the program on one file.
 

@@ -3,6 +3,7 @@ import ./closing { Refusal }
 import ./form { Form }
 import ./orders { Order }
 import ./plan { Count, Plan, Title, max_count }
+import ./purchase_list { PurchaseList }
 import ./searcher { Outcome, Searcher }
 import ./suggest { Proposal }
 import ./wording
@@ -21,9 +22,9 @@ pub type Dialog =
   | form(Form)
   | help
   | searching
-  | proposal(Frozen<Proposal>)
-  | orders(Frozen<List<Order>>)
-  | closing(Frozen<List<Order>>)
+  | proposal(Frozen<Proposal>, Frozen<PurchaseList>)
+  | orders(Frozen<List<Order>>, Frozen<PurchaseList>)
+  | closing(Frozen<List<Order>>, Frozen<PurchaseList>)
 
 pub data App {
   book: Workbook,
@@ -263,7 +264,9 @@ pub fn App.show_outcome(edit self, outcome: Outcome) {
     :crashed(reason) => return @warn("A bug stopped the search: {reason}")
   }
 
-  if not proposal.suggestions.is_empty() { return @open(:proposal(proposal)) }
+  if not proposal.suggestions.is_empty() {
+    return @open(:proposal(proposal, Frozen.of(purchase_list.of_suggestions(proposal.value))))
+  }
 
   if @book.totals().waits.days == 0 { return @tell("Nobody waits, so there's nothing to suggest.") }
   @tell(
@@ -273,18 +276,22 @@ pub fn App.show_outcome(edit self, outcome: Outcome) {
 
 // The plan can't have changed since the search began, because the dialogs take every key.
 pub fn App.accept_suggestions(edit self) {
-  some(:proposal(proposal)) = @dialog.take() else panic("the suggestions are open")
+  some(:proposal(proposal, _)) = @dialog.take() else panic("the suggestions are open")
   @book.change("the suggested purchases", proposal.plan)
   @tell(
     "Added {wording.counted(proposal.suggestions.size, "purchase", "purchases")}. Press u to undo."
   )
 }
 
-pub fn App.review_orders(edit self) { @open(:orders(Frozen.of(orders.list(@book.plan)))) }
+pub fn App.review_orders(edit self) {
+  all = Frozen.of(orders.list(@book.plan))
+  @open(:orders(all, Frozen.of(purchase_list.of_orders(all.value))))
+}
 
 pub fn App.ask_to_move_on(edit self) {
   month = @book.plan.settings.first_month
-  @open(:closing(Frozen.of(orders.list(@book.plan).filter(order => order.month == month))))
+  bought = Frozen.of(orders.list(@book.plan).filter(order => order.month == month))
+  @open(:closing(bought, Frozen.of(purchase_list.of_orders(bought.value))))
 }
 
 fn reason_for(refusal: Refusal) -> Text {

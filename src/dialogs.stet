@@ -5,12 +5,16 @@ import ./app { App }
 import ./effect
 import ./form { Form }
 import ./orders { Order, WriteProblem }
-import ./plan { Plan }
+import ./purchase_list { PurchaseList }
 import ./searcher { Searcher }
 import ./suggest { Proposal }
 import ./wording { money }
 
-const width: ui.Length = :fixed(76)
+const usual_width = 76
+const width: ui.Length = :fixed(usual_width)
+
+// A dialog's borders, and the spaces inside them.
+const frame_width = 4
 
 const keys = [
   ("Arrows", "Move. Page Up, Page Down, Home and End work too."),
@@ -30,18 +34,6 @@ const keys = [
   ("q", "Quit. The plan is saved as it changes."),
 ]
 
-const order_columns = [
-  ui.TableColumn { title: "Month", width: :fixed(8) },
-  ui.TableColumn { title: "Title" },
-  ui.TableColumn { title: "Buy", width: :fit },
-  ui.TableColumn { title: "Cost", width: :fit, align: :right },
-]
-
-const days_saved_column = ui.TableColumn { title: "Days saved", width: :fit, align: :right }
-
-// This keeps the scrollbar off the last number.
-const gap_column = ui.TableColumn { title: "", width: :fixed(0) }
-
 pub fn show(edit app: App, orders_file: Str, write_orders: fn([Order]) fails WriteProblem) {
   match copy app.dialog else return {
     :form(entries) => form_dialog(edit app, entries)
@@ -51,9 +43,10 @@ pub fn show(edit app: App, orders_file: Str, write_orders: fn([Order]) fails Wri
       ui.key_help()
     })
     :searching => searching_dialog(edit app)
-    :proposal(proposal) => proposal_dialog(edit app, proposal.value)
-    :orders(orders) => orders_dialog(edit app, orders.value, orders_file, write_orders)
-    :closing(orders) => closing_dialog(edit app, orders.value)
+    :proposal(proposal, list) => proposal_dialog(edit app, proposal.value, list.value)
+    :orders(orders, list) =>
+      orders_dialog(edit app, orders.value, list.value, orders_file, write_orders)
+    :closing(orders, list) => closing_dialog(edit app, orders.value, list.value)
   }
 }
 
@@ -105,39 +98,6 @@ fn help_text() {
   )
 }
 
-fn purchase_table(
-  edit app: App,
-  columns: [ui.TableColumn],
-  count: Size,
-  cells: fn(Size) -> List<Text>,
-) {
-  selected = app.dialog_row
-  row = ui.table_list(
-    "purchases",
-    columns + [gap_column],
-    count,
-    selected,
-    height: :at_most(min(count, 12) + 1),
-    (at, column) => if column < columns.size {
-      style = Style { color: if at == selected { :cyan } else { :usual } }
-      ui.label(cells(at)[column], style: style, align: columns[column].align)
-    },
-  )
-  if row != selected { app.dialog_row = row }
-}
-
-fn suggestion_cells(plan: Plan, suggestion: suggest.Suggestion) -> List<Text> {
-  title = plan.titles[suggestion.cell.title]
-  offer = title.offers[suggestion.cell.offer]
-  [
-    wording.month_and_year(plan.settings.month(suggestion.cell.month)),
-    title.name,
-    "{suggestion.copies} × {offer.terms.describe()}",
-    money(offer.price * suggestion.copies),
-    suggestion.days_saved.with_commas(),
-  ]
-}
-
 fn searching_dialog(edit app: App) {
   ui.dialog("searching", "Suggestions", () => {
     ui.label("Trying each license in each month…")
@@ -150,15 +110,15 @@ fn searching_dialog(edit app: App) {
   })
 }
 
-fn proposal_dialog(edit app: App, proposal: Proposal) {
-  ui.dialog("proposal", "Suggested purchases", width: width, () => {
+// A dialog grows to fit its list's titles, as far as the screen allows.
+fn width_for(list: PurchaseList) -> ui.Length {
+  :fixed(max(list.full_width() + frame_width, usual_width))
+}
+
+fn proposal_dialog(edit app: App, proposal: Proposal, list: PurchaseList) {
+  ui.dialog("proposal", "Suggested purchases", width: width_for(list), () => {
     suggestions = proposal.suggestions
-    purchase_table(
-      edit app,
-      order_columns[..] + [days_saved_column],
-      suggestions.size,
-      at => suggestion_cells(proposal.plan, suggestions[at]),
-    )
+    list.show(edit app.dialog_row)
     ui.separator()
 
     cost = proposal.plan.cost() - app.book.plan.cost()
@@ -174,18 +134,15 @@ fn proposal_dialog(edit app: App, proposal: Proposal) {
   })
 }
 
-fn order_cells(order: Order) -> List<Text> {
-  [
-    wording.month_and_year(order.month),
-    order.title,
-    "{order.copies} × {order.terms.describe()}",
-    money(order.cost()),
-  ]
-}
-
-fn orders_dialog(edit app: App, orders: [Order], file: Str, write: fn([Order]) fails WriteProblem) {
-  ui.dialog("orders", "Order list", width: width, () => {
-    purchase_table(edit app, order_columns, orders.size, at => order_cells(orders[at]))
+fn orders_dialog(
+  edit app: App,
+  orders: [Order],
+  list: PurchaseList,
+  file: Str,
+  write: fn([Order]) fails WriteProblem,
+) {
+  ui.dialog("orders", "Order list", width: width_for(list), () => {
+    list.show(edit app.dialog_row)
     ui.separator()
 
     count = wording.counted(orders.size, "order", "orders")
@@ -208,11 +165,11 @@ fn orders_dialog(edit app: App, orders: [Order], file: Str, write: fn([Order]) f
   })
 }
 
-fn closing_dialog(edit app: App, orders: [Order]) {
+fn closing_dialog(edit app: App, orders: [Order], list: PurchaseList) {
   settings = copy app.book.plan.settings
   month = wording.month_and_year(settings.first_month)
-  ui.dialog("closing", "Close {month}", width: width, () => {
-    purchase_table(edit app, order_columns, orders.size, at => order_cells(orders[at]))
+  ui.dialog("closing", "Close {month}", width: width_for(list), () => {
+    list.show(edit app.dialog_row)
     ui.separator()
 
     count = wording.counted(orders.size, "purchase", "purchases")

@@ -704,7 +704,7 @@ test "the suggestions on the screen are what y adds, and the orders are then the
   typed.settings.budget = typed.cost() + Usd.units(rng.between(1, 6000))
   var screen = Screen.new(typed), suggested = List<Text>()
   screen.suggest()
-  if copy screen.app.dialog is some(:proposal(proposal)) {
+  if copy screen.app.dialog is some(:proposal(proposal, _)) {
     suggested = screen.listed_purchases(proposal.suggestions.size)
     screen.press("y")
   }
@@ -1190,11 +1190,11 @@ test "a click ends a number, even in the same cell, and does nothing behind a di
   expect screen.app.title(0).offers[0].purchases == Map.of_pairs([(march, 1), (april, 4)])
 }
 
-// Returns what's between the open dialog's borders, as one line.
+// Returns what's between the open dialog's borders, as one line and without its scrollbar.
 fn in_dialog(shown: Str) -> Text {
   lines =
     shown.lines().filter_map(line => line.split_text("│").list().get(1).map(part => Text(part)))
-  lines.join(" ").words().list().join(" ")
+  lines.join(" ").replace("┃", "").words().list().join(" ")
 }
 
 test "a series' titles are whole in the suggestions, the order list and the month's purchases" {
@@ -1208,7 +1208,7 @@ test "a series' titles are whole in the suggestions, the order list and the mont
   plan = plan_of(Settings { budget: 500, first_month: january, months: 12 }, titles)
   var screen = Screen.new(plan, (each(80, 200), 24))
   suggested = in_dialog(screen.suggest())
-  some(:proposal(proposal)) = copy screen.app.dialog else panic("there are suggestions")
+  some(:proposal(proposal, _)) = copy screen.app.dialog else panic("there are suggestions")
   (ordered, closed) = (in_dialog(screen.press("yw")), in_dialog(screen.press("nm")))
   expect proposal.suggestions.size == 3
   for at, suggestion in proposal.suggestions {
@@ -1232,7 +1232,7 @@ fn Screen.expect_whole_lines(edit self, lines: [Text]) {
   for line in lines {
     shown = in_dialog(@press(""))
     expect shown.replace(" ", "").contains(line.replace(" ", ""))
-    expect shown.contains("Esc")
+    expect shown.contains(" escape ")
     @press(down)
   }
 }
@@ -1253,7 +1253,7 @@ test "every list shows each title whole with its numbers, however long they all 
   plan = plan_of(Settings { budget: 999_999_999, first_month: january, months: 2 }, titles)
   var screen = Screen.new(plan, (if rng.chance(0.5) { 80 } else { rng.between(80, 260) }, 24))
   screen.suggest()
-  some(:proposal(proposal)) = copy screen.app.dialog else panic("there are suggestions")
+  some(:proposal(proposal, _)) = copy screen.app.dialog else panic("there are suggestions")
   var lines = List<Text>(), with_days = List<Text>()
   for suggestion in proposal.suggestions {
     (name, copies) = (titles[suggestion.cell.title].name, suggestion.copies)
