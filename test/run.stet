@@ -144,6 +144,44 @@ fn check_joining_rows() {
   play([("", "own 99,960 copies"), ("", "+9,995,780,040 at")])
 }
 
+// Buys in every month for each of 2,000 titles whose names have 120 characters, and then clicks
+// under April in the first title's price row.
+fn check_longest_order_list() {
+  purchases = List.filled_by(60, at => "\"{2027 + at / 12}-{(at % 12 + 1).zero_pad(2)}\":1")
+  offers = `[{"price":1,"terms":{"months":1},"purchases":{` + purchases.join(",") + "}}]"
+  titles = List.filled_by(2000, at => {
+    `{"name":"` + "{"Saga ".repeat(22)}Vol. {at.zero_pad(5)}" + `","offers":` + offers + "}"
+  })
+
+  io.save(
+    "plan.json",
+    `{"settings":{"first_month":"2027-01","months":60},"titles":[` + titles.join(",") + "]}",
+  )
+  play([
+    ("\x1b[<0;46;7M\x1b[<0;46;7m7", "Planned $120,006.00"),
+    ("w", "120,000 orders"),
+    ("\x1b[F", "Vol. 01999"),
+    ("y", "Wrote 120,000 orders"),
+  ])
+
+  rows = csv.rows(io.read_text("orders.csv"), ',')
+  if rows.filter(row => row[4] == "7").map(row => row[0]).join(" ") != "2027-04-01" {
+    panic("the click didn't buy in April")
+  }
+}
+
+// Closes January in a second window, while the first has the order list on its screen.
+fn check_two_windows() {
+  io.save("plan.json", plan_with_purchases(3))
+  play_and_end([("w", "3 orders")], (child, terminal) => {
+    play([("my", "Closed Jan 2027"), ("wy", "Wrote 0 orders")])
+    written = io.read("orders.csv")
+    terminal.add("y".bytes)
+    quit(child, terminal)
+    if io.read("orders.csv") != written { panic("a closed month was ordered again") }
+  })
+}
+
 // Types a number, starts a search that would take about a minute, and lets `end` end the program.
 fn check_saved_during_search<E>(end: fn(exec.Child, net.Conn) fails E) {
   io.save("plan.json", large_plan(2000, 20_000_000))
@@ -181,5 +219,7 @@ fn main() {
   check_orders(large_plan(200, 2_000_000), 2_000_000)
   check_moving_on()
   check_joining_rows()
+  check_longest_order_list()
+  check_two_windows()
   check_endings_during_search()
 }
