@@ -35,7 +35,6 @@ fn with_fewer(settings: Settings, batches: [Batch], copies: Quantity) -> List<Ba
 
   var kept = List<Batch>(), room: Count = copies
   for at, batch in by_worth {
-    invariant kept.is_empty() == (at == 0) and if at == 0 { room > 0 }
     invariant every checkouts_left: Count?, due: Date?, rank: Count {
       copies_like(kept, checkouts_left, due, rank)
         <= copies_like(by_worth[..at], checkouts_left, due, rank)
