@@ -45,7 +45,9 @@ pub fn open(path: Path) -> (PlanFile, Plan?) {
 // Fails with `changed` just when a save would. A file that has gone can be saved again.
 pub fn PlanFile.check_unchanged(self) {
   claim if succeeds {
-    not any io.read(_, _) returned current { @known.all(version => version.value != current) }
+    (any io.read(path, _) returned current {
+      path == @path and @known.any(version => version.value == current)
+    }) or any io.read(path, _) failed e { path == @path and e.reason is :missing }
   }
 
   current = io.read(@path) catch e {
