@@ -1147,6 +1147,15 @@ fn month_over(lines: [Text], heading_line: Int, column: Int) -> YearMonth? {
   none
 }
 
+// Returns the row that's drawn on this line, counting from the first title that's shown.
+fn Screen.row_on(edit self, line: Int) -> Int {
+  lines = @lines()
+  title_line = lines.find_where(shown => shown.starts_with("Book")) else panic("a title is shown")
+  title = lines[title_line].words().list()[1].to_int() else panic("a title has a number")
+  title_row = @app.rows().find(Row { title, part: :waits }) else panic("it has a row")
+  title_row + line - title_line
+}
+
 test "wherever a row is clicked, the cursor goes there and nothing else changes" (seed: u64) {
   set_time_limit(120s)
   var rng = random.new(seed)
@@ -1163,19 +1172,20 @@ test "wherever a row is clicked, the cursor goes there and nothing else changes"
   for _ in 0..8 {
     screen.app.move_to(rng.below(screen.app.rows().size), rng.below(plan.settings.months))
     (before, heading_line) = (screen.lines(), screen.place_of("Wait in days").1)
-
-    // The table's lines are counted from the first title that it shows.
-    title_line = before.find_where(line => line.starts_with("Book")) else panic("a title is shown")
-    title = before[title_line].words().list()[1].to_int() else panic("a title has a number")
-    title_row = screen.app.rows().find(Row { title, part: :waits }) else panic("it has a row")
-    (column, line) = (rng.below(width - 1), heading_line + rng.between(1, 8))
+    (column, line) = (rng.below(width - 1), heading_line + rng.between(1, 14))
     month = month_over(before, heading_line, column) else plan.settings.month(screen.app.month)
 
-    // The second click of a double click has to find the same cell under it.
+    // The second click of a double click has to find the same month under it.
     for _ in 0..2 {
+      // Below the table, a click does nothing.
+      expected = if line < screen.place_of("──").1 {
+        (screen.row_on(line), month)
+      } else {
+        (Int(screen.app.row), plan.settings.month(screen.app.month))
+      }
+
       screen.press(click(column, line))
-      expect screen.app.row == title_row + line - title_line
-      expect plan.settings.month(screen.app.month) == month
+      expect (Int(screen.app.row), plan.settings.month(screen.app.month)) == expected
       expect screen.app.book.revision == 0
     }
   }
