@@ -24,6 +24,10 @@ pub fn plan_of(settings: Settings, titles: [Title]) -> Plan {
   Plan { settings, titles: titles.map(title => Frozen.of(title)) }
 }
 
+const example_file: [u8] = embed "../examples/branch.json"
+
+pub fn example() -> Plan { Plan.from_json(example_file) }
+
 pub fn two_titles() -> Plan {
   plan_of(Settings { budget: 200, first_month: january, months: 12 }, [
     Title {

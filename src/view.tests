@@ -1,6 +1,4 @@
-// A Session runs the view with no terminal.
 import random
-import tasks
 import time { YearMonth }
 import ./app { Row }
 import ./correction
@@ -11,64 +9,16 @@ import ./plan {
   Batch, Budget, Count, Holding, Offer, Plan, Quantity, Settings, Terms, Title, Usd, max_count,
 }
 import ./samples {
-  april, buying, date, drawn_plan, february, january, march, metered, pay_per_use, plan_of, row_of,
-  two_titles, two_years,
+  april, buying, date, drawn_plan, example, february, january, march, metered, pay_per_use, plan_of,
+  row_of, two_titles, two_years,
 }
 import ./schedule
+import ./screen {
+  Screen, backspace, clear_field, click, delete, dialog_lines, down, escape, filling_in, in_dialog,
+  left, line_starting, named, owned_rows, right, setting_spent, shown_counts, to_requests,
+  to_two_years, two_now_and_one_in_march, up, year_of,
+}
 import ./searcher { Searcher }
-
-const example: [u8] = embed "../examples/branch.json"
-
-const up = "\x1b[A"
-const down = "\x1b[B"
-const right = "\x1b[C"
-const left = "\x1b[D"
-const delete = "\x1b[3~"
-const escape = "\x1b"
-const clear_field = "\x15"
-const backspace = "\x7f"
-
-// These move from the top of the table to rows of The Salt Road.
-const to_requests = down
-const to_two_years = down.repeat(3)
-
-type Screen { app: App, session: ui.Session }
-
-fn Screen.new(plan: Plan = two_titles(), size: (Int, Int) = (80, 24)) -> Screen {
-  Screen { app: App.new(plan), session: ui.Session.new(size, theme) }
-}
-
-// Returns the screen's lines as they're drawn.
-fn Screen.lines(edit self) -> List<Text> {
-  edit state = @app
-  frame = @session.render((edit provider) => with ui.View = edit provider {
-    show(edit state, "orders.csv", _ => {})
-  })
-
-  frame.text().lines().map(line => Text(line))
-}
-
-// Types the keys, and returns the text on the screen with each run of spaces as one space.
-fn Screen.press(edit self, keys: Str) -> ignorable Text {
-  @session.send_keys(keys, uses_alt: false)
-  @lines().map(line => line.words().list().join(" ")).join("\n")
-}
-
-// Lets any search finish, and a second pass on the screen.
-fn Screen.wait(edit self) {
-  tasks.cancel_when(() => {
-    while Searcher.running() is not none { _ = tasks.sleep(1s) }
-  }, searcher.serve)
-
-  @session.advance(1s)
-}
-
-// Asks for suggestions, and waits for the search.
-fn Screen.suggest(edit self) -> ignorable Text {
-  expect @press("s").contains("Trying each license")
-  @wait()
-  @press("")
-}
 
 test "the table shows the budget, the waits and who's still waiting at the end" {
   var screen = Screen.new()
@@ -77,12 +27,6 @@ test "the table shows the budget, the waits and who's still waiting at the end" 
   expect shown.contains("56 still waiting after Dec 2027")
   expect shown.contains("Night Ferry 365+ – – – – – – 365+ 4")
   expect shown.contains("own 1 copy until 2027-03-15") and shown.contains("$27.50 26 checkouts")
-}
-
-fn named(month: YearMonth) -> Text { "{time.month_names[month.month - 1][..3]} {month.year}" }
-
-fn line_starting(shown: Str, start: Str) -> Text {
-  shown.lines().first_where(line => line.starts_with(start)) else panic("no line has {start}")
 }
 
 test "the readers that a model leaves waiting are shown in all, by title and by month" (seed: u64) {
@@ -122,10 +66,6 @@ test "the readers that a model leaves waiting are shown in all, by title and by 
 fn shown_wait(waits: Waits) -> Text {
   if waits.readers == 0 { return "–" }
   "{(F64(waits.days) / F64(waits.readers)).round()}{if waits.still_waiting > 0 { "+" } else { "" }}"
-}
-
-fn shown_counts(counts: [Int]) -> Text {
-  counts.map(count => if count == 0 { "·" } else { "{count}" }).join(" ")
 }
 
 test "the waits, expirations and unused checkouts on the screen are a model's" (seed: u64) {
@@ -411,7 +351,7 @@ test "checkouts that are all used leave nothing at the end to show" {
 }
 
 test "the example's totals fit one line of 80 columns once its suggestions are taken" {
-  var screen = Screen.new(Plan.from_json(example))
+  var screen = Screen.new(example())
   screen.suggest()
   expect screen.press("y").lines()[1].ends_with(" at end")
 }
@@ -454,9 +394,6 @@ test "changing a price keeps the purchases" {
   var screen = Screen.new()
   expect screen.press(to_two_years + "2e" + clear_field + "75\r").contains("Planned $150.00")
 }
-
-// Returns the keys that replace each of a form's fields, and accept it.
-fn filling_in(texts: [Str]) -> Text { texts.map(text => clear_field + text).join("\t") + "\r" }
 
 // Presses the keys in one cell of the plan, which must then be as `change` leaves that cell's
 // title.
@@ -640,8 +577,6 @@ test "the order list is shown before it's written, with a warning if it's over t
   expect screen.press("y").contains("Wrote 1 order to orders.csv.")
 }
 
-fn setting_spent(amount: Str) -> Text { "b\t\t\t\t" + clear_field + amount + "\r" }
-
 test "what's been spent is shown, and the suggestions and the warnings go by what it leaves" {
   title = Title { name: "A", waiting: 15, offers: [pay_per_use] }
   var screen = Screen.new(plan_of(Settings { budget: 100, first_month: january }, [title]))
@@ -684,10 +619,10 @@ fn purchase_lines(plan: Plan, earlier: fn(Size, Size, YearMonth) -> Int) -> List
 fn Screen.listed_purchases(edit self, count: Size) -> List<Text> {
   var lines = List<Text>()
   for at in 0..count {
-    rows = @press(if at == 0 { "" } else { down }).lines().filter(line => line.contains("×"))
+    rows = dialog_lines(@press(if at == 0 { "" } else { down })).filter(line => line.contains("×"))
     expect rows.size == min(count, 12)
 
-    words = rows[min(at, 11)].split_text("│").list()[1].words().list()
+    words = rows[min(at, 11)].words().list()
     cost = words.find_where(word => word.starts_with("$")) else panic("a purchase has a cost")
     lines.push(words[..cost + 1].join(" "))
   }
@@ -747,19 +682,6 @@ test "no key changes the table behind the suggestions or the order list" {
   }
 
   expect screen.app.book.plan == typed
-}
-
-fn year_of(titles: [Title], budget: Budget = 500) -> Screen {
-  Screen.new(plan_of(Settings { budget, first_month: january, months: 12 }, titles))
-}
-
-fn two_now_and_one_in_march() -> Screen {
-  offer = Offer { ..two_years, purchases: Map.of_pairs([(january, 2), (march, 1)]) }
-  year_of([Title { name: "A", waiting: 10, offers: [offer] }])
-}
-
-fn owned_rows(shown: Str) -> List<Text> {
-  shown.lines().filter(line => line.starts_with("own ")).map(line => Text(line))
 }
 
 test "m lists the first month's purchases, and no key but y changes the plan" {
@@ -899,7 +821,7 @@ test "a move that would pass a limit says which, and changes nothing" {
 }
 
 test "the example can be moved on through all of its months" {
-  var screen = Screen.new(Plan.from_json(example))
+  var screen = Screen.new(example())
   screen.suggest()
   expect screen.press("y").lines()[0].ends_with("Planned $999.59 Left $0.41")
   for _ in 0..24 {
@@ -916,8 +838,6 @@ test "the cursor stays on its license when a move adds a row above it" {
   screen.press(down + down + "my")
   expect screen.app.selected() == Row { title: 0, part: :offer(0) }
 }
-
-fn Screen.reopened(self) -> Screen { Screen.new(Plan.from_json(@app.book.plan.to_json())) }
 
 test "each month's pay-per-use checkouts join one row" {
   purchases: Map<YearMonth, Quantity> = Map.of_pairs([(january, 10), (february, 5), (march, 3)])
@@ -1109,20 +1029,6 @@ test "taking a copy away drops a free one before one that's out, and the others 
   }
 }
 
-// Returns what a terminal sends for a click. The column and the line count from 0.
-fn click(column: Int, line: Int) -> Text {
-  "\x1b[<0;{column + 1};{line + 1}M\x1b[<0;{column + 1};{line + 1}m"
-}
-
-// Returns the column and the line where the text first begins.
-fn Screen.place_of(edit self, text: Str) -> (Int, Int) {
-  for line, shown in @lines() {
-    if shown.cut_text(text) is (before, some(_)) { return (before.char_count(), line) }
-  }
-
-  panic("the screen doesn't show {text}")
-}
-
 test "a click picks the month that it's under, and one on a label keeps the month" {
   var screen = year_of([Title { name: "A", waiting: 4, offers: [two_years] }])
   screen.press(click(screen.place_of("Apr").0, screen.place_of("$60").1) + "7")
@@ -1198,13 +1104,6 @@ test "a click ends a number, even in the same cell, and does nothing behind a di
     (click(screen.place_of("Mar").0, line), click(screen.place_of("Apr").0, line))
   screen.press(in_march + "1" + in_april + "2" + in_april + "3?" + in_march + "\r+")
   expect screen.app.title(0).offers[0].purchases == Map.of_pairs([(march, 1), (april, 4)])
-}
-
-// Returns what's between the open dialog's borders, as one line and without its scrollbar.
-fn in_dialog(shown: Str) -> Text {
-  lines =
-    shown.lines().filter_map(line => line.split_text("│").list().get(1).map(part => Text(part)))
-  lines.join(" ").replace("┃", "").words().list().join(" ")
 }
 
 test "a series' titles are whole in the suggestions, the order list and the month's purchases" {
