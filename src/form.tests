@@ -6,35 +6,27 @@ fn filled(take form: Form, texts: [Str]) -> Form {
   form
 }
 
-test "a form that's accepted as it opens changes nothing" {
-  var plan = two_titles()
-  plan = plan.with_title(1, Title { name: "A", offers: [buying(metered, march, 2)] })
-  for form in [
-    for_settings(plan.settings),
-    for_title(plan, 0),
-    for_holding(plan, 0, 0),
-    for_offer(plan, 1, 0),
-  ] {
-    expect form.apply(plan) == plan
-  }
+// Opens one form of each kind, on the first title's first rows.
+fn each_form(plan: Plan) -> List<Form> {
+  [for_settings(plan.settings), for_title(plan, 0), for_holding(plan, 0, 0), for_offer(plan, 0, 0)]
 }
 
-test "every form shows what the plan has, so it can be accepted as it opens" (
+test "every form shows what the plan has, so accepting it as it opens changes nothing" (
   settings: Settings,
   waiting: Count,
   holding: Holding,
   price: Price,
   terms: Terms,
 ) {
-  title = Title { name: "A", waiting, holdings: [holding], offers: [Offer { price, terms }] }
-  plan = plan_of(settings, [title])
-  for form in [
-    for_settings(settings),
-    for_title(plan, 0),
-    for_holding(plan, 0, 0),
-    for_offer(plan, 0, 0),
-  ] {
-    expect form.apply(plan) == plan
+  // No form shows the requests, the purchases or the other title, and they have to be kept too.
+  var plan = Plan { ..two_titles(), settings }
+  offer = buying(Offer { price, terms }, settings.month(settings.months - 1), 2)
+  plan.titles[0].edit_value(title => {
+    title = Title { ..title, waiting, holdings: [holding], offers: [offer] }
+  })
+
+  for opened in [plan, two_titles()] {
+    for form in each_form(opened) { expect form.apply(opened) == opened }
   }
 }
 
@@ -121,12 +113,7 @@ test "whatever is typed, a form is refused or gives a plan that reads back" (
   field: u8,
 ) {
   plan = two_titles()
-  for opened in [
-    for_settings(plan.settings),
-    for_title(plan, 0),
-    for_holding(plan, 0, 0),
-    for_offer(plan, 0, 0),
-  ] {
+  for opened in each_form(plan) {
     var form = copy opened
     form.fields[field % form.fields.size].text = text
     changed = form.apply(plan) catch _ { continue }
