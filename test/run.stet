@@ -2,13 +2,30 @@
 import csv
 import exec
 import io
+import json
 import net
 import settings
 import tasks
+import time { YearMonth }
 import unix
 import extra/tui
+import /src/plan { Budget, Count, Offer, Plan, Quantity, Settings, Terms, Title }
 
 const example: [u8] = embed "../examples/branch.json"
+
+const january = YearMonth { year: 2027, month: 1 }
+const five_years = Settings { first_month: january, months: 60 }
+const metered = Offer { price: 27.50, terms: Terms { checkouts: 26 } }
+
+fn plan_json(settings: Settings, titles: [Title]) -> Text {
+  json.encode(Plan { settings, titles: titles.map(title => Frozen.of(title)) })
+}
+
+fn from_january(requests: Count) -> Map<YearMonth, Count> { Map.of_pairs([(january, requests)]) }
+
+fn in_every_month(copies: Quantity) -> Map<YearMonth, Quantity> {
+  Map.of_pairs(List.filled_by(five_years.months, index => (five_years.month(index), copies)))
+}
 
 // Plays the program's output on `screen`, which is a terminal emulator, until that shows `text`.
 fn wait_for(terminal: net.Conn, edit screen: tui.Pane, text: Str) {
@@ -56,8 +73,8 @@ fn quit(child: exec.Child, terminal: net.Conn) {
 fn play(steps: [(Str, Str)]) { play_and_end(steps, quit) }
 
 // Accepts the suggestions, and writes the order list in a second run, from the plan that was saved.
-fn check_orders(plan: [u8], budget: Int) {
-  io.save("plan.json", plan)
+fn check_orders(saved: [u8], budget: Int) {
+  io.save("plan.json", saved)
   play([("s", "Suggested purchases"), ("y", "Added")])
   play([("w", "Order list"), ("y", "Wrote")])
 
@@ -74,46 +91,26 @@ fn check_book_club_orders() {
 }
 
 // Has the longest forecast, and one title with the most readers that can be entered.
-fn large_plan(title_count: Size, budget: Int) -> Text {
-  offers = `[{"price":60,"terms":{"months":24}},{"price":27.5,"terms":{"checkouts":26}},`
-    + `{"price":4,"terms":{"checkouts":1}}]`
-  titles = List.filled_by(title_count, at => {
+fn large_plan(title_count: Size, budget: Budget) -> Text {
+  offers: List<Offer> = [
+    Offer { price: 60, terms: Terms { months: 24 } },
+    metered,
+    Offer { price: 4, terms: Terms { checkouts: 1 } },
+  ]
+  plan_json(Settings { ..five_years, budget }, List.filled_by(title_count, at => {
     (waiting, requests) = if at == 0 { (99_999, 99_999) } else { (at * 37 % 300, at % 20) }
-    `{"name":"`
-      + "Title {at}"
-      + `","waiting":`
-      + "{waiting}"
-      + `,"requests":{"2027-01":`
-      + "{requests}"
-      + `},"offers":`
-      + offers
-      + "}"
-  })
-
-  `{"settings":{"first_month":"2027-01","months":60,"budget":`
-    + "{budget}"
-    + `},"titles":[`
-    + titles.join(",")
-    + "]}"
+    Title { name: "Title {at}", waiting, requests: from_january(requests), offers }
+  }))
 }
 
 // Has the longest forecast and loans. The first title has the most copies that a cell can hold, and
 // some of them are lent on every day.
 fn plan_with_purchases(title_count: Size) -> Text {
-  titles = List.filled_by(title_count, at => {
+  plan_json(Settings { ..five_years, loan_days: 365 }, List.filled_by(title_count, at => {
     (requests, copies) = if at == 0 { (8000, 99_999) } else { (at % 60, 1 + at % 40) }
-    `{"name":"`
-      + "Title {at}"
-      + `","requests":{"2027-01":`
-      + "{requests}"
-      + `},"offers":[{"price":27.5,"terms":{"checkouts":26},"purchases":{"2027-01":`
-      + "{copies}"
-      + "}}]}"
-  })
-
-  `{"settings":{"first_month":"2027-01","months":60,"loan_days":365},"titles":[`
-    + titles.join(",")
-    + "]}"
+    offer = Offer { ..metered, purchases: Map.of_pairs([(january, copies)]) }
+    Title { name: "Title {at}", requests: from_january(requests), offers: [offer] }
+  }))
 }
 
 // Moves on for a year, and looks at the result in a second run.
@@ -130,14 +127,9 @@ fn check_moving_on() {
 // Tops up a bestseller for the longest forecast, and moves on through all of it. Its 60 purchases
 // come to nearly the most copies that a row can hold.
 fn check_joining_rows() {
-  purchases = List.filled_by(60, at => "\"{2027 + at / 12}-{(at % 12 + 1).zero_pad(2)}\":1666")
-  io.save(
-    "plan.json",
-    `{"settings":{"first_month":"2027-01","months":60},"titles":[{"name":"Moss",`
-      + `"requests":{"2027-01":1000},"offers":[{"price":1,"terms":{"checkouts":99999},"purchases":{`
-      + purchases.join(",")
-      + "}}]}]}",
-  )
+  offer = Offer { price: 1, terms: Terms { checkouts: 99_999 }, purchases: in_every_month(1666) }
+  title = Title { name: "Moss", requests: from_january(1000), offers: [offer] }
+  io.save("plan.json", plan_json(five_years, [title]))
   play([("my".repeat(60), "Closed Dec 2031")])
 
   // Each copy allowed 99,999 checkouts. There have been 60,000, and 60,000 more are forecast.
@@ -147,16 +139,13 @@ fn check_joining_rows() {
 // Buys in every month for each of 2,000 titles whose names have 120 characters, and then clicks
 // under April in the first title's price row.
 fn check_longest_order_list() {
-  purchases = List.filled_by(60, at => "\"{2027 + at / 12}-{(at % 12 + 1).zero_pad(2)}\":1")
-  offers = `[{"price":1,"terms":{"months":1},"purchases":{` + purchases.join(",") + "}}]"
-  titles = List.filled_by(2000, at => {
-    `{"name":"` + "{"Saga ".repeat(22)}Vol. {at.zero_pad(5)}" + `","offers":` + offers + "}"
+  offer = Offer { price: 1, terms: Terms { months: 1 }, purchases: in_every_month(1) }
+  titles = List.filled_by(2000, at => Title {
+    name: "{"Saga ".repeat(22)}Vol. {at.zero_pad(5)}",
+    offers: [offer],
   })
 
-  io.save(
-    "plan.json",
-    `{"settings":{"first_month":"2027-01","months":60},"titles":[` + titles.join(",") + "]}",
-  )
+  io.save("plan.json", plan_json(five_years, titles))
   play([
     ("\x1b[<0;46;7M\x1b[<0;46;7m7", "Planned $120,006.00"),
     ("w", "120,000 orders"),
@@ -182,7 +171,7 @@ fn check_two_windows() {
   })
 }
 
-// Types a number, starts a search that would take about a minute, and lets `end` end the program.
+// Types a number, starts a search that would take a minute or more, and lets `end` end the program.
 fn check_saved_during_search<E>(end: fn(exec.Child, net.Conn) fails E) {
   io.save("plan.json", large_plan(2000, 20_000_000))
   play_and_end([("\x1b[B\x1b[B777s", "Trying each license")], end)
