@@ -8,7 +8,9 @@ import tasks
 import time
 import unix { FakeTerminal }
 import ./closing
-import ./samples { buying, january, march, metered, plan_of, two_titles, two_years }
+import ./samples {
+  buying, four_waiting, january, march, metered, plan_of, two_titles, two_years, year_plan,
+}
 
 fn disk_with_plan() -> FakeDisk {
   var disk = FakeDisk.new()
@@ -212,6 +214,45 @@ test "the order list is written only after y" {
     expect rows[1..].map(row => row.join("|"))
       == ["2027-01-01|The Salt Road|'9780000000019|24 months|2|60.00|120.00"]
   }
+}
+
+// These keys buy two copies of `four_waiting` in January.
+const buy_two_of_a = "\x1b[B\x1b[B2"
+
+test "--orders puts the order list in another file, which begins with a byte-order mark" {
+  run_as_written()
+  io.save("plan.json", year_plan([four_waiting()]).to_json())
+  Env.arguments = ["plan.json", "--orders", "spring.csv"]
+  Stdin.after(1s, buy_two_of_a + "wy")
+  Stdin.after(2s, "q")
+  expect main() == 0 and Stdout.out.contains("Wrote 1 order to spring.csv.")
+  expect Fs.files["spring.csv"].starts_with("\u{feff}") and not Fs.files.has("orders.csv")
+  expect csv.rows(io.read_text("spring.csv"), ',')[1..].map(row => row.join("|"))
+    == ["2027-01-01|A||24 months|2|60.00|120.00"]
+}
+
+test "the order list is refused for as long as the plan's file can't be read" {
+  run_as_written()
+  io.save("plan.json", year_plan([four_waiting()]).to_json())
+  Stdin.after(1s, buy_two_of_a)
+  Stdin.after(4s, "wy")
+  Stdin.after(6s, "wy")
+  Stdin.after(7s, "q")
+  _ = tasks.all(
+    () => { expect main() == 0 },
+    () => {
+      _ = tasks.sleep(3s)
+      expect saved_cost() == 120
+      io.remove("plan.json")
+      io.make_folders("plan.json")
+
+      _ = tasks.sleep(2s)
+      expect Stdout.out.contains("The order list wasn't written: can't check the plan's file: ")
+      expect Stdout.out.contains("folder") and not Fs.files.has("orders.csv")
+      io.remove("plan.json")
+    },
+  )
+  expect csv.rows(io.read_text("orders.csv"), ',')[1..].map(row => row[4]) == ["2"]
 }
 
 test "a window that was left open doesn't order a month that another has closed" {

@@ -2,7 +2,7 @@
 import random { Rng }
 import time { Date, YearMonth }
 import ./model { month_after }
-import ./plan { Batch, Count, Holding, Offer, Plan, Settings, Terms, Title, Usd }
+import ./plan { Batch, Budget, Count, Holding, Offer, Plan, Settings, Terms, Title, Usd }
 
 pub const january = YearMonth { year: 2027, month: 1 }
 pub const february = YearMonth { year: 2027, month: 2 }
@@ -40,6 +40,13 @@ pub fn two_titles() -> Plan {
     },
     Title { name: "Night Ferry", waiting: 4, offers: [metered] },
   ])
+}
+
+pub fn four_waiting() -> Title { Title { name: "A", waiting: 4, offers: [two_years] } }
+
+// Has the twelve months of 2027.
+pub fn year_plan(titles: [Title], budget: Budget = 500) -> Plan {
+  plan_of(Settings { budget, first_month: january, months: 12 }, titles)
 }
 
 fn one_of<T: Copy>(edit rng: Rng, choices: [T]) -> T { choices[rng.below(choices.size)] }

@@ -3,9 +3,10 @@
 import tasks
 import time { YearMonth }
 import extra/term_ui as ui
+import extra/tui
 import ./app { App }
-import ./plan { Budget, Offer, Plan, Settings, Title }
-import ./samples { january, march, plan_of, two_titles, two_years }
+import ./plan { Budget, Offer, Plan, Title }
+import ./samples { january, march, two_titles, two_years, year_plan }
 import ./searcher { Searcher }
 import ./view
 
@@ -40,7 +41,7 @@ pub fn Screen.new(plan: Plan = two_titles(), size: (Int, Int) = (80, 24)) -> Scr
 
 // Opens a plan for the twelve months of 2027.
 pub fn year_of(titles: [Title], budget: Budget = 500) -> Screen {
-  Screen.new(plan_of(Settings { budget, first_month: january, months: 12 }, titles))
+  Screen.new(year_plan(titles, budget))
 }
 
 pub fn two_now_and_one_in_march() -> Screen {
@@ -51,15 +52,15 @@ pub fn two_now_and_one_in_march() -> Screen {
 // Saves the plan, and opens it in a new run.
 pub fn Screen.reopened(self) -> Screen { Screen.new(Plan.from_json(@app.book.plan.to_json())) }
 
-// Returns the screen's lines as they're drawn.
-pub fn Screen.lines(edit self) -> List<Text> {
+pub fn Screen.frame(edit self) -> tui.Frame {
   edit state = @app
-  frame = @session.render((edit provider) => with ui.View = edit provider {
+  @session.render((edit provider) => with ui.View = edit provider {
     view.show(edit state, "orders.csv", _ => {})
   })
-
-  frame.text().lines().map(line => Text(line))
 }
+
+// Returns the screen's lines as they're drawn.
+pub fn Screen.lines(edit self) -> List<Text> { @frame().text().lines().map(line => Text(line)) }
 
 // Types the keys, and returns the text on the screen with each run of spaces as one space.
 pub fn Screen.press(edit self, keys: Str) -> ignorable Text {

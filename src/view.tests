@@ -5,8 +5,8 @@ import ./forecast { Waits }
 import ./model
 import ./plan { Batch, Budget, Count, Holding, Offer, Plan, Quantity, Settings, Title, max_count }
 import ./samples {
-  buying, date, drawn_plan, example, january, march, metered, pay_per_use, plan_of, row_of,
-  two_years,
+  buying, date, drawn_plan, example, four_waiting, january, march, metered, pay_per_use, plan_of,
+  row_of, two_years, year_plan,
 }
 import ./screen {
   Screen, down, escape, left, line_starting, named, owned_rows, right, setting_spent, shown_counts,
@@ -20,6 +20,23 @@ test "the table shows the budget, the waits and who's still waiting at the end" 
   expect shown.contains("56 still waiting after Dec 2027")
   expect shown.contains("Night Ferry 365+ – – – – – – 365+ 4")
   expect shown.contains("own 1 copy until 2027-03-15") and shown.contains("$27.50 26 checkouts")
+}
+
+test "a wait is green up to 30 days and yellow up to 90, and red after that or if it isn't over" {
+  (loan_days, months, wait, color) = each(
+    (60, 12, "30", tui.Color.green),
+    (62, 12, "31", tui.Color.yellow),
+    (180, 12, "90", tui.Color.yellow),
+    (182, 12, "91", tui.Color.red),
+    (60, 1, "16+", tui.Color.red),
+  )
+  var plan = year_plan([Title { ..four_waiting(), waiting: 2, holdings: [Holding { copies: 1 }] }])
+  plan.settings = Settings { ..plan.settings, loan_days, months }
+  var screen = Screen.new(plan)
+
+  // The wait is under January, and in the title's totals.
+  runs = screen.frame().runs()[4].filter(run => run.text.words().has(wait))
+  expect runs.map(run => run.style.color) == [color, color]
 }
 
 fn shown_wait(waits: Waits) -> Text {
@@ -173,6 +190,14 @@ test "the selected title's checkouts and expirations are shown, with what its ce
   expect screen.press("\t" + down + down + "2")
     .contains("Checkouts unused · · · · · · · +48 at end")
   expect screen.press("").contains("Buying 2 for $55.00 saves 1,418 days of waiting. One more: 21.")
+}
+
+test "the title's details are left out below 19 rows, but the cell is still explained" {
+  (rows, has_details) = each((19, true), (18, false))
+  var screen = Screen.new(year_plan([four_waiting()]), (80, rows))
+  shown = screen.press("")
+  expect shown.contains("In line at month's end") == has_details
+  expect shown.contains("Still waiting when the forecast ends: 4.")
 }
 
 test "a month without requests says so" {

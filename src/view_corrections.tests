@@ -2,7 +2,7 @@
 import time { YearMonth }
 import ./model
 import ./plan { Count, Holding, Settings, Title }
-import ./samples { buying, january, metered, plan_of }
+import ./samples { buying, february, four_waiting, january, metered, plan_of }
 import ./screen {
   Screen, down, escape, filling_in, owned_rows, shown_counts, two_now_and_one_in_march, year_of,
 }
@@ -82,6 +82,17 @@ test "correcting a joined row keeps its copies' checkouts and loans, and u undoe
     screen.press("u")
     expect screen.app.book.plan == before
   }
+}
+
+test "a copy that's added to a joined row takes turns with its lowest part" {
+  holdings = [2, 26].map(checkouts_left => Holding { copies: 1, checkouts_left })
+  requests: Map<YearMonth, Count> = Map.of_pairs([(february, 1)])
+  var screen = year_of([Title { ..four_waiting(), waiting: 0, requests, holdings }])
+  shown = screen.press("my" + down + down + "e" + filling_in(["3"]))
+  expect owned_rows(shown) == ["own 3 copies 2–26 uses left each"]
+
+  // The highest part is still used up first, in March.
+  expect shown.contains("\nCopies expiring · 1 · ") and shown.lines()[1].ends_with("+42 at end")
 }
 
 test "a row's form gives the range of its copies' checkouts, just while they differ" {

@@ -3,9 +3,10 @@ import random
 import time { YearMonth }
 import ./app { Row }
 import ./plan { Holding, Offer, Plan, Settings, Title, Usd }
-import ./samples { april, buying, march, plan_of, two_years }
+import ./samples { april, buying, four_waiting, march, plan_of, two_years }
 import ./screen {
-  Screen, clear_field, click, down, left, right, two_now_and_one_in_march, up, year_of,
+  Screen, clear_field, click, down, left, line_starting, owned_rows, right,
+  two_now_and_one_in_march, up, year_of,
 }
 
 test "the cursor stops at the edges, and brings later months into view" {
@@ -35,6 +36,19 @@ test "the cursor stays on its license when a move adds a row above it" {
   expect screen.app.selected() == Row { title: 0, part: :offer(0) }
 }
 
+test "the cursor goes to copies that are added in the overview, and from them to the title at a move" {
+  var screen = year_of([four_waiting()])
+  added = screen.press("vo1\r")
+  expect added.contains("new requests") and added.contains("$60 24 months")
+  expect owned_rows(added) == ["own 1 copy no expiry"]
+  expect screen.app.selected() == Row { title: 0, part: :holding(0) }
+
+  moved = screen.press("my")
+  expect owned_rows(moved) == ["own 1 copy no expiry, 1 out"]
+  expect screen.app.selected() == Row { title: 0, part: :waits }
+  expect moved.contains("2 readers on the list now or asking in Feb 2027")
+}
+
 test "no keys take the cursor off the table, or make a plan that can't be read" (
   choices: List<u8>,
 ) {
@@ -53,12 +67,31 @@ test "no keys take the cursor off the table, or make a plan that can't be read" 
 }
 
 test "a click picks the month that it's under, and one on a label keeps the month" {
-  var screen = year_of([Title { name: "A", waiting: 4, offers: [two_years] }])
+  var screen = year_of([four_waiting()])
   screen.press(click(screen.place_of("Apr").0, screen.place_of("$60").1) + "7")
   (column, line) = screen.place_of("new requests")
   screen.press(click(column, line) + "3")
   expect screen.app.title(0).offers == [buying(two_years, april, 7)]
   expect screen.app.title(0).requests == Map.of_pairs([(april, 3)])
+}
+
+// Returns the months in the headings, between the arrows that point to any others.
+fn months_shown(shown: Str) -> Text {
+  names = line_starting(shown, "Wait in days").words().list()
+  (earlier, later) =
+    (if shown.contains("◂") { "◂ " } else { "" }, if shown.contains("▸") { " ▸" } else { "" })
+  "{earlier}{names[5]} to {names[names.size - 4]}{later}"
+}
+
+test "a click keeps the months that are on the screen, until a key moves to another month" {
+  var screen = year_of([four_waiting()])
+  expect months_shown(screen.press("")) == "Jan to Jul ▸"
+  expect months_shown(screen.press(right.repeat(11))) == "◂ Jun to Dec"
+
+  in_june = click(screen.place_of("Jun").0, screen.place_of("$60").1)
+  expect months_shown(screen.press(in_june + "1")) == "◂ Jun to Dec"
+  expect screen.app.title(0).offers == [buying(two_years, YearMonth { year: 2027, month: 6 }, 1)]
+  expect months_shown(screen.press(left)) == "Jan to Jul ▸"
 }
 
 // Returns the month whose heading is over this column, going only by what's drawn. Each heading

@@ -1,7 +1,9 @@
 // Typing numbers into the table, removing rows, and undoing those.
 import ./plan { Plan }
-import ./samples { february, january, two_titles }
-import ./screen { Screen, backspace, delete, down, left, right, to_requests, to_two_years, up }
+import ./samples { february, four_waiting, january, two_titles, year_plan }
+import ./screen {
+  Screen, backspace, delete, down, left, right, to_requests, to_two_years, up, year_of,
+}
 
 test "a purchase changes the budget and the waits as it's typed" {
   var screen = Screen.new()
@@ -50,12 +52,26 @@ test "rows can be removed, and brought back" {
   expect screen.press("uuuu").contains("Planned $120.00")
 }
 
+test "the row of new requests can't be removed" {
+  var screen = year_of([four_waiting()])
+  expect screen.press(down + "x").contains("To remove a title, move to its name.")
+  expect screen.app.book.plan == year_plan([four_waiting()])
+}
+
 test "undo takes back a whole number" {
   var screen = Screen.new()
   expect screen.press(to_two_years + "12u")
     .contains("Undid the entry for The Salt Road in Jan 2027.")
   expect screen.app.book.plan == two_titles()
   expect screen.press("u").contains("nothing to undo")
+}
+
+test "Backspace after Enter is a change of its own, and so is =, which adds a copy" {
+  var screen = year_of([four_waiting()])
+  expect screen.press(down + down + "12\r" + backspace).contains("Planned $60.00")
+  expect screen.press("=").contains("Planned $120.00")
+  expect screen.press("u").contains("Planned $60.00")
+  expect screen.press("u").contains("Planned $720.00")
 }
 
 test "a number that's typed after there was nothing to undo is a new one, and can be undone" {
