@@ -2,6 +2,10 @@
 import time { Date }
 import ./plan { Batch, Count, Holding, Quantity, Settings }
 
+// The fields of a row's form. Its checkouts are new unless they're the row's own, which is the most
+// that any of its copies has.
+pub data Correction { copies: Quantity, last_day: Date? = none, checkouts_left: Count? = none }
+
 // How many of the copies have these checkouts, this loan and this place in the lending order.
 spec fn copies_like(batches: [Batch], checkouts_left: Count?, due: Date?, rank: Count) -> Int {
   batches.sum(
@@ -52,10 +56,7 @@ fn with_fewer(settings: Settings, batches: [Batch], copies: Quantity) -> List<Ba
   kept.sorted_by(batch => batch.rank)
 }
 
-// `entered` has the form's three fields. Its checkouts are new unless they're the row's own, which
-// is the most that any of its copies has.
-pub fn corrected(settings: Settings, row: Holding, entered: Holding) -> Holding {
-  require entered.batches.is_empty()
+pub fn corrected(settings: Settings, row: Holding, entered: Correction) -> Holding {
   claim result.copies == entered.copies and result.last_day == entered.last_day
 
   // Unless the checkouts are changed too, every copy that stays is as it was, and only as many go
@@ -75,7 +76,8 @@ pub fn corrected(settings: Settings, row: Holding, entered: Holding) -> Holding 
   }
 
   // Such a row's copies are all alike and free.
-  if row.batches.is_empty() { return entered }
+  Correction { copies, last_day, checkouts_left } = entered
+  if row.batches.is_empty() { return Holding { copies, last_day, checkouts_left } }
 
   var batches = copy row.batches
   if entered.copies < row.copies {
@@ -96,5 +98,5 @@ pub fn corrected(settings: Settings, row: Holding, entered: Holding) -> Holding 
     })
   }
 
-  Holding { ..entered, batches }
+  Holding { copies, last_day, checkouts_left, batches }
 }

@@ -11,7 +11,7 @@ test "a correction leaves the copies that a model of single copies does" (seed: 
     for row in plan.titles.flat_map(title => title.holdings) {
       if row.is_pay_per_use { continue }
       checkouts: List<Count?> = [row.checkouts_left, row.checkouts_left, none, rng.below(8)]
-      entered = Holding {
+      entered = Correction {
         copies: rng.between(1, row.copies + 2),
         checkouts_left: checkouts[rng.below(4)],
       }
@@ -19,7 +19,9 @@ test "a correction leaves the copies that a model of single copies does" (seed: 
       result = corrected(plan.settings, row, entered)
       expect model.copies_of(plan.settings, result)
         == model.copies_after_correction(plan.settings, row, entered)
-      if row.batches.is_empty() { expect result == entered }
+      if row.batches.is_empty() {
+        expect result == Holding { copies: entered.copies, checkouts_left: entered.checkouts_left }
+      }
 
       title = Title { name: "A", waiting: rng.below(20), holdings: [result] }
       expect forecast.project(plan.settings, title) == model.forecast_of(plan.settings, title)

@@ -1,7 +1,7 @@
 // The forms that add to a plan or change it, and how their fields are read.
 import time { Date, YearMonth }
 import unicode
-import ./correction
+import ./correction { Correction }
 import ./lending { LoanDays }
 import ./plan {
   Budget, Count, FirstMonth, ForecastMonths, Holding, LicenseMonths, Name, Offer, Plan, Price,
@@ -231,16 +231,14 @@ fn Form.with_holding(self, settings: Settings, take title: Title, at: Size?) -> 
     return title
   }
 
-  holding = Holding {
-    copies: @required(0, text => Quantity.of(try whole_number(text))),
-    last_day: @optional(1, text => Date.read(text)),
-    checkouts_left: @optional(2, text => Count.of(try whole_number(text))),
-  }
-
+  copies = @required(0, text => Quantity.of(try whole_number(text)))
+  last_day = @optional(1, text => Date.read(text))
+  checkouts_left = @optional(2, text => Count.of(try whole_number(text)))
   if at is some(position) {
-    title.holdings[position] = correction.corrected(settings, title.holdings[position], holding)
+    entered = Correction { copies, last_day, checkouts_left }
+    title.holdings[position] = correction.corrected(settings, title.holdings[position], entered)
   } else {
-    title.holdings.push(holding)
+    title.holdings.push(Holding { copies, last_day, checkouts_left })
   }
 
   title

@@ -2,6 +2,7 @@
 // reader and each copy from date to date. It has its own calendar and calls none of the program's
 // functions, so that a mistake in one of them can't be in both.
 import time { Date, YearMonth }
+import ./correction { Correction }
 import ./forecast { Forecast, MonthForecast, Totals, Waits }
 import ./plan { Batch, Holding, Settings, Title }
 
@@ -287,7 +288,7 @@ fn in_order(copies: [OwnedCopy]) -> List<OwnedCopy> {
 pub fn copies_after_correction(
   settings: Settings,
   row: Holding,
-  entered: Holding,
+  entered: Correction,
 ) -> List<OwnedCopy> {
   var copies = copies_of(settings, row)
   while copies.size > entered.copies { _ = copies.remove(0) }

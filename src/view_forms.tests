@@ -1,7 +1,7 @@
 // Filling in the forms.
 import random
 import ./app { App, Row }
-import ./correction
+import ./correction { Correction }
 import ./model
 import ./plan { Holding, Offer, Plan, Settings, Terms, Title }
 import ./samples { buying, date, drawn_plan, february, january, metered, two_titles }
@@ -97,7 +97,7 @@ test "typing, editing and removing change what's under the cursor, and nothing e
       :requests =>
         expect_title_change(plan, row, index, "77", (edit title) => { title.requests[month] = 77 })
       :holding(at) => {
-        entered = Holding { copies: 9, last_day: date("2030-05-06"), checkouts_left: 11 }
+        entered = Correction { copies: 9, last_day: date("2030-05-06"), checkouts_left: 11 }
         var holding =
           correction.corrected(plan.settings, plan.titles[row.title].holdings[at], entered)
         var keys = "e" + filling_in(["9", "2030-05-06", "11"])
