@@ -1,11 +1,12 @@
 // Closes the forecast's first month, and begins the plan again from where that month leaves it.
 import time { Date, YearMonth }
 import ./forecast
+import ./holding { Batch, Holding }
 import ./joining
 import ./lending { Checkout, License }
 import ./plan {
-  Batch, Budget, Count, FirstMonth, Holding, Offer, Plan, Settings, Title, cents_for_title,
-  cents_in_month, cents_left, max_count,
+  Budget, Count, FirstMonth, Offer, Plan, Settings, Title, cents_for_title, cents_in_month,
+  cents_left, max_count,
 }
 import ./schedule { Schedule }
 import ./supply { Entry }

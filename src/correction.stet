@@ -1,6 +1,7 @@
 // Corrects a row of owned copies to the numbers in its form.
 import time { Date }
-import ./plan { Batch, Count, Holding, Quantity, Settings }
+import ./holding { Batch, Holding }
+import ./plan { Count, Quantity, Settings }
 
 // The fields of a row's form. Its checkouts are new unless they're the row's own, which is the most
 // that any of its copies has.

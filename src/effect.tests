@@ -1,4 +1,5 @@
-import ./plan { Holding, Offer, Terms }
+import ./holding { Holding }
+import ./plan { Offer, Terms }
 import ./samples { buying, date, february, january, may, pay_per_use, two_years }
 
 const quarter = Settings { first_month: january, months: 3 }  // 90 days

@@ -1,7 +1,8 @@
 import random
 import time { YearMonth }
+import ./holding { Batch, Holding }
 import ./model
-import ./plan { Batch, Holding, Offer, Terms }
+import ./plan { Offer, Terms }
 import ./samples {
   buying, date, drawn_plan, february, january, march, pay_per_use, row_of, two_years,
 }

@@ -2,10 +2,11 @@
 import time { Date, YearMonth }
 import unicode
 import ./correction { Correction }
+import ./holding { Holding }
 import ./lending { LoanDays }
 import ./plan {
-  Budget, Count, FirstMonth, ForecastMonths, Holding, LicenseMonths, Name, Offer, Plan, Price,
-  Quantity, Settings, Terms, Title, Usd, is_closed,
+  Budget, Count, FirstMonth, ForecastMonths, LicenseMonths, Name, Offer, Plan, Price, Quantity,
+  Settings, Terms, Title, Usd, is_closed,
 }
 import ./wording
 

@@ -1,4 +1,4 @@
-import ./plan { Batch }
+import ./holding { Batch }
 import ./samples { buying, date, january, march, metered, plan_of, row_of, two_titles }
 
 fn filled(take form: Form, texts: [Str]) -> Form {

@@ -1,6 +1,7 @@
 // Puts the copies that a move leaves into rows, and joins a title's rows of the same kind.
 import time { Date }
-import ./plan { Batch, Count, Holding, max_count }
+import ./holding { Batch, Holding }
+import ./plan { Count, max_count }
 
 // All that matters about one copy. `due` is none if it's free on the forecast's first day.
 data CopyState { last_day: Date?, is_pay_per_use: Bool, checkouts_left: Count?, due: Date? }

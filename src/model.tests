@@ -4,7 +4,8 @@
 import time { Date, YearMonth }
 import ./correction { Correction }
 import ./forecast { Forecast, MonthForecast, Totals, Waits }
-import ./plan { Batch, Holding, Settings, Title }
+import ./holding { Batch, Holding }
+import ./plan { Settings, Title }
 
 // `month` is the one that the reader asked in, counting from the forecast's first.
 data Reader { month: Size, days_waited: Size = 0 }

@@ -1,4 +1,5 @@
 import random
+import ./holding { Batch }
 import ./samples {
   buying, drawn_plan, february, january, march, metered, pay_per_use, plan_of, row_of, two_titles,
 }

@@ -1,8 +1,9 @@
 // Plans for the other tests to share.
 import random { Rng }
 import time { Date, YearMonth }
+import ./holding { Batch, Holding }
 import ./model { month_after }
-import ./plan { Batch, Budget, Count, Holding, Offer, Plan, Settings, Terms, Title, Usd }
+import ./plan { Budget, Count, Offer, Plan, Settings, Terms, Title, Usd }
 
 pub const january = YearMonth { year: 2027, month: 1 }
 pub const february = YearMonth { year: 2027, month: 2 }

@@ -1,7 +1,8 @@
 // Plans for the tests of the suggestions. `greedy_waiting` and README.md's figures were recorded
 // from the drawn ones, so each function has to go on making the same draws in the same order.
 import random
-import ./plan { Count, Holding, Offer, Plan, Settings, Terms, Title, Usd }
+import ./holding { Holding }
+import ./plan { Count, Offer, Plan, Settings, Terms, Title, Usd }
 import ./samples { january, pay_per_use, plan_of, two_years }
 import ./search_checks { modeled_waits }
 

@@ -1,7 +1,8 @@
 // Worked cases. suggest_rules.tests and suggest_quality.tests try generated plans.
 import random
 import time { YearMonth }
-import ./plan { Budget, Holding, Offer, Settings, Terms, Usd, max_count }
+import ./holding { Holding }
+import ./plan { Budget, Offer, Settings, Terms, Usd, max_count }
 import ./samples {
   april, buying, date, drawn_plan, example, february, january, march, may, metered, pay_per_use,
   plan_of, two_titles, two_years,

@@ -1,7 +1,8 @@
 // Turns a title's owned copies and purchases into licenses on the forecast's calendar.
 import time { Date, YearMonth }
+import ./holding { Batch }
 import ./lending { License }
-import ./plan { Batch, Count, Settings, Title, date_of, max_days, readers_expected }
+import ./plan { Count, Settings, Title, date_of, max_days, readers_expected }
 
 // Where a title's copies were entered: in one batch of a row of owned copies, or in a cell of the
 // table.

@@ -1,4 +1,5 @@
-import ./plan { Holding, Offer, Terms }
+import ./holding { Holding }
+import ./plan { Offer, Terms }
 import ./samples { buying, date, february, january, march, metered, pay_per_use, two_years }
 
 const settings = Settings { first_month: january, months: 3 }

@@ -2,8 +2,9 @@
 import random
 import ./effect
 import ./forecast { Waits }
+import ./holding { Batch, Holding }
 import ./model
-import ./plan { Batch, Budget, Count, Holding, Offer, Plan, Quantity, Settings, Title, max_count }
+import ./plan { Budget, Count, Offer, Plan, Quantity, Settings, Title, max_count }
 import ./samples {
   buying, date, drawn_plan, example, four_waiting, january, march, metered, pay_per_use, plan_of,
   row_of, two_years, year_plan,

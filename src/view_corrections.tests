@@ -1,7 +1,8 @@
 // Correcting a row of owned copies.
 import time { YearMonth }
+import ./holding { Holding }
 import ./model
-import ./plan { Count, Holding, Settings, Title }
+import ./plan { Count, Settings, Title }
 import ./samples { buying, february, four_waiting, january, metered, plan_of }
 import ./screen {
   Screen, down, escape, filling_in, owned_rows, shown_counts, two_now_and_one_in_march, year_of,

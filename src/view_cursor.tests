@@ -2,7 +2,8 @@
 import random
 import time { YearMonth }
 import ./app { Row }
-import ./plan { Holding, Offer, Plan, Settings, Title, Usd }
+import ./holding { Holding }
+import ./plan { Offer, Plan, Settings, Title, Usd }
 import ./samples { april, buying, four_waiting, march, plan_of, two_years }
 import ./screen {
   Screen, clear_field, click, down, left, line_starting, owned_rows, right,

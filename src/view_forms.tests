@@ -2,8 +2,9 @@
 import random
 import ./app { App, Row }
 import ./correction { Correction }
+import ./holding { Holding }
 import ./model
-import ./plan { Holding, Offer, Plan, Settings, Terms, Title }
+import ./plan { Offer, Plan, Settings, Terms, Title }
 import ./samples { buying, date, drawn_plan, february, january, metered, two_titles }
 import ./screen { Screen, clear_field, down, escape, filling_in, to_two_years, year_of }
 

@@ -1,6 +1,7 @@
 // Moving on a month, and the rows of owned copies that it leaves and joins.
 import time { YearMonth }
-import ./plan { Batch, Count, Holding, Offer, Quantity, Settings, Title, max_count }
+import ./holding { Batch, Holding }
+import ./plan { Count, Offer, Quantity, Settings, Title, max_count }
 import ./samples {
   buying, date, example, february, january, march, metered, pay_per_use, plan_of, row_of, two_years,
 }

@@ -1,7 +1,8 @@
 // How amounts, months and waits are written on the screen.
 import time { Date, YearMonth }
 import ./forecast { Waits }
-import ./plan { Holding, Usd }
+import ./holding { Holding }
+import ./plan { Usd }
 
 const month_names = [
   "Jan", "Feb", "Mar", "Apr", "May", "Jun", "Jul", "Aug", "Sep", "Oct", "Nov", "Dec",
