@@ -1,5 +1,6 @@
 import random
 import time { YearMonth }
+import ./holding { listed_batches, row_of }
 import ./model
 import ./plan { Terms, max_count }
 import ./samples {
@@ -20,7 +21,7 @@ test "the month's purchases become owned copies, and later ones stay in the tabl
       Title {
         name: "A",
         waiting: 6,
-        holdings: [Holding { copies: 2, last_day: date("2028-12-31"), batches: [out] }],
+        holdings: [row_of([out], date("2028-12-31"))],
         offers: [buying(two_years, march, 1)],
       },
     ])
@@ -29,17 +30,17 @@ test "the month's purchases become owned copies, and later ones stay in the tabl
 test "each copy keeps the checkouts that it has left" {
   [row] = rows_after_move(Title { name: "A", waiting: 4, offers: [buying(metered, january, 3)] })
     else panic("there's one row")
-  expect row.batches == [
+  expect row.all_batches() == [
     Batch { copies: 2, checkouts_left: 25 },
     Batch { copies: 1, checkouts_left: 24, due: date("2027-02-12") },
   ]
 }
 
 test "a copy that's due on the new first day is free" {
-  title = Title { name: "A", waiting: 1, holdings: [Holding { copies: 1 }] }
+  title = Title { name: "A", waiting: 1, holdings: [Holding(copies: 1)] }
   (loan_days, copies_out) = each((30, 0), (31, 0), (32, 1))
   row = move_on(plan_of(Settings { ..year, loan_days }, [title])).titles[0].holdings[0]
-  expect row.batches.size == copies_out and row.copies_out(date("2027-02-01")) == copies_out
+  expect listed_batches(row).size == copies_out and row.copies_out(date("2027-02-01")) == copies_out
 }
 
 test "a purchase that has ended leaves no row, and its whole cost is spent" {
@@ -53,7 +54,7 @@ test "a purchase that has ended leaves no row, and its whole cost is spent" {
 
 test "a joined row still uses up its highest row's copies first" {
   requests: Map<YearMonth, Count> = Map.of_pairs([(february, 1), (may, 3)])
-  holdings = [3, 26].map(checkouts_left => Holding { copies: 1, checkouts_left })
+  holdings = [3, 26].map(checkouts_left => Holding(copies: 1, checkouts_left: checkouts_left))
   moved = move_on(plan_of(year, [Title { name: "A", requests, holdings }]))
   expect moved.titles[0].holdings.size == 1
 
@@ -64,20 +65,20 @@ test "a joined row still uses up its highest row's copies first" {
 
 test "a joined row adds its copies' days on the shelf together" {
   settings = Settings { ..year, months: 1, loan_days: 40 }
-  holdings = List.filled(2, Holding { copies: 1 })
+  holdings = List.filled(2, Holding(copies: 1))
   moved = move_on(plan_of(settings, [Title { name: "A", holdings }]))
   expect forecast.project(moved.settings, moved.titles[0].value).totals.unused == 1
 }
 
 test "rows with too many copies for one stay where they are, while other kinds are joined" {
   (many, one) = each(
-    (Holding { copies: max_count }, Holding { copies: 1 }),
-    (Holding { copies: max_count, checkouts_left: 2 }, Holding { copies: 1, checkouts_left: 5 }),
+    (Holding(copies: max_count), Holding(copies: 1)),
+    (Holding(copies: max_count, checkouts_left: 2), Holding(copies: 1, checkouts_left: 5)),
     (Holding.pay_per_use(max_count), Holding.pay_per_use(1)),
   )
-  dated = Holding { copies: 1, last_day: date("2028-12-31") }
+  dated = Holding(copies: 1, last_day: date("2028-12-31"))
   expect rows_after_move(Title { name: "A", holdings: [one, dated, many, dated, one] })
-    == [one, Holding { ..dated, copies: 2 }, many, one]
+    == [one, Holding(2, dated.last_day), many, one]
 }
 
 test "checkouts that the month used up don't count toward a row's limit" {
@@ -122,10 +123,10 @@ fn topped_up_title(edit rng: random.Rng, settings: Settings) -> Title {
     requests[settings.month(index)] = rng.below(7)
   }
 
-  holdings = List.filled_by(rng.below(3), _ => Holding {
-    copies: rng.between(1, 3),
-    checkouts_left: rng.below(8),
-  })
+  holdings = List.filled_by(
+    rng.below(3),
+    _ => Holding(copies: rng.between(1, 3), checkouts_left: rng.below(8)),
+  )
 
   Title { name: "Topped up", requests, holdings, offers: [offer] }
 }

@@ -1,6 +1,6 @@
 // Corrects a row of owned copies to the numbers in its form.
 import time { Date }
-import ./holding { Batch, Holding }
+import ./holding { Batch, Holding, batches_of }
 import ./plan { Count, Quantity, Settings }
 
 // The fields of a row's form. Its checkouts are new unless they're the row's own, which is the most
@@ -8,7 +8,7 @@ import ./plan { Count, Quantity, Settings }
 pub data Correction { copies: Quantity, last_day: Date? = none, checkouts_left: Count? = none }
 
 // How many of the copies have these checkouts, this loan and this place in the lending order.
-spec fn copies_like(batches: [Batch], checkouts_left: Count?, due: Date?, rank: Count) -> Int {
+spec fn copies_matching(batches: [Batch], checkouts_left: Count?, due: Date?, rank: Count) -> Int {
   batches.sum(
     batch => if batch.checkouts_left == checkouts_left and batch.due == due and batch.rank == rank {
       batch.copies
@@ -26,9 +26,10 @@ spec fn copies_due(batches: [Batch], date: Date) -> Int {
 // that are lent first.
 fn with_fewer(settings: Settings, batches: [Batch], copies: Quantity) -> List<Batch> {
   claim result.is_empty() == batches.is_empty()
+  claim result.sum(batch => batch.copies) == min(copies, batches.sum(batch => batch.copies))
   claim every checkouts_left: Count?, due: Date?, rank: Count {
-    copies_like(result, checkouts_left, due, rank)
-      <= copies_like(batches, checkouts_left, due, rank)
+    copies_matching(result, checkouts_left, due, rank)
+      <= copies_matching(batches, checkouts_left, due, rank)
   }
 
   claim every date: Date { copies_due(result, date) <= copies_due(batches, date) }
@@ -41,11 +42,13 @@ fn with_fewer(settings: Settings, batches: [Batch], copies: Quantity) -> List<Ba
   var kept = List<Batch>(), room: Count = copies
   for at, batch in by_worth {
     invariant every checkouts_left: Count?, due: Date?, rank: Count {
-      copies_like(kept, checkouts_left, due, rank)
-        <= copies_like(by_worth[..at], checkouts_left, due, rank)
+      copies_matching(kept, checkouts_left, due, rank)
+        <= copies_matching(by_worth[..at], checkouts_left, due, rank)
     }
 
     invariant every date: Date { copies_due(kept, date) <= copies_due(by_worth[..at], date) }
+    invariant room == copies - kept.sum(batch => batch.copies)
+      and room == max(copies - by_worth[..at].sum(batch => batch.copies), 0)
 
     if room > 0 {
       kept.push(Batch { ..batch, copies: min(batch.copies, room) })
@@ -63,8 +66,8 @@ pub fn corrected(settings: Settings, row: Holding, entered: Correction) -> Holdi
   // Unless the checkouts are changed too, every copy that stays is as it was, and only as many go
   // or come as it takes.
   claim every checkouts_left: Count?, due: Date?, rank: Count {
-    before = copies_like(row.all_batches(), checkouts_left, due, rank)
-    after = copies_like(result.all_batches(), checkouts_left, due, rank)
+    before = copies_matching(batches_of(row), checkouts_left, due, rank)
+    after = copies_matching(batches_of(result), checkouts_left, due, rank)
     if entered.checkouts_left == row.checkouts_left {
       if entered.copies < row.copies { after <= before } else { after >= before }
     }
@@ -72,15 +75,12 @@ pub fn corrected(settings: Settings, row: Holding, entered: Correction) -> Holdi
 
   // No loan is added or moved, and none ends unless copies are taken away.
   claim every date: Date {
-    (before, after) = (copies_due(row.batches, date), copies_due(result.batches, date))
+    (before, after) = (copies_due(batches_of(row), date), copies_due(batches_of(result), date))
     if entered.copies < row.copies { after <= before } else { after == before }
   }
 
-  // Such a row's copies are all alike and free.
-  Correction { copies, last_day, checkouts_left } = entered
-  if row.batches.is_empty() { return Holding { copies, last_day, checkouts_left } }
-
-  var batches = copy row.batches
+  var batches = row.all_batches()
+  prove batches.sum(batch => batch.copies) == row.copies
   if entered.copies < row.copies {
     batches = with_fewer(settings, batches, entered.copies)
   } else if entered.copies > row.copies {
@@ -99,5 +99,11 @@ pub fn corrected(settings: Settings, row: Holding, entered: Correction) -> Holdi
     })
   }
 
-  Holding { copies, last_day, checkouts_left, batches }
+  prove batches.sum(batch => batch.copies) == entered.copies
+  prove every date: Date {
+    (before, after) = (copies_due(batches_of(row), date), copies_due(batches, date))
+    if entered.copies < row.copies { after <= before } else { after == before }
+  }
+
+  row.replaced_by(batches, entered.last_day)
 }

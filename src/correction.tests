@@ -1,5 +1,6 @@
 import random
 import ./forecast
+import ./holding { listed_batches }
 import ./model
 import ./plan { Title }
 import ./samples { drawn_plan }
@@ -19,8 +20,8 @@ test "a correction leaves the copies that a model of single copies does" (seed: 
       result = corrected(plan.settings, row, entered)
       expect model.copies_of(plan.settings, result)
         == model.copies_after_correction(plan.settings, row, entered)
-      if row.batches.is_empty() {
-        expect result == Holding { copies: entered.copies, checkouts_left: entered.checkouts_left }
+      if listed_batches(row).is_empty() {
+        expect result == Holding(copies: entered.copies, checkouts_left: entered.checkouts_left)
       }
 
       title = Title { name: "A", waiting: rng.below(20), holdings: [result] }

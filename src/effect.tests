@@ -35,8 +35,8 @@ test "a copy that makes the waits longer has a saving below zero" {
     name: "A",
     requests: Map.of_pairs([(january, 3), (may, 0)]),
     holdings: [
-      Holding { copies: 1, last_day: date("2027-07-01") },
-      Holding { copies: 2, last_day: date("2027-02-01"), checkouts_left: 3 },
+      Holding(copies: 1, last_day: date("2027-07-01")),
+      Holding(copies: 2, last_day: date("2027-02-01"), checkouts_left: 3),
     ],
     offers: [one_month],
   }

@@ -1,11 +1,9 @@
 import random
 import time { YearMonth }
-import ./holding { Batch, Holding }
+import ./holding { Batch, Holding, row_of }
 import ./model
 import ./plan { Offer, Terms }
-import ./samples {
-  buying, date, drawn_plan, february, january, march, pay_per_use, row_of, two_years,
-}
+import ./samples { buying, date, drawn_plan, february, january, march, pay_per_use, two_years }
 
 const quarter = Settings { first_month: january, months: 3, loan_days: 21 }  // 90 days
 
@@ -18,7 +16,7 @@ test "with no copies, everyone is still waiting at the end" {
 }
 
 test "a copy that expires by date leaves the rest of the list waiting" {
-  holdings = [Holding { copies: 1, last_day: date("2027-02-28") }]
+  holdings = [Holding(copies: 1, last_day: date("2027-02-28"))]
   result = project(quarter, Title { name: "A", waiting: 5, holdings })
   expect result.totals.waits == Waits { readers: 5, days: 21 + 42 + 2 * 90, still_waiting: 2 }
   expect result.months.map(month => month.checkouts) == [2, 1, 0]
@@ -26,7 +24,7 @@ test "a copy that expires by date leaves the rest of the list waiting" {
 }
 
 test "copies that are metered expire one by one, at their last checkouts" {
-  holdings = [Holding { copies: 2, checkouts_left: 2 }]
+  holdings = [Holding(copies: 2, checkouts_left: 2)]
   title = Title { name: "A", waiting: 3, requests: Map.of_pairs([(march, 1)]), holdings }
   expect project(quarter, title).months.map(month => month.copies_expiring) == [1, 0, 1]
 }
@@ -139,7 +137,7 @@ test "an owned copy whose last day is near a leap day lends through that day" {
     ("2028-02-29", [29, 0]),
     ("2028-03-01", [29, 1]),
   ] {
-    holdings = [Holding { copies: 1, last_day: date(last_day) }]
+    holdings = [Holding(copies: 1, last_day: date(last_day))]
     expect days_lent(2028, 2, Title { name: "A", holdings })[..2] == days
   }
 }

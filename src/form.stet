@@ -239,7 +239,7 @@ fn Form.with_holding(self, settings: Settings, take title: Title, at: Size?) -> 
     entered = Correction { copies, last_day, checkouts_left }
     title.holdings[position] = correction.corrected(settings, title.holdings[position], entered)
   } else {
-    title.holdings.push(Holding { copies, last_day, checkouts_left })
+    title.holdings.push(Holding(copies, last_day, checkouts_left))
   }
 
   title

@@ -1,5 +1,5 @@
-import ./holding { Batch }
-import ./samples { buying, date, january, march, metered, plan_of, row_of, two_titles }
+import ./holding { Batch, row_of }
+import ./samples { buying, date, january, march, metered, plan_of, two_titles }
 
 fn filled(take form: Form, texts: [Str]) -> Form {
   for at, text in texts { form.fields[at].text = text }
@@ -40,7 +40,7 @@ test "a title, its owned copies and an offer can be added" {
     isbn: "978-0",
     waiting: 1200,
     requests: Map.of_pairs([(january, 5)]),
-    holdings: [Holding { copies: 2, last_day: date("2027-06-30") }],
+    holdings: [Holding(copies: 2, last_day: date("2027-06-30"))],
     offers: [metered],
   }
 }

@@ -1,6 +1,6 @@
 // Puts the copies that a move leaves into rows, and joins a title's rows of the same kind.
 import time { Date }
-import ./holding { Batch, Holding }
+import ./holding { Batch, Holding, batches_of }
 import ./plan { Count, max_count }
 
 // All that matters about one copy. `due` is none if it's free on the forecast's first day.
@@ -22,8 +22,7 @@ spec fn batched_in_state(batches: [Batch], state: CopyState, first_day: Date) ->
 // How many of the row's copies are in this state.
 spec fn copies_in_state(row: Holding, state: CopyState, first_day: Date) -> Int {
   if row.last_day != state.last_day or row.is_pay_per_use != state.is_pay_per_use { return 0 }
-  if not row.batches.is_empty() { return batched_in_state(row.batches, state, first_day) }
-  if is_in_state(row.checkouts_left, none, state, first_day) { row.copies } else { 0 }
+  batched_in_state(batches_of(row), state, first_day)
 }
 
 // Puts the copies in one row, with those that are alike on `first_day` together. Returns none if
@@ -87,13 +86,7 @@ pub fn gathered_row(
   }
 
   prove copies_left.any(other => other.checkouts_left == batches[0].checkouts_left)
-  Holding {
-    copies: batches.sum(batch => batch.copies),
-    last_day,
-    checkouts_left: batches.filter_map(batch => batch.checkouts_left).max(),
-    batches: if batches is [only] and only.due is none { [] } else { batches },
-    is_pay_per_use,
-  }
+  Holding.of_batches(batches, last_day, is_pay_per_use)
 }
 
 // Rows are joined if they agree on all of these.

@@ -4,7 +4,7 @@
 import time { Date, YearMonth }
 import ./correction { Correction }
 import ./forecast { Forecast, MonthForecast, Totals, Waits }
-import ./holding { Batch, Holding }
+import ./holding { Batch, Holding, listed_batches }
 import ./plan { Settings, Title }
 
 // `month` is the one that the reader asked in, counting from the forecast's first.
@@ -49,7 +49,8 @@ fn dates_in(month: YearMonth) -> List<Date> {
 
 fn batches_of(holding: Holding) -> List<Batch> {
   alike: List<Batch> = [Batch { copies: holding.copies, checkouts_left: holding.checkouts_left }]
-  if holding.batches.is_empty() { alike } else { holding.batches }
+  listed = listed_batches(holding)
+  if listed.is_empty() { alike } else { listed }
 }
 
 // Returns the shelves in the order that they're lent from.

@@ -1,7 +1,7 @@
 import random
-import ./holding { Batch }
+import ./holding { Batch, row_of }
 import ./samples {
-  buying, drawn_plan, february, january, march, metered, pay_per_use, plan_of, row_of, two_titles,
+  buying, drawn_plan, february, january, march, metered, pay_per_use, plan_of, two_titles,
 }
 
 test "a rate of requests holds until the next one, whichever was entered first" {

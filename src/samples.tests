@@ -1,7 +1,7 @@
 // Plans for the other tests to share.
 import random { Rng }
 import time { Date, YearMonth }
-import ./holding { Batch, Holding }
+import ./holding { Batch, Holding, row_of }
 import ./model { month_after }
 import ./plan { Budget, Count, Offer, Plan, Settings, Terms, Title, Usd }
 
@@ -36,7 +36,7 @@ pub fn two_titles() -> Plan {
       isbn: "9780000000019",
       waiting: 20,
       requests: Map.of_pairs([(january, 3)]),
-      holdings: [Holding { copies: 1, last_day: date("2027-03-15") }],
+      holdings: [Holding(copies: 1, last_day: date("2027-03-15"))],
       offers: [two_years, pay_per_use],
     },
     Title { name: "Night Ferry", waiting: 4, offers: [metered] },
@@ -76,15 +76,6 @@ fn drawn_date(edit rng: Rng, settings: Settings) -> Date {
   last_of_month.with_day(one_of(edit rng, [1, 31, any_day]))
 }
 
-pub fn row_of(batches: [Batch], last_day: Date? = none) -> Holding {
-  Holding {
-    copies: batches.sum(batch => batch.copies),
-    last_day,
-    checkouts_left: batches.filter_map(batch => batch.checkouts_left).max(),
-    batches,
-  }
-}
-
 // The copies can differ by many checkouts, and be out for longer than a loan now lasts.
 fn drawn_batches(edit rng: Rng, settings: Settings) -> List<Batch> {
   is_metered = rng.chance(0.6)
@@ -103,11 +94,11 @@ fn drawn_holding(edit rng: Rng, settings: Settings) -> Holding {
   if rng.chance(0.1) { return Holding.pay_per_use(rng.below(12)) }
   last_day = if rng.chance(0.3) { none } else { some(drawn_date(edit rng, settings)) }
   if rng.chance(0.3) { return row_of(drawn_batches(edit rng, settings), last_day) }
-  Holding {
+  Holding(
     copies: rng.between(1, 3),
-    last_day,
+    last_day: last_day,
     checkouts_left: if rng.chance(0.5) { none } else { rng.below(8) },
-  }
+  )
 }
 
 fn drawn_offer(edit rng: Rng, settings: Settings) -> Offer {

@@ -120,11 +120,13 @@ fn uneven_title(edit rng: random.Rng, settings: Settings) -> Title {
 
   for _ in 0..rng.below(3) {
     last_day = settings.month(rng.below(settings.months)).first_day()
-    title.holdings.push(Holding {
-      copies: rng.between(1, 4),
-      last_day: if rng.chance(0.5) { none } else { last_day },
-      checkouts_left: if rng.chance(0.5) { none } else { rng.below(6) },
-    })
+    title.holdings.push(
+      Holding(
+        copies: rng.between(1, 4),
+        last_day: if rng.chance(0.5) { none } else { last_day },
+        checkouts_left: if rng.chance(0.5) { none } else { rng.below(6) },
+      )
+    )
   }
 
   for _ in 0..rng.between(1, 3) {

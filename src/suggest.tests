@@ -45,7 +45,7 @@ test "a copy is bought for the month that it's needed, and no sooner" {
   title = Title {
     name: "A",
     requests: Map.of_pairs([(march, 1)]),
-    holdings: [Holding { copies: 1, last_day: date("2027-06-30") }],
+    holdings: [Holding(copies: 1, last_day: date("2027-06-30"))],
     offers: [metered],
   }
 
@@ -227,7 +227,7 @@ test "a copy that saves waiting is bought even if two would save none" {
   title = Title {
     name: "A",
     requests: Map.of_pairs([(january, 16)]),
-    holdings: [Holding { copies: 2, last_day: date("2027-03-01") }],
+    holdings: [Holding(copies: 2, last_day: date("2027-03-01"))],
     offers: [
       buying(Offer { price: 5, terms: Terms { months: 1 } }, april, 1),
       Offer { price: 2, terms: Terms { months: 2 } },

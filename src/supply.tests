@@ -13,10 +13,9 @@ test "a purchase arrives on the first of its month, and its terms are for each c
 }
 
 test "an owned copy lends on its last day, and one that has expired is left out" {
-  holdings = ["2026-12-31", "2027-01-01", "9999-12-31"].map(last_day => Holding {
-    copies: 1,
-    last_day: date(last_day),
-  })
+  holdings = ["2026-12-31", "2027-01-01", "9999-12-31"].map(
+    last_day => Holding(copies: 1, last_day: date(last_day))
+  )
 
   expect licenses(Title { name: "A", holdings }).map(license => license.expires) == [1, 2_912_078]
 }
@@ -24,7 +23,7 @@ test "an owned copy lends on its last day, and one that has expired is left out"
 test "unmetered copies are lent first, then those that expire soonest, and pay per use last" {
   title = Title {
     name: "A",
-    holdings: [Holding { copies: 2, last_day: date("2027-06-30"), checkouts_left: 5 }],
+    holdings: [Holding(copies: 2, last_day: date("2027-06-30"), checkouts_left: 5)],
     offers: [
       buying(pay_per_use, january, 4),
       buying(metered, march, 3),

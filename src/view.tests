@@ -2,12 +2,12 @@
 import random
 import ./effect
 import ./forecast { Waits }
-import ./holding { Batch, Holding }
+import ./holding { Batch, Holding, row_of }
 import ./model
 import ./plan { Budget, Count, Offer, Plan, Quantity, Settings, Title, max_count }
 import ./samples {
   buying, date, drawn_plan, example, four_waiting, january, march, metered, pay_per_use, plan_of,
-  row_of, two_years, year_plan,
+  two_years, year_plan,
 }
 import ./screen {
   Screen, down, escape, left, line_starting, named, owned_rows, right, setting_spent, shown_counts,
@@ -31,7 +31,7 @@ test "a wait is green up to 30 days and yellow up to 90, and red after that or i
     (182, 12, "91", tui.Color.red),
     (60, 1, "16+", tui.Color.red),
   )
-  var plan = year_plan([Title { ..four_waiting(), waiting: 2, holdings: [Holding { copies: 1 }] }])
+  var plan = year_plan([Title { ..four_waiting(), waiting: 2, holdings: [Holding(copies: 1)] }])
   plan.settings = Settings { ..plan.settings, loan_days, months }
   var screen = Screen.new(plan)
 
@@ -273,10 +273,10 @@ fn overbought() -> Plan {
         buying(metered, january, 10),
       ],
     },
-    Title { name: "Other", waiting: 3, holdings: [Holding { copies: 1, checkouts_left: 40 }] },
+    Title { name: "Other", waiting: 3, holdings: [Holding(copies: 1, checkouts_left: 40)] },
     Title {
       name: "Last",
-      holdings: [Holding { copies: 1, last_day: date("2027-12-31"), checkouts_left: 5 }],
+      holdings: [Holding(copies: 1, last_day: date("2027-12-31"), checkouts_left: 5)],
     },
   ])
 }

@@ -86,7 +86,7 @@ test "correcting a joined row keeps its copies' checkouts and loans, and u undoe
 }
 
 test "a copy that's added to a joined row takes turns with its lowest part" {
-  holdings = [2, 26].map(checkouts_left => Holding { copies: 1, checkouts_left })
+  holdings = [2, 26].map(checkouts_left => Holding(copies: 1, checkouts_left: checkouts_left))
   requests: Map<YearMonth, Count> = Map.of_pairs([(february, 1)])
   var screen = year_of([Title { ..four_waiting(), waiting: 0, requests, holdings }])
   shown = screen.press("my" + down + down + "e" + filling_in(["3"]))
@@ -106,7 +106,7 @@ test "a row's form gives the range of its copies' checkouts, just while they dif
 
 test "taking a copy away drops a free one before one that's out, and the others stay out" {
   (waiting, copies_out, checkouts) = each((10, 3, 2), (5, 2, 0))
-  var screen = year_of([Title { name: "A", waiting, holdings: [Holding { copies: 3 }] }])
+  var screen = year_of([Title { name: "A", waiting, holdings: [Holding(copies: 3)] }])
   expect owned_rows(screen.press("my")) == ["own 3 copies no expiry, {copies_out} out"]
 
   screen.press(down + down + "e" + filling_in(["2"]))

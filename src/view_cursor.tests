@@ -124,7 +124,7 @@ test "wherever a row is clicked, the cursor goes there and nothing else changes"
   var rng = random.new(seed)
   titles = List.filled_by(30, at => Title {
     name: "Book {at}",
-    holdings: [Holding { copies: at + 1 }],
+    holdings: [Holding(copies: at + 1)],
     offers: [Offer { ..two_years, price: Usd.units(100 * (at + 1)) }],
   })
 

@@ -103,7 +103,7 @@ test "typing, editing and removing change what's under the cursor, and nothing e
           correction.corrected(plan.settings, plan.titles[row.title].holdings[at], entered)
         var keys = "e" + filling_in(["9", "2030-05-06", "11"])
         if plan.titles[row.title].holdings[at].is_pay_per_use {
-          holding = Holding { copies: 19, checkouts_left: 1, is_pay_per_use: true }
+          holding = Holding.pay_per_use(19)
           keys = "e" + filling_in(["19"])
         }
 

@@ -1,9 +1,9 @@
 // Moving on a month, and the rows of owned copies that it leaves and joins.
 import time { YearMonth }
-import ./holding { Batch, Holding }
+import ./holding { Batch, Holding, row_of }
 import ./plan { Count, Offer, Quantity, Settings, Title, max_count }
 import ./samples {
-  buying, date, example, february, january, march, metered, pay_per_use, plan_of, row_of, two_years,
+  buying, date, example, february, january, march, metered, pay_per_use, plan_of, two_years,
 }
 import ./schedule
 import ./screen {
@@ -64,11 +64,11 @@ test "pay-per-use checkouts are carried over, and are still lent last" {
 
 test "copies that have expired or are used up are dropped" {
   holdings =
-    ["2027-01-31", "2027-02-01"].map(last_day => Holding { copies: 1, last_day: date(last_day) })
+    ["2027-01-31", "2027-02-01"].map(last_day => Holding(copies: 1, last_day: date(last_day)))
   var screen = year_of([
     Title { name: "A", holdings },
-    Title { name: "B", waiting: 1, holdings: [Holding { copies: 2, checkouts_left: 1 }] },
-    Title { name: "C", waiting: 2, holdings: [Holding { copies: 1, checkouts_left: 2 }] },
+    Title { name: "B", waiting: 1, holdings: [Holding(copies: 2, checkouts_left: 1)] },
+    Title { name: "C", waiting: 2, holdings: [Holding(copies: 1, checkouts_left: 2)] },
   ])
   shown = screen.press("my")
   expect owned_rows(shown) == ["own 1 copy until 2027-02-01", "own 1 copy 1 use left"]
@@ -141,7 +141,7 @@ test "each month's pay-per-use checkouts join one row" {
 
 test "a purchase joins the row with its last day, and every loan is kept" {
   holdings =
-    ["2028-12-31", "2027-06-30"].map(last_day => Holding { copies: 1, last_day: date(last_day) })
+    ["2028-12-31", "2027-06-30"].map(last_day => Holding(copies: 1, last_day: date(last_day)))
   offers = [buying(two_years, january, 2)]
   var screen = year_of([Title { name: "A", waiting: 10, holdings, offers }])
   shown = screen.press("my")
@@ -180,16 +180,16 @@ test "metered copies from different months make one row, which is like any carri
 fn rows_of_each_kind() -> Screen {
   last_day = date("2027-12-31")
   holdings: List<Holding> = [
-    Holding { copies: 1 },
-    Holding { copies: 1, checkouts_left: 1 },
-    Holding { copies: 2 },
-    Holding { copies: 1, last_day },
-    Holding { copies: 1, last_day, checkouts_left: 5 },
+    Holding(copies: 1),
+    Holding(copies: 1, checkouts_left: 1),
+    Holding(copies: 2),
+    Holding(copies: 1, last_day: last_day),
+    Holding(copies: 1, last_day: last_day, checkouts_left: 5),
   ]
   offers = [buying(Offer { ..pay_per_use, price: 2 }, january, 3)]
   year_of([
     Title { name: "A", holdings, offers },
-    Title { name: "B", holdings: [Holding { copies: 1 }] },
+    Title { name: "B", holdings: [Holding(copies: 1)] },
   ])
 }
 
@@ -219,7 +219,7 @@ test "o, e and opening a plan join no rows, but the next move does" {
 }
 
 test "rows are joined up to 99,999 copies, and past that they all stay apart" {
-  holdings = [99_998, 1, 1].map(copies => Holding { copies })
+  holdings = [99_998, 1, 1].map(copies => Holding(copies))
   var screen =
     year_of([Title { name: "A", holdings: holdings[..2] }, Title { name: "B", holdings }])
   expect owned_rows(screen.press("my")) == [

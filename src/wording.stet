@@ -41,7 +41,7 @@ pub fn holding_size(holding: Holding) -> Text {
 // Returns none unless the row's copies have different numbers of checkouts left.
 pub fn checkouts_range(holding: Holding) -> Text? {
   most = try holding.checkouts_left
-  fewest = try holding.batches.filter_map(batch => batch.checkouts_left).min()
+  fewest = try holding.all_batches().filter_map(batch => batch.checkouts_left).min()
   if fewest < most { "{fewest.with_commas()}–{most.with_commas()}" } else { none }
 }
 
