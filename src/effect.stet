@@ -11,9 +11,7 @@ fn totals_with(
   month: YearMonth,
   copies: Count,
 ) -> Totals {
-  var changed = copy title
-  changed.offers[offer].set_copies(month, copies)
-  forecast.project(settings, changed).totals
+  forecast.project(settings, title.with_copies(offer, month, copies)).totals
 }
 
 fn change(before: Size, after: Size) -> Text { "{before.with_commas()} → {after.with_commas()}" }

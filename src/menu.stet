@@ -47,8 +47,8 @@ fn Menu.checkouts_with(self, basket: Basket, edit meter: Meter) -> List<Checkout
   var title = copy @title.value
   for item in basket.items {
     month = @settings.month(item.slot.month)
-    edit offer = title.offers[item.slot.offer]
-    offer.set_copies(month, offer.copies_in(month) + item.copies)
+    copies = title.offers[item.slot.offer].copies_in(month) + item.copies
+    title = title.with_copies(item.slot.offer, month, copies)
   }
 
   meter.checkouts(@settings, title, @asked)

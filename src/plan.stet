@@ -111,6 +111,12 @@ pub fn Title.requests_in(self, month: YearMonth) -> Count {
   @requests[latest]
 }
 
+// Returns the title with this many copies bought in one of its cells.
+pub fn Title.with_copies(take self, offer: Size, month: YearMonth, copies: Count) -> Title {
+  @offers[offer].set_copies(month, copies)
+  self
+}
+
 pub fn Title.cost(self) -> Usd { @offers.sum(offer => offer.cost()) }
 
 // Returns the month that comes `index` months after the first.

@@ -62,9 +62,8 @@ fn Search.new(take draft: Draft) -> Search {
 fn Search.total_waiting(self) -> Int { @standings.sum(standing => standing.waiting) }
 
 fn Search.title_with(self, cell: Cell, copies: Count) -> Title {
-  var title = copy @draft.plan.titles[cell.title].value
-  title.offers[cell.offer].set_copies(@draft.plan.settings.month(cell.month), copies)
-  title
+  month = @draft.plan.settings.month(cell.month)
+  @draft.plan.titles[cell.title].value.with_copies(cell.offer, month, copies)
 }
 
 // Returns the title's days of waiting if the cell had this many copies.
@@ -446,12 +445,12 @@ fn Search.explain(edit self) -> List<Suggestion> {
     prove is_in_table(@draft.typed, cell) and copies_at(original, cell) == @draft.typed_copies(cell)
     copies = @draft.added_copies(cell)
     asked = @standings[cell.title].asked
-    var title = copy original.titles[cell.title].value
-    before = @meter.waiting_days(settings, title, asked)
-    title.offers[cell.offer].set_copies(settings.month(cell.month), @draft.copies(cell))
-    days_saved = before - @meter.waiting_days(settings, title, asked)
+    before = original.titles[cell.title].value
+    after = before.with_copies(cell.offer, settings.month(cell.month), @draft.copies(cell))
+    days_saved =
+      @meter.waiting_days(settings, before, asked) - @meter.waiting_days(settings, after, asked)
     suggestions.push(Suggestion { cell, copies, days_saved })
-    original.titles[cell.title] = Frozen.of(title)
+    original.titles[cell.title] = Frozen.of(after)
   }
 
   proof same_tables_cost_the_same(original, @draft.plan, @draft.typed)
