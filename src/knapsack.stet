@@ -4,7 +4,11 @@
 // is worth, and no picks could do better than these by more than the worth of what's left. So only
 // the few swaps that lose less than that, at that rate, have to be tried in combination.
 
-pub data Choice { cents: Size, waiting: Int }
+// What some purchases cost, and the days of waiting that they leave. The lesser of two is the
+// better, so the waiting comes first and the cost breaks a tie.
+pub data Choice { waiting: Int, cents: Size }
+
+Choice is Ordered
 
 // `picks` has a position in each list. `rate` is the days that one more cent would save.
 pub data Selection { picks: List<Size>, rate: F64, work: Size = 0 }

@@ -59,7 +59,13 @@ fn Search.new(take draft: Draft) -> Search {
   Search { draft, standings, meter }
 }
 
-fn Search.total_waiting(self) -> Int { @standings.sum(standing => standing.waiting) }
+// Returns the waiting that the draft leaves, and the cost of what has been added to it.
+fn Search.total(self) -> Choice {
+  Choice {
+    waiting: @standings.sum(standing => standing.waiting),
+    cents: (@draft.plan.cost() - @draft.typed.cost()).units,
+  }
+}
 
 fn Search.title_with(self, cell: Cell, copies: Count) -> Title {
   month = @draft.plan.settings.month(cell.month)
@@ -205,6 +211,24 @@ fn Search.spend(edit self, ranking: Ranking) {
     @buy(options, ranking)
     while @trim() {}
   }
+}
+
+// Spends by each ranking, keeps the better result and returns its ranking. Either alone can be far
+// off, the first when something cheap leaves too little for something much better. The meter counts
+// the work of both.
+fn Search.spend_both_ways(edit self) -> Ranking {
+  claim identical(@draft.typed, old @draft.typed)
+
+  var other = copy self, ranking = Ranking.days_per_dollar
+  @spend(:days_per_dollar)
+  other.spend(:days)
+  if other.total() < @total() {
+    swap(edit self, edit other)
+    ranking = :days
+  }
+
+  @meter.add(other.meter.work)
+  ranking
 }
 
 // Moves added copies from the cell to `month`, for as long as that makes the waiting no greater.
@@ -377,7 +401,7 @@ fn Search.improve(edit self, start: Search) {
   var menus = @menus(start)
   most_work = max(work_multiple * @meter.work, least_work)
   listings = trades.best_listings(edit menus, @draft.typed.remaining_budget().units, most_work)
-  if trades.outcome_of(listings) < trades.outcome_of(@listings()) { @switch_to(listings) }
+  if trades.total_of(listings) < @total() { @switch_to(listings) }
 
   // Sharing the budget can miss a saving, and spending what it leaves can overshoot.
   @stop_overpaying(menus)
@@ -485,16 +509,9 @@ pub fn propose(plan: Plan) -> Proposal? {
   claim if result is some(proposal) { proposal.totals == forecast.plan_totals(proposal.plan) }
 
   start = Search.new(try Draft.start(plan))
-  var by_value = copy start, by_days = copy start
-  by_value.spend(:days_per_dollar)
-  by_days.spend(:days)
-
-  is_by_days_better = (by_days.total_waiting(), by_days.draft.plan.cost())
-    < (by_value.total_waiting(), by_value.draft.plan.cost())
-  other_work = if is_by_days_better { by_value.meter.work } else { by_days.meter.work }
-  var best = if is_by_days_better { by_days } else { by_value }
-  best.meter.add(other_work)
-  best.postpone(if is_by_days_better { :days } else { :days_per_dollar })
+  var best = copy start
+  ranking = best.spend_both_ways()
+  best.postpone(ranking)
   best.improve(start)
 
   totals = forecast.plan_totals(best.draft.plan)

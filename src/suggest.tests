@@ -253,7 +253,7 @@ test "a title that trading leaves dearer than pay per use is switched to it" (se
   start = Search.new(Draft.start(plan) else panic("the plan is within its budget"))
   var search = copy start
   search.spend(:days)
-  before = search.total_waiting()
+  before = search.total().waiting
 
   search.stop_overpaying(search.menus(start))
   expect_no_title_costs_more_than_by_use(plan, search.draft.plan)

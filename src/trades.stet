@@ -2,7 +2,7 @@
 // goes. Each round picks a basket for each title, and tries adding to it, taking from it and
 // trading one purchase for another. Once that finds nothing, it tries the same on the runners-up.
 import ./basket { Basket, Item, Slot }
-import ./knapsack { Selection }
+import ./knapsack { Choice, Selection }
 import ./menu { Listing, Menu, Reach }
 import ./meter { Meter }
 
@@ -131,16 +131,20 @@ fn runner_up(menu: Menu, rate: F64, reach: Reach) -> Size? {
   if menu.listings[at].is_tried(reach) { none } else { at }
 }
 
-// Returns the days of waiting and then the cents, which is the order that they matter in.
-pub fn outcome_of(listings: [Listing]) -> (Int, Int) {
-  (listings.sum(listing => listing.choice.waiting), listings.sum(listing => listing.choice.cents))
+pub fn total_of(listings: [Listing]) -> Choice {
+  Choice {
+    waiting: listings.sum(listing => listing.choice.waiting),
+    cents: listings.sum(listing => listing.choice.cents),
+  }
 }
 
 // Returns a listing from each menu, which together fit the budget. It goes on looking once nobody
 // waits, since the same may be had for less.
 pub fn best_listings(edit menus: List<Menu>, budget: Size, most_work: Size) -> List<Listing> {
   var trader = Trader { meter: Meter.new(), most_work }
-  var best = List<Listing>(), best_outcome = (Int.max_value(), 0), idle_rounds = 0
+  var best = List<Listing>()
+  var best_total = Choice { waiting: Int.max_value(), cents: 0 }
+  var idle_rounds = 0
   loop {
     // No one round of picking may use up the work, which would leave the menus as they began.
     lists = menus.map(menu => menu.listings.map(listing => listing.choice))
@@ -148,9 +152,10 @@ pub fn best_listings(edit menus: List<Menu>, budget: Size, most_work: Size) -> L
     trader.meter.add(work)
 
     picked = List.filled_by(menus.size, at => menus[at].listings[picks[at]])
-    outcome = outcome_of(picked)
-    if outcome < best_outcome { (best, best_outcome, idle_rounds) = (picked, outcome, 0) }
-    if outcome == (0, 0) or trader.is_done() or idle_rounds == most_idle_rounds { return best }
+    total = total_of(picked)
+    if total < best_total { (best, best_total, idle_rounds) = (picked, total, 0) }
+    is_unbeatable = total == Choice { waiting: 0, cents: 0 }
+    if is_unbeatable or trader.is_done() or idle_rounds == most_idle_rounds { return best }
 
     reach: Reach = if idle_rounds < quick_idle_rounds { :nearby } else { :everywhere }
     are_picks_tried = picked.all(listing => listing.is_tried(reach))
