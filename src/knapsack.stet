@@ -4,6 +4,13 @@
 // is worth, and no picks could do better than these by more than the worth of what's left. So only
 // the few swaps that lose less than that, at that rate, have to be tried in combination.
 
+// Estimates, in a Meter's units, of the work of picking. It plays no waiting list, but on a large
+// plan it takes long enough that the search has to count it. Trying a swap is some arithmetic and a
+// lookup, while each list and each choice is copied, ranked and sorted.
+const work_per_swap = 20
+const work_per_list = 200
+const work_per_choice = 100
+
 // What some purchases cost, and the days of waiting that they leave. The lesser of two is the
 // better, so the waiting comes first and the cost breaks a tie.
 pub data Choice { waiting: Int, cents: Size }
@@ -96,7 +103,7 @@ fn Selection.make_swaps(edit self, lists: [List<Choice>], left: Size, most_work:
     if @work > most_work { break }
     for mix in mixes.values() {
       for swap in swaps {
-        @work += 20
+        @work += work_per_swap
         loss = mix.loss + swap.loss
 
         // Even if it spent every cent, this couldn't save more than the best does.
@@ -134,6 +141,6 @@ pub fn choose(lists: [List<Choice>], budget: Size, most_work: Size) -> Selection
   var selection = by_value(lists, budget), left = budget
   for title, pick in selection.picks { left -= lists[title][pick].cents }
   selection.make_swaps(lists, left, most_work)
-  selection.work += lists.sum(choices => 200 + 100 * choices.size)
+  selection.work += lists.sum(choices => work_per_list + work_per_choice * choices.size)
   selection
 }

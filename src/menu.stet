@@ -7,6 +7,11 @@ import ./plan { Settings, Title, max_count }
 import ./supply
 import ./forecast
 
+// Estimates, in a Meter's units, of copying and pricing a basket. One that's turned down by its
+// cost is never played, so without these a search could try any number of them and count no work.
+const work_per_basket = 100
+const work_per_item = 50
+
 // The months in which changes to a basket have been tried.
 pub type Reach = nowhere | nearby | everywhere
 
@@ -57,7 +62,7 @@ fn Menu.checkouts_with(self, basket: Basket, edit meter: Meter) -> List<Checkout
 // Lists the basket if it can be bought and nothing that costs as little does as well, and drops the
 // listings that it beats. Returns whether it's on the menu.
 pub fn Menu.consider(edit self, take basket: Basket, edit meter: Meter) -> Bool {
-  meter.add(100 + 50 * basket.items.size)
+  meter.add(work_per_basket + work_per_item * basket.items.size)
   cents = basket.items.sum(item => @price(item.slot) * item.copies)
   if cents > @budget or not @has_room_for(basket) { return false }
 

@@ -5,7 +5,8 @@ import ./lending { Checkout, License }
 import ./plan { Settings, Title }
 import ./supply
 
-// A unit of work takes about half a nanosecond.
+// A unit of work takes about half a nanosecond. The amounts that are added only have to be roughly
+// right, but changing one moves where a large search stops, and so can change its suggestions.
 pub type Meter { pub readonly work: Size = 0 }
 
 pub fn Meter.new() -> Meter { Meter {} }
