@@ -2,7 +2,7 @@
 import random
 import time { YearMonth }
 import ./holding { Holding }
-import ./plan { Budget, Offer, Settings, Terms, Usd, max_count }
+import ./plan { Budget, Offer, Settings, Terms, Title, Usd, max_count }
 import ./samples {
   april, buying, date, drawn_plan, example, february, january, march, may, metered, pay_per_use,
   plan_of, two_titles, two_years,
@@ -240,7 +240,7 @@ test "a copy that saves waiting is bought even if two would save none" {
 
   // Trading leaves no money for another copy, so it's buying greedily that meets this case.
   var search = Search.new(Draft.start(plan) else panic("the plan is within its budget"))
-  search.spend(each(Ranking.all))
+  spend(edit search, each(Ranking.all))
   expect_no_copy_is_worth_adding(search.draft.plan)
 }
 
@@ -252,10 +252,10 @@ test "a title that trading leaves dearer than pay per use is switched to it" (se
   plan.settings.budget -= Usd.units(rng.between(0, plan.remaining_budget().units))
   start = Search.new(Draft.start(plan) else panic("the plan is within its budget"))
   var search = copy start
-  search.spend(:days)
+  spend(edit search, :days)
   before = search.total().waiting
 
-  search.stop_overpaying(search.menus(start))
+  stop_overpaying(edit search, menus_for(search, start))
   expect_no_title_costs_more_than_by_use(plan, search.draft.plan)
   expect_no_copy_is_worth_adding(search.draft.plan)
   expect total_waiting(search.draft.plan) <= before
