@@ -9,223 +9,18 @@
 import ./basket { Basket, Slot }
 import ./draft { Cell, Draft, changes_only_purchases, keeps_purchases }
 import ./forecast { Totals }
+import ./greedy
 import ./knapsack { Choice }
 import ./menu { Listing, Menu }
 import ./meter { Meter }
-import ./plan { Count, Plan, cents_left, cents_planned, max_count }
+import ./plan { Plan, cents_left, cents_planned }
+import ./postponing
 import ./search { Search }
 import ./suggestion { Suggestion, cents_suggested, lists_additions, explain }
 import ./trades
 
 // `plan` has the suggestions in it, and `totals` sums up its forecast.
 pub data Proposal { plan: Plan, totals: Totals, suggestions: List<Suggestion> }
-
-type Ranking = days_per_dollar | days
-
-// What adding `copies` to a cell would do, when its title was at `version`.
-data Option { cell: Cell, copies: Count, waiting: Int, score: F64, version: Int }
-
-// Returns none if the budget has no room for another copy, or it would save nothing.
-fn option_for(edit search: Search, cell: Cell, ranking: Ranking) -> Option? {
-  claim if result is some(option) { option.cell == cell }
-
-  (before, version) = (search.standings[cell.title].waiting, search.standings[cell.title].version)
-  current = search.draft.copies(cell)
-
-  // The steps grow with what's been added, so that a list of thousands takes dozens of them.
-  var copies =
-    min(current + 1 + search.draft.added_copies(cell) / 8, search.draft.most_copies(cell))
-  if copies == current or before == 0 { return none }
-
-  var waiting = search.waiting_with(cell, copies)
-  if waiting >= before and copies > current + 1 {
-    // More copies can undo what one saves, by changing which copy is lent when.
-    copies = current + 1
-    waiting = search.waiting_with(cell, copies)
-  }
-
-  if waiting >= before { return none }
-  days_each = F64(before - waiting) / F64(copies - current)
-  score = match ranking {
-    :days_per_dollar => days_each / F64(search.draft.price(cell).units)
-    :days => days_each
-  }
-
-  Option { cell, copies: copies - current, waiting, score, version }
-}
-
-// A tie goes to the later month, which leaves fewer copies to postpone.
-fn is_better(a: Option, b: Option) -> Bool {
-  if a.score != b.score { return a.score > b.score }
-  (-a.cell.month, a.cell.title, a.cell.offer) < (-b.cell.month, b.cell.title, b.cell.offer)
-}
-
-fn all_options(edit search: Search, ranking: Ranking) -> List<Option> {
-  claim every option in result { option.cell.month < search.draft.typed.settings.months }
-
-  var found = List<Option>()
-  for title in 0..search.draft.plan.titles.size {
-    for offer in 0..search.draft.plan.titles[title].offers.size {
-      for month in 0..search.draft.plan.settings.months {
-        if option_for(edit search, Cell { title, offer, month }, ranking) is some(option) {
-          found.push(option)
-        }
-      }
-    }
-  }
-
-  found
-}
-
-// Buys the best option until none is left. A purchase nearly always makes its title's other options
-// worth less, so an option is only worked out again when it reaches the top.
-fn buy(edit search: Search, take options: List<Option>, ranking: Ranking) {
-  proved require every option in options { option.cell.month < search.draft.typed.settings.months }
-
-  var queue = Heap.of(options, is_better)
-  while queue.pop(is_better) is some(best) {
-    invariant every option in queue.items() {
-      option.cell.month < search.draft.typed.settings.months
-    }
-
-    is_current = best.version == search.standings[best.cell.title].version
-    copies = search.draft.copies(best.cell) + best.copies
-    if is_current and copies <= search.draft.most_copies(best.cell) {
-      search.set_copies(best.cell, copies, best.waiting)
-    }
-
-    if option_for(edit search, best.cell, ranking) is some(next) { queue.push(next, is_better) }
-  }
-}
-
-// Takes back the copies that later purchases have made needless. Returns whether there were any.
-fn trim(edit search: Search) -> Bool {
-  var has_trimmed = false
-  for cell in copy search.changed {
-    typed = search.draft.typed_copies(cell)
-    var step = 1
-    while search.draft.copies(cell) > typed {
-      invariant step >= 1
-
-      fewer = max(search.draft.copies(cell) - step, typed)
-      waiting = search.waiting_with(cell, fewer)
-      if waiting <= search.standings[cell.title].waiting {
-        search.set_copies(cell, fewer, waiting)
-        (has_trimmed, step) = (true, step * 2)
-      } else if step > 1 {
-        step = 1
-      } else {
-        break
-      }
-    }
-  }
-
-  has_trimmed
-}
-
-// This ends because each round leaves less waiting than the one before.
-fn spend(edit search: Search, ranking: Ranking) {
-  claim identical(search.draft.typed, old search.draft.typed)
-
-  loop {
-    options = all_options(edit search, ranking)
-    if options.is_empty() { return }
-    buy(edit search, options, ranking)
-    while trim(edit search) {}
-  }
-}
-
-// Spends by each ranking, keeps the better result and returns its ranking. Either alone can be far
-// off, the first when something cheap leaves too little for something much better. The meter counts
-// the work of both.
-fn spend_both_ways(edit search: Search) -> Ranking {
-  claim identical(search.draft.typed, old search.draft.typed)
-
-  var other = copy search, ranking = Ranking.days_per_dollar
-  spend(edit search, :days_per_dollar)
-  spend(edit other, :days)
-  if other.total() < search.total() {
-    swap(edit search, edit other)
-    ranking = :days
-  }
-
-  search.add_work(other.meter.work)
-  ranking
-}
-
-// Moves added copies from the cell to `month`, for as long as that makes the waiting no greater.
-fn postpone_to(edit search: Search, cell: Cell, month: Size) {
-  proved require cell.month < month < search.draft.typed.settings.months
-
-  var step = 1
-  loop {
-    room = max_count - search.draft.copies(Cell { ..cell, month })
-    copies = min(step, min(search.draft.added_copies(cell), room))
-    if copies == 0 { return }
-
-    waiting = search.waiting_if_moved(cell, month, copies)
-    if waiting <= search.standings[cell.title].waiting {
-      search.move_copies(cell, month, copies, waiting)
-      step *= 2
-    } else if copies > 1 {
-      step = 1
-    } else {
-      return
-    }
-  }
-}
-
-// Returns the months that one of the cell's copies might be put off to. The nearest can be worse
-// than a farther one, so each has to be tried. But until a copy arrives, lending goes on as if it
-// weren't bought. So a month is too late if, without the copy, readers would by then have waited
-// longer than they now do in the whole forecast.
-fn later_months(edit search: Search, cell: Cell) -> List<Size> {
-  claim every month in result { cell.month < month < search.draft.typed.settings.months }
-
-  settings = search.draft.plan.settings
-  standing = search.standings[cell.title]
-  checkouts = search.checkouts_with(cell, search.draft.copies(cell) - 1)
-
-  var months = List<Size>()
-  for month in cell.month + 1..settings.months {
-    day = settings.start_of(month)
-    earlier = checkouts[..checkouts.partition_point(checkout => checkout.day < day)]
-    if forecast.all_waits(standing.asked[..day], earlier).days > standing.waiting { break }
-    months.push(month)
-  }
-
-  months
-}
-
-// Moves the title's added copies to later months, until moving any one would mean more waiting.
-fn postpone_title(edit search: Search, title: Size) {
-  while search.standings[title].postponed_version != search.standings[title].version {
-    search.mark_postponed(title)
-    for month in 0..search.draft.plan.settings.months {
-      for offer in 0..search.draft.plan.titles[title].offers.size {
-        cell = Cell { title, offer, month }
-        if search.draft.added_copies(cell) == 0 { continue }
-        for later in later_months(edit search, cell) { postpone_to(edit search, cell, later) }
-      }
-    }
-  }
-}
-
-// Leaves no added copy that could be bought later. A move can make another copy needless or worth
-// buying, and that can allow more moves. This ends because each change leaves less waiting, or as
-// much with fewer or later copies.
-fn postpone(edit search: Search, ranking: Ranking) {
-  claim identical(search.draft.typed, old search.draft.typed)
-
-  loop {
-    versions = search.standings.map(standing => standing.version)
-    for title in 0..search.standings.size { postpone_title(edit search, title) }
-    if search.standings.map(standing => standing.version) == versions { return }
-
-    while trim(edit search) {}
-    spend(edit search, ranking)
-  }
-}
 
 // Looking for better purchases may take this many times the work of buying greedily, or about half
 // a second's if that's more. With the postponing that follows it, that keeps a search within the
@@ -289,9 +84,9 @@ fn switch_to(edit search: Search, listings: [Listing]) {
     }
   }
 
-  while trim(edit search) {}
-  spend(edit search, :days_per_dollar)
-  postpone(edit search, :days_per_dollar)
+  while greedy.trim(edit search) {}
+  greedy.spend(edit search, :days_per_dollar)
+  postponing.postpone(edit search, :days_per_dollar)
 }
 
 // Each title's menu begins with what has been bought for it, and with a checkout for everyone who
@@ -370,8 +165,8 @@ pub fn propose(plan: Plan) -> Proposal? {
 
   start = Search.new(try Draft.start(plan))
   var best = copy start
-  ranking = spend_both_ways(edit best)
-  postpone(edit best, ranking)
+  ranking = greedy.spend_both_ways(edit best)
+  postponing.postpone(edit best, ranking)
   improve(edit best, start)
 
   totals = forecast.plan_totals(best.draft.plan)

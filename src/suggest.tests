@@ -1,8 +1,9 @@
 // Worked cases. suggest_rules.tests and suggest_quality.tests try generated plans.
 import random
 import time { YearMonth }
+import ./draft { Cell, Draft }
 import ./holding { Holding }
-import ./plan { Budget, Offer, Settings, Terms, Title, Usd, max_count }
+import ./plan { Budget, Count, Offer, Settings, Terms, Title, Usd, max_count }
 import ./samples {
   april, buying, date, drawn_plan, example, february, january, march, may, metered, pay_per_use,
   plan_of, two_titles, two_years,
@@ -223,27 +224,6 @@ test "the example is left with at most 1,901 days of waiting" {
   expect_every_copy_is_needed_in_its_month(proposed)
 }
 
-test "a copy that saves waiting is bought even if two would save none" {
-  title = Title {
-    name: "A",
-    requests: Map.of_pairs([(january, 16)]),
-    holdings: [Holding(copies: 2, last_day: date("2027-03-01"))],
-    offers: [
-      buying(Offer { price: 5, terms: Terms { months: 1 } }, april, 1),
-      Offer { price: 2, terms: Terms { months: 2 } },
-    ],
-  }
-
-  settings = Settings { budget: 97, first_month: january, months: 4, loan_days: 38 }
-  plan = plan_of(settings, [title])
-  expect_no_copy_is_worth_adding(proposal(plan).plan)
-
-  // Trading leaves no money for another copy, so it's buying greedily that meets this case.
-  var search = Search.new(Draft.start(plan) else panic("the plan is within its budget"))
-  spend(edit search, each(Ranking.all))
-  expect_no_copy_is_worth_adding(search.draft.plan)
-}
-
 // Trading seldom leaves such a title, so this begins from what buying greedily left.
 test "a title that trading leaves dearer than pay per use is switched to it" (seed: u64) {
   set_time_limit(120s)
@@ -252,7 +232,7 @@ test "a title that trading leaves dearer than pay per use is switched to it" (se
   plan.settings.budget -= Usd.units(rng.between(0, plan.remaining_budget().units))
   start = Search.new(Draft.start(plan) else panic("the plan is within its budget"))
   var search = copy start
-  spend(edit search, :days)
+  greedy.spend(edit search, :days)
   before = search.total().waiting
 
   stop_overpaying(edit search, menus_for(search, start))
