@@ -119,8 +119,8 @@ pub fn spend(edit search: Search, ranking: Ranking) {
 }
 
 // Spends by each ranking, keeps the better result and returns its ranking. Either alone can be far
-// off, the first when something cheap leaves too little for something much better. The meter counts
-// the work of both.
+// off, as days per dollar is when something cheap leaves too little for something much better. The
+// meter counts the work of both.
 pub fn spend_both_ways(edit search: Search) -> Ranking {
   claim identical(search.draft.typed, old search.draft.typed)
 

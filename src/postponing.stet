@@ -35,8 +35,8 @@ fn later_months(edit search: Search, cell: Cell) -> List<Size> {
   claim every month in result { cell.month < month < search.draft.typed.settings.months }
 
   settings = search.draft.plan.settings
-  standing = search.standings[cell.title]
   checkouts = search.checkouts_with(cell, search.draft.copies(cell) - 1)
+  standing = search.standings[cell.title]
 
   var months = List<Size>()
   for month in cell.month + 1..settings.months {

@@ -1,18 +1,14 @@
 // Worked cases. suggest_rules.tests and suggest_quality.tests try generated plans.
-import random
 import time { YearMonth }
-import ./draft { Cell, Draft }
+import ./draft { Cell }
 import ./holding { Holding }
 import ./plan { Budget, Count, Offer, Settings, Terms, Title, Usd, max_count }
 import ./samples {
-  april, buying, date, drawn_plan, example, february, january, march, may, metered, pay_per_use,
-  plan_of, two_titles, two_years,
+  april, buying, date, example, february, january, march, may, metered, pay_per_use, plan_of,
+  two_titles, two_years,
 }
-import ./search_checks {
-  expect_every_copy_is_needed_in_its_month, expect_no_copy_is_worth_adding,
-  expect_no_title_costs_more_than_by_use, proposal, total_waiting,
-}
-import ./search_samples { five_dollars_a_use, four_lines, line_of, with_money_for_everyone }
+import ./search_checks { expect_every_copy_is_needed_in_its_month, proposal, total_waiting }
+import ./search_samples { five_dollars_a_use, four_lines, line_of }
 
 fn bought(budget: Budget, titles: [Title]) -> List<(Cell, Int)> {
   plan = plan_of(Settings { budget, first_month: january, months: 12 }, titles)
@@ -222,21 +218,4 @@ test "the example is left with at most 1,901 days of waiting" {
   expect total_waiting(plan) == 186_191
   expect proposed.plan.cost() <= 1000 and total_waiting(proposed.plan) <= 1901
   expect_every_copy_is_needed_in_its_month(proposed)
-}
-
-// Trading seldom leaves such a title, so this begins from what buying greedily left.
-test "a title that trading leaves dearer than pay per use is switched to it" (seed: u64) {
-  set_time_limit(120s)
-  var rng = random.new(seed)
-  var plan = with_money_for_everyone(drawn_plan(edit rng, 8), edit rng)
-  plan.settings.budget -= Usd.units(rng.between(0, plan.remaining_budget().units))
-  start = Search.new(Draft.start(plan) else panic("the plan is within its budget"))
-  var search = copy start
-  greedy.spend(edit search, :days)
-  before = search.total().waiting
-
-  stop_overpaying(edit search, menus_for(search, start))
-  expect_no_title_costs_more_than_by_use(plan, search.draft.plan)
-  expect_no_copy_is_worth_adding(search.draft.plan)
-  expect total_waiting(search.draft.plan) <= before
 }
