@@ -1,6 +1,6 @@
 // The state of the interface, and what the user can do to it. It knows nothing about the screen.
 import ./closing { Refusal }
-import ./form { Form }
+import ./form { Field, Form }
 import ./orders { Order }
 import ./plan { Count, Plan, Title, max_count }
 import ./purchase_list { PurchaseList }
@@ -187,14 +187,14 @@ pub fn App.edit_row(edit self) {
   row = @selected() else return
   @open(:form(match row.part {
     :waits | :requests => form.for_title(@book.plan, row.title)
-    :holding(at) => form.for_holding(@book.plan, row.title, at)
+    :holding(at) => form.for_owned_row(@book.plan, row.title, at)
     :offer(at) => form.for_offer(@book.plan, row.title, at)
   }))
 }
 
 // Closes the form and moves to the row that it has added. If a field is wrong, the form stays open,
-// and that field's position is returned.
-pub fn App.submit_form(edit self) -> Size? {
+// and that field is returned.
+pub fn App.submit_form(edit self) -> Field? {
   some(:form(entries)) = copy @dialog else panic("a form is open")
   changed = entries.apply(@book.plan) catch mistake {
     @dialog = :form(Form { ..entries, mistake })

@@ -55,7 +55,7 @@ fn form_dialog(edit app: App, take entries: Form) {
     is_submitted = form_fields(edit entries)
     app.dialog = :form(entries)
     ui.label("Enter accept  Tab next field  Ctrl-U clear it  Esc cancel", style: ui.theme().muted)
-    if is_submitted and app.submit_form() is some(field) { ui.focus("field {field}") }
+    if is_submitted and app.submit_form() is some(field) { ui.focus(field.name) }
     if ui.is_pressed(:escape) { app.dialog = none }
   })
 }
@@ -63,17 +63,15 @@ fn form_dialog(edit app: App, take entries: Form) {
 // Returns true when Enter is pressed in any field.
 fn form_fields(edit entries: Form) -> Bool {
   var is_submitted = false
-  for at in 0..entries.fields.size {
-    edit field = entries.fields[at]
-    name = "field {at}"
+  for field, edit text in entries.texts {
     ui.row(() => {
-      has_focus = ui.has_focus(name)
+      has_focus = ui.has_focus(field.name)
       ui.label(
         field.label,
         style: if has_focus { ui.theme().focus } else { Style {} },
         width: :fixed(24),
       )
-      if ui.text_input(name, edit field.text, placeholder: field.rule) { is_submitted = true }
+      if ui.text_input(field.name, edit text, placeholder: field.rule) { is_submitted = true }
     })
   }
 

@@ -10,28 +10,45 @@ import ./plan {
 }
 import ./wording
 
-// `at` is the position of what's being changed, or none if it's being added.
+// `at` is the position of what's being changed, or none if it's being added. `prepaid` is a row of
+// pay-per-use checkouts, which only a move can add.
 pub type Target =
   | settings
   | title(at: Size?)
   | holding(title: Size, at: Size?)
+  | prepaid(title: Size, at: Size)
   | offer(title: Size, at: Size?)
 
-// `rule` says what the field accepts.
-pub data Field { label: Text, rule: Text, text: Text }
-pub data Mistake { field: Size, message: Text }
+// The fields of all of the forms. `rule` says what each accepts.
+pub table Field     | label: Str               | rule: Str {
+  budget            | "Budget"                 | "an amount from 0 to 999,999,999.99"
+  first_month       | "First month"            | "a month such as 2027-01, from 2000 to 2999"
+  forecast_months   | "Months to forecast"     | "a whole number from 1 to 60"
+  loan_days         | "Days in a loan"         | "a whole number from 1 to 365"
+  spent             | "Spent so far"           | "an amount from 0 to 999,999,999.99"
+  title             | "Title"                  | "the book's name"
+  waiting           | "Readers waiting now"    | "a whole number from 0 to 99,999"
+  requests          | "New requests a month"   | "a whole number from 0 to 99,999"
+  isbn              | "ISBN"                   | "for the order list, or blank"
+  copies            | "Copies"                 | "a whole number from 1 to 99,999"
+  last_day          | "Last day to lend"       | "a date such as 2027-06-30, or blank"
+  checkouts_left    | "Checkouts left on each" | "0 to 99,999, or blank for no limit"
+  prepaid_checkouts | "Checkouts left"         | "a whole number from 0 to 99,999"
+  price             | "Price"                  | "an amount from 0.01 to 99,999.99"
+  license_months    | "Months it lasts"        | "1 to 1,200, or blank for no limit"
+  license_checkouts | "Checkouts it allows"    | "1 (pay per use) to 99,999, or blank"
+}
 
-// `note` is shown below the fields.
+pub data Mistake { field: Field, message: Text }
+
+// `texts` has what's in each of the form's fields, from the top down. `note` is shown below them.
 pub data Form {
   target: Target,
   heading: Text,
-  fields: List<Field>,
+  texts: Map<Field, Text>,
   note: Text? = none,
   mistake: Mistake? = none,
 }
-
-const budget_rule = "an amount from 0 to 999,999,999.99"
-const count_rule = "a whole number from 0 to 99,999"
 
 fn text_of<T: Shown>(value: T?) -> Text {
   if value is some(shown) { "{shown}" } else { "" }
@@ -41,81 +58,52 @@ pub fn for_settings(settings: Settings) -> Form {
   Form {
     target: :settings,
     heading: "Budget and forecast",
-    fields: [
-      Field { label: "Budget", rule: budget_rule, text: "{settings.budget}" },
-      Field {
-        label: "First month",
-        rule: "a month such as 2027-01, from 2000 to 2999",
-        text: "{settings.first_month}",
-      },
-      Field {
-        label: "Months to forecast",
-        rule: "a whole number from 1 to 60",
-        text: "{settings.months}",
-      },
-      Field {
-        label: "Days in a loan",
-        rule: "a whole number from 1 to 365",
-        text: "{settings.loan_days}",
-      },
-      Field { label: "Spent so far", rule: budget_rule, text: "{settings.spent}" },
-    ],
+    texts: Map.of_pairs([
+      (:budget, "{settings.budget}"),
+      (:first_month, "{settings.first_month}"),
+      (:forecast_months, "{settings.months}"),
+      (:loan_days, "{settings.loan_days}"),
+      (:spent, "{settings.spent}"),
+    ]),
   }
 }
 
 // A new plan's budget is blank, so that it has to be entered.
 pub fn for_new_plan(settings: Settings) -> Form {
   var form = for_settings(settings)
-  form.fields[0].text.clear()
+  form.texts[:budget] = ""
   form
 }
 
 pub fn for_title(plan: Plan, at: Size?) -> Form {
   title = at.map(position => plan.titles[position])
-  var fields: List<Field> = [
-    Field { label: "Title", rule: "the book's name", text: title?.name else "" },
-    Field { label: "Readers waiting now", rule: count_rule, text: text_of(title?.waiting) },
-    Field { label: "ISBN", rule: "for the order list, or blank", text: title?.isbn else "" },
-  ]
+  var texts = Map<Field, Text>()
+  texts[:title] = title?.name else ""
+  texts[:waiting] = text_of(title?.waiting)
 
   // Once the title is in the table, its requests are changed there.
-  if at is none {
-    fields.insert(2, Field { label: "New requests a month", rule: count_rule, text: "" })
-  }
+  if at is none { texts[:requests] = "" }
+  texts[:isbn] = title?.isbn else ""
+  Form { target: :title(at), heading: "Title", texts }
+}
 
-  Form { target: :title(at), heading: "Title", fields }
+// Returns the form that suits a row that the title has.
+pub fn for_owned_row(plan: Plan, title: Size, at: Size) -> Form {
+  checkouts =
+    plan.titles[title].holdings[at].prepaid_checkouts() else return for_holding(plan, title, at)
+  for_prepaid(plan, title, at, checkouts)
 }
 
 pub fn for_holding(plan: Plan, title: Size, at: Size?) -> Form {
   holding = at.map(position => plan.titles[title].holdings[position])
-  if holding is some(row) and row.prepaid_checkouts() is some(checkouts) {
-    return Form {
-      target: :holding(title, at),
-      heading: "Pay-per-use checkouts of {plan.titles[title].name}",
-      fields: [Field { label: "Checkouts left", rule: count_rule, text: "{checkouts}" }],
-    }
-  }
-
   Form {
     target: :holding(title, at),
     heading: "Owned copies of {plan.titles[title].name}",
-    fields: [
-      Field {
-        label: "Copies",
-        rule: "a whole number from 1 to 99,999",
-        text: text_of(holding?.copies),
-      },
-      Field {
-        label: "Last day to lend",
-        rule: "a date such as 2027-06-30, or blank",
-        text: text_of(holding?.last_day),
-      },
-      Field {
-        label: "Checkouts left on each",
-        rule: "0 to 99,999, or blank for no limit",
-        text: text_of(holding?.checkouts_left),
-      },
-    ],
+    texts: Map.of_pairs([
+      (:copies, text_of(holding?.copies)),
+      (:last_day, text_of(holding?.last_day)),
+      (:checkouts_left, text_of(holding?.checkouts_left)),
+    ]),
     note: if holding is some(row) and wording.checkouts_range(row) is some(range) {
       "The copies have {range} checkouts left. A new number goes to every copy."
     } else {
@@ -124,28 +112,24 @@ pub fn for_holding(plan: Plan, title: Size, at: Size?) -> Form {
   }
 }
 
+fn for_prepaid(plan: Plan, title: Size, at: Size, checkouts: Count) -> Form {
+  Form {
+    target: :prepaid(title, at),
+    heading: "Pay-per-use checkouts of {plan.titles[title].name}",
+    texts: Map.of_pairs([(:prepaid_checkouts, "{checkouts}")]),
+  }
+}
+
 pub fn for_offer(plan: Plan, title: Size, at: Size?) -> Form {
   offer = at.map(position => plan.titles[title].offers[position])
   Form {
     target: :offer(title, at),
     heading: "License for sale: {plan.titles[title].name}",
-    fields: [
-      Field {
-        label: "Price",
-        rule: "an amount from 0.01 to 99,999.99",
-        text: text_of(offer?.price),
-      },
-      Field {
-        label: "Months it lasts",
-        rule: "1 to 1,200, or blank for no limit",
-        text: text_of(offer?.terms.months),
-      },
-      Field {
-        label: "Checkouts it allows",
-        rule: "1 (pay per use) to 99,999, or blank",
-        text: text_of(offer?.terms.checkouts),
-      },
-    ],
+    texts: Map.of_pairs([
+      (:price, text_of(offer?.price)),
+      (:license_months, text_of(offer?.terms.months)),
+      (:license_checkouts, text_of(offer?.terms.checkouts)),
+    ]),
   }
 }
 
@@ -163,24 +147,23 @@ fn amount(text: Str) -> Usd? {
   if digits.bytes.all(byte => byte is '0'..='9' | '.') { Usd.read(digits) } else { none }
 }
 
-fn Form.text(self, field: Size) -> Text { unicode.trim(@fields[field].text) }
+fn Form.text(self, field: Field) -> Text { unicode.trim(@texts[field]) }
 
-fn Form.required<T: Owned>(self, field: Size, parse: fn(Str) -> T?) -> T {
-  parse(@text(field))
-    else fail Mistake { field, message: "{@fields[field].label}: enter {@fields[field].rule}." }
+fn Form.required<T: Owned>(self, field: Field, parse: fn(Str) -> T?) -> T {
+  parse(@text(field)) else fail Mistake { field, message: "{field.label}: enter {field.rule}." }
 }
 
-fn Form.optional<T: Owned>(self, field: Size, parse: fn(Str) -> T?) -> T? {
+fn Form.optional<T: Owned>(self, field: Field, parse: fn(Str) -> T?) -> T? {
   if @text(field).is_empty() { none } else { some(@required(field, parse)) }
 }
 
 fn Form.with_settings(self, plan: Plan) -> Plan {
-  budget = @required(0, text => Budget.of(try amount(text)))
-  first_month = @required(1, text => FirstMonth.of(try YearMonth.read(text)))
+  budget = @required(:budget, text => Budget.of(try amount(text)))
+  first_month = @required(:first_month, text => FirstMonth.of(try YearMonth.read(text)))
   last_closed = plan.settings.last_closed
   if last_closed is some(closed) and is_closed(first_month, closed) {
     fail Mistake {
-      field: 1,
+      field: :first_month,
       message: "{wording.month_and_year(closed)} is closed, so the first month has to be later.",
     }
   }
@@ -188,18 +171,18 @@ fn Form.with_settings(self, plan: Plan) -> Plan {
   settings = Settings {
     budget,
     first_month,
-    months: @required(2, text => ForecastMonths.of(try whole_number(text))),
-    loan_days: @required(3, text => LoanDays.of(try whole_number(text))),
-    spent: @required(4, text => Budget.of(try amount(text))),
+    months: @required(:forecast_months, text => ForecastMonths.of(try whole_number(text))),
+    loan_days: @required(:loan_days, text => LoanDays.of(try whole_number(text))),
+    spent: @required(:spent, text => Budget.of(try amount(text))),
     last_closed,
   }
 
   changed = Plan { ..plan, settings }
   changed.check_purchases() catch stray {
     (field, advice) = if stray.month < settings.first_month {
-      (1, "To count it as bought, cancel this and press m to move on.")
+      (Field.first_month, "To count it as bought, cancel this and press m to move on.")
     } else {
-      (2, "Clear it first, and if it's been bought, add it as owned copies.")
+      (Field.forecast_months, "Clear it first, and if it's been bought, add it as owned copies.")
     }
 
     fail Mistake {
@@ -213,28 +196,22 @@ fn Form.with_settings(self, plan: Plan) -> Plan {
 }
 
 fn Form.with_title(self, plan: Plan, at: Size?) -> Plan {
-  name = @required(0, text => Name.of(Text(text)))
-  waiting = @required(1, text => Count.of(try whole_number(text)))
-  isbn = @text(@fields.size - 1)
+  name = @required(:title, text => Name.of(Text(text)))
+  waiting = @required(:waiting, text => Count.of(try whole_number(text)))
+  isbn = @text(:isbn)
   if at is some(position) {
     return plan.with_title(position, Title { ..plan.titles[position].value, name, waiting, isbn })
   }
 
-  monthly = @required(2, text => Count.of(try whole_number(text)))
+  monthly = @required(:requests, text => Count.of(try whole_number(text)))
   requests = Map.of_pairs([(plan.settings.month(0), monthly)])
   Plan { ..plan, titles: plan.titles + [Frozen.of(Title { name, isbn, waiting, requests })] }
 }
 
 fn Form.with_holding(self, settings: Settings, take title: Title, at: Size?) -> Title {
-  if at is some(position) and title.holdings[position].is_pay_per_use {
-    checkouts = @required(0, text => Count.of(try whole_number(text)))
-    title.holdings[position] = Holding.pay_per_use(checkouts)
-    return title
-  }
-
-  copies = @required(0, text => Quantity.of(try whole_number(text)))
-  last_day = @optional(1, text => Date.read(text))
-  checkouts_left = @optional(2, text => Count.of(try whole_number(text)))
+  copies = @required(:copies, text => Quantity.of(try whole_number(text)))
+  last_day = @optional(:last_day, text => Date.read(text))
+  checkouts_left = @optional(:checkouts_left, text => Count.of(try whole_number(text)))
   if at is some(position) {
     entered = Correction { copies, last_day, checkouts_left }
     title.holdings[position] = correction.corrected(settings, title.holdings[position], entered)
@@ -245,11 +222,17 @@ fn Form.with_holding(self, settings: Settings, take title: Title, at: Size?) -> 
   title
 }
 
+fn Form.with_prepaid(self, take title: Title, at: Size) -> Title {
+  checkouts = @required(:prepaid_checkouts, text => Count.of(try whole_number(text)))
+  title.holdings[at] = Holding.pay_per_use(checkouts)
+  title
+}
+
 fn Form.with_offer(self, take title: Title, at: Size?) -> Title {
-  price = @required(0, text => Price.of(try amount(text)))
+  price = @required(:price, text => Price.of(try amount(text)))
   terms = Terms {
-    months: @optional(1, text => LicenseMonths.of(try whole_number(text))),
-    checkouts: @optional(2, text => Quantity.of(try whole_number(text))),
+    months: @optional(:license_months, text => LicenseMonths.of(try whole_number(text))),
+    checkouts: @optional(:license_checkouts, text => Quantity.of(try whole_number(text))),
   }
 
   if at is some(position) {
@@ -269,6 +252,7 @@ pub fn Form.apply(self, plan: Plan) -> Plan {
     :title(at) => @with_title(plan, at)
     :holding(title, at) =>
       plan.with_title(title, @with_holding(plan.settings, plan.titles[title].value, at))
+    :prepaid(title, at) => plan.with_title(title, @with_prepaid(plan.titles[title].value, at))
     :offer(title, at) => plan.with_title(title, @with_offer(plan.titles[title].value, at))
   }
 }

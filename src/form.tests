@@ -1,14 +1,21 @@
 import ./holding { Batch, row_of }
 import ./samples { buying, date, january, march, metered, plan_of, two_titles }
 
+// Puts the texts in the form's first fields.
 fn filled(take form: Form, texts: [Str]) -> Form {
-  for at, text in texts { form.fields[at].text = text }
+  fields = form.texts.keys()
+  for at, text in texts { form.texts[fields[at]] = text }
   form
 }
 
 // Opens one form of each kind, on the first title's first rows.
 fn each_form(plan: Plan) -> List<Form> {
-  [for_settings(plan.settings), for_title(plan, 0), for_holding(plan, 0, 0), for_offer(plan, 0, 0)]
+  [
+    for_settings(plan.settings),
+    for_title(plan, 0),
+    for_owned_row(plan, 0, 0),
+    for_offer(plan, 0, 0),
+  ]
 }
 
 test "every form shows what the plan has, so accepting it as it opens changes nothing" (
@@ -63,24 +70,28 @@ test "a row keeps its loans, whichever of its fields is changed" {
 test "a price is refused unless it's exact and in range" {
   plan = two_titles()
   price = each("", "0", "-1", "4,50", "1.999", "100000", "1e2", "free", ",")
-  expect filled(for_offer(plan, 0, none), [price]).apply(plan) fails Mistake { field: 0, .. }
+  expect filled(for_offer(plan, 0, none), [price]).apply(plan) fails Mistake { field: :price, .. }
 }
 
 test "what's been spent has the budget's range" {
   plan = two_titles()
   var form = for_settings(plan.settings)
-  form.fields[4].text = "$999,999,999.99"
+  form.texts[:spent] = "$999,999,999.99"
   expect form.apply(plan).settings.spent == 999_999_999.99
-  form.fields[4].text = each("", "-1", "1000000000", "0.001")
-  expect form.apply(plan) fails Mistake { field: 4, .. }
+  form.texts[:spent] = each("", "-1", "1000000000", "0.001")
+  expect form.apply(plan) fails Mistake { field: :spent, .. }
 }
 
 test "a mistake names its field" {
   plan = two_titles()
-  expect filled(for_title(plan, none), ["\u{a0}"]).apply(plan) fails Mistake { field: 0, .. }
-  expect filled(for_offer(plan, 0, none), ["1", "0"]).apply(plan) fails Mistake { field: 1, .. }
+  expect filled(for_title(plan, none), ["\u{a0}"]).apply(plan) fails Mistake { field: :title, .. }
+  expect filled(for_offer(plan, 0, none), ["1", "0"]).apply(plan) fails Mistake {
+    field: :license_months,
+    ..,
+  }
+
   expect filled(for_holding(plan, 0, none), ["1", "2027-02-29"]).apply(plan) fails Mistake {
-    field: 1,
+    field: :last_day,
     message: "Last day to lend: enter a date such as 2027-06-30, or blank.",
   }
 }
@@ -88,9 +99,9 @@ test "a mistake names its field" {
 test "the forecast can't be moved or shortened past a purchase" {
   plan = two_titles().with_title(1, Title { name: "A", offers: [buying(metered, march, 2)] })
   form = for_settings(plan.settings)
-  expect filled(form, ["1", "2027-04"]).apply(plan) fails Mistake { field: 1, .. }
+  expect filled(form, ["1", "2027-04"]).apply(plan) fails Mistake { field: :first_month, .. }
   expect filled(form, ["1", "2027-01", "2"]).apply(plan) fails Mistake {
-    field: 2,
+    field: :forecast_months,
     message: "A has a purchase in Mar 2027, which this leaves out. Clear it first, and if it's been bought, add it as owned copies.",
   }
 
@@ -101,7 +112,7 @@ test "the forecast can't begin in or before a closed month" {
   plan = plan_of(Settings { first_month: march, last_closed: january }, [])
   form = for_settings(plan.settings)
   expect filled(form, ["1", each("2027-01", "2026-12")]).apply(plan) fails Mistake {
-    field: 1,
+    field: :first_month,
     message: "Jan 2027 is closed, so the first month has to be later.",
   }
 
@@ -115,7 +126,7 @@ test "whatever is typed, a form is refused or gives a plan that reads back" (
   plan = two_titles()
   for opened in each_form(plan) {
     var form = copy opened
-    form.fields[field % form.fields.size].text = text
+    form.texts[opened.texts.keys()[field % opened.texts.size]] = text
     changed = form.apply(plan) catch _ { continue }
     expect Plan.from_json(changed.to_json()) == changed
   }
