@@ -16,15 +16,16 @@ pub data Row { title: Size, part: Part }
 // A message that stays until the next key.
 pub data Notice { text: Text, is_warning: Bool = false }
 
-// `searching` is shown while the search for suggestions runs. `closing` has the first month's
-// orders.
-pub type Dialog =
-  | form(Form)
-  | help
-  | searching
-  | proposal(Frozen<Proposal>, Frozen<PurchaseList>)
-  | orders(Frozen<List<Order>>, Frozen<PurchaseList>)
-  | closing(Frozen<List<Order>>, Frozen<PurchaseList>)
+// Purchases that the user is asked to say yes to. `closing` has the first month's orders.
+pub type Review =
+  | proposal(Frozen<Proposal>)
+  | orders(Frozen<List<Order>>)
+  | closing(Frozen<List<Order>>)
+
+// `searching` is shown while the search for suggestions runs. A review is what `y` acts on, and its
+// list is the same purchases as text. That's kept because the screen is drawn at every key, and
+// there can be too many lines to word and measure each time.
+pub type Dialog = form(Form) | help | searching | review(Review, Frozen<PurchaseList>)
 
 pub data App {
   book: Workbook,
@@ -167,6 +168,15 @@ fn App.open(edit self, take dialog: Dialog) {
   @dialog_row = 0
 }
 
+fn App.open_review(edit self, take review: Review) {
+  list = match review {
+    :proposal(proposal) => purchase_list.of_suggestions(proposal.value)
+    :orders(listed) | :closing(listed) => purchase_list.of_orders(listed.value)
+  }
+
+  @open(:review(review, Frozen.of(list)))
+}
+
 pub fn App.show_help(edit self) { @open(:help) }
 
 pub fn App.edit_settings(edit self) { @open(:form(form.for_settings(@book.plan.settings))) }
@@ -264,10 +274,7 @@ pub fn App.show_outcome(edit self, outcome: Outcome) {
     :crashed(reason) => return @warn("A bug stopped the search: {reason}")
   }
 
-  if not proposal.suggestions.is_empty() {
-    return @open(:proposal(proposal, Frozen.of(purchase_list.of_suggestions(proposal.value))))
-  }
-
+  if not proposal.suggestions.is_empty() { return @open_review(:proposal(proposal)) }
   if @book.totals().waits.days == 0 { return @tell("Nobody waits, so there's nothing to suggest.") }
   @tell(
     "No license that's for sale at {wording.money(@book.plan.remaining_budget())} or less would shorten a wait."
@@ -275,23 +282,19 @@ pub fn App.show_outcome(edit self, outcome: Outcome) {
 }
 
 // The plan can't have changed since the search began, because the dialogs take every key.
-pub fn App.accept_suggestions(edit self) {
-  some(:proposal(proposal, _)) = @dialog.take() else panic("the suggestions are open")
+pub fn App.accept_suggestions(edit self, proposal: Proposal) {
   @book.change("the suggested purchases", proposal.plan)
   @tell(
     "Added {wording.counted(proposal.suggestions.size, "purchase", "purchases")}. Press u to undo."
   )
 }
 
-pub fn App.review_orders(edit self) {
-  all = Frozen.of(orders.list(@book.plan))
-  @open(:orders(all, Frozen.of(purchase_list.of_orders(all.value))))
-}
+pub fn App.review_orders(edit self) { @open_review(:orders(Frozen.of(orders.list(@book.plan)))) }
 
 pub fn App.ask_to_move_on(edit self) {
   month = @book.plan.settings.first_month
-  bought = Frozen.of(orders.list(@book.plan).filter(order => order.month == month))
-  @open(:closing(bought, Frozen.of(purchase_list.of_orders(bought.value))))
+  bought = orders.list(@book.plan).filter(order => order.month == month)
+  @open_review(:closing(Frozen.of(bought)))
 }
 
 fn reason_for(refusal: Refusal) -> Text {
@@ -303,7 +306,6 @@ fn reason_for(refusal: Refusal) -> Text {
 }
 
 pub fn App.move_on(edit self) {
-  @dialog = none
   moved = closing.move_on(@book.plan) catch refusal {
     return @warn("Can't move on: {reason_for(refusal)}.")
   }

@@ -1,10 +1,11 @@
 // The boxes that open over the table.
 import extra/term_ui as ui
 import extra/tui { Style }
-import ./app { App }
+import ./app { App, Review }
 import ./effect
 import ./form { Form }
 import ./orders { Order, WriteProblem }
+import ./plan { Plan, Settings }
 import ./purchase_list { PurchaseList }
 import ./searcher { Searcher }
 import ./suggest { Proposal }
@@ -43,10 +44,7 @@ pub fn show(edit app: App, orders_file: Str, write_orders: fn([Order]) fails Wri
       ui.key_help()
     })
     :searching => searching_dialog(edit app)
-    :proposal(proposal, list) => proposal_dialog(edit app, proposal.value, list.value)
-    :orders(orders, list) =>
-      orders_dialog(edit app, orders.value, list.value, orders_file, write_orders)
-    :closing(orders, list) => closing_dialog(edit app, orders.value, list.value)
+    :review(review, list) => review_dialog(edit app, review, list.value, orders_file, write_orders)
   }
 }
 
@@ -108,79 +106,109 @@ fn searching_dialog(edit app: App) {
   })
 }
 
-// A dialog grows to fit its list's titles, as far as the screen allows.
-fn width_for(list: PurchaseList) -> ui.Length {
-  :fixed(max(list.full_width() + frame_width, usual_width))
+// A review's heading, and how the line of help describes its two answers.
+data Question { heading: Text, yes: Text, no: Text = "cancel", is_no_first: Bool = false }
+
+fn question_for(review: Review, settings: Settings) -> Question {
+  match review {
+    :proposal(_) => Question {
+      heading: "Suggested purchases",
+      yes: "add them to the table",
+      no: "leave them",
+    }
+    :orders(_) => Question { heading: "Order list", yes: "write it", is_no_first: true }
+    :closing(_) => Question {
+      heading: "Close {wording.month_and_year(settings.first_month)}",
+      yes: "move on",
+    }
+  }
 }
 
-fn proposal_dialog(edit app: App, proposal: Proposal, list: PurchaseList) {
-  ui.dialog("proposal", "Suggested purchases", width: width_for(list), () => {
-    suggestions = proposal.suggestions
-    list.show(edit app.dialog_row)
-    ui.separator()
-
-    cost = proposal.plan.cost() - app.book.plan.cost()
-    days = wording.counted(suggestions.sum(suggestion => suggestion.days_saved), "day", "days")
-    ui.text(
-      "{money(cost)} of the remaining {money(app.book.plan.remaining_budget())} saves {days} of waiting.",
-      style: Style { bold: true },
-    )
-    ui.text(effect.comparison(app.book.totals(), proposal.totals))
-    if ui.is_pressed(:char('y'), help: "add them to the table") { app.accept_suggestions() }
-    if ui.is_pressed(:escape, help: "leave them") or ui.is_pressed(:char('n')) { app.dialog = none }
-    ui.key_help()
-  })
-}
-
-fn orders_dialog(
+// Shows a list of purchases with a summary below it, until the user says yes or no.
+fn review_dialog(
   edit app: App,
-  orders: [Order],
+  review: Review,
   list: PurchaseList,
   file: Str,
   write: fn([Order]) fails WriteProblem,
 ) {
-  ui.dialog("orders", "Order list", width: width_for(list), () => {
+  question = question_for(review, app.book.plan.settings)
+
+  // The dialog grows to fit the list's titles, as far as the screen allows.
+  list_width = max(list.full_width() + frame_width, usual_width)
+  ui.dialog("review", question.heading, width: :fixed(list_width), () => {
     list.show(edit app.dialog_row)
     ui.separator()
-
-    count = wording.counted(orders.size, "order", "orders")
-    ui.text("{count} for {money(app.book.plan.cost())}.", style: Style { bold: true })
-    left = app.book.plan.remaining_budget()
-    if left < 0 {
-      ui.text("That's {money(left.abs())} over the budget.", style: ui.theme().error)
-    }
-
-    ui.text("Write the list to {file}? This replaces any file of that name.")
-
-    if ui.is_pressed(:escape, help: "cancel") or ui.is_pressed(:char('n')) { app.dialog = none }
-    if ui.is_pressed(:char('y'), help: "write it") {
-      app.dialog = none
-      write(orders) catch e { return app.warn("The order list wasn't written: {e.reason}") }
-      app.tell("Wrote {count} to {file}.")
+    match review {
+      :proposal(proposal) => proposal_summary(app, proposal.value)
+      :orders(orders) => orders_summary(app.book.plan, orders.value, file)
+      :closing(orders) => closing_summary(app.book.plan.settings, orders.value)
     }
 
     ui.key_help()
+    is_yes = read_answer(question) else return
+    app.dialog = none
+    if not is_yes { return }
+    match review {
+      :proposal(proposal) => app.accept_suggestions(proposal.value)
+      :orders(orders) => write_list(edit app, orders.value, file, write)
+      :closing(_) => app.move_on()
+    }
   })
 }
 
-fn closing_dialog(edit app: App, orders: [Order], list: PurchaseList) {
-  settings = copy app.book.plan.settings
-  month = wording.month_and_year(settings.first_month)
-  ui.dialog("closing", "Close {month}", width: width_for(list), () => {
-    list.show(edit app.dialog_row)
-    ui.separator()
-
-    count = wording.counted(orders.size, "purchase", "purchases")
-    cost = orders.sum(order => order.cost())
-    ui.text("{count} for {money(cost)} in {month}.", style: Style { bold: true })
-    if not orders.is_empty() {
-      ui.text("They'll count as bought, and leave the order list.")
+// The line of help lists the keys in the order that they're checked.
+fn read_answer(question: Question) -> Bool? {
+  var answer: Bool? = none
+  for is_yes in [not question.is_no_first, question.is_no_first] {
+    is_pressed = if is_yes {
+      ui.is_pressed(:char('y'), help: question.yes)
+    } else {
+      ui.is_pressed(:escape, help: question.no) or ui.is_pressed(:char('n'))
     }
 
-    ui.text("The forecast will begin in {wording.month_and_year(settings.month(1))}.")
+    if is_pressed { answer = is_yes }
+  }
 
-    if ui.is_pressed(:char('y'), help: "move on") { app.move_on() }
-    if ui.is_pressed(:escape, help: "cancel") or ui.is_pressed(:char('n')) { app.dialog = none }
-    ui.key_help()
-  })
+  answer
+}
+
+fn proposal_summary(app: App, proposal: Proposal) {
+  cost = proposal.plan.cost() - app.book.plan.cost()
+  days =
+    wording.counted(proposal.suggestions.sum(suggestion => suggestion.days_saved), "day", "days")
+  ui.text(
+    "{money(cost)} of the remaining {money(app.book.plan.remaining_budget())} saves {days} of waiting.",
+    style: Style { bold: true },
+  )
+  ui.text(effect.comparison(app.book.totals(), proposal.totals))
+}
+
+fn order_count(orders: [Order]) -> Text { wording.counted(orders.size, "order", "orders") }
+
+fn orders_summary(plan: Plan, orders: [Order], file: Str) {
+  ui.text("{order_count(orders)} for {money(plan.cost())}.", style: Style { bold: true })
+  left = plan.remaining_budget()
+  if left < 0 {
+    ui.text("That's {money(left.abs())} over the budget.", style: ui.theme().error)
+  }
+
+  ui.text("Write the list to {file}? This replaces any file of that name.")
+}
+
+fn write_list(edit app: App, orders: [Order], file: Str, write: fn([Order]) fails WriteProblem) {
+  write(orders) catch e { return app.warn("The order list wasn't written: {e.reason}") }
+  app.tell("Wrote {order_count(orders)} to {file}.")
+}
+
+fn closing_summary(settings: Settings, orders: [Order]) {
+  count = wording.counted(orders.size, "purchase", "purchases")
+  cost = orders.sum(order => order.cost())
+  month = wording.month_and_year(settings.first_month)
+  ui.text("{count} for {money(cost)} in {month}.", style: Style { bold: true })
+  if not orders.is_empty() {
+    ui.text("They'll count as bought, and leave the order list.")
+  }
+
+  ui.text("The forecast will begin in {wording.month_and_year(settings.month(1))}.")
 }

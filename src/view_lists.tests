@@ -117,7 +117,7 @@ test "the suggestions on the screen are what y adds, and the orders are then the
   typed.settings.budget = typed.cost() + Usd.units(rng.between(1, 6000))
   var screen = Screen.new(typed), suggested = List<Text>()
   screen.suggest()
-  if copy screen.app.dialog is some(:proposal(proposal, _)) {
+  if copy screen.app.dialog is some(:review(:proposal(proposal), _)) {
     suggested = screen.listed_purchases(proposal.suggestions.size)
     screen.press("y")
   }
@@ -155,7 +155,7 @@ test "a series' titles are whole in the suggestions, the order list and the mont
   plan = plan_of(Settings { budget: 500, first_month: january, months: 12 }, titles)
   var screen = Screen.new(plan, (each(80, 200), 24))
   suggested = in_dialog(screen.suggest())
-  some(:proposal(proposal, _)) = copy screen.app.dialog else panic("there are suggestions")
+  some(:review(:proposal(proposal), _)) = copy screen.app.dialog else panic("there are suggestions")
   (ordered, closed) = (in_dialog(screen.press("yw")), in_dialog(screen.press("nm")))
   expect proposal.suggestions.size == 3
   for at, suggestion in proposal.suggestions {
@@ -200,7 +200,7 @@ test "every list shows each title whole with its numbers, however long they all 
   plan = plan_of(Settings { budget: 999_999_999, first_month: january, months: 2 }, titles)
   var screen = Screen.new(plan, (if rng.chance(0.5) { 80 } else { rng.between(80, 260) }, 24))
   screen.suggest()
-  some(:proposal(proposal, _)) = copy screen.app.dialog else panic("there are suggestions")
+  some(:review(:proposal(proposal), _)) = copy screen.app.dialog else panic("there are suggestions")
   var lines = List<Text>(), with_days = List<Text>()
   for suggestion in proposal.suggestions {
     (name, copies) = (titles[suggestion.cell.title].name, suggestion.copies)
