@@ -3,7 +3,9 @@ import extra/term_ui as ui
 import extra/tui { Run, Style }
 import ./app { App, Row }
 import ./effect
-import ./forecast { MonthForecast, Waits }
+import ./forecast { Forecast, MonthForecast, Waits }
+import ./holding { Holding }
+import ./plan { Offer, Settings, Title }
 import ./wording
 
 const cell_width = 6
@@ -64,7 +66,7 @@ fn draw_line(columns: Columns, label: Run, summary: Run, cell: fn(Size) -> Run) 
   ui.styled_text(runs, wraps: false)
 }
 
-pub fn wait_style(waits: Waits) -> Style {
+fn wait_style(waits: Waits) -> Style {
   days = waits.average() else return muted
   if waits.still_waiting > 0 or days > 90 { return Style { color: :red } }
   Style { color: if days > 30 { :yellow } else { :green } }
@@ -94,63 +96,67 @@ fn draw_headings(app: App, columns: Columns) {
   )
 }
 
-fn draw_row(app: App, columns: Columns, row: Row, is_selected: Bool) {
+// Here and below, `cursor` is the cursor's month if it's in this row.
+fn draw_row(app: App, columns: Columns, row: Row, cursor: Size?) {
   settings = app.book.plan.settings
   title = app.title(row.title)
-  projected = app.book.forecasts[row.title]
-  cursor = if is_selected { some(app.month) } else { none }
-  label_style = Style { color: if is_selected { :cyan } else { :usual }, bold: row.part is :waits }
-
   match row.part {
-    :waits => {
-      total = projected.totals.waits
-      summary = wording.average_wait(total) + wording.short_count(total.still_waiting).pad_start(7)
-      label = Run { text: title.name, style: label_style }
-      draw_line(columns, label, Run { text: summary, style: wait_style(total) }, month => {
-        waits = projected.months[month].waits
-        style = Style { ..wait_style(waits), reverse: cursor == month }
-        Run { text: wording.average_wait(waits), style }
-      })
-    }
-    :requests => {
-      label = Run { text: "  new requests", style: label_style }
-      summary = Run { text: "{title.waiting} now", style: muted }
-      draw_line(columns, label, summary, month => Run {
-        text: "{title.requests_in(settings.month(month))}",
-        style: Style {
-          dim: not title.requests.has(settings.month(month)),
-          reverse: cursor == month,
-        },
-      })
-    }
-    :holding(at) => {
-      holding = title.holdings[at]
-      limits = Run {
-        text: wording.holding_limits(holding, settings.first_month.first_day()),
-        style: Style { ..muted, reverse: is_selected },
-      }
-
-      // Long limits begin further left, so that their end isn't cut off.
-      owned = "  own {wording.holding_size(holding)} "
-      room = columns.width - scrollbar_width - tui.display_width(limits.text)
-      label = padded(owned, min(columns.label_width + 3, max(room, owned.size)))
-      ui.styled_text([Run { text: label, style: label_style }, limits], wraps: false)
-    }
-    :offer(at) => {
-      offer = title.offers[at]
-      label = Run {
-        text: "  {wording.price(offer.price)} {offer.terms.describe()}",
-        style: label_style,
-      }
-
-      cost = if offer.purchases.is_empty() { "" } else { wording.money(offer.cost()) }
-      draw_line(columns, label, Run { text: cost, style: plain }, month => {
-        copies = offer.copies_in(settings.month(month))
-        style = Style { ..if copies > 0 { strong } else { muted }, reverse: cursor == month }
-        Run { text: if copies > 0 { "{copies}" } else { "·" }, style }
-      })
-    }
+    :waits => draw_waits(columns, title, app.book.forecasts[row.title].value, cursor)
+    :requests => draw_requests(columns, settings, title, cursor)
+    :holding(at) => draw_holding(columns, settings, title.holdings[at], cursor)
+    :offer(at) => draw_offer(columns, settings, title.offers[at], cursor)
   }
+}
+
+fn label_style(cursor: Size?) -> Style {
+  if cursor is none { plain } else { Style { color: :cyan } }
+}
+
+fn draw_waits(columns: Columns, title: Title, projected: Forecast, cursor: Size?) {
+  total = projected.totals.waits
+  summary = wording.average_wait(total) + wording.short_count(total.still_waiting).pad_start(7)
+  label = Run { text: title.name, style: Style { ..label_style(cursor), bold: true } }
+  draw_line(columns, label, Run { text: summary, style: wait_style(total) }, month => {
+    waits = projected.months[month].waits
+    style = Style { ..wait_style(waits), reverse: cursor == month }
+    Run { text: wording.average_wait(waits), style }
+  })
+}
+
+fn draw_requests(columns: Columns, settings: Settings, title: Title, cursor: Size?) {
+  label = Run { text: "  new requests", style: label_style(cursor) }
+  summary = Run { text: "{title.waiting} now", style: muted }
+  draw_line(columns, label, summary, month => Run {
+    text: "{title.requests_in(settings.month(month))}",
+    style: Style { dim: not title.requests.has(settings.month(month)), reverse: cursor == month },
+  })
+}
+
+fn draw_holding(columns: Columns, settings: Settings, holding: Holding, cursor: Size?) {
+  limits = Run {
+    text: wording.holding_limits(holding, settings.first_month.first_day()),
+    style: Style { ..muted, reverse: cursor is not none },
+  }
+
+  // Long limits begin further left, so that their end isn't cut off.
+  owned = "  own {wording.holding_size(holding)} "
+  room = columns.width - scrollbar_width - tui.display_width(limits.text)
+  label = padded(owned, min(columns.label_width + 3, max(room, owned.size)))
+  ui.styled_text([Run { text: label, style: label_style(cursor) }, limits], wraps: false)
+}
+
+fn draw_offer(columns: Columns, settings: Settings, offer: Offer, cursor: Size?) {
+  label = Run {
+    text: "  {wording.price(offer.price)} {offer.terms.describe()}",
+    style: label_style(cursor),
+  }
+
+  cost = if offer.purchases.is_empty() { "" } else { wording.money(offer.cost()) }
+  draw_line(columns, label, Run { text: cost, style: plain }, month => {
+    copies = offer.copies_in(settings.month(month))
+    style = Style { ..if copies > 0 { strong } else { muted }, reverse: cursor == month }
+    Run { text: if copies > 0 { "{copies}" } else { "·" }, style }
+  })
 }
 
 fn draw_details(app: App, columns: Columns, title: Size) {
@@ -240,7 +246,7 @@ pub fn show(edit app: App) {
     rows = app.rows()
     var click: (Size, Int)? = none
     row = ui.list("sheet", rows.size, app.row, at => {
-      draw_row(app, columns, rows[at], at == app.row)
+      draw_row(app, columns, rows[at], if at == app.row { some(app.month) } else { none })
       if clicked_column() is some(column) { click = (at, column) }
     })
 
