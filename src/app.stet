@@ -1,6 +1,7 @@
 // The state of the interface, and what the user can do to it. It knows nothing about the screen.
 import ./closing { Refusal }
 import ./form { Field, Form }
+import ./month_cursor { MonthCursor }
 import ./orders { Order }
 import ./plan { Count, Plan, Title, max_count }
 import ./purchase_list { PurchaseList }
@@ -31,9 +32,7 @@ pub data App {
   book: Workbook,
   // The cursor. `row` is a position in `rows()`, or 0 if there are none.
   row: Size = 0,
-  month: Size = 0,
-  // The first month that was on the screen when the cursor's month was clicked, if it was.
-  clicked_page: Size? = none,
+  month_cursor: MonthCursor = MonthCursor.new(),
   // The overview has only the rows of waits.
   is_overview: Bool = false,
   // While this is true, a digit adds to the cell's number and doesn't replace it.
@@ -72,23 +71,23 @@ pub fn App.rows(self) -> List<Row> {
 
 pub fn App.selected(self) -> Row? { @rows().get(@row) }
 
+pub fn App.month(self) -> Size { @month_cursor.month }
+
 // The cursor stops at the table's edges.
 pub fn App.move_to(edit self, row: Int, month: Int) {
   @is_typing = false
   @row = max(min(row, @rows().size - 1), 0)
-  in_table = month.clamp(0, @book.plan.settings.months - 1)
-  if in_table != @month { @clicked_page = none }
-  @month = in_table
+  @month_cursor.move_to(month, @book.plan.settings.months)
 }
 
 pub fn App.click(edit self, row: Size, month: Size, page: Size) {
   @move_to(row, month)
-  @clicked_page = page
+  @month_cursor = MonthCursor.clicked(month, page)
 }
 
 fn App.select(edit self, row: Row) {
   at = @rows().find(row) else panic("the row is in the table")
-  @move_to(at, @month)
+  @move_to(at, @month())
 }
 
 pub fn App.step_title(edit self, step: Int) {
@@ -110,7 +109,7 @@ pub fn App.warn(edit self, text: Str) { @notice = Notice { text, is_warning: tru
 // cell's entry is removed.
 fn App.edit_cell(edit self, keeps_typing: Bool, new_number: fn(Count) -> Int?) {
   row = @selected() else return
-  month = @book.plan.settings.month(@month)
+  month = @book.plan.settings.month(@month())
   var title = copy @title(row.title)
   shown = match row.part {
     :requests => title.requests_in(month)
@@ -158,7 +157,7 @@ pub fn App.undo(edit self) {
   // Even if there's nothing to undo, this drops the step that another digit would be added to.
   @is_typing = false
   description = @book.undo() else return @warn("There's nothing to undo.")
-  @move_to(@row, @month)
+  @move_to(@row, @month())
   @tell("Undid {description}.")
 }
 
@@ -213,7 +212,7 @@ pub fn App.submit_form(edit self) -> Field? {
 
   @dialog = none
   @book.change("the entries for “{entries.heading}”", changed)
-  @move_to(@row, @month)
+  @move_to(@row, @month())
   match entries.target {
     :title(none) => @show_row(Row { title: @book.plan.titles.size - 1, part: :waits })
     :holding(title, none) =>
@@ -251,7 +250,7 @@ pub fn App.remove_row(edit self) {
   }
 
   @book.change("removing {removed}", plan)
-  @move_to(@row, @month)
+  @move_to(@row, @month())
   @tell("Removed {removed}. Press u to undo.")
 }
 

@@ -22,20 +22,11 @@ const strong = Style { bold: true }
 // The columns that fit on the screen: a label, the months from `first` up to `end`, and a summary.
 data Columns { width: Size, label_width: Size, first: Size, end: Size }
 
-// The months turn a page at a time, so that they don't shift at every move of the cursor. The last
-// page can overlap the one before, and a click mustn't turn it, or a second click would be on
-// another month.
 fn Columns.fitting(width: Size, app: App) -> Columns {
   months = app.book.plan.settings.months
   room = width - summary_width - scrollbar_width
   shown = ((room - (width / 4).clamp(23, 36)) / cell_width).clamp(1, months)
-  page = if app.clicked_page is some(start) and app.month < start + shown {
-    start
-  } else {
-    app.month / shown * shown
-  }
-
-  first = min(page, months - shown)
+  first = app.month_cursor.first_shown(shown, months)
   Columns {
     width,
     label_width: (room - shown * cell_width).clamp(0, 44),
@@ -91,7 +82,7 @@ fn draw_headings(app: App, columns: Columns) {
     Run { text: "wait in line", style: muted },
     month => Run {
       text: wording.month_name(settings.month(month)),
-      style: if month == app.month { Style { bold: true, underline: true } } else { muted },
+      style: if month == app.month() { Style { bold: true, underline: true } } else { muted },
     },
   )
 }
@@ -201,10 +192,10 @@ fn draw_counts(
 // Returns two lines that explain the cell under the cursor.
 fn explanation(app: App, row: Row) -> (Text, Text) {
   settings = app.book.plan.settings
-  month = settings.month(app.month)
+  month = settings.month(app.month())
   match row.part {
     :waits => {
-      waits = app.book.forecasts[row.title].months[app.month].waits
+      waits = app.book.forecasts[row.title].months[app.month()].waits
       if waits.readers == 0 {
         return (
           "No requests are expected in {wording.month_and_year(month)}.",
@@ -213,7 +204,7 @@ fn explanation(app: App, row: Row) -> (Text, Text) {
       }
 
       readers = wording.counted(waits.readers, "reader", "readers")
-      who = if app.month == 0 { "on the list now or asking" } else { "asking" }
+      who = if app.month() == 0 { "on the list now or asking" } else { "asking" }
       (
         "{readers} {who} in {wording.month_and_year(month)}. Average wait: {wording.average_wait(waits)} days.",
         "Still waiting when the forecast ends: {waits.still_waiting.with_commas()}.",
@@ -246,14 +237,14 @@ pub fn show(edit app: App) {
     rows = app.rows()
     var click: (Size, Int)? = none
     row = ui.list("sheet", rows.size, app.row, at => {
-      draw_row(app, columns, rows[at], if at == app.row { some(app.month) } else { none })
+      draw_row(app, columns, rows[at], if at == app.row { some(app.month()) } else { none })
       if clicked_column() is some(column) { click = (at, column) }
     })
 
     if click is some((at, column)) {
-      app.click(at, columns.month_at(column) else app.month, columns.first)
+      app.click(at, columns.month_at(column) else app.month(), columns.first)
     } else if row != app.row {
-      app.move_to(row, app.month)
+      app.move_to(row, app.month())
     }
 
     selected = app.selected() else return

@@ -98,8 +98,8 @@ fn cell_keys(edit app: App) {
 }
 
 fn table_keys(edit app: App) {
-  if ui.is_pressed(:left) { app.move_to(app.row, app.month - 1) }
-  if ui.is_pressed(:right) { app.move_to(app.row, app.month + 1) }
+  if ui.is_pressed(:left) { app.move_to(app.row, app.month() - 1) }
+  if ui.is_pressed(:right) { app.move_to(app.row, app.month() + 1) }
   if ui.is_pressed(:tab) { app.step_title(1) }
   if ui.is_pressed(:tab, mods: :shift) { app.step_title(-1) }
   if ui.is_pressed(:char('v')) { app.toggle_overview() }

@@ -58,7 +58,7 @@ test "the readers that a model leaves waiting are shown in all, by title and by 
   expect screen.press("v").contains("\n{total.with_commas()} still waiting after {last_month} ")
   for at, projected in expected {
     month = rng.below(plan.settings.months)
-    shown = screen.press(left.repeat(screen.app.month) + right.repeat(month))
+    shown = screen.press(left.repeat(screen.app.month()) + right.repeat(month))
     expect line_starting(shown, "Book {at + 1}")
       .ends_with(" {projected.totals.waits.still_waiting}")
 

@@ -14,7 +14,7 @@ test "the cursor stops at the edges, and brings later months into view" {
   var screen = Screen.new()
   expect screen.press(up + left).contains("Jan Feb Mar Apr May Jun Jul")
   expect screen.press(right.repeat(20) + down.repeat(20)).contains("Jun Jul Aug Sep Oct Nov Dec")
-  expect screen.app.month == 11 and screen.app.selected() == Row { title: 1, part: :offer(0) }
+  expect screen.app.month() == 11 and screen.app.selected() == Row { title: 1, part: :offer(0) }
 }
 
 test "Tab goes from title to title, and the overview keeps the place" {
@@ -28,7 +28,7 @@ test "Tab goes from title to title, and the overview keeps the place" {
 test "a shorter forecast brings the cursor back into the table" {
   var screen = Screen.new()
   expect screen.press(right.repeat(11) + "b\t\t" + clear_field + "2\r").contains("after Feb 2027")
-  expect screen.app.month == 1
+  expect screen.app.month() == 1
 }
 
 test "the cursor stays on its license when a move adds a row above it" {
@@ -63,7 +63,7 @@ test "no keys take the cursor off the table, or make a plan that can't be read" 
 
     plan = screen.app.book.plan
     expect screen.app.selected() is not none or plan.titles.is_empty()
-    expect screen.app.month < plan.settings.months and Plan.from_json(plan.to_json()) == plan
+    expect screen.app.month() < plan.settings.months and Plan.from_json(plan.to_json()) == plan
   }
 }
 
@@ -136,7 +136,7 @@ test "wherever a row is clicked, the cursor goes there and nothing else changes"
     screen.app.move_to(rng.below(screen.app.rows().size), rng.below(plan.settings.months))
     (before, heading_line) = (screen.lines(), screen.place_of("Wait in days").1)
     (column, line) = (rng.below(width - 1), heading_line + rng.between(1, 14))
-    month = month_over(before, heading_line, column) else plan.settings.month(screen.app.month)
+    month = month_over(before, heading_line, column) else plan.settings.month(screen.app.month())
 
     // The second click of a double click has to find the same month under it.
     for _ in 0..2 {
@@ -144,11 +144,11 @@ test "wherever a row is clicked, the cursor goes there and nothing else changes"
       expected = if line < screen.place_of("──").1 {
         (screen.row_on(line), month)
       } else {
-        (Int(screen.app.row), plan.settings.month(screen.app.month))
+        (Int(screen.app.row), plan.settings.month(screen.app.month()))
       }
 
       screen.press(click(column, line))
-      expect (Int(screen.app.row), plan.settings.month(screen.app.month)) == expected
+      expect (Int(screen.app.row), plan.settings.month(screen.app.month())) == expected
       expect screen.app.book.revision == 0
     }
   }
