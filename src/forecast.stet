@@ -1,5 +1,6 @@
 // Sums up a title's projected checkouts: the waits, the expirations and what goes unused.
-import ./lending { Checkout, License, LoanDays, served_by }
+import ./lending { Checkout, before, served_by, served_by_day }
+import ./losses
 import ./plan { Plan, Settings, Title, readers_expected }
 import ./schedule { Schedule }
 import ./supply { are_all_readers, has_readers_of }
@@ -52,37 +53,6 @@ pub fn all_waits(asked: [Size], checkouts: [Checkout]) -> Waits {
   }
 }
 
-// Returns how many readers have been served by each day.
-pub fn served_by_day(checkouts: [Checkout], days: Size) -> List<Size> {
-  claim result.size == days
-    and every day, readers in result { readers == served_by(checkouts, day) }
-  claim every checkout in checkouts { checkout.day < days }
-
-  var served: List<Size> = List.filled(days, 0)
-  for at, checkout in checkouts {
-    invariant every done in checkouts[..at] { done.day < days }
-
-    served[checkout.day] += checkout.readers
-  }
-
-  for day in 1..days {
-    invariant served.size == days and every other, readers in served {
-      readers
-        == served_by(checkouts, other)
-          - if other < day { 0 } else { served_by(checkouts, other - 1) }
-    }
-
-    served[day] += served[day - 1]
-  }
-
-  served
-}
-
-// Returns what a running total was when this day began.
-fn before(totals: [Size], day: Int) -> Size {
-  if day <= 0 { 0 } else { totals[day - 1] }
-}
-
 // Returns the waits of the readers who are numbered from `first` up to `end`.
 fn group_waits(asked: [Size], served: [Size], first: Size, end: Size) -> Waits {
   claim result.readers == end - first
@@ -97,39 +67,6 @@ fn group_waits(asked: [Size], served: [Size], first: Size, end: Size) -> Waits {
   }
 
   Waits { readers: end - first, days, still_waiting: waiting }
-}
-
-// Copies are lent in rotation, so each of a license's last checkouts uses up one of them.
-fn copies_used_up(license: License, lent: Size) -> Size {
-  limit = license.checkouts else return 0
-  max(license.copies - (limit - lent), 0)
-}
-
-// Returns how many copies have ended, by date or by use, when this day begins. `lent` is the
-// license's own running total of checkouts.
-fn copies_ended(license: License, lent: [Size], day: Size) -> Size {
-  if license.has_expired(day) { license.copies } else { copies_used_up(license, before(lent, day)) }
-}
-
-// Returns how many checkouts have been lost when this day begins. A metered license loses what it
-// has left when it expires.
-fn checkouts_lost(license: License, lent: [Size], day: Size) -> Size {
-  limit = license.checkouts else return 0
-  if license.has_expired(day) { limit - before(lent, day) } else { 0 }
-}
-
-// Returns the days that copies with no limit on checkouts spend on the shelf, from `start` up to
-// `end`.
-fn idle_days(license: License, lent: [Size], start: Size, end: Size, loan_days: LoanDays) -> Size {
-  if license.checkouts is not none { return 0 }
-
-  var days = 0
-  for day in max(start, license.arrives)..min(end, license.expires else end) {
-    on_loan = lent[day] - before(lent, day + 1 - loan_days)
-    days += license.copies - on_loan
-  }
-
-  days
 }
 
 // The readers who ask in the forecast's first `months` months. In the first month, that includes
@@ -224,35 +161,16 @@ pub fn project(settings: Settings, title: Title) -> Forecast {
 
   Schedule { asked, lots, checkouts } = schedule.play(settings, title)
   var months = readers_by_month(settings, proof_only(title), asked, checkouts)
-  var totals = Totals { waits: all_waits(asked, checkouts) }
+  lost = losses.count(settings, lots, checkouts)
+  for index, edit month in months {
+    month.copies_expiring = lost.copies_expiring[index]
+    month.unused = lost.unused[index]
+  }
 
-  // The days on the shelf by each month's end, for the cell or the row that the lot is in.
-  var idle_by_month: List<Size> = List.filled(settings.months, 0)
-  for at, lot in lots {
-    is_last_in_row = lot.license.row is none or lots.get(at + 1)?.license.row != lot.license.row
-    lent = served_by_day(checkouts.filter(checkout => checkout.license == at), asked.size)
-    var ended_before = copies_ended(lot.license, lent, 0), lost_before = 0, idle = 0
-    for month in 0..settings.months {
-      (start, end) = (settings.start_of(month), settings.start_of(month + 1))
-      ended = copies_ended(lot.license, lent, end)
-      var lost = checkouts_lost(lot.license, lent, end)
-      idle += idle_days(lot.license, lent, start, end, settings.loan_days)
-      idle_by_month[month] += idle
-
-      // A checkout is lost for each loan's worth of those days.
-      if is_last_in_row {
-        lost += replace(edit idle_by_month[month], 0) / settings.loan_days
-      }
-
-      if not lot.is_pay_per_use { months[month].copies_expiring += ended - ended_before }
-      months[month].unused += lost - lost_before
-      (ended_before, lost_before) = (ended, lost)
-    }
-
-    totals.unused += lost_before
-    if lot.license.checkouts is some(limit) and not lot.license.has_expired(asked.size) {
-      totals.left_over += limit - before(lent, asked.size)
-    }
+  totals = Totals {
+    waits: all_waits(asked, checkouts),
+    unused: lost.unused.sum(),
+    left_over: lost.left_over,
   }
 
   proof months_add_up(months, settings, title, checkouts)

@@ -1,6 +1,7 @@
 import random
 import time { YearMonth }
 import ./holding { Batch, Holding, row_of }
+import ./lending { LoanDays }
 import ./model
 import ./plan { Offer, Terms }
 import ./samples { buying, date, drawn_plan, february, january, march, pay_per_use, two_years }

@@ -285,3 +285,34 @@ pub fn lend(asked: [Size], licenses: [License], loan_days: LoanDays) -> List<Che
 
   checkouts
 }
+
+// Returns how many readers have been served by each day.
+pub fn served_by_day(checkouts: [Checkout], days: Size) -> List<Size> {
+  claim result.size == days
+    and every day, readers in result { readers == served_by(checkouts, day) }
+  claim every checkout in checkouts { checkout.day < days }
+
+  var served: List<Size> = List.filled(days, 0)
+  for at, checkout in checkouts {
+    invariant every done in checkouts[..at] { done.day < days }
+
+    served[checkout.day] += checkout.readers
+  }
+
+  for day in 1..days {
+    invariant served.size == days and every other, readers in served {
+      readers
+        == served_by(checkouts, other)
+          - if other < day { 0 } else { served_by(checkouts, other - 1) }
+    }
+
+    served[day] += served[day - 1]
+  }
+
+  served
+}
+
+// Returns what a running total was when this day began.
+pub fn before(totals: [Size], day: Int) -> Size {
+  if day <= 0 { 0 } else { totals[day - 1] }
+}

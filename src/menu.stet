@@ -1,11 +1,11 @@
 // The best ways that have been found to spend each amount on one title.
 import ./basket { Basket, Item, Slot }
+import ./forecast
 import ./knapsack { Choice }
-import ./lending { Checkout, License }
+import ./lending { Checkout, License, served_by_day }
 import ./meter { Meter, licenses_of }
 import ./plan { Settings, Title, max_count }
 import ./supply
-import ./forecast
 
 // Estimates, in a Meter's units, of copying and pricing a basket. One that's turned down by its
 // cost is never played, so without these a search could try any number of them and count no work.
@@ -88,7 +88,7 @@ pub fn Menu.no_waiting_for_less(self, cents: Size) -> Listing? {
 pub fn Menu.mark_tried(edit self, at: Size, reach: Reach) { @listings[at].tried = reach }
 
 pub fn Menu.first_month_with_a_line(self, basket: Basket, edit meter: Meter) -> Size? {
-  served = forecast.served_by_day(@checkouts_with(basket, edit meter), @asked.size)
+  served = served_by_day(@checkouts_with(basket, edit meter), @asked.size)
   for day, readers in @asked {
     if served[day] < readers { return @settings.month_of(day) }
   }
