@@ -4,5 +4,5 @@ stet 55 sha384:26ddffcae810c9e652173bd82c143449b901fbec22662ef3d37be99e9c436ea6b
 limits src/main.stet
   may edit args, orders.csv
   may read /etc/localtime, /usr/share/zoneinfo
-  // A search can take a minute, so it mustn't run where it would hold up the keys or a save.
+  // A search can take many minutes, so it mustn't run where it would hold up the keys or a save.
   only src/searcher may use src/suggest.propose

@@ -53,7 +53,8 @@ pub spec fn is_in_table(plan: Plan, cell: Cell) -> Bool {
     and cell.month < plan.settings.months
 }
 
-// `cells` has each cell that was added to once, and no others, as far as the cell `next`.
+// Of the cells that come before this title, month and offer, `cells` has each one that was added to
+// once. It has no others.
 spec fn lists_additions_before(
   cells: [Cell],
   draft: Draft,

@@ -1,5 +1,5 @@
-// Runs the search for suggestions beside the screen. It can take a minute, and keys, signals and
-// saves mustn't wait for it.
+// Runs the search for suggestions beside the screen. It can take many minutes, and keys, signals
+// and saves mustn't wait for it.
 import cores
 import tasks
 import ./plan { Plan }
