@@ -312,6 +312,17 @@ test "the example's totals fit one line of 80 columns once its suggestions are t
   expect screen.press("y").lines()[1].ends_with(" at end")
 }
 
+const readme: [u8] = embed "../README.md"
+
+test "README.md pictures the example as it opens, and after the keys that it gives" {
+  var screen = Screen.new(example())
+  opened = screen.lines()[..9].map(line => "    {line.trim_end()}\n").join("")
+  screen.suggest()
+  screen.press("y" + down.repeat(3))
+  suggested = screen.lines().map(line => "    {line.trim_end()}\n").join("")
+  expect readme.contains(opened) and readme.contains(suggested)
+}
+
 test "a screen of any size can be drawn" (columns: u8, rows: u8) {
   var screen = Screen.new(size: (Int(columns), Int(rows)))
   screen.press(down.repeat(3) + right.repeat(11))
