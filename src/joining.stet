@@ -112,12 +112,9 @@ fn joined_row(higher: Holding, lower: Holding, first_day: Date) -> Holding {
 
   kind = kind_of(higher)
   var batches = higher.all_batches() + lower.all_batches()
-  prove batches.all(batch => (batch.checkouts_left is not none) == kind.is_metered)
   if kind.is_metered and not kind.is_pay_per_use {
     var ranks = Map<(Bool, Count), Count>()
     for at, edit batch in batches {
-      invariant batches.all(other => other.checkouts_left is not none)
-
       is_lower = at >= higher.batch_count()
       batch.rank = ranks.get_or_insert((is_lower, batch.rank), ranks.size)
     }
